@@ -51,3 +51,30 @@ test "a range is whole grams, in order" with scenarios {
     }
   })
 }
+
+test "an engineer says which explanations a store accepts" with scenarios {
+  with_server(() => {
+    policy = `{"accepts":["bag_lifted"],"limits":{"own_bags":2}}`
+    expect analyst().put("/stores/bondi", policy).status() == 403
+    expect analyst().get("/stores/bondi").status() == 404
+    expect engineer().put("/stores/bondi", policy).status() == 200
+
+    saved = analyst().get("/stores/bondi")
+    expect saved.json_at("accepts") == `["bag_lifted"]`
+    expect saved.int_at("limits.own_bags") == 2 and saved.int_at("limits.recent_scans") == 6
+    expect analyst().get("/stores").json_at("stores") == `["bondi"]`
+  })
+}
+
+test "a policy that the search couldn't honor is refused" with scenarios {
+  with_server(() => {
+    for body in [
+      `{}`,
+      `{"accepts":["magic"]}`,
+      `{"accepts":[],"limits":{"recent_scans":7}}`,
+      `{"accepts":[],"own_bag":{"min_grams":200}}`,
+    ] {
+      expect engineer().put("/stores/bondi", body).status() == 400
+    }
+  })
+}

@@ -14,3 +14,9 @@ test "only an engineer changes a product" {
   milk = Product { min_grams: 1020, max_grams: 1060 }
   expect is_allowed(role, State {}, state => state.products.put("milk", milk)) == (role == 2)
 }
+
+test "only an engineer changes a store's policy" {
+  role = each(0..=2)
+  policy = Policy { accepts: [] }
+  expect is_allowed(role, State {}, state => state.policies.put("bondi", policy)) == (role == 2)
+}

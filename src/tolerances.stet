@@ -17,3 +17,34 @@ pub data Product { min_grams: Grams, max_grams: Grams, exempt: Bool = false }
   where min_grams <= max_grams, "min_grams can't be more than max_grams"
 
 pub Product is Json
+
+// The ordinary reasons why the scale doesn't just rise by one scanned item at a time.
+pub type Explanation = bagged_together | rebagged | bag_lifted | late_own_bag
+
+// What an empty bag of the shopper's own weighs.
+pub data OwnBag { min_grams: Grams = 20, max_grams: Grams = 150 }
+  where min_grams <= max_grams, "min_grams can't be more than max_grams"
+
+// The search tries every account within the limits, and its work grows about threefold with each
+// scan or drop that it may look back on. So measure it before raising these ceilings.
+pub type RecentScans = Int where 1 <= it <= 6
+pub type RecentDrops = Int where 0 <= it <= 2
+pub type ItemsTogether = Int where 2 <= it <= 6
+pub type OwnBags = Int where 0 <= it <= 8
+
+pub data SearchLimits {
+  recent_scans: RecentScans = 6,      // Only this many of the latest scans can go in or come out.
+  items_together: ItemsTogether = 3,  // The most in one addition, not counting exempt ones.
+  recent_drops: RecentDrops = 2,      // A bag can be put back until this many more drops have come.
+  own_bags: OwnBags = 4,
+}
+
+// One store's tolerances. The scale may be out by `noise_grams` either way.
+pub data Policy {
+  accepts: List<Explanation>,
+  noise_grams: Grams = 5,
+  own_bag: OwnBag = OwnBag {},
+  limits: SearchLimits = SearchLimits {},
+}
+
+pub Policy is Json
