@@ -1,0 +1,13 @@
+// What a lane reports, in the order that it happened.
+import json { Json }
+import ./tolerances { heaviest, Name }
+
+// The whole weight on the scale, which is 0 when a session starts. An empty scale can drift below.
+pub type ScaleGrams = Int where -heaviest <= it <= heaviest
+
+pub data Scan { product: Name }
+pub data Reading { grams: ScaleGrams, settled: Bool }
+
+// At `pay`, the shopper has asked to pay, so everything should be in the bagging area.
+pub type Event = scan(Scan) | reading(Reading) | pay
+pub Event is Json { tag = :member("type") }

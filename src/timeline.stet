@@ -1,0 +1,72 @@
+// Turns a lane's events into the steps that an account has to explain.
+import ./events { Event, Reading }
+import ./tolerances { Policy, Product }
+
+// The products that a session scans, by code. One that has no stored range is left out.
+pub type Catalog = Map<Text, Product>
+
+// One scanned item, which is known by the position of its scan among the session's events.
+pub data Item { event: Size, code: Text, product: Product }
+
+pub data Rise { grams: Int }
+pub data Drop { grams: Int }
+
+pub type Happening = scan | unknown_scan | rise(Rise) | drop(Drop) | pay
+
+// `recent` has the items that were scanned just before this step, latest first. An item's position
+// there is called its age.
+pub data Step { event: Size, what: Happening, recent: List<Item> }
+
+pub type Timeline {
+  pub readonly steps: List<Step> = [],
+  pub readonly recent: List<Item> = [],  // As in a Step, but after the last one.
+  pub readonly is_settled: Bool = true,
+  level: Int = 0,  // The weight after the last rise or drop.
+  pending_pay: Size? = none,
+}
+
+pub fn of(events: [Event], policy: Policy, catalog: Catalog) -> Timeline {
+  var timeline = Timeline {}
+  for at, event in events {
+    match event {
+      :scan(scan) => timeline.scan(at, scan.product, policy, catalog)
+      :reading(reading) => timeline.weigh(at, reading, policy)
+      :pay => timeline.pending_pay = at
+    }
+
+    // The last item may still be landing when the shopper asks to pay.
+    if timeline.is_settled and timeline.pending_pay.take() is some(asked) {
+      timeline.add_step(asked, :pay)
+    }
+  }
+
+  timeline
+}
+
+fn Timeline.add_step(edit self, event: Size, take what: Happening) {
+  @steps.push(Step { event, what, recent: @recent })
+}
+
+fn Timeline.scan(edit self, event: Size, code: Str, policy: Policy, catalog: Catalog) {
+  @pending_pay = none
+  product = catalog.get(code) else return @add_step(event, :unknown_scan)
+  @add_step(event, :scan)
+  @recent.insert(0, Item { event, code, product })
+  @recent.truncate(policy.limits.recent_scans)
+}
+
+fn Timeline.weigh(edit self, event: Size, reading: Reading, policy: Policy) {
+  @is_settled = reading.settled
+  if not reading.settled { return }
+
+  // Noise leaves the level where it was, so that a slow creep adds up to a rise.
+  change = reading.grams - @level
+  if change.abs() <= policy.noise_grams { return }
+
+  @level = reading.grams
+  if change > 0 {
+    @add_step(event, :rise(Rise { grams: change }))
+  } else {
+    @add_step(event, :drop(Drop { grams: -change }))
+  }
+}
