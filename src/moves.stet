@@ -1,0 +1,135 @@
+// The rules of an account. An account has one move for each step, which says what the shopper did.
+// A move has to fit its step, and be possible after the moves before it.
+import ./timeline { Item, Rise, Step }
+import ./tolerances { Explanation, Policy }
+
+// A set of recent items, with a bit for each age.
+pub type Ages = u8
+
+pub fn includes(ages: Ages, age: Int) -> Bool { 0 <= age < 8 and (ages >> age) & 1 == 1 }
+
+pub data Addition { items: Ages }
+
+// `pass` is the move for a step that isn't a change in weight.
+pub type Move = pass | add(Addition)
+
+// All that later moves need to know about earlier ones. `unbagged` are off the scale.
+pub data Scene { unbagged: Ages = 0 }
+
+// What some things could weigh together.
+data Span { low: Int = 0, high: Int = 0 }
+
+fn Span.plus(self, low: Int, high: Int) -> Span { Span { low: @low + low, high: @high + high } }
+
+fn Span.allows(self, grams: Int, policy: Policy) -> Bool {
+  @low - policy.noise_grams <= grams <= @high + policy.noise_grams
+}
+
+fn Addition.span(self, recent: [Item]) -> Span {
+  var span = Span {}
+  for age, item in recent {
+    if includes(@items, age) {
+      span = span.plus(item.product.min_grams, item.product.max_grams)
+    }
+  }
+
+  span
+}
+
+// How many of these items the scale has to notice, which is those that aren't exempt.
+fn count_due(ages: Ages, recent: [Item]) -> Int {
+  var count = 0
+  for age, item in recent {
+    if includes(ages, age) and not item.product.exempt { count += 1 }
+  }
+
+  count
+}
+
+// Whether the shopper has nothing left to bag.
+pub fn Scene.is_complete(self, recent: [Item]) -> Bool { count_due(@unbagged, recent) == 0 }
+
+pub fn relies_on(step: Step, move: Move, explanation: Explanation) -> Bool {
+  match explanation {
+    :bagged_together => move is :add(addition) and count_due(addition.items, step.recent) > 1
+    :rebagged | :bag_lifted | :late_own_bag => false
+  }
+}
+
+// Whether the move matches the step's weight, within the store's limits, and relies only on
+// explanations that the store accepts.
+pub fn fits(policy: Policy, step: Step, move: Move) -> Bool {
+  is_match = match (step.what, move) {
+    (:scan | :pay, :pass) => true
+    (:rise(rise), :add(addition)) => addition_fits(policy, step.recent, rise, addition)
+    else => false
+  }
+
+  is_match
+    and Explanation.all.all(
+      needed => policy.accepts.has(needed) or not relies_on(step, move, needed)
+    )
+}
+
+fn addition_fits(policy: Policy, recent: [Item], rise: Rise, addition: Addition) -> Bool {
+  addition.items < all_ages(recent.size) + 1
+    and addition.span(recent).allows(rise.grams, policy)
+    and count_due(addition.items, recent) <= policy.limits.items_together
+}
+
+// The set of the `count` latest ages.
+fn all_ages(count: Int) -> Int { (1 << count) - 1 }
+
+// Every move that fits the step. Those with newer items come first. The search settles a tie from
+// the last move backward, so like items are bagged in the order of their scans.
+pub fn fitting(policy: Policy, step: Step) -> List<Move> {
+  var moves: List<Move> = [:pass]
+  if step.what is :rise(_) {
+    for items in 0..all_ages(step.recent.size) + 1 {
+      moves.push(:add(Addition { items: u8(items) }))
+    }
+  }
+
+  moves.filter(move => fits(policy, step, move))
+}
+
+// Returns the scene after a move that fits the step, or none if the move isn't possible here.
+pub fn Scene.after(self, policy: Policy, step: Step, move: Move) -> Scene? {
+  match move {
+    :pass => if step.what is :scan {
+      @after_scan(policy, step.recent)
+    } else if @is_complete(step.recent) {
+      self
+    } else {
+      none
+    }
+    :add(addition) => {
+      if addition.items & ~@unbagged != 0 { return none }
+      Scene { ..self, unbagged: @unbagged & ~addition.items }
+    }
+  }
+}
+
+// Every item gets older, and the oldest passes out of reach, so it can't be left to bag.
+fn Scene.after_scan(self, policy: Policy, recent: [Item]) -> Scene? {
+  staying = u8(all_ages(policy.limits.recent_scans - 1))
+  if count_due(@unbagged & ~staying, recent) > 0 { return none }
+  Scene { ..self, unbagged: ((@unbagged & staying) << 1) | 1 }
+}
+
+// More than all the grams by which a session's moves could be off, added up.
+const cost_of_explanation = 1 << 40
+
+// How poorly a move that fits matches its step. The best account has the fewest explanations, and
+// then the weights that are closest to the middles of their ranges.
+pub fn cost(step: Step, move: Move) -> Int {
+  half_grams_off = match (step.what, move) {
+    (:rise(rise), :add(addition)) => addition.span(step.recent).half_grams_from(rise.grams)
+    else => 0
+  }
+
+  Explanation.all.count(needed => relies_on(step, move, needed)) * cost_of_explanation
+    + half_grams_off
+}
+
+fn Span.half_grams_from(self, grams: Int) -> Int { (@low + @high - 2 * grams).abs() }
