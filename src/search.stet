@@ -17,11 +17,13 @@ pub data Found { moves: List<Move>, scene: Scene }
 pub fn best_account(policy: Policy, steps: [Step], recent: [Item]) -> Found {
   layers = explore(policy, steps)
   explained = layers.size - 1
-  scene = best_scene(
-    layers[explained],
-    if explained < steps.size { steps[explained].recent } else { recent },
-  )
+  scene = best_scene(layers[explained], recent_after(steps, explained, recent))
   Found { moves: trace_back(layers, scene), scene }
+}
+
+// The items that are recent after the first `count` steps.
+pub fn recent_after(steps: [Step], count: Size, at_end: [Item]) -> [Item] {
+  if count < steps.size { steps[count].recent } else { at_end }
 }
 
 // Returns the scenes at the start and after each step, stopping at a step that nothing explains.

@@ -13,6 +13,15 @@ pub data Drop { grams: Int }
 
 pub type Happening = scan | unknown_scan | rise(Rise) | drop(Drop) | pay
 
+// How far the weight went up, if this is a change in weight.
+pub fn Happening.change(self) -> Int? {
+  match self {
+    :rise(rise) => rise.grams
+    :drop(drop) => -drop.grams
+    :scan | :unknown_scan | :pay => none
+  }
+}
+
 // `recent` has the items that were scanned just before this step, latest first. An item's position
 // there is called its age.
 pub data Step { event: Size, what: Happening, recent: List<Item> }

@@ -1,0 +1,57 @@
+// An account as people read it, with an entry for each change in weight.
+import json { Json }
+import ./moves { Ages, Move }
+import ./timeline { Item, Step }
+import ./tolerances { Explanation }
+
+// `event` is the position of the item's scan in the session.
+pub data Scanned { event: Size, product: Text }
+pub Scanned is Json
+
+// `grams` is negative for a drop. `event` is the position of the reading that showed the change.
+pub data Entry {
+  event: Size,
+  grams: Int,
+  items: List<Scanned> = [],
+  explanations: List<Explanation>,
+}
+
+pub Entry is Json
+
+// `account` has a move for each of the first steps.
+pub fn entries(steps: [Step], account: [Move]) -> List<Entry> {
+  var listed = List<Entry>()
+  for at, move in account {
+    if steps[at].what.change() is some(grams) { listed.push(entry(steps[at], move, grams)) }
+  }
+
+  listed
+}
+
+fn entry(step: Step, move: Move, grams: Int) -> Entry {
+  explanations = Explanation.all.filter(each => moves.relies_on(step, move, each))
+  plain = Entry { event: step.event, grams, explanations }
+  match move {
+    :pass => plain
+    :add(addition) => Entry { ..plain, items: named(select(addition.items, step.recent)) }
+  }
+}
+
+// The items that the shopper still has to bag.
+pub fn left_to_bag(unbagged: Ages, recent: [Item]) -> List<Scanned> {
+  named(select(unbagged, recent).filter(item => not item.product.exempt))
+}
+
+// Returns the items of these ages, in the order of their scans.
+fn select(ages: Ages, recent: [Item]) -> List<Item> {
+  var items = List<Item>()
+  for age, item in reverse recent {
+    if moves.includes(ages, age) { items.push(item) }
+  }
+
+  items
+}
+
+fn named(items: [Item]) -> List<Scanned> {
+  items.map(item => Scanned { event: item.event, product: item.code })
+}

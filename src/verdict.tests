@@ -1,0 +1,67 @@
+import ./shop { catalog, session }
+import ./tolerances { Explanation, SearchLimits }
+
+const strict = Policy { accepts: [] }
+const lenient = Policy { accepts: Explanation.all }
+
+fn verdict_on(words: Str, policy: Policy) -> Verdict { judge(session(words), policy, catalog) }
+
+// Returns "continue", or the decision and its reason.
+fn told(words: Str, policy: Policy) -> Text {
+  verdict = verdict_on(words, policy)
+  reason = verdict.reason else return json.encode(verdict.decision).trim_chars("\"")
+  "{verdict.decision.name} {reason.name}"
+}
+
+test "a shopper who bags what they scan continues" {
+  expect told("", strict) == "continue"
+  expect told("milk ~600 1040 bread 1740 pay", strict) == "continue"
+}
+
+test "a range holds to the gram, with the scale's noise on each side" {
+  expect told("milk {each(1015, 1065)}", strict) == "continue"
+  expect told("milk {each(1014, 1066)}", strict) == "call_attendant unexplained_addition"
+}
+
+test "an item that isn't bagged waits, until the shopper pays or scans on too far" {
+  two_scans = Policy { ..strict, limits: SearchLimits { recent_scans: 2 } }
+  expect told("milk bread 700", two_scans) == "wait item_not_bagged"
+  expect told("milk bread 700 pay", two_scans) == "call_attendant item_not_bagged"
+  expect told("milk bread 700 beans", two_scans) == "call_attendant item_not_bagged"
+  expect verdict_on("milk bread 700 beans", two_scans).left_to_bag
+    == [Scanned { event: 0, product: "milk" }]
+}
+
+test "an exempt item needn't register, but only explains its own weight, once" {
+  expect told("card pay", strict) == "continue"
+  expect told("card 10 pay", strict) == "continue"
+  expect told("card milk 1075", strict) == "continue"
+  expect told("card 500", strict) == "call_attendant unexplained_addition"
+  expect told("card 10 20", strict) == "call_attendant unexplained_addition"
+}
+
+test "items are bagged together up to the store's limit" {
+  expect told("milk bread beans 2230", lenient) == "continue"
+  expect told("milk bread beans soup 2740", lenient) == "call_attendant unexplained_addition"
+}
+
+test "an unsettled reading never brings a call" {
+  expect told("milk ~9000", strict) == "wait scale_unsettled"
+  expect told("milk ~9000 1040", strict) == "continue"
+  expect told("milk ~900 pay", strict) == "wait scale_unsettled"
+  expect told("milk 9000 ~9000", strict) == "wait scale_unsettled"
+}
+
+test "a removal or a product with no range brings a call" {
+  expect told("milk 1040 0", strict) == "call_attendant unexplained_removal"
+  expect told("caviar", lenient) == "call_attendant unknown_product"
+}
+
+test "a call comes with the best account up to what's unexplained" {
+  verdict = verdict_on("milk bread 1740 beans 4000", lenient)
+  items = [Scanned { event: 0, product: "milk" }, Scanned { event: 1, product: "bread" }]
+  expect verdict.account
+    == [Entry { event: 2, grams: 1740, items, explanations: [:bagged_together] }]
+  expect verdict.left_to_bag == [Scanned { event: 3, product: "beans" }]
+  expect verdict.unexplained == Unexplained { event: 4, grams: 2260 }
+}
