@@ -34,6 +34,7 @@ fn entry(step: Step, move: Move, grams: Int) -> Entry {
   match move {
     :pass => plain
     :add(addition) => Entry { ..plain, items: named(select(addition.items, step.recent)) }
+    :take_out(item) => Entry { ..plain, items: named(select(item, step.recent)) }
   }
 }
 

@@ -10,8 +10,9 @@ pub fn includes(ages: Ages, age: Int) -> Bool { 0 <= age < 8 and (ages >> age) &
 
 pub data Addition { items: Ages }
 
-// `pass` is the move for a step that isn't a change in weight.
-pub type Move = pass | add(Addition)
+// `pass` is the move for a step that isn't a change in weight. An item that's taken out has to be
+// bagged again.
+pub type Move = pass | add(Addition) | take_out(Ages)
 
 // All that later moves need to know about earlier ones. `unbagged` are off the scale.
 pub data Scene { unbagged: Ages = 0 }
@@ -25,10 +26,10 @@ fn Span.allows(self, grams: Int, policy: Policy) -> Bool {
   @low - policy.noise_grams <= grams <= @high + policy.noise_grams
 }
 
-fn Addition.span(self, recent: [Item]) -> Span {
+fn span_of(ages: Ages, recent: [Item]) -> Span {
   var span = Span {}
   for age, item in recent {
-    if includes(@items, age) {
+    if includes(ages, age) {
       span = span.plus(item.product.min_grams, item.product.max_grams)
     }
   }
@@ -52,7 +53,8 @@ pub fn Scene.is_complete(self, recent: [Item]) -> Bool { count_due(@unbagged, re
 pub fn relies_on(step: Step, move: Move, explanation: Explanation) -> Bool {
   match explanation {
     :bagged_together => move is :add(addition) and count_due(addition.items, step.recent) > 1
-    :rebagged | :bag_lifted | :late_own_bag => false
+    :rebagged => move is :take_out(_)
+    :bag_lifted | :late_own_bag => false
   }
 }
 
@@ -62,6 +64,8 @@ pub fn fits(policy: Policy, step: Step, move: Move) -> Bool {
   is_match = match (step.what, move) {
     (:scan | :pay, :pass) => true
     (:rise(rise), :add(addition)) => addition_fits(policy, step.recent, rise, addition)
+    (:drop(drop), :take_out(item)) =>
+      is_one_of(item, step.recent) and span_of(item, step.recent).allows(drop.grams, policy)
     else => false
   }
 
@@ -72,9 +76,13 @@ pub fn fits(policy: Policy, step: Step, move: Move) -> Bool {
 }
 
 fn addition_fits(policy: Policy, recent: [Item], rise: Rise, addition: Addition) -> Bool {
-  addition.items < all_ages(recent.size) + 1
-    and addition.span(recent).allows(rise.grams, policy)
+  addition.items <= all_ages(recent.size)
+    and span_of(addition.items, recent).allows(rise.grams, policy)
     and count_due(addition.items, recent) <= policy.limits.items_together
+}
+
+fn is_one_of(ages: Ages, recent: [Item]) -> Bool {
+  ages.count_ones() == 1 and ages <= all_ages(recent.size)
 }
 
 // The set of the `count` latest ages.
@@ -84,10 +92,9 @@ fn all_ages(count: Int) -> Int { (1 << count) - 1 }
 // the last move backward, so like items are bagged in the order of their scans.
 pub fn fitting(policy: Policy, step: Step) -> List<Move> {
   var moves: List<Move> = [:pass]
-  if step.what is :rise(_) {
-    for items in 0..all_ages(step.recent.size) + 1 {
-      moves.push(:add(Addition { items: u8(items) }))
-    }
+  for items in 0..all_ages(step.recent.size) + 1 {
+    if step.what is :rise(_) { moves.push(:add(Addition { items: u8(items) })) }
+    if step.what is :drop(_) { moves.push(:take_out(u8(items))) }
   }
 
   moves.filter(move => fits(policy, step, move))
@@ -107,6 +114,10 @@ pub fn Scene.after(self, policy: Policy, step: Step, move: Move) -> Scene? {
       if addition.items & ~@unbagged != 0 { return none }
       Scene { ..self, unbagged: @unbagged & ~addition.items }
     }
+    :take_out(item) => {
+      if item & @unbagged != 0 { return none }
+      Scene { ..self, unbagged: @unbagged | item }
+    }
   }
 }
 
@@ -124,7 +135,9 @@ const cost_of_explanation = 1 << 40
 // then the weights that are closest to the middles of their ranges.
 pub fn cost(step: Step, move: Move) -> Int {
   half_grams_off = match (step.what, move) {
-    (:rise(rise), :add(addition)) => addition.span(step.recent).half_grams_from(rise.grams)
+    (:rise(rise), :add(addition)) =>
+      span_of(addition.items, step.recent).half_grams_from(rise.grams)
+    (:drop(drop), :take_out(item)) => span_of(item, step.recent).half_grams_from(drop.grams)
     else => 0
   }
 

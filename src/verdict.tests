@@ -65,3 +65,22 @@ test "a call comes with the best account up to what's unexplained" {
   expect verdict.left_to_bag == [Scanned { event: 3, product: "beans" }]
   expect verdict.unexplained == Unexplained { event: 4, grams: 2260 }
 }
+
+const rebagging = Policy { accepts: [:rebagged] }
+
+test "an item explains a second addition only if it was taken out in between" {
+  expect told("milk 1040 0", rebagging) == "wait item_not_bagged"
+  expect told("milk 1040 0 1040 pay", rebagging) == "continue"
+  expect told("milk 1040 0 1040 2080", rebagging) == "call_attendant unexplained_addition"
+  expect told("milk 1040 2080", lenient) == "call_attendant unexplained_addition"
+
+  account = verdict_on("milk 1040 0 1040", lenient).account
+  expect account.all(entry => entry.items == [Scanned { event: 0, product: "milk" }])
+  expect account.map(entry => entry.grams) == [1040, -1040, 1040]
+  expect account[1].explanations == [:rebagged]
+}
+
+test "only an item that's on the scale can be taken out, and one at a time" {
+  expect told("milk bread 1040 340", rebagging) == "call_attendant unexplained_removal"
+  expect told("milk 1040 bread 1740 0", rebagging) == "call_attendant unexplained_removal"
+}
