@@ -13,6 +13,7 @@ pub data Entry {
   event: Size,
   grams: Int,
   items: List<Scanned> = [],
+  own_bag: Bool = false,
   explanations: List<Explanation>,
 }
 
@@ -33,7 +34,11 @@ fn entry(step: Step, move: Move, grams: Int) -> Entry {
   plain = Entry { event: step.event, grams, explanations }
   match move {
     :pass => plain
-    :add(addition) => Entry { ..plain, items: named(select(addition.items, step.recent)) }
+    :add(addition) => Entry {
+      ..plain,
+      items: named(select(addition.items, step.recent)),
+      own_bag: addition.has_own_bag,
+    }
     :take_out(item) => Entry { ..plain, items: named(select(item, step.recent)) }
   }
 }

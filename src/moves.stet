@@ -8,14 +8,14 @@ pub type Ages = u8
 
 pub fn includes(ages: Ages, age: Int) -> Bool { 0 <= age < 8 and (ages >> age) & 1 == 1 }
 
-pub data Addition { items: Ages }
+pub data Addition { items: Ages, has_own_bag: Bool }
 
 // `pass` is the move for a step that isn't a change in weight. An item that's taken out has to be
 // bagged again.
 pub type Move = pass | add(Addition) | take_out(Ages)
 
 // All that later moves need to know about earlier ones. `unbagged` are off the scale.
-pub data Scene { unbagged: Ages = 0 }
+pub data Scene { unbagged: Ages = 0, own_bags: u8 = 0 }
 
 // What some things could weigh together.
 data Span { low: Int = 0, high: Int = 0 }
@@ -37,6 +37,15 @@ fn span_of(ages: Ages, recent: [Item]) -> Span {
   span
 }
 
+fn Addition.span(self, policy: Policy, recent: [Item]) -> Span {
+  span = span_of(@items, recent)
+  if @has_own_bag {
+    span.plus(policy.own_bag.min_grams, policy.own_bag.max_grams)
+  } else {
+    span
+  }
+}
+
 // How many of these items the scale has to notice, which is those that aren't exempt.
 fn count_due(ages: Ages, recent: [Item]) -> Int {
   var count = 0
@@ -54,7 +63,10 @@ pub fn relies_on(step: Step, move: Move, explanation: Explanation) -> Bool {
   match explanation {
     :bagged_together => move is :add(addition) and count_due(addition.items, step.recent) > 1
     :rebagged => move is :take_out(_)
-    :bag_lifted | :late_own_bag => false
+    :bag_lifted => false
+    :late_own_bag => (step.what, move) is (:rise(rise), :add(addition))
+      and addition.has_own_bag
+      and rise.has_scanned
   }
 }
 
@@ -77,7 +89,7 @@ pub fn fits(policy: Policy, step: Step, move: Move) -> Bool {
 
 fn addition_fits(policy: Policy, recent: [Item], rise: Rise, addition: Addition) -> Bool {
   addition.items <= all_ages(recent.size)
-    and span_of(addition.items, recent).allows(rise.grams, policy)
+    and addition.span(policy, recent).allows(rise.grams, policy)
     and count_due(addition.items, recent) <= policy.limits.items_together
 }
 
@@ -93,7 +105,12 @@ fn all_ages(count: Int) -> Int { (1 << count) - 1 }
 pub fn fitting(policy: Policy, step: Step) -> List<Move> {
   var moves: List<Move> = [:pass]
   for items in 0..all_ages(step.recent.size) + 1 {
-    if step.what is :rise(_) { moves.push(:add(Addition { items: u8(items) })) }
+    if step.what is :rise(_) {
+      for has_own_bag in [false, true] {
+        moves.push(:add(Addition { items: u8(items), has_own_bag }))
+      }
+    }
+
     if step.what is :drop(_) { moves.push(:take_out(u8(items))) }
   }
 
@@ -112,7 +129,11 @@ pub fn Scene.after(self, policy: Policy, step: Step, move: Move) -> Scene? {
     }
     :add(addition) => {
       if addition.items & ~@unbagged != 0 { return none }
-      Scene { ..self, unbagged: @unbagged & ~addition.items }
+      if addition.has_own_bag and @own_bags >= policy.limits.own_bags { return none }
+      Scene {
+        unbagged: @unbagged & ~addition.items,
+        own_bags: if addition.has_own_bag { @own_bags + 1 } else { @own_bags },
+      }
     }
     :take_out(item) => {
       if item & @unbagged != 0 { return none }
@@ -133,10 +154,9 @@ const cost_of_explanation = 1 << 40
 
 // How poorly a move that fits matches its step. The best account has the fewest explanations, and
 // then the weights that are closest to the middles of their ranges.
-pub fn cost(step: Step, move: Move) -> Int {
+pub fn cost(policy: Policy, step: Step, move: Move) -> Int {
   half_grams_off = match (step.what, move) {
-    (:rise(rise), :add(addition)) =>
-      span_of(addition.items, step.recent).half_grams_from(rise.grams)
+    (:rise(rise), :add(addition)) => addition.span(policy, step.recent).half_grams_from(rise.grams)
     (:drop(drop), :take_out(item)) => span_of(item, step.recent).half_grams_from(drop.grams)
     else => 0
   }

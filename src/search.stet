@@ -43,7 +43,7 @@ fn explore(policy: Policy, steps: [Step]) -> List<Layer> {
 fn advance(policy: Policy, step: Step, layer: Layer) -> Layer {
   var next = Layer()
   for move in moves.fitting(policy, step) {
-    move_cost = moves.cost(step, move)
+    move_cost = moves.cost(policy, step, move)
     for from, link in layer {
       to = from.after(policy, step, move) else continue
       cost = link.cost + move_cost

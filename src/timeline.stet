@@ -8,7 +8,8 @@ pub type Catalog = Map<Text, Product>
 // One scanned item, which is known by the position of its scan among the session's events.
 pub data Item { event: Size, code: Text, product: Product }
 
-pub data Rise { grams: Int }
+// A bag of the shopper's own would be late here if the scanning has begun.
+pub data Rise { grams: Int, has_scanned: Bool }
 pub data Drop { grams: Int }
 
 pub type Happening = scan | unknown_scan | rise(Rise) | drop(Drop) | pay
@@ -74,7 +75,7 @@ fn Timeline.weigh(edit self, event: Size, reading: Reading, policy: Policy) {
 
   @level = reading.grams
   if change > 0 {
-    @add_step(event, :rise(Rise { grams: change }))
+    @add_step(event, :rise(Rise { grams: change, has_scanned: not @recent.is_empty() }))
   } else {
     @add_step(event, :drop(Drop { grams: -change }))
   }

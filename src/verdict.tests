@@ -84,3 +84,28 @@ test "only an item that's on the scale can be taken out, and one at a time" {
   expect told("milk bread 1040 340", rebagging) == "call_attendant unexplained_removal"
   expect told("milk 1040 bread 1740 0", rebagging) == "call_attendant unexplained_removal"
 }
+
+const late_bags = Policy { accepts: [:late_own_bag], limits: SearchLimits { own_bags: 2 } }
+
+test "an own bag is fine before the first scan, and afterward only where that's accepted" {
+  expect told("80 milk 1120", strict) == "continue"
+  expect told("milk 1040 1120", strict) == "call_attendant unexplained_addition"
+  expect told("milk 1040 1120", late_bags) == "continue"
+}
+
+test "an own bag may come with an item in it" {
+  [entry] = verdict_on("milk 1140", late_bags).account else panic("there's one change")
+  expect entry.own_bag and entry.items.size == 1 and entry.explanations == [:late_own_bag]
+}
+
+test "own bags are limited in weight and in number" {
+  expect told("500", late_bags) == "call_attendant unexplained_addition"
+  expect told("milk 1040 1195", late_bags) == "continue"
+  expect told("milk 1040 1196", late_bags) == "call_attendant unexplained_addition"
+  expect told("80 milk 1120 1200", late_bags) == "continue"
+  expect told("80 milk 1120 1200 1280", late_bags) == "call_attendant unexplained_addition"
+}
+
+test "the best account doesn't use an explanation that it can do without" {
+  expect verdict_on("milk 1065", lenient).account[0].explanations.is_empty()
+}
