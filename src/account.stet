@@ -8,12 +8,14 @@ import ./tolerances { Explanation }
 pub data Scanned { event: Size, product: Text }
 pub Scanned is Json
 
-// `grams` is negative for a drop. `event` is the position of the reading that showed the change.
+// `grams` is negative for a drop. `event` is the position of the reading that showed the change,
+// and `put_back` has the events at which the bags that return were lifted.
 pub data Entry {
   event: Size,
   grams: Int,
   items: List<Scanned> = [],
   own_bag: Bool = false,
+  put_back: List<Size> = [],
   explanations: List<Explanation>,
 }
 
@@ -32,14 +34,15 @@ pub fn entries(steps: [Step], account: [Move]) -> List<Entry> {
 fn entry(step: Step, move: Move, grams: Int) -> Entry {
   explanations = Explanation.all.filter(each => moves.relies_on(step, move, each))
   plain = Entry { event: step.event, grams, explanations }
-  match move {
-    :pass => plain
-    :add(addition) => Entry {
+  match (step.what, move) {
+    (:rise(rise), :add(addition)) => Entry {
       ..plain,
       items: named(select(addition.items, step.recent)),
       own_bag: addition.has_own_bag,
+      put_back: select(addition.put_back, rise.drops).map(drop => drop.event),
     }
-    :take_out(item) => Entry { ..plain, items: named(select(item, step.recent)) }
+    (_, :take_out(item)) => Entry { ..plain, items: named(select(item, step.recent)) }
+    else => plain
   }
 }
 
@@ -48,14 +51,14 @@ pub fn left_to_bag(unbagged: Ages, recent: [Item]) -> List<Scanned> {
   named(select(unbagged, recent).filter(item => not item.product.exempt))
 }
 
-// Returns the items of these ages, in the order of their scans.
-fn select(ages: Ages, recent: [Item]) -> List<Item> {
-  var items = List<Item>()
-  for age, item in reverse recent {
-    if moves.includes(ages, age) { items.push(item) }
+// Returns those of these ages, oldest first.
+fn select<T: Copy>(ages: Ages, recent: [T]) -> List<T> {
+  var selected = List<T>()
+  for age, each in reverse recent {
+    if moves.includes(ages, age) { selected.push(each) }
   }
 
-  items
+  selected
 }
 
 fn named(items: [Item]) -> List<Scanned> {

@@ -1,29 +1,27 @@
 // The rules of an account. An account has one move for each step, which says what the shopper did.
 // A move has to fit its step, and be possible after the moves before it.
-import ./timeline { Item, Rise, Step }
+import ./timeline { Drop, Item, Rise, Step }
 import ./tolerances { Explanation, Policy }
+import ./weights { Span }
 
-// A set of recent items, with a bit for each age.
+// A set of recent items or recent drops, with a bit for each age.
 pub type Ages = u8
 
 pub fn includes(ages: Ages, age: Int) -> Bool { 0 <= age < 8 and (ages >> age) & 1 == 1 }
 
-pub data Addition { items: Ages, has_own_bag: Bool }
+// `put_back` are the drops whose lifted bags return.
+pub data Addition { items: Ages, has_own_bag: Bool, put_back: Ages }
 
 // `pass` is the move for a step that isn't a change in weight. An item that's taken out has to be
-// bagged again.
-pub type Move = pass | add(Addition) | take_out(Ages)
+// bagged again. A lifted bag may stay out, and is known only by its weight, so it comes back whole.
+pub type Move = pass | add(Addition) | take_out(Ages) | lift_bag
 
-// All that later moves need to know about earlier ones. `unbagged` are off the scale.
-pub data Scene { unbagged: Ages = 0, own_bags: u8 = 0 }
+// All that later moves need to know about earlier ones. `unbagged` are the items that are off the
+// scale, and `lifted` are the drops whose bags are still out.
+pub data Scene { unbagged: Ages = 0, lifted: Ages = 0, own_bags: u8 = 0 }
 
-// What some things could weigh together.
-data Span { low: Int = 0, high: Int = 0 }
-
-fn Span.plus(self, low: Int, high: Int) -> Span { Span { low: @low + low, high: @high + high } }
-
-fn Span.allows(self, grams: Int, policy: Policy) -> Bool {
-  @low - policy.noise_grams <= grams <= @high + policy.noise_grams
+fn is_within(span: Span, grams: Int, policy: Policy) -> Bool {
+  span.low - policy.noise_grams <= grams <= span.high + policy.noise_grams
 }
 
 fn span_of(ages: Ages, recent: [Item]) -> Span {
@@ -37,8 +35,12 @@ fn span_of(ages: Ages, recent: [Item]) -> Span {
   span
 }
 
-fn Addition.span(self, policy: Policy, recent: [Item]) -> Span {
-  span = span_of(@items, recent)
+fn Addition.span(self, policy: Policy, recent: [Item], rise: Rise) -> Span {
+  var span = span_of(@items, recent)
+  for age, drop in rise.drops {
+    if includes(@put_back, age) { span = span.plus(drop.grams, drop.grams) }
+  }
+
   if @has_own_bag {
     span.plus(policy.own_bag.min_grams, policy.own_bag.max_grams)
   } else {
@@ -63,7 +65,7 @@ pub fn relies_on(step: Step, move: Move, explanation: Explanation) -> Bool {
   match explanation {
     :bagged_together => move is :add(addition) and count_due(addition.items, step.recent) > 1
     :rebagged => move is :take_out(_)
-    :bag_lifted => false
+    :bag_lifted => move is :lift_bag or (move is :add(addition) and addition.put_back != 0)
     :late_own_bag => (step.what, move) is (:rise(rise), :add(addition))
       and addition.has_own_bag
       and rise.has_scanned
@@ -77,7 +79,8 @@ pub fn fits(policy: Policy, step: Step, move: Move) -> Bool {
     (:scan | :pay, :pass) => true
     (:rise(rise), :add(addition)) => addition_fits(policy, step.recent, rise, addition)
     (:drop(drop), :take_out(item)) =>
-      is_one_of(item, step.recent) and span_of(item, step.recent).allows(drop.grams, policy)
+      is_one_of(item, step.recent) and is_within(span_of(item, step.recent), drop.grams, policy)
+    (:drop(_), :lift_bag) => true
     else => false
   }
 
@@ -89,7 +92,8 @@ pub fn fits(policy: Policy, step: Step, move: Move) -> Bool {
 
 fn addition_fits(policy: Policy, recent: [Item], rise: Rise, addition: Addition) -> Bool {
   addition.items <= all_ages(recent.size)
-    and addition.span(policy, recent).allows(rise.grams, policy)
+    and addition.put_back <= all_ages(rise.drops.size)
+    and is_within(addition.span(policy, recent, rise), rise.grams, policy)
     and count_due(addition.items, recent) <= policy.limits.items_together
 }
 
@@ -103,11 +107,13 @@ fn all_ages(count: Int) -> Int { (1 << count) - 1 }
 // Every move that fits the step. Those with newer items come first. The search settles a tie from
 // the last move backward, so like items are bagged in the order of their scans.
 pub fn fitting(policy: Policy, step: Step) -> List<Move> {
-  var moves: List<Move> = [:pass]
+  var moves: List<Move> = [:pass, :lift_bag]
   for items in 0..all_ages(step.recent.size) + 1 {
-    if step.what is :rise(_) {
-      for has_own_bag in [false, true] {
-        moves.push(:add(Addition { items: u8(items), has_own_bag }))
+    if step.what is :rise(rise) {
+      for put_back in 0..all_ages(rise.drops.size) + 1 {
+        bagged = Addition { items: u8(items), has_own_bag: false, put_back: u8(put_back) }
+        moves.push(:add(bagged))
+        moves.push(:add(Addition { ..bagged, has_own_bag: true }))
       }
     }
 
@@ -119,27 +125,43 @@ pub fn fitting(policy: Policy, step: Step) -> List<Move> {
 
 // Returns the scene after a move that fits the step, or none if the move isn't possible here.
 pub fn Scene.after(self, policy: Policy, step: Step, move: Move) -> Scene? {
-  match move {
-    :pass => if step.what is :scan {
-      @after_scan(policy, step.recent)
-    } else if @is_complete(step.recent) {
-      self
-    } else {
-      none
+  match (step.what, move) {
+    (:scan, :pass) => @after_scan(policy, step.recent)
+    (:pay, :pass) if @is_complete(step.recent) => self
+    (:rise(_), :add(addition)) => @after_addition(policy, addition)
+    (:drop(drop), :take_out(item)) if @adds_up(drop) and item & @unbagged == 0 => Scene {
+      ..self,
+      unbagged: @unbagged | item,
+      lifted: @lifted_after_drop(policy, 0),
     }
-    :add(addition) => {
-      if addition.items & ~@unbagged != 0 { return none }
-      if addition.has_own_bag and @own_bags >= policy.limits.own_bags { return none }
-      Scene {
-        unbagged: @unbagged & ~addition.items,
-        own_bags: if addition.has_own_bag { @own_bags + 1 } else { @own_bags },
-      }
+    (:drop(drop), :lift_bag) if @adds_up(drop) => Scene {
+      ..self,
+      lifted: @lifted_after_drop(policy, 1),
     }
-    :take_out(item) => {
-      if item & @unbagged != 0 { return none }
-      Scene { ..self, unbagged: @unbagged | item }
-    }
+    else => none
   }
+}
+
+// Taking out an item has to add up too, or it could be one that has already left in a bag.
+fn Scene.adds_up(self, drop: Drop) -> Bool {
+  drop.own_bags_needed is some(needed) and needed <= @own_bags
+}
+
+// Only what's off the scale can be added to it.
+fn Scene.after_addition(self, policy: Policy, addition: Addition) -> Scene? {
+  if addition.items & ~@unbagged != 0 or addition.put_back & ~@lifted != 0 { return none }
+  if addition.has_own_bag and @own_bags >= policy.limits.own_bags { return none }
+  Scene {
+    unbagged: @unbagged & ~addition.items,
+    lifted: @lifted & ~addition.put_back,
+    own_bags: if addition.has_own_bag { @own_bags + 1 } else { @own_bags },
+  }
+}
+
+// Every drop gets older, and the oldest one's bag stays out for good. `latest` is the new one's
+// bit.
+fn Scene.lifted_after_drop(self, policy: Policy, latest: Ages) -> Ages {
+  ((@lifted <<% 1) | latest) & u8(all_ages(policy.limits.recent_drops))
 }
 
 // Every item gets older, and the oldest passes out of reach, so it can't be left to bag.
@@ -156,8 +178,9 @@ const cost_of_explanation = 1 << 40
 // then the weights that are closest to the middles of their ranges.
 pub fn cost(policy: Policy, step: Step, move: Move) -> Int {
   half_grams_off = match (step.what, move) {
-    (:rise(rise), :add(addition)) => addition.span(policy, step.recent).half_grams_from(rise.grams)
-    (:drop(drop), :take_out(item)) => span_of(item, step.recent).half_grams_from(drop.grams)
+    (:rise(rise), :add(addition)) =>
+      half_grams_from_middle(addition.span(policy, step.recent, rise), rise.grams)
+    (:drop(drop), :take_out(item)) => half_grams_from_middle(span_of(item, step.recent), drop.grams)
     else => 0
   }
 
@@ -165,4 +188,6 @@ pub fn cost(policy: Policy, step: Step, move: Move) -> Int {
     + half_grams_off
 }
 
-fn Span.half_grams_from(self, grams: Int) -> Int { (@low + @high - 2 * grams).abs() }
+fn half_grams_from_middle(span: Span, grams: Int) -> Int {
+  (span.low + span.high - 2 * grams).abs()
+}

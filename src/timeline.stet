@@ -1,6 +1,7 @@
 // Turns a lane's events into the steps that an account has to explain.
 import ./events { Event, Reading }
 import ./tolerances { Policy, Product }
+import ./weights { Span, Weights }
 
 // The products that a session scans, by code. One that has no stored range is left out.
 pub type Catalog = Map<Text, Product>
@@ -8,9 +9,14 @@ pub type Catalog = Map<Text, Product>
 // One scanned item, which is known by the position of its scan among the session's events.
 pub data Item { event: Size, code: Text, product: Product }
 
-// A bag of the shopper's own would be late here if the scanning has begun.
-pub data Rise { grams: Int, has_scanned: Bool }
-pub data Drop { grams: Int }
+// A bag of the shopper's own would be late here if the scanning has begun. `drops` are the recent
+// ones, latest first, which this may be undoing.
+pub data Rise { grams: Int, has_scanned: Bool, drops: List<EarlierDrop> }
+pub data EarlierDrop { event: Size, grams: Int }
+
+// Both what was taken off the scale and what's left on it are made up of scanned items and own
+// bags. `own_bags_needed` is the fewest own bags for which that adds up, or none if it can't.
+pub data Drop { grams: Int, own_bags_needed: Int? }
 
 pub type Happening = scan | unknown_scan | rise(Rise) | drop(Drop) | pay
 
@@ -33,6 +39,8 @@ pub type Timeline {
   pub readonly is_settled: Bool = true,
   level: Int = 0,  // The weight after the last rise or drop.
   pending_pay: Size? = none,
+  drops: List<EarlierDrop> = [],
+  goods: Weights = Weights(),  // of everything that has been scanned
 }
 
 pub fn of(events: [Event], policy: Policy, catalog: Catalog) -> Timeline {
@@ -63,6 +71,7 @@ fn Timeline.scan(edit self, event: Size, code: Str, policy: Policy, catalog: Cat
   @add_step(event, :scan)
   @recent.insert(0, Item { event, code, product })
   @recent.truncate(policy.limits.recent_scans)
+  @goods.include(as_weighed(product.min_grams, product.max_grams, policy))
 }
 
 fn Timeline.weigh(edit self, event: Size, reading: Reading, policy: Policy) {
@@ -75,8 +84,40 @@ fn Timeline.weigh(edit self, event: Size, reading: Reading, policy: Policy) {
 
   @level = reading.grams
   if change > 0 {
-    @add_step(event, :rise(Rise { grams: change, has_scanned: not @recent.is_empty() }))
+    @add_step(event, :rise(Rise {
+      grams: change,
+      has_scanned: not @recent.is_empty(),
+      drops: @drops,
+    }))
   } else {
-    @add_step(event, :drop(Drop { grams: -change }))
+    @add_step(event, :drop(Drop {
+      grams: -change,
+      own_bags_needed: @own_bags_to_lift(-change, policy),
+    }))
+
+    @drops.insert(0, EarlierDrop { event, grams: -change })
+    @drops.truncate(policy.limits.recent_drops)
   }
+}
+
+fn Timeline.own_bags_to_lift(self, grams: Int, policy: Policy) -> Int? {
+  lifted = try @own_bags_in(grams, policy)
+  left = try @own_bags_in(@level, policy)
+  lifted + left
+}
+
+// The fewest own bags that make up this weight, along with any of the scanned items.
+fn Timeline.own_bags_in(self, grams: Int, policy: Policy) -> Int? {
+  bag = as_weighed(policy.own_bag.min_grams, policy.own_bag.max_grams, policy)
+  whole = as_weighed(grams, grams, policy)
+  for count in 0..=policy.limits.own_bags {
+    if @goods.meets(whole.plus(-count * bag.high, -count * bag.low)) { return count }
+  }
+
+  none
+}
+
+// What the scale may show for a thing that weighs this much.
+fn as_weighed(low: Int, high: Int, policy: Policy) -> Span {
+  Span { low, high }.plus(-policy.noise_grams, policy.noise_grams)
 }

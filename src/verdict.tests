@@ -109,3 +109,43 @@ test "own bags are limited in weight and in number" {
 test "the best account doesn't use an explanation that it can do without" {
   expect verdict_on("milk 1065", lenient).account[0].explanations.is_empty()
 }
+
+const lifting = Policy { accepts: [:bag_lifted] }
+const three_bagged = "milk 1040 bread 1740 beans 2230"
+
+test "a lifted bag may hold any of the items, and may stay out" {
+  expect told("{three_bagged} {each(0, 490, 700, 1040, 1530)} pay", lifting) == "continue"
+  expect told("{three_bagged} 700", rebagging) == "call_attendant unexplained_removal"
+}
+
+test "a lifted bag comes back whole, and only once" {
+  expect told("{three_bagged} 700 2230", lifting) == "continue"
+  expect told("{three_bagged} 700 1740", lifting) == "call_attendant unexplained_addition"
+  expect told("{three_bagged} 700 2230 3760", lifting) == "call_attendant unexplained_addition"
+}
+
+test "a lifted bag may come back with a new item in it" {
+  back = verdict_on("{three_bagged} 700 soup 2740", lifting).account[4]
+  expect back.put_back == [6] and back.items == [Scanned { event: 7, product: "soup" }]
+  expect back.explanations == [:bag_lifted]
+}
+
+test "only the latest drops' bags can come back" {
+  expect told("{three_bagged} 1190 490 2230", lifting) == "continue"
+  expect told("{three_bagged} 1190 490 0 700", lifting) == "continue"
+  expect told("{three_bagged} 1190 490 0 1040", lifting) == "call_attendant unexplained_addition"
+}
+
+test "what's lifted and what's left both have to add up" {
+  expect told("milk 1040 740", lenient) == "call_attendant unexplained_removal"
+  expect told("milk 1040 0 -1040", lenient) == "call_attendant unexplained_removal"
+
+  // With a late own bag, which could have come in with the milk, 550 g would add up.
+  no_bags = Policy { accepts: [:rebagged, :bag_lifted] }
+  expect told("milk 1040 beans 1530 1040 550", no_bags) == "call_attendant unexplained_removal"
+}
+
+test "a lifted bag may be the shopper's own, if they put one down" {
+  expect told("100 milk 1140 0 1140", lifting) == "continue"
+  expect told("milk 1040 940", lifting) == "call_attendant unexplained_removal"
+}
