@@ -8,6 +8,9 @@ pub type ScaleGrams = Int where -heaviest <= it <= heaviest
 pub data Scan { product: Name }
 pub data Reading { grams: ScaleGrams, settled: Bool }
 
+// An attendant has vouched for everything so far, and left this weight on the scale.
+pub data Cleared { grams: ScaleGrams }
+
 // At `pay`, the shopper has asked to pay, so everything should be in the bagging area.
-pub type Event = scan(Scan) | reading(Reading) | pay
+pub type Event = scan(Scan) | reading(Reading) | pay | cleared(Cleared)
 pub Event is Json { tag = :member("type") }

@@ -1,5 +1,5 @@
 // A small shop for the tests, and a short way to write a session.
-import ./events { Event, Reading, Scan }
+import ./events { Cleared, Event, Reading, Scan }
 import ./timeline { Catalog }
 import ./tolerances { Product }
 
@@ -12,7 +12,8 @@ pub const catalog: Catalog = Map.of_pairs([
 ])
 
 // Reads a session such as "milk ~900 1040 pay". A number is a settled reading, a number after ~ is
-// an unsettled one, and any other word but `pay` is a scan.
+// an unsettled one, a number after = is an attendant's visit, and any other word but `pay` is a
+// scan.
 pub fn session(words: Str) -> List<Event> { words.words().map(word => event(word)) }
 
 fn event(word: Str) -> Event {
@@ -22,5 +23,6 @@ fn event(word: Str) -> Event {
     return :reading(Reading { grams, settled: false })
   }
 
+  if word.strip_prefix("=")?.to_int() is some(grams) { return :cleared(Cleared { grams }) }
   :scan(Scan { product: word })
 }

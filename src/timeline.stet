@@ -33,23 +33,27 @@ pub fn Happening.change(self) -> Int? {
 // there is called its age.
 pub data Step { event: Size, what: Happening, recent: List<Item> }
 
+// The part of a session from its start, or from an attendant's visit, up to the next visit.
 pub type Timeline {
   pub readonly steps: List<Step> = [],
   pub readonly recent: List<Item> = [],  // As in a Step, but after the last one.
   pub readonly is_settled: Bool = true,
   level: Int = 0,  // The weight after the last rise or drop.
+  has_scanned: Bool = false,
   pending_pay: Size? = none,
   drops: List<EarlierDrop> = [],
   goods: Weights = Weights(),  // of everything that has been scanned
 }
 
-pub fn of(events: [Event], policy: Policy, catalog: Catalog) -> Timeline {
-  var timeline = Timeline {}
+// Returns each of the session's timelines, in order. There's always at least one.
+pub fn all_of(events: [Event], policy: Policy, catalog: Catalog) -> List<Timeline> {
+  var finished = List<Timeline>(), timeline = Timeline {}
   for at, event in events {
     match event {
       :scan(scan) => timeline.scan(at, scan.product, policy, catalog)
       :reading(reading) => timeline.weigh(at, reading, policy)
       :pay => timeline.pending_pay = at
+      :cleared(cleared) => finished.push(replace(edit timeline, starting_at(cleared.grams)))
     }
 
     // The last item may still be landing when the shopper asks to pay.
@@ -58,6 +62,19 @@ pub fn of(events: [Event], policy: Policy, catalog: Catalog) -> Timeline {
     }
   }
 
+  finished + [timeline]
+}
+
+// The timeline that the shopper is in now.
+pub fn of(events: [Event], policy: Policy, catalog: Catalog) -> Timeline {
+  var timelines = all_of(events, policy, catalog)
+  timelines.pop() else panic("there's always a timeline")
+}
+
+// Nothing is known of what an attendant leaves on the scale, so any part of it may be lifted out.
+fn starting_at(level: Int) -> Timeline {
+  var timeline = Timeline { level, has_scanned: true }
+  timeline.goods.include(Span { low: min(level, 0), high: max(level, 0) })
   timeline
 }
 
@@ -66,6 +83,7 @@ fn Timeline.add_step(edit self, event: Size, take what: Happening) {
 }
 
 fn Timeline.scan(edit self, event: Size, code: Str, policy: Policy, catalog: Catalog) {
+  @has_scanned = true
   @pending_pay = none
   product = catalog.get(code) else return @add_step(event, :unknown_scan)
   @add_step(event, :scan)
@@ -84,11 +102,7 @@ fn Timeline.weigh(edit self, event: Size, reading: Reading, policy: Policy) {
 
   @level = reading.grams
   if change > 0 {
-    @add_step(event, :rise(Rise {
-      grams: change,
-      has_scanned: not @recent.is_empty(),
-      drops: @drops,
-    }))
+    @add_step(event, :rise(Rise { grams: change, has_scanned: @has_scanned, drops: @drops }))
   } else {
     @add_step(event, :drop(Drop {
       grams: -change,

@@ -149,3 +149,15 @@ test "a lifted bag may be the shopper's own, if they put one down" {
   expect told("100 milk 1140 0 1140", lifting) == "continue"
   expect told("milk 1040 940", lifting) == "call_attendant unexplained_removal"
 }
+
+test "a call stands until an attendant clears it, and the account then starts again" {
+  expect told("milk 3000 1040", lenient) == "call_attendant unexplained_addition"
+  expect told("milk 3000 =3000", strict) == "continue"
+  expect verdict_on("milk 3000 =3000 bread 3700", strict).account.map(entry => entry.event) == [4]
+  expect told("milk 3000 =3000 1234", lifting) == "continue"
+}
+
+test "an attendant's visit doesn't free an earlier scan, or make an own bag early" {
+  expect told("milk 3000 =3000 4040", lenient) == "call_attendant unexplained_addition"
+  expect told("milk 3000 =3000 3080", strict) == "call_attendant unexplained_addition"
+}
