@@ -1,15 +1,41 @@
 // Who is calling, and what they may do.
+import codec
+import error
 import server/auth
 import server/config
 import server/http
 import server/verbs
+import ./state { database }
+import ./tolerances { Name }
 
+const lane_role = 0
 pub const analyst_role = 1
 pub const engineer_role = 2
 
 // An engineer may do whatever an analyst may.
 pub type Analyst = verbs.HasRole<Text, analyst_role>
 pub type Engineer = verbs.HasRole<Text, engineer_role>
+
+// A lane of the store that's in the request's path.
+pub check Lane { pub caller: http.SignedIn<Text>, pub readonly store: Text }
+
+data InStore { store: Name }
+
+pub Lane is verbs.Caller<Text> {
+  checks = ["lane of this store"]
+
+  fn admit(take by: http.SignedIn<Text>, given: InStore, edit _tx: verbs.NoDatabase) -> Lane {
+    if not is_lane_of(given.store, by.id, by.role) { fail error.forbidden() }
+    Lane { caller: by, store: given.store }
+  }
+}
+
+// A Name has no slash, so one store's prefix isn't the start of another's.
+fn lane_prefix(store: Str) -> Text { "lane:{store}/" }
+
+pub fn is_lane_of(store: Str, caller_id: Str, role: Int) -> Bool {
+  role == lane_role and caller_id.starts_with(lane_prefix(store))
+}
 
 pub type StaffTokens { engineers: config.Tokens, analysts: config.Tokens }
 
@@ -25,5 +51,12 @@ pub fn sign_in(staff: StaffTokens, request: http.SignInRequest) -> auth.SignIn<T
     return auth.by_proof(proof, engineer_role)
   }
 
-  auth.by_proof(auth.verify_token(request.bearer(), staff.analysts), analyst_role)
+  if auth.verify_token(request.bearer(), staff.analysts) is some(proof) {
+    return auth.by_proof(proof, analyst_role)
+  }
+
+  auth.by_hash(request.bearer(), hash => {
+    (store, lane) = database.state().lane_with_key(codec.hex(hash)) else return :unknown
+    :found(lane_prefix(store) + lane, lane_role)
+  })
 }

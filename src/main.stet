@@ -7,13 +7,17 @@ import server/config
 import server/http
 import server/saved_state
 import ./access
+import ./lanes
 import ./products
+import ./sessions
 import ./state { database }
 import ./stores
 
 fn add_routes(edit router: http.Router<Text>) {
   products.add_routes(edit router)
   stores.add_routes(edit router)
+  lanes.add_routes(edit router)
+  sessions.add_routes(edit router)
   router.health("/healthz", () => true)
 }
 
@@ -22,7 +26,7 @@ fn main() {
   host = settings.host("HOST") else "127.0.0.1"
   port = settings.port("PORT") else 8080
   staff = access.staff_tokens_from_env()
-  http_config = http.Config { max_body: 65_536, logged_params: ["code", "store"] }
+  http_config = http.Config { max_body: 512 << 10, logged_params: ["code", "store", "lane", "id"] }
 
   // Check the settings first, since opening the data may upgrade it, and that can't be undone.
   http_config.validate(host)

@@ -1,25 +1,67 @@
 // The stored data, and the rules that every change to it follows.
+import error
 import server/saved_state { Tx }
 import server/store
 import ./access
+import ./events { Event }
+import ./timeline { Catalog }
 import ./tolerances { Policy, Product }
 
+pub data LaneKey { hash: Text }
+pub data LaneKeyIndexes { hash: store.Index<Text> }
+
+pub LaneKeyIndexes is store.Indexes<(Text, Text), LaneKey> {
+  fn add_keys(edit self, _id: (Text, Text), key: LaneKey) { @hash.add_unique(key.hash) }
+}
+
+// A key with two parts begins with the name of a store.
 pub type State {
   pub products: store.Table<Text, Product> = store.Table(),
   pub policies: store.Table<Text, Policy> = store.Table(),
+  pub lane_keys: store.Table<(Text, Text), LaneKey, store.InMemory, LaneKeyIndexes> = store.Table(),
 }
 
 pub State is store.Tables
 
 pub const database = saved_state.Database<State>.new()
 
+// Fails with 404 if there's no such store.
+pub fn State.policy_of(self, store_name: Str) -> Policy { error.found(@policies.get(store_name)) }
+
+pub fn State.catalog_for(self, events: [Event]) -> Catalog {
+  var catalog = Catalog()
+  for event in events {
+    if event is :scan(scan) and @products.get(scan.product) is some(product) {
+      catalog[scan.product] = product
+    }
+  }
+
+  catalog
+}
+
+// Returns the names of the store and the lane.
+pub fn State.lane_with_key(self, hash: Str) -> (Text, Text)? {
+  (id, _) = try @lane_keys.find(it => it.hash, hash)
+  id
+}
+
 pub State is saved_state.Stored {
+  // A lane's key may be revoked while its request is running.
+  fn check_caller(self, user: saved_state.AppUser, _now: Moment) {
+    hash = user.key_hash else return
+    if @lane_with_key(hash) is none { fail error.new(401, code: "key_revoked") }
+  }
+
   fn rules(before: State, after: State, edit tx: Tx) {
-    State { products, policies } = after  // A new table won't compile until it's listed here.
+    // A new table won't compile until it's listed here.
+    State { products, policies, lane_keys } = after
 
     is_engineer = tx.role >= access.engineer_role
     by_engineer = products.all_changes(before.products, (_, _, _) => is_engineer)
       and policies.all_changes(before.policies, (_, _, _) => is_engineer)
     tx.guard_rule("only an engineer changes what lanes are judged by", by_engineer)
+
+    keys_by_engineer = lane_keys.all_changes(before.lane_keys, (_, _, _) => is_engineer)
+    tx.guard_rule("only an engineer gives or revokes a lane's key", keys_by_engineer)
   }
 }

@@ -20,3 +20,10 @@ test "only an engineer changes a store's policy" {
   policy = Policy { accepts: [] }
   expect is_allowed(role, State {}, state => state.policies.put("bondi", policy)) == (role == 2)
 }
+
+test "only an engineer gives a lane a key" {
+  role = each(0..=2)
+  key = LaneKey { hash: "00" }
+  expect is_allowed(role, State {}, state => state.lane_keys.put(("bondi", "1"), key))
+    == (role == 2)
+}

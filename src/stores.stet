@@ -1,5 +1,4 @@
 // The routes for each store's policy. A store exists once it has one.
-import error
 import json { Json }
 import server/http { Request, Response }
 import server/verbs { Verbs }
@@ -25,7 +24,7 @@ fn list(_: Analyst, request: Request, wanted: paging.Wanted) -> Stores {
   })
 }
 
-fn show(_: Analyst, store: Name) -> Policy { error.found(database.state().policies.get(store)) }
+fn show(_: Analyst, store: Name) -> Policy { database.state().policy_of(store) }
 
 fn put(engineer: Engineer, request: Request, store: Name, policy: Policy) -> Response {
   database.write(request, engineer.caller, (state, _) => {
