@@ -33,6 +33,9 @@ pub Lane is verbs.Caller<Text> {
 // A Name has no slash, so one store's prefix isn't the start of another's.
 fn lane_prefix(store: Str) -> Text { "lane:{store}/" }
 
+// The lane's name within its store.
+pub fn Lane.name(self) -> Str { @caller.id.trim_prefix(lane_prefix(@store)) }
+
 pub fn is_lane_of(store: Str, caller_id: Str, role: Int) -> Bool {
   role == lane_role and caller_id.starts_with(lane_prefix(store))
 }

@@ -1,5 +1,6 @@
 // These tests run the real server on a simulated network, disk and clock.
 import json
+import tasks
 import server/scenarios { Reply, TestClient, anonymous, as_user, kill, start }
 import ./shop
 
@@ -162,5 +163,60 @@ test "a lane's key only submits sessions, to its own store, until it's replaced 
     expect submit(renewed, "a", "").status() == 200
     expect engineer().delete("/stores/bondi/lanes/1/key").status() == 204
     expect submit(renewed, "a", "").status() == 401
+  })
+}
+
+fn saved_session(id: Str) -> Reply { analyst().get("/stores/bondi/sessions/{id}") }
+
+test "a session is kept, and can grow but can't be rewritten" with scenarios {
+  with_server(() => {
+    lane = open_store("bondi")
+    expect submit(lane, "a", "milk 1040").text_at("decision") == "continue"
+    expect submit(lane, "a", "milk").text_at("decision") == "wait"
+    expect submit(lane, "a", "bread 700").text_at("error") == "events_changed"
+    expect submit(new_lane("bondi", "2"), "a", "milk 1040 pay").text_at("error") == "session_taken"
+
+    kill()
+    start([])
+    expect saved_session("a").json_at("events") == json.encode(shop.session("milk 1040"))
+    listed = analyst().get("/stores/bondi/sessions")
+    expect listed.text_at("sessions.0.decision") == "continue"
+    expect listed.text_at("sessions.0.lane") == "1" and listed.int_at("sessions.size") == 1
+    expect lane.get("/stores/bondi/sessions/a").status() == 403
+  })
+}
+
+test "of submissions that overtake each other, the longest is kept" with scenarios {
+  with_server(() => {
+    lane = open_store("bondi")
+    sent = ["milk", "milk 1040 9000", "milk 1040"]
+    replies = simulate(only: [], () => tasks.map_index(3, i => submit(lane, "a", sent[i])))
+    expect replies.map(reply => reply.text_at("decision")) == ["wait", "call_attendant", "continue"]
+    expect saved_session("a").int_at("events.size") == 3
+    expect saved_session("a").text_at("decision") == "call_attendant"
+  })
+}
+
+test "of two submissions that disagree, only one is kept" with scenarios {
+  with_server(() => {
+    lane = open_store("bondi")
+    sent = ["milk", "bread"]
+    statuses =
+      simulate(only: [], () => tasks.map_index(2, i => submit(lane, "a", sent[i]).status()))
+    expect statuses.sorted() == [200, 409]
+    expect saved_session("a").text_at("events.0.product")
+      == sent[if statuses[0] == 200 { 0 } else { 1 }]
+  })
+}
+
+test "whatever fails, a session that was answered is kept, and a retry works" with scenarios {
+  set_time_limit(5m)
+  with_server(() => {
+    lane = open_store("bondi")
+    replies = simulate(() => tasks.map_index(2, i => submit(lane, "s{i}", "milk 1040")))
+    for i, reply in replies {
+      if reply.end is :status(200) { expect saved_session("s{i}").int_at("events.size") == 2 }
+      expect submit(lane, "s{i}", "milk 1040").text_at("decision") == "continue"
+    }
   })
 }

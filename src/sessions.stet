@@ -1,15 +1,21 @@
-// The routes by which lanes get their answers.
+// The routes by which lanes get their answers, and analysts look at what they sent.
+import error
+import format
 import json { Json }
 import server/http { Request, Response }
 import server/verbs { Verbs }
-import ./access { Lane }
+import ./access { Analyst, Lane }
 import ./events { Event }
-import ./state { database }
+import ./history { Session }
+import ./paging
+import ./state { database, State }
 import ./tolerances { Name }
-import ./verdict
+import ./verdict { Decision }
 
 pub fn add_routes(edit router: http.Router<Text>) {
   router.write("PUT /stores/:store/sessions/:id", submit)
+  router.read("GET /stores/:store/sessions", list)
+  router.read("GET /stores/:store/sessions/:id", show)
 }
 
 // A trolley of 200 items takes about 600.
@@ -18,11 +24,60 @@ type Events = List<Event> where it.size <= 2_000, "can have at most 2,000 events
 // A lane sends the whole session each time, so it can repeat a request that got no reply.
 data Submission is Json { events: Events }
 
-fn submit(lane: Lane, request: Request, _id: Name, submission: Submission) -> Response {
+fn submit(lane: Lane, request: Request, id: Name, submission: Submission) -> Response {
   answer = database.read(request, state => {
     events = submission.events
     verdict.judge(events, state.policy_of(lane.store), state.catalog_for(events))
   })
 
-  http.json_of(200, answer)
+  database.write(request, lane.caller, (state, tx) => {
+    record(edit state, (lane.store, id), Session {
+      lane: lane.name(),
+      events: submission.events,
+      decision: answer.decision,
+      submitted_at: tx.now,
+    })
+
+    http.json_of(200, answer)
+  })
+}
+
+fn record(edit state: State, key: (Text, Text), take submitted: Session) {
+  saved = state.sessions.get(key) else return state.sessions.insert(key, submitted)
+  if saved.lane != submitted.lane {
+    fail error.conflict("another lane has a session with this id", code: "session_taken")
+  }
+
+  if history.begins_with(submitted.events, saved.events) {
+    return state.sessions.put(key, submitted)
+  }
+
+  // A request that was overtaken by a later one is answered, and changes nothing.
+  if not history.begins_with(saved.events, submitted.events) {
+    fail error.conflict("the session's earlier events were different", code: "events_changed")
+  }
+}
+
+data Summary { id: Text, lane: Text, decision: Decision, submitted_at: Moment }
+data Sessions is Json { sessions: List<Summary>, next: Text? }
+data Detail is Json { summary: format.Flat<Summary>, events: List<Event> }
+
+fn summary(id: Str, session: Session) -> Summary {
+  Summary { id, lane: session.lane, decision: session.decision, submitted_at: session.submitted_at }
+}
+
+fn list(_: Analyst, request: Request, store: Name, wanted: paging.Wanted) -> Sessions {
+  database.read(request, state => {
+    _ = state.policy_of(store)
+    rows = state.sessions.all().under(store)
+    page = rows.page(wanted.from, wanted.limit, ((_, id), session) => summary(id, session))
+    Sessions { sessions: page.items, next: page.next }
+  })
+}
+
+fn show(_: Analyst, request: Request, store: Name, id: Name) -> Detail {
+  database.read(request, state => {
+    session = error.found(state.sessions.get((store, id)))
+    Detail { summary: format.Flat(summary(id, session)), events: session.events }
+  })
 }

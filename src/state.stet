@@ -4,6 +4,7 @@ import server/saved_state { Tx }
 import server/store
 import ./access
 import ./events { Event }
+import ./history { Session }
 import ./timeline { Catalog }
 import ./tolerances { Policy, Product }
 
@@ -19,6 +20,7 @@ pub type State {
   pub products: store.Table<Text, Product> = store.Table(),
   pub policies: store.Table<Text, Policy> = store.Table(),
   pub lane_keys: store.Table<(Text, Text), LaneKey, store.InMemory, LaneKeyIndexes> = store.Table(),
+  pub sessions: store.Table<(Text, Text), Session, store.OnDisk> = store.Table(),
 }
 
 pub State is store.Tables
@@ -54,7 +56,7 @@ pub State is saved_state.Stored {
 
   fn rules(before: State, after: State, edit tx: Tx) {
     // A new table won't compile until it's listed here.
-    State { products, policies, lane_keys } = after
+    State { products, policies, lane_keys, sessions } = after
 
     is_engineer = tx.role >= access.engineer_role
     by_engineer = products.all_changes(before.products, (_, _, _) => is_engineer)
@@ -63,5 +65,20 @@ pub State is saved_state.Stored {
 
     keys_by_engineer = lane_keys.all_changes(before.lane_keys, (_, _, _) => is_engineer)
     tx.guard_rule("only an engineer gives or revokes a lane's key", keys_by_engineer)
+
+    only_grows = sessions.all_changes(before.sessions, (_, earlier, later) => {
+      (some(was), some(now)) = (earlier, later) else return true
+      history.begins_with(now.events, was.events)
+    })
+
+    tx.guard_rule("a session's events are never rewritten", only_grows)
+
+    by_own_lane = sessions.all_changes(before.sessions, ((store_name, _), earlier, later) => {
+      later is none
+        or earlier?.events == later?.events
+        or access.is_lane_of(store_name, tx.user_id, tx.role)
+    })
+
+    tx.guard_rule("only a store's own lane reports events", by_own_lane)
   }
 }

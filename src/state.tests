@@ -1,9 +1,12 @@
 // These tests break each rule in `State.rules` on purpose. The routes never do, so nothing else
 // would notice if a rule were weakened or removed.
 
-// Returns whether the rules let a caller with this role make the edit.
+import ./shop
+
+// Returns whether the rules let a caller with this role make the edit. With role 0, that's a lane
+// of the store bondi.
 fn is_allowed(role: Int, before: State, make_edit: fn(edit State)) -> Bool {
-  var after = copy before, tx = saved_state.fake_tx("someone", Moment.epoch(), role: role)
+  var after = copy before, tx = saved_state.fake_tx("lane:bondi/1", Moment.epoch(), role: role)
   make_edit(edit after)
   saved_state.run_rules(before, after, edit tx)
   tx.broken_rule is none
@@ -26,4 +29,28 @@ test "only an engineer gives a lane a key" {
   key = LaneKey { hash: "00" }
   expect is_allowed(role, State {}, state => state.lane_keys.put(("bondi", "1"), key))
     == (role == 2)
+}
+
+fn put_session(edit state: State, store_name: Str, words: Str) {
+  state.sessions.put((store_name, "a"), Session {
+    lane: "1",
+    events: shop.session(words),
+    decision: :wait,
+    submitted_at: Moment.epoch(),
+  })
+}
+
+test "a session's events only grow" {
+  var before = State {}
+  put_session(edit before, "bondi", "milk 1040")
+  expect is_allowed(0, before, state => put_session(edit state, "bondi", "milk 1040 pay"))
+  for words in ["milk", "milk 1041 pay"] {
+    expect not is_allowed(0, before, state => put_session(edit state, "bondi", words))
+  }
+}
+
+test "only a store's own lane reports events" {
+  (role, store_name) = (each(0..=2), each("bondi", "bond", "manly"))
+  expect is_allowed(role, State {}, state => put_session(edit state, store_name, "milk"))
+    == (role == 0 and store_name == "bondi")
 }
