@@ -1,9 +1,37 @@
-// What's kept of a session.
+// What's kept of a session, and for how long.
+import json { Json }
+import server/store
 import ./events { Event }
 import ./verdict { Decision }
 
+// What an analyst found had really happened.
+pub type Label = honest | needed_attendant
+pub Label is Json
+
 // `decision` is what the lane was last told about all of these events.
-pub data Session { lane: Text, events: List<Event>, decision: Decision, submitted_at: Moment }
+pub data Session {
+  lane: Text,
+  events: List<Event>,
+  decision: Decision,
+  submitted_at: Moment,
+  label: Label? = none,
+}
+
+// Lanes would fill any disk in time, so only labeled sessions are kept for good.
+const unlabeled_lifetime = 30 * 24h
+
+// `labeled` finds sessions by their store's name.
+pub data SessionIndexes { labeled: store.Index<Text>, expires: store.Due }
+
+pub SessionIndexes is store.Indexes<(Text, Text), Session> {
+  fn add_keys(edit self, id: (Text, Text), session: Session) {
+    if session.label is none {
+      @expires.add(session.submitted_at + unlabeled_lifetime)
+    } else {
+      @labeled.add(id.0)
+    }
+  }
+}
 
 pub fn begins_with(events: [Event], start: [Event]) -> Bool {
   start.size <= events.size and events[..start.size] == start

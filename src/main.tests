@@ -1,7 +1,7 @@
 // These tests run the real server on a simulated network, disk and clock.
 import json
 import tasks
-import server/scenarios { Reply, TestClient, anonymous, as_user, kill, start }
+import server/scenarios { Reply, TestClient, anonymous, as_user, day, kill, start, wait }
 import ./shop
 
 const staff_settings = [
@@ -218,5 +218,38 @@ test "whatever fails, a session that was answered is kept, and a retry works" wi
       if reply.end is :status(200) { expect saved_session("s{i}").int_at("events.size") == 2 }
       expect submit(lane, "s{i}", "milk 1040").text_at("decision") == "continue"
     }
+  })
+}
+
+fn label(id: Str, name: Str) -> Reply {
+  analyst().put("/stores/bondi/sessions/{id}/label", json.object().put("label", name).finish())
+}
+
+test "an analyst labels a session, and the lane's later events don't undo that" with scenarios {
+  with_server(() => {
+    lane = open_store("bondi")
+    expect label("a", "honest").status() == 404
+    expect submit(lane, "a", "milk").status() == 200
+    expect label("a", "dubious").status() == 400
+    expect lane.put("/stores/bondi/sessions/a/label", `{"label":"honest"}`).status() == 403
+    expect label("a", "honest").status() == 204
+    expect submit(lane, "a", "milk 1040").status() == 200
+    expect saved_session("a").text_at("label") == "honest"
+  })
+}
+
+test "a session is kept for 30 days, or for as long as it has a label" with scenarios {
+  with_server(() => {
+    lane = open_store("bondi")
+    for id in ["a", "b"] { expect submit(lane, id, "milk").status() == 200 }
+    expect label("b", "honest").status() == 204
+    wait(day * 30 - 1h)
+    expect saved_session("a").status() == 200
+    wait(2h)
+    expect saved_session("a").status() == 404 and saved_session("b").status() == 200
+
+    expect analyst().delete("/stores/bondi/sessions/b/label").status() == 204
+    wait(1h)
+    expect saved_session("b").status() == 404
   })
 }

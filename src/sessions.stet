@@ -1,12 +1,14 @@
-// The routes by which lanes get their answers, and analysts look at what they sent.
+// The routes by which lanes get their answers, and analysts label what they sent.
 import error
 import format
 import json { Json }
 import server/http { Request, Response }
+import server/jobs
+import server/saved_state { Tx }
 import server/verbs { Verbs }
 import ./access { Analyst, Lane }
 import ./events { Event }
-import ./history { Session }
+import ./history { Label, Session }
 import ./paging
 import ./state { database, State }
 import ./tolerances { Name }
@@ -16,6 +18,9 @@ pub fn add_routes(edit router: http.Router<Text>) {
   router.write("PUT /stores/:store/sessions/:id", submit)
   router.read("GET /stores/:store/sessions", list)
   router.read("GET /stores/:store/sessions/:id", show)
+  router.write("PUT /stores/:store/sessions/:id/label", put_label)
+  router.write("DELETE /stores/:store/sessions/:id/label", delete_label)
+  router.background(() => jobs.when_due(database, s => s.sessions.times(it => it.expires), expire))
 }
 
 // A trolley of 200 items takes about 600.
@@ -49,7 +54,7 @@ fn record(edit state: State, key: (Text, Text), take submitted: Session) {
   }
 
   if history.begins_with(submitted.events, saved.events) {
-    return state.sessions.put(key, submitted)
+    return state.sessions.put(key, Session { ..submitted, label: saved.label })
   }
 
   // A request that was overtaken by a later one is answered, and changes nothing.
@@ -58,12 +63,18 @@ fn record(edit state: State, key: (Text, Text), take submitted: Session) {
   }
 }
 
-data Summary { id: Text, lane: Text, decision: Decision, submitted_at: Moment }
+data Summary { id: Text, lane: Text, decision: Decision, submitted_at: Moment, label: Label? }
 data Sessions is Json { sessions: List<Summary>, next: Text? }
 data Detail is Json { summary: format.Flat<Summary>, events: List<Event> }
 
 fn summary(id: Str, session: Session) -> Summary {
-  Summary { id, lane: session.lane, decision: session.decision, submitted_at: session.submitted_at }
+  Summary {
+    id,
+    lane: session.lane,
+    decision: session.decision,
+    submitted_at: session.submitted_at,
+    label: session.label,
+  }
 }
 
 fn list(_: Analyst, request: Request, store: Name, wanted: paging.Wanted) -> Sessions {
@@ -81,3 +92,25 @@ fn show(_: Analyst, request: Request, store: Name, id: Name) -> Detail {
     Detail { summary: format.Flat(summary(id, session)), events: session.events }
   })
 }
+
+data NewLabel is Json { label: Label }
+
+fn put_label(analyst: Analyst, request: Request, store: Name, id: Name, new: NewLabel) -> Response {
+  set_label(analyst, request, (store, id), new.label)
+}
+
+fn delete_label(analyst: Analyst, request: Request, store: Name, id: Name) -> Response {
+  set_label(analyst, request, (store, id), none)
+}
+
+fn set_label(analyst: Analyst, request: Request, key: (Text, Text), label: Label?) -> Response {
+  database.write(request, analyst.caller, (state, _) => {
+    if not state.sessions.update(key, session => { session.label = label }) {
+      fail error.not_found()
+    }
+
+    http.empty(204)
+  })
+}
+
+fn expire(edit state: State, edit _tx: Tx, key: (Text, Text)) { state.sessions.remove(key) }

@@ -4,7 +4,7 @@ import server/saved_state { Tx }
 import server/store
 import ./access
 import ./events { Event }
-import ./history { Session }
+import ./history { Session, SessionIndexes }
 import ./timeline { Catalog }
 import ./tolerances { Policy, Product }
 
@@ -20,7 +20,7 @@ pub type State {
   pub products: store.Table<Text, Product> = store.Table(),
   pub policies: store.Table<Text, Policy> = store.Table(),
   pub lane_keys: store.Table<(Text, Text), LaneKey, store.InMemory, LaneKeyIndexes> = store.Table(),
-  pub sessions: store.Table<(Text, Text), Session, store.OnDisk> = store.Table(),
+  pub sessions: store.Table<(Text, Text), Session, store.OnDisk, SessionIndexes> = store.Table(),
 }
 
 pub State is store.Tables
@@ -80,5 +80,12 @@ pub State is saved_state.Stored {
     })
 
     tx.guard_rule("only a store's own lane reports events", by_own_lane)
+
+    is_analyst = tx.role >= access.analyst_role
+    by_analyst = sessions.all_changes(before.sessions, (_, earlier, later) => {
+      is_analyst or earlier?.label == later?.label
+    })
+
+    tx.guard_rule("only an analyst changes a label, or removes a labeled session", by_analyst)
   }
 }

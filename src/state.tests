@@ -54,3 +54,15 @@ test "only a store's own lane reports events" {
   expect is_allowed(role, State {}, state => put_session(edit state, store_name, "milk"))
     == (role == 0 and store_name == "bondi")
 }
+
+test "only an analyst changes a label, or removes a labeled session" {
+  role = each(0..=2)
+  key: (Text, Text) = ("bondi", "a")
+  var before = State {}
+  put_session(edit before, "bondi", "milk")
+  expect is_allowed(role, before, state => state.sessions.remove(key))
+
+  _ = before.sessions.update(key, session => { session.label = :honest })
+  expect is_allowed(role, before, state => state.sessions.remove(key)) == (role > 0)
+  expect is_allowed(role, before, state => put_session(edit state, "bondi", "milk")) == (role > 0)
+}
