@@ -8,6 +8,7 @@ import server/http
 import server/saved_state
 import server/saved_state_disk
 import ./access
+import ./drafts
 import ./lanes
 import ./products
 import ./sessions
@@ -19,6 +20,7 @@ fn add_routes(edit router: http.Router<Text>) {
   stores.add_routes(edit router)
   lanes.add_routes(edit router)
   sessions.add_routes(edit router)
+  drafts.add_routes(edit router)
   router.health("/healthz", () => true)
 }
 
@@ -27,7 +29,10 @@ fn main() {
   host = settings.host("HOST") else "127.0.0.1"
   port = settings.port("PORT") else 8080
   staff = access.staff_tokens_from_env()
-  http_config = http.Config { max_body: 512 << 10, logged_params: ["code", "store", "lane", "id"] }
+  http_config = http.Config {
+    max_body: 512 << 10,
+    logged_params: ["code", "store", "lane", "id", "name"],
+  }
 
   // Check the settings first, since opening the data may upgrade it, and that can't be undone.
   http_config.validate(host)

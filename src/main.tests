@@ -253,3 +253,21 @@ test "a session is kept for 30 days, or for as long as it has a label" with scen
     expect saved_session("b").status() == 404
   })
 }
+
+const heavier_milk = `{"products":{"milk":{"min_grams":1020,"max_grams":1100,"exempt":false}}}`
+
+test "an analyst keeps drafts, which no lane is judged by" with scenarios {
+  with_server(() => {
+    path = "/stores/bondi/drafts/heavier"
+    expect analyst().put(path, heavier_milk).status() == 404
+    lane = open_store("bondi")
+    expect lane.put(path, heavier_milk).status() == 403
+    expect analyst().put(path, heavier_milk.replace("1100", "1000")).status() == 400
+    expect analyst().put(path, heavier_milk).status() == 200
+    expect analyst().get(path).body == heavier_milk
+    expect analyst().get("/stores/bondi/drafts").json_at("drafts") == `["heavier"]`
+    expect submit(lane, "a", "milk 1100").text_at("decision") == "call_attendant"
+    expect analyst().delete(path).status() == 204
+    expect analyst().get(path).status() == 404
+  })
+}

@@ -6,7 +6,7 @@ import ./access
 import ./events { Event }
 import ./history { Session, SessionIndexes }
 import ./timeline { Catalog }
-import ./tolerances { Policy, Product }
+import ./tolerances { Draft, Policy, Product }
 
 pub data LaneKey { hash: Text }
 pub data LaneKeyIndexes { hash: store.Index<Text> }
@@ -21,6 +21,7 @@ pub type State {
   pub policies: store.Table<Text, Policy> = store.Table(),
   pub lane_keys: store.Table<(Text, Text), LaneKey, store.InMemory, LaneKeyIndexes> = store.Table(),
   pub sessions: store.Table<(Text, Text), Session, store.OnDisk, SessionIndexes> = store.Table(),
+  pub drafts: store.Table<(Text, Text), Draft> = store.Table(),
 }
 
 pub State is store.Tables
@@ -56,7 +57,7 @@ pub State is saved_state.Stored {
 
   fn rules(before: State, after: State, edit tx: Tx) {
     // A new table won't compile until it's listed here.
-    State { products, policies, lane_keys, sessions } = after
+    State { products, policies, lane_keys, sessions, drafts } = after
 
     is_engineer = tx.role >= access.engineer_role
     by_engineer = products.all_changes(before.products, (_, _, _) => is_engineer)
@@ -87,5 +88,8 @@ pub State is saved_state.Stored {
     })
 
     tx.guard_rule("only an analyst changes a label, or removes a labeled session", by_analyst)
+
+    drafts_by_analyst = drafts.all_changes(before.drafts, (_, _, _) => is_analyst)
+    tx.guard_rule("only an analyst changes a draft", drafts_by_analyst)
   }
 }

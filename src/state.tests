@@ -66,3 +66,9 @@ test "only an analyst changes a label, or removes a labeled session" {
   expect is_allowed(role, before, state => state.sessions.remove(key)) == (role > 0)
   expect is_allowed(role, before, state => put_session(edit state, "bondi", "milk")) == (role > 0)
 }
+
+test "only an analyst changes a draft" {
+  role = each(0..=2)
+  expect is_allowed(role, State {}, state => state.drafts.put(("bondi", "a"), Draft {}))
+    == (role > 0)
+}

@@ -48,3 +48,7 @@ pub data Policy {
 }
 
 pub Policy is Json
+
+// Changes to try on one store. Whatever a draft leaves out stays as it's stored.
+pub data Draft { policy: Policy? = none, products: Map<Name, Product> = Map() }
+pub Draft is Json

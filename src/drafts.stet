@@ -1,0 +1,49 @@
+// The routes by which analysts try other tolerances.
+import error
+import json { Json }
+import server/http { Request, Response }
+import server/verbs { Verbs }
+import ./access { Analyst }
+import ./paging
+import ./state { database }
+import ./tolerances { Draft, Name }
+
+pub fn add_routes(edit router: http.Router<Text>) {
+  router.read("GET /stores/:store/drafts", list)
+  router.read("GET /stores/:store/drafts/:name", show)
+
+  // allow(mass-assignment): an analyst sets every field of a draft
+  router.write("PUT /stores/:store/drafts/:name", put)
+  router.write("DELETE /stores/:store/drafts/:name", delete)
+}
+
+data Drafts is Json { drafts: List<Text>, next: Text? }
+
+fn list(_: Analyst, request: Request, store: Name, wanted: paging.Wanted) -> Drafts {
+  database.read(request, state => {
+    _ = state.policy_of(store)
+    rows = state.drafts.all().under(store)
+    page = rows.page<Text>(wanted.from, wanted.limit, ((_, name), _) => name)
+    Drafts { drafts: page.items, next: page.next }
+  })
+}
+
+fn show(_: Analyst, store: Name, name: Name) -> Draft {
+  error.found(database.state().drafts.get((store, name)))
+}
+
+fn put(analyst: Analyst, request: Request, store: Name, name: Name, draft: Draft) -> Response {
+  database.write(request, analyst.caller, (state, _) => {
+    _ = state.policy_of(store)
+    state.drafts.put((store, name), draft)
+    http.json_of(200, draft)
+  })
+}
+
+fn delete(analyst: Analyst, request: Request, store: Name, name: Name) -> Response {
+  database.write(request, analyst.caller, (state, _) => {
+    if not state.drafts.has((store, name)) { fail error.not_found() }
+    state.drafts.remove((store, name))
+    http.empty(204)
+  })
+}
