@@ -1,10 +1,12 @@
 // The routes by which analysts try other tolerances.
 import error
+import format
 import json { Json }
 import server/http { Request, Response }
 import server/verbs { Verbs }
 import ./access { Analyst }
 import ./paging
+import ./replay { Report }
 import ./state { database }
 import ./tolerances { Draft, Name }
 
@@ -15,6 +17,9 @@ pub fn add_routes(edit router: http.Router<Text>) {
   // allow(mass-assignment): an analyst sets every field of a draft
   router.write("PUT /stores/:store/drafts/:name", put)
   router.write("DELETE /stores/:store/drafts/:name", delete)
+  router.with(http.Options { time_limit: 10m }, group => {
+    group.read("GET /stores/:store/drafts/:name/replay", replay_sessions)
+  })
 }
 
 data Drafts is Json { drafts: List<Text>, next: Text? }
@@ -45,5 +50,29 @@ fn delete(analyst: Analyst, request: Request, store: Name, name: Name) -> Respon
     if not state.drafts.has((store, name)) { fail error.not_found() }
     state.drafts.remove((store, name))
     http.empty(204)
+  })
+}
+
+// A page is large, so that most replays take one. The counts of several pages add up.
+type ReplaySize = Int where 1 <= it <= 10_000
+data ReplayPage is http.Query { from: Text = "", limit: ReplaySize = 10_000 }
+data Replayed is Json { report: format.Flat<Report>, next: Text? }
+
+fn replay_sessions(
+  _: Analyst,
+  request: Request,
+  store: Name,
+  name: Name,
+  wanted: ReplayPage,
+) -> Replayed {
+  database.read(request, state => {
+    policy = state.policy_of(store)
+    draft = error.found(state.drafts.get((store, name)))
+    labeled = state.sessions.all_with_key(it => it.labeled, store)
+    page = labeled.page(wanted.from, wanted.limit, ((_, id), session) => {
+      replay.compare(id, session, policy, state.catalog_for(session.events), draft)
+    })
+
+    Replayed { report: format.Flat(replay.report(page.items)), next: page.next }
   })
 }

@@ -271,3 +271,40 @@ test "an analyst keeps drafts, which no lane is judged by" with scenarios {
     expect analyst().get(path).status() == 404
   })
 }
+
+test "a replay compares interruptions in the store's labeled sessions, and changes nothing"
+    with scenarios {
+  with_server(() => {
+    (lane, other_lane) = (open_store("bondi"), open_store("manly"))
+    for (id, words, name) in [
+      ("a", "milk 1040 1120 pay", "honest"),
+      ("b", "milk 1100 pay", "honest"),
+      ("c", "milk 1040 1140 =1140 3000", "needed_attendant"),
+      ("d", "bread 700 800 pay", "needed_attendant"),
+      ("e", "milk 1040 pay", "honest"),
+    ] {
+      expect submit(lane, id, words).status() == 200 and label(id, name).status() == 204
+    }
+
+    expect submit(lane, "unlabeled", "9000").status() == 200
+    expect other_lane.put("/stores/manly/sessions/a", events_body("9000")).status() == 200
+    expect analyst().put("/stores/manly/sessions/a/label", `{"label":"honest"}`).status() == 204
+
+    path = "/stores/bondi/drafts/bags"
+    expect analyst().get("{path}/replay").status() == 404
+    expect analyst().put(path, `{"policy":{"accepts":["late_own_bag"]}}`).status() == 200
+    replayed = analyst().get("{path}/replay")
+    expect replayed.int_at("sessions") == 5 and replayed.int_at("changed.size") == 4
+    expect replayed.json_at("live") == `{"interruptions":5,"honest_interrupted":2,"missed":0}`
+    expect replayed.json_at("draft") == `{"interruptions":1,"honest_interrupted":0,"missed":1}`
+    expect replayed.json_at("changed.2")
+      == `{"id":"c","label":"needed_attendant","live":2,"draft":1}`
+
+    first = analyst().get("{path}/replay?limit=3")
+    rest = analyst().get("{path}/replay?from={first.text_at("next")}")
+    expect first.int_at("sessions") == 3 and rest.int_at("sessions") == 2
+
+    expect saved_session("a").text_at("decision") == "call_attendant"
+    expect submit(lane, "f", "milk 1040 1120").text_at("decision") == "call_attendant"
+  })
+}

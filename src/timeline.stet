@@ -38,7 +38,8 @@ pub type Timeline {
   pub readonly steps: List<Step> = [],
   pub readonly recent: List<Item> = [],  // As in a Step, but after the last one.
   pub readonly is_settled: Bool = true,
-  level: Int = 0,  // The weight after the last rise or drop.
+  pub readonly settled_steps: Size = 0,  // How many steps there were when it was last settled.
+  level: Int = 0,                        // The weight after the last rise or drop.
   has_scanned: Bool = false,
   pending_pay: Size? = none,
   drops: List<EarlierDrop> = [],
@@ -60,6 +61,8 @@ pub fn all_of(events: [Event], policy: Policy, catalog: Catalog) -> List<Timelin
     if timeline.is_settled and timeline.pending_pay.take() is some(asked) {
       timeline.add_step(asked, :pay)
     }
+
+    if timeline.is_settled { timeline.settled_steps = timeline.steps.size }
   }
 
   finished + [timeline]

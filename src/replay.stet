@@ -1,0 +1,67 @@
+// Compares how often labeled sessions are interrupted under the stored tolerances and a draft.
+import json { Json }
+import ./events { Event }
+import ./history { Label, Session }
+import ./search
+import ./timeline { Catalog }
+import ./tolerances { Draft, Policy }
+
+// How many times an attendant would be called, if the lane asked after every event. A call stands
+// until the next visit that was recorded, so there's at most one between two visits.
+pub fn interruptions(events: [Event], policy: Policy, catalog: Catalog) -> Int {
+  timeline.all_of(events, policy, catalog).count(line => {
+    search.best_account(policy, line.steps, line.recent).moves.size < line.settled_steps
+  })
+}
+
+// `live` and `draft` are the session's interruptions under each.
+pub data Comparison { id: Text, label: Label, live: Int, draft: Int }
+
+// `policy` and `catalog` are the stored ones. Returns none for a session with no label.
+pub fn compare(
+  id: Str,
+  session: Session,
+  policy: Policy,
+  catalog: Catalog,
+  draft: Draft,
+) -> Comparison? {
+  label = try session.label
+  var drafted = copy catalog
+  for event in session.events {
+    if event is :scan(scan) and draft.products.get(scan.product) is some(product) {
+      drafted[scan.product] = product
+    }
+  }
+
+  Comparison {
+    id,
+    label,
+    live: interruptions(session.events, policy, catalog),
+    draft: interruptions(session.events, draft.policy else policy, drafted),
+  }
+}
+
+// The last two count sessions: the honest ones that were interrupted, and those that needed an
+// attendant and weren't.
+pub data Tally { interruptions: Int, honest_interrupted: Int, missed: Int }
+
+// `changed` has the sessions in which the draft makes a difference.
+pub data Report { sessions: Int, live: Tally, draft: Tally, changed: List<Comparison> }
+pub Report is Json
+
+pub fn report(compared: [Comparison]) -> Report {
+  Report {
+    sessions: compared.size,
+    live: tally(compared, each => each.live),
+    draft: tally(compared, each => each.draft),
+    changed: compared.filter(each => each.live != each.draft),
+  }
+}
+
+fn tally(compared: [Comparison], calls: fn(Comparison) -> Int) -> Tally {
+  Tally {
+    interruptions: compared.sum(each => calls(each)),
+    honest_interrupted: compared.count(each => each.label is :honest and calls(each) > 0),
+    missed: compared.count(each => each.label is :needed_attendant and calls(each) == 0),
+  }
+}

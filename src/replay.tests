@@ -1,0 +1,33 @@
+import ./shop { catalog, session }
+import ./tolerances { Product }
+
+const strict = Policy { accepts: [] }
+
+fn calls(words: Str) -> Int { interruptions(session(words), strict, catalog) }
+
+test "each call is one interruption, however long it stands" {
+  expect calls("milk 1040 pay") == 0
+  expect calls("milk 3000 4000 5000") == 1
+  expect calls("milk 3000 =3000 bread 3700 9000 =9000 pay") == 2
+  expect calls("milk 1040 =1040") == 0
+}
+
+test "a call counts only if the scale was settled when it was due, or settled later" {
+  expect calls("milk 3000 ~3000") == 1
+  expect calls("~10 caviar") == 0
+  expect calls("~10 caviar 0") == 1
+}
+
+test "a draft may give a range to a product that has none" {
+  saved = Session {
+    lane: "1",
+    events: session("milk 1040 caviar 1090"),
+    decision: :call_attendant,
+    submitted_at: Moment.epoch(),
+    label: :honest,
+  }
+
+  draft = Draft { products: Map.of_pairs([("caviar", Product { min_grams: 50, max_grams: 50 })]) }
+  expect compare("a", saved, strict, catalog, draft)
+    == Comparison { id: "a", label: :honest, live: 1, draft: 0 }
+}
