@@ -12,18 +12,29 @@ pub type Weights { spans: List<Span> }
 
 pub fn Weights.new() -> Weights { Weights { spans: [Span {}] } }
 
-// Adds a thing to the group.
+// Adds a thing to the group, by merging the spans that have it with those that don't.
 pub fn Weights.include(edit self, thing: Span) {
-  with_thing = @spans.map(span => span.plus(thing.low, thing.high))
-  var all = @spans + with_thing.filter(span => span.low <= 2 * heaviest)
-  all.sort_by_int(span => span.low)
-  @spans.clear()
-  for span in all {
-    if edit @spans.last() is some(last) and span.low <= last.high + 1 {
-      last.high = max(last.high, span.high)
-    } else {
-      @spans.push(span)
+  without = replace(edit @spans, [])
+  var next = 0
+  for span in without {
+    with_thing = span.plus(thing.low, thing.high)
+    while next < without.size and without[next].low <= with_thing.low {
+      @append(without[next])
+      next += 1
     }
+
+    if with_thing.low <= 2 * heaviest { @append(with_thing) }
+  }
+
+  for span in without[next..] { @append(span) }
+}
+
+// No span that's already there may begin after this one does.
+fn Weights.append(edit self, span: Span) {
+  if edit @spans.last() is some(last) and span.low <= last.high + 1 {
+    last.high = max(last.high, span.high)
+  } else {
+    @spans.push(span)
   }
 }
 

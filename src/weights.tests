@@ -7,8 +7,8 @@ fn could_weigh(things: [Span], wanted: Span) -> Bool {
 }
 
 test "the weights are those of every combination" (drawn: List<(Small, Small)>, low: u8) {
-  things =
-    drawn.first_items(8).map(((least, spread)) => Span { low: least, high: least + spread / 8 })
+  things = drawn.first_items(8)
+    .map(((least, spread)) => Span { low: least - 5, high: least - 5 + spread / 8 })
   var weights = Weights()
   for thing in things { weights.include(thing) }
   for high in Int(low)..Int(low) + 3 {

@@ -1,0 +1,79 @@
+// Runs the built server, for what a simulation can't show: real sockets and files, and whether the
+// largest search fits in a request's time and memory.
+import exec
+import json { Json }
+import settings
+import web
+
+const engineer_token = "token-of-erin-the-engineer"
+
+// With these, nearly every move fits every change, so the search has every scene to keep.
+const loosest_policy = `{"accepts":["bagged_together","rebagged","bag_lifted","late_own_bag"],`
+  + `"noise_grams":0,"own_bag":{"min_grams":0,"max_grams":1000},`
+  + `"limits":{"recent_scans":6,"items_together":6,"recent_drops":2,"own_bags":8}}`
+
+const loosest_product = `{"min_grams":0,"max_grams":1000,"exempt":true}`
+
+data Issued is Json { key: Text }
+
+// Starts the server, and waits until it says that it's ready.
+fn start() -> exec.Child {
+  program = settings.program("PROGRAM") else panic("PROGRAM isn't set")
+  options = exec.Start {
+    output: :pipe,
+    error: :inherit,
+    overrides: exec.any_environment(),
+    settings: [
+      exec.EnvVar { name: "ENGINEER_TOKENS", value: "erin:token-of-erin-the-engineer" },
+      exec.EnvVar { name: "ANALYST_TOKENS", value: "anna:token-of-anna-the-analyst" },
+    ],
+  }
+
+  :started(server) = exec.start(program, options) else panic("the server didn't start")
+  if Exec.stream(server, :output)?.next() is none { panic("the server didn't start") }
+  server
+}
+
+// Six scans, and then rises and drops by turns, up to the limit of 2,000 events.
+fn longest_session() -> Text {
+  events = List.filled_by(2_000, at => {
+    if at < 6 {
+      json.object().put("type", "scan").put("product", "any").finish()
+    } else {
+      grams = if at % 2 == 0 { 10 } else { 0 }
+      json.object().put("type", "reading").put("grams", grams).put("settled", true).finish()
+    }
+  })
+
+  "\{\"events\":[{events.join(",")}]}"
+}
+
+fn put(client: web.Client, path: Url, body: Str) -> web.Response {
+  client.request(path, web.Request { method: "PUT", body: :json(body) })
+}
+
+fn main() {
+  url = settings.url("URL") else panic("URL isn't set")
+  var server = start()
+  engineer = web.Client { site: web.site(url), auth: web.bearer_from_secret(engineer_token, url) }
+  _ = put(engineer, "/products/any", loosest_product)
+  _ = put(engineer, "/stores/bondi", loosest_policy)
+  key = engineer.post_json<Issued>("/stores/bondi/lanes/1/key", `{}`).key
+
+  lane = web.Client { site: web.site(url), auth: web.bearer_from_secret(copy key, url) }
+  answer = json.parse(put(lane, "/stores/bondi/sessions/a", longest_session()).body)
+  if answer.at("decision").text() != "continue" { panic("the longest session wasn't explained") }
+  _ = put(engineer, "/stores/bondi/sessions/a/label", `{"label":"honest"}`)
+  _ = put(engineer, "/stores/bondi/drafts/strict", `{"policy":{"accepts":[]}}`)
+
+  // All of that is really on the disk.
+  _ = exec.stop(server, :kill, 0s)
+  server = start()
+  report = json.parse(engineer.get("/stores/bondi/drafts/strict/replay").body)
+  if report.at("live").at("interruptions").int() != 0
+      or report.at("draft").at("interruptions").int() != 1 {
+    panic("the replay is wrong")
+  }
+
+  if exec.stop(server, :term, 10s) is not :exited(0) { panic("the server didn't stop cleanly") }
+}
