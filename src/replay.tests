@@ -1,3 +1,6 @@
+import random
+import ./model
+import ./shoppers
 import ./shop { catalog, session }
 import ./tolerances { Product }
 
@@ -30,4 +33,19 @@ test "a draft may give a range to a product that has none" {
   draft = Draft { products: Map.of_pairs([("caviar", Product { min_grams: 50, max_grams: 50 })]) }
   expect compare("a", saved, strict, catalog, draft)
     == Comparison { id: "a", label: :honest, live: 1, draft: 0 }
+}
+
+test "a replay counts the calls that a lane would have been told of" (seed: u64) {
+  var rng = random.new(seed), count = 0, is_called = false
+  policy = shoppers.any_policy(edit rng)
+  events = shoppers.any_session(edit rng) + shoppers.any_session(edit rng).first_items(6)
+  for at, event in events {
+    if event is :cleared(_) { is_called = false }
+    if not is_called and model.answer(events[..at + 1], policy, catalog) is :call {
+      is_called = true
+      count += 1
+    }
+  }
+
+  expect interruptions(events, policy, catalog) == count
 }

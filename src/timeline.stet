@@ -58,11 +58,10 @@ pub fn all_of(events: [Event], policy: Policy, catalog: Catalog) -> List<Timelin
     }
 
     // The last item may still be landing when the shopper asks to pay.
-    if timeline.is_settled and timeline.pending_pay.take() is some(asked) {
-      timeline.add_step(asked, :pay)
+    if timeline.is_settled {
+      timeline.add_pending_pay()
+      timeline.settled_steps = timeline.steps.size
     }
-
-    if timeline.is_settled { timeline.settled_steps = timeline.steps.size }
   }
 
   finished + [timeline]
@@ -83,6 +82,10 @@ fn starting_at(level: Int) -> Timeline {
 
 fn Timeline.add_step(edit self, event: Size, take what: Happening) {
   @steps.push(Step { event, what, recent: @recent })
+}
+
+fn Timeline.add_pending_pay(edit self) {
+  if @pending_pay.take() is some(asked) { @add_step(asked, :pay) }
 }
 
 fn Timeline.scan(edit self, event: Size, code: Str, policy: Policy, catalog: Catalog) {
@@ -107,6 +110,8 @@ fn Timeline.weigh(edit self, event: Size, reading: Reading, policy: Policy) {
   if change > 0 {
     @add_step(event, :rise(Rise { grams: change, has_scanned: @has_scanned, drops: @drops }))
   } else {
+    // Waiting for the scale mustn't count against a shopper who had bagged everything.
+    @add_pending_pay()
     @add_step(event, :drop(Drop {
       grams: -change,
       own_bags_needed: @own_bags_to_lift(-change, policy),

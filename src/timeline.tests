@@ -28,6 +28,7 @@ test "paying waits for the scale to settle, and a scan calls it off" {
   expect steps_of("milk pay") == "scan pay"
   expect steps_of("milk ~900 pay") == "scan"
   expect steps_of("milk ~900 pay 1040 1040") == "scan +1040 pay"
+  expect steps_of("milk 1040 ~900 pay 0") == "scan +1040 pay -1040"
   expect steps_of("milk ~900 pay bread 1040") == "scan scan +1040"
 }
 

@@ -1,3 +1,7 @@
+import random
+import ./events { Reading, Scan }
+import ./model
+import ./shoppers
 import ./shop { catalog, session }
 import ./tolerances { Explanation, SearchLimits }
 
@@ -49,6 +53,7 @@ test "an unsettled reading never brings a call" {
   expect told("milk ~9000", strict) == "wait scale_unsettled"
   expect told("milk ~9000 1040", strict) == "continue"
   expect told("milk ~900 pay", strict) == "wait scale_unsettled"
+  expect told("milk 1040 ~900 pay 0", rebagging) == "wait item_not_bagged"
   expect told("milk 9000 ~9000", strict) == "wait scale_unsettled"
 }
 
@@ -160,4 +165,95 @@ test "a call stands until an attendant clears it, and the account then starts ag
 test "an attendant's visit doesn't free an earlier scan, or make an own bag early" {
   expect told("milk 3000 =3000 4040", lenient) == "call_attendant unexplained_addition"
   expect told("milk 3000 =3000 3080", strict) == "call_attendant unexplained_addition"
+}
+
+// Runs `check` on the same 3,000 made-up sessions each time.
+fn for_many_sessions(check: fn([Event], Policy)) {
+  var rng = random.new(1)
+  for _ in 0..3_000 {
+    policy = shoppers.any_policy(edit rng)
+    check(shoppers.any_session(edit rng), policy)
+  }
+}
+
+fn as_in_model(verdict: Verdict) -> model.Answer {
+  match verdict.decision {
+    :go_on => :go_on(verdict.account.sum(entry => entry.explanations.size))
+    :wait => :wait
+    :call_attendant => :call
+  }
+}
+
+test "a lane is told what the model says, with as few explanations" {
+  set_time_limit(120s)
+  var seen = Map<Text, Int>()
+  for_many_sessions((events, policy) => {
+    verdict = judge(events, policy, catalog)
+    expect as_in_model(verdict) == model.answer(events, policy, catalog)
+    seen.increment(verdict.decision.name)
+    for entry in verdict.account {
+      for explanation in entry.explanations { seen.increment(explanation.name) }
+    }
+  })
+
+  // Each decision and each explanation came up often.
+  expect seen.size == 7 and seen.all((_, count) => count >= 50)
+}
+
+test "the model agrees on a new session at every event" (seed: u64) {
+  var rng = random.new(seed)
+  policy = shoppers.any_policy(edit rng)
+  events = shoppers.any_session(edit rng)
+  for count in 0..=events.size {
+    so_far = events[..count]
+    expect as_in_model(judge(so_far, policy, catalog)) == model.answer(so_far, policy, catalog)
+  }
+}
+
+test "an account never adds an item or a bag that's on the scale, and its weights add up" {
+  for_many_sessions((events, policy) => {
+    var on_scale = Set<Int>(), bags_out = Map<Int, Int>()
+    for entry in judge(events, policy, catalog).account {
+      expect entry.explanations.all(used => policy.accepts.has(used))
+      if entry.grams < 0 and entry.items.is_empty() {
+        bags_out[entry.event] = -entry.grams
+        continue
+      }
+
+      var low = -policy.noise_grams, high = Int(policy.noise_grams)
+      for item in entry.items {
+        expect item.event < entry.event
+          and events[item.event] == :scan(Scan { product: item.product })
+        expect on_scale.has(item.event) == (entry.grams < 0)
+        if entry.grams > 0 {
+          _ = on_scale.add(item.event)
+        } else {
+          _ = on_scale.swap_remove(item.event)
+        }
+
+        low += catalog[item.product].min_grams
+        high += catalog[item.product].max_grams
+      }
+
+      returned =
+        entry.put_back.sum(lifted => bags_out.swap_remove(lifted) else panic("it isn't out"))
+      if entry.own_bag {
+        low += policy.own_bag.min_grams
+        high += policy.own_bag.max_grams
+      }
+
+      expect low <= entry.grams.abs() - returned <= high
+    }
+  })
+}
+
+test "an unsettled reading, wherever it comes, makes no call that there wouldn't have been" {
+  for_many_sessions((events, policy) => {
+    if judge(events, policy, catalog).decision is :call_attendant { return }
+    for at in 0..=events.size {
+      var shaken = copy events
+      shaken.insert(at, :reading(Reading { grams: 9_999, settled: false }))
+      expect judge(shaken, policy, catalog).decision is not :call_attendant
+    }
+  })
 }
