@@ -5,7 +5,7 @@ import json { Json }
 import server/auth
 import server/http { Request, Response }
 import server/verbs { Verbs }
-import ./access { Engineer }
+import ./access { Engineer, Lane }
 import ./paging
 import ./state { database, LaneKey }
 import ./tolerances { Name }
@@ -14,6 +14,7 @@ pub fn add_routes(edit router: http.Router<Text>) {
   router.read("GET /stores/:store/lanes", list)
   router.write("POST /stores/:store/lanes/:lane/key", issue_key)
   router.write("DELETE /stores/:store/lanes/:lane/key", revoke_key)
+  router.read("GET /stores/:store/whoami", who_am_i)
 }
 
 data Lanes is Json { lanes: List<Text>, next: Text? }
@@ -27,12 +28,17 @@ fn list(_: Engineer, request: Request, store: Name, wanted: paging.Wanted) -> La
   })
 }
 
-// The new key replaces any that the lane had, and is shown only here.
+// The key is shown only here. An old one has to be revoked first, so that a mistyped name can't
+// stop a lane that's working.
 fn issue_key(engineer: Engineer, request: Request, store: Name, lane: Name) -> Response {
   token = auth.new_token()
   database.write(request, engineer.caller, (state, _) => {
     _ = state.policy_of(store)
-    state.lane_keys.put((store, lane), LaneKey { hash: codec.hex(token.hash) })
+    if state.lane_keys.has((store, lane)) {
+      fail error.conflict("the lane has a key", code: "has_key")
+    }
+
+    state.lane_keys.insert((store, lane), LaneKey { hash: codec.hex(token.hash) })
     http.json(201, json.object().put("lane", lane).finish()).with_token("key", token)
   })
 }
@@ -44,3 +50,8 @@ fn revoke_key(engineer: Engineer, request: Request, store: Name, lane: Name) -> 
     http.empty(204)
   })
 }
+
+data Identity is Json { store: Text, lane: Text }
+
+// Lets a lane try its key without starting a session.
+fn who_am_i(lane: Lane) -> Identity { Identity { store: lane.store, lane: lane.name() } }

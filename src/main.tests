@@ -1,6 +1,8 @@
 // These tests run the real server on a simulated network, disk and clock.
 import json
 import tasks
+import server/access_test { Customer }
+import server/request_search
 import server/scenarios { Reply, TestClient, anonymous, as_user, day, kill, start, wait }
 import ./shop
 
@@ -147,7 +149,7 @@ test "a reading is whole grams, and says whether it has settled" with scenarios 
   })
 }
 
-test "a lane's key only submits sessions, to its own store, until it's replaced or revoked"
+test "a lane's key works only for a lane's routes, at its own store, until it's revoked"
     with scenarios {
   with_server(() => {
     (lane, stranger) = (open_store("bondi"), open_store("bondi-north"))
@@ -158,11 +160,13 @@ test "a lane's key only submits sessions, to its own store, until it's replaced 
     expect engineer().post("/stores/nowhere/lanes/1/key", "").status() == 404
     expect engineer().get("/stores/bondi/lanes").json_at("lanes") == `["1"]`
 
-    renewed = new_lane("bondi", "1")
-    expect submit(lane, "a", "").status() == 401
-    expect submit(renewed, "a", "").status() == 200
+    expect engineer().post("/stores/bondi/lanes/1/key", "").text_at("error") == "has_key"
+    expect lane.get("/stores/bondi/whoami").text_at("lane") == "1"
     expect engineer().delete("/stores/bondi/lanes/1/key").status() == 204
-    expect submit(renewed, "a", "").status() == 401
+    expect submit(lane, "a", "").status() == 401
+
+    expect submit(new_lane("bondi", "1"), "a", "").status() == 200
+    expect submit(lane, "a", "").status() == 401
   })
 }
 
@@ -307,4 +311,38 @@ test "a replay compares interruptions in the store's labeled sessions, and chang
     expect saved_session("a").text_at("decision") == "call_attendant"
     expect submit(lane, "f", "milk 1040 1120").text_at("decision") == "call_attendant"
   })
+}
+
+// A customer here is a store, whose only people are its lanes. The next two tests find each route
+// by themselves. If one of them can't make a request work, send that route one here.
+fn set_up_store(name: Str) -> Customer {
+  (lane, spare) = (open_store(name), new_lane(name, "2"))
+  session = "/stores/{name}/sessions/{name}-first"
+  expect lane.put(session, events_body("milk 3000 =3000 bread 3700 pay")).status() == 200
+  expect analyst().put("{session}/label", `{"label":"honest"}`).status() == 204
+  expect analyst().put("/stores/{name}/drafts/heavier", heavier_milk).status() == 200
+  Customer {
+    people: [lane],
+    staff: [engineer(), analyst()],
+    staff_only: [
+      "/products/*",
+      "/stores",
+      "/stores/:store",
+      "/stores/:store/lanes/*",
+      "/stores/:store/drafts/*",
+      "/stores/:store/sessions",
+      "GET /stores/:store/sessions/:id",
+      "/stores/:store/sessions/:id/label",
+    ],
+    leavers: [(spare, engineer().new_request("DELETE", "/stores/{name}/lanes/2/key", ""))],
+  }
+}
+
+test "each route keeps stores apart, and lanes out of the staff's routes" with scenarios {
+  set_time_limit(5m)
+  access_test.run(with_server, set_up_store)
+}
+
+test "no sequence of requests breaks a rule" (seed: request_search.Seed) with scenarios {
+  request_search.run(with_server, seed, set_up_store)
 }
