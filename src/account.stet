@@ -23,6 +23,8 @@ pub Entry is Json
 
 // `account` has a move for each of the first steps.
 pub fn entries(steps: [Step], account: [Move]) -> List<Entry> {
+  require account.size <= steps.size
+
   var listed = List<Entry>()
   for at, move in account {
     if steps[at].what.change() is some(grams) { listed.push(entry(steps[at], move, grams)) }

@@ -1,7 +1,7 @@
 // The rules of an account. An account has one move for each step, which says what the shopper did.
 // A move has to fit its step, and be possible after the moves before it.
-import ./timeline { Drop, Item, Rise, Step }
-import ./tolerances { Explanation, Policy }
+import ./timeline { Drop, Item, RecentItems, Rise, Step }
+import ./tolerances { Explanation, heaviest, Policy }
 import ./weights { Span }
 
 // A set of recent items or recent drops, with a bit for each age.
@@ -24,9 +24,11 @@ fn is_within(span: Span, grams: Int, policy: Policy) -> Bool {
   span.low - policy.noise_grams <= grams <= span.high + policy.noise_grams
 }
 
-fn span_of(ages: Ages, recent: [Item]) -> Span {
+fn span_of(ages: Ages, recent: RecentItems) -> Span {
   var span = Span {}
   for age, item in recent {
+    invariant 0 <= span.low <= span.high <= age * heaviest
+
     if includes(ages, age) {
       span = span.plus(item.product.min_grams, item.product.max_grams)
     }
@@ -35,9 +37,11 @@ fn span_of(ages: Ages, recent: [Item]) -> Span {
   span
 }
 
-fn Addition.span(self, policy: Policy, recent: [Item], rise: Rise) -> Span {
+fn Addition.span(self, policy: Policy, recent: RecentItems, rise: Rise) -> Span {
   var span = span_of(@items, recent)
   for age, drop in rise.drops {
+    invariant 0 <= span.low <= span.high <= (6 + 2 * age) * heaviest
+
     if includes(@put_back, age) { span = span.plus(drop.grams, drop.grams) }
   }
 
@@ -75,6 +79,8 @@ pub fn relies_on(step: Step, move: Move, explanation: Explanation) -> Bool {
 // Whether the move matches the step's weight, within the store's limits, and relies only on
 // explanations that the store accepts.
 pub fn fits(policy: Policy, step: Step, move: Move) -> Bool {
+  claim never panics
+
   is_match = match (step.what, move) {
     (:scan | :pay, :pass) => true
     (:rise(rise), :add(addition)) => addition_fits(policy, step.recent, rise, addition)
@@ -90,41 +96,106 @@ pub fn fits(policy: Policy, step: Step, move: Move) -> Bool {
     )
 }
 
-fn addition_fits(policy: Policy, recent: [Item], rise: Rise, addition: Addition) -> Bool {
+fn addition_fits(policy: Policy, recent: RecentItems, rise: Rise, addition: Addition) -> Bool {
   addition.items <= all_ages(recent.size)
     and addition.put_back <= all_ages(rise.drops.size)
     and is_within(addition.span(policy, recent, rise), rise.grams, policy)
     and count_due(addition.items, recent) <= policy.limits.items_together
 }
 
-fn is_one_of(ages: Ages, recent: [Item]) -> Bool {
+fn is_one_of(ages: Ages, recent: RecentItems) -> Bool {
   ages.count_ones() == 1 and ages <= all_ages(recent.size)
 }
 
 // The set of the `count` latest ages.
-fn all_ages(count: Int) -> Int { (1 << count) - 1 }
+fn all_ages(count: Int) -> Ages {
+  require 0 <= count <= 8
+
+  u8((1 << count) - 1)
+}
+
+// The scene that an account of the first steps leads to, or none if the store wouldn't accept it.
+pub spec fn scene_after(policy: Policy, steps: [Step], account: [Move]) -> Scene? {
+  if account.size == 0 { return Scene {} }
+  if account.size > steps.size { return none }
+  last = account.size - 1
+  before = try scene_after(policy, steps, account[..last])
+  if not fits(policy, steps[last], account[last]) { return none }
+  before.after(policy, steps[last], account[last])
+}
 
 // Every move that fits the step. Those with newer items come first. The search settles a tie from
 // the last move backward, so like items are bagged in the order of their scans.
 pub fn fitting(policy: Policy, step: Step) -> List<Move> {
-  var moves: List<Move> = [:pass, :lift_bag]
-  for items in 0..all_ages(step.recent.size) + 1 {
-    if step.what is :rise(rise) {
-      for put_back in 0..all_ages(rise.drops.size) + 1 {
-        bagged = Addition { items: u8(items), has_own_bag: false, put_back: u8(put_back) }
-        moves.push(:add(bagged))
-        moves.push(:add(Addition { ..bagged, has_own_bag: true }))
-      }
-    }
+  claim every move: Move { result.has(move) == fits(policy, step, move) }
 
-    if step.what is :drop(_) { moves.push(:take_out(u8(items))) }
+  candidates = match step.what {
+    :rise(rise) => additions(all_ages(step.recent.size), all_ages(rise.drops.size))
+    :drop(_) => removals(all_ages(step.recent.size))
+    else => [:pass]
   }
 
-  moves.filter(move => fits(policy, step, move))
+  prove every move: Move {
+    if fits(policy, step, move) { candidates.has(move) }
+  } by {
+    cases move
+  }
+
+  candidates.filter(move => fits(policy, step, move))
+}
+
+// Every addition of some of these items and some of these lifted bags.
+fn additions(all_items: Ages, all_drops: Ages) -> List<Move> {
+  claim every addition: Addition {
+    if addition.items <= all_items and addition.put_back <= all_drops { result.has(:add(addition)) }
+  }
+
+  var moves = List<Move>()
+  for items in 0..Int(all_items) + 1 {
+    invariant every done: Addition {
+      if done.items < items and done.put_back <= all_drops { moves.has(:add(done)) }
+    }
+
+    for put_back in 0..Int(all_drops) + 1 {
+      invariant every done: Addition {
+        if done.put_back <= all_drops
+            and (done.items < items or (done.items == items and done.put_back < put_back)) {
+          moves.has(:add(done))
+        }
+      }
+
+      bagged = Addition { items: u8(items), has_own_bag: false, put_back: u8(put_back) }
+      moves.push(:add(bagged))
+      moves.push(:add(Addition { ..bagged, has_own_bag: true }))
+    }
+  }
+
+  moves
+}
+
+fn removals(all_items: Ages) -> List<Move> {
+  claim result.has(:lift_bag)
+  claim every move: Move {
+    if move is :take_out(items) and items <= all_items { result.has(move) }
+  }
+
+  var moves: List<Move> = [:lift_bag]
+  for items in 0..Int(all_items) + 1 {
+    invariant moves.has(:lift_bag)
+    invariant every move: Move {
+      if move is :take_out(done) and done < items { moves.has(move) }
+    }
+
+    moves.push(:take_out(u8(items)))
+  }
+
+  moves
 }
 
 // Returns the scene after a move that fits the step, or none if the move isn't possible here.
 pub fn Scene.after(self, policy: Policy, step: Step, move: Move) -> Scene? {
+  claim never panics
+
   match (step.what, move) {
     (:scan, :pass) => @after_scan(policy, step.recent)
     (:pay, :pass) if @is_complete(step.recent) => self
@@ -161,12 +232,12 @@ fn Scene.after_addition(self, policy: Policy, addition: Addition) -> Scene? {
 // Every drop gets older, and the oldest one's bag stays out for good. `latest` is the new one's
 // bit.
 fn Scene.lifted_after_drop(self, policy: Policy, latest: Ages) -> Ages {
-  ((@lifted <<% 1) | latest) & u8(all_ages(policy.limits.recent_drops))
+  ((@lifted <<% 1) | latest) & all_ages(policy.limits.recent_drops)
 }
 
 // Every item gets older, and the oldest passes out of reach, so it can't be left to bag.
 fn Scene.after_scan(self, policy: Policy, recent: [Item]) -> Scene? {
-  staying = u8(all_ages(policy.limits.recent_scans - 1))
+  staying = all_ages(policy.limits.recent_scans - 1)
   if count_due(@unbagged & ~staying, recent) > 0 { return none }
   Scene { ..self, unbagged: ((@unbagged & staying) << 1) | 1 }
 }

@@ -1,5 +1,7 @@
 // Finds the best account of some steps. After each step it keeps every scene that an account can
 // reach, with the cheapest way there, so a later weight can overturn an earlier guess.
+part search_proof
+
 import ./moves { Move, Scene }
 import ./timeline { Item, Step }
 import ./tolerances { Policy }
@@ -19,10 +21,33 @@ pub data Found { moves: List<Move>, scene: Scene }
 // Prefers an account that leaves nothing to bag, and then the cheapest. `recent` are the items that
 // are recent after the last step.
 pub fn best_account(policy: Policy, steps: [Step], recent: [Item]) -> Found {
+  claim moves.scene_after(policy, steps, result.moves) == result.scene
+
+  // No accepted account gets further, or finishes the bagging where this one doesn't.
+  claim every other: List<Move> {
+    if moves.scene_after(policy, steps, other) is some(scene) {
+      other.size <= result.moves.size
+        and if other.size == steps.size and scene.is_complete(recent) {
+          result.scene.is_complete(recent)
+        }
+    }
+  }
+
   layers = explore(policy, steps)
   explained = layers.size - 1
   scene = best_scene(layers[explained], recent_after(steps, explained, recent))
-  Found { moves: trace_back(layers, scene), scene }
+  path = trace_back(layers, scene)
+  account = path[1..].map(link => link.move)
+  proof path_is_accepted(policy, steps, layers, path, account)
+  prove every other: List<Move> {
+    if moves.scene_after(policy, steps, other) is some(reached) {
+      other.size < layers.size and reaches(layers[other.size], reached)
+    }
+  } by {
+    accepted_is_reached(policy, steps, layers, other)
+  }
+
+  Found { moves: account, scene }
 }
 
 // The items that are recent after the first `count` steps.
@@ -32,6 +57,8 @@ pub fn recent_after(steps: [Step], count: Size, at_end: [Item]) -> [Item] {
 
 // Returns the scenes at the start and after each step, stopping at a step that nothing explains.
 fn explore(policy: Policy, steps: [Step]) -> List<Layer> {
+  claim is_explored(policy, steps, result) and is_finished(policy, steps, result)
+
   var layers: List<Layer> = [[start]]
   for at, step in steps {
     next = advance(policy, step, layers[at])
@@ -43,10 +70,21 @@ fn explore(policy: Policy, steps: [Step]) -> List<Layer> {
 }
 
 fn advance(policy: Policy, step: Step, layer: [Link]) -> Layer {
+  claim is_sound(policy, step, layer, result)
+  claim is_closed(policy, step, layer, result)
+
+  fitting = moves.fitting(policy, step)
   var next = Map<Scene, Link>()
-  for move in moves.fitting(policy, step) {
+  for tried, move in fitting {
+    invariant every to, link in next { link.to == to and follows(policy, step, layer, link) }
+    invariant every done in fitting[..tried] { covers(policy, step, layer, done, next) }
+
     move_cost = moves.cost(policy, step, move)
-    for link in layer {
+    for at, link in layer {
+      invariant every to, each in next { each.to == to and follows(policy, step, layer, each) }
+      invariant every done in fitting[..tried] { covers(policy, step, layer, done, next) }
+      invariant covers(policy, step, layer[..at], move, next)
+
       to = link.to.after(policy, step, move) else continue
       cost = link.cost + move_cost
       if next.get(to) is some(known) and known.cost <= cost { continue }
@@ -54,23 +92,41 @@ fn advance(policy: Policy, step: Step, layer: [Link]) -> Layer {
     }
   }
 
+  prove every to, _ in next { reaches(next.values(), to) }
   next.values()
 }
 
 fn best_scene(layer: [Link], recent: [Item]) -> Scene {
+  claim reaches(layer, result)
+  claim every link in layer {
+    if link.to.is_complete(recent) { result.is_complete(recent) }
+  }
+
   complete = layer.filter(link => link.to.is_complete(recent))
   candidates = if complete.is_empty() { layer } else { complete[..] }
   best = candidates.min_by(link => (link.cost, link.to.unbagged)) else panic("no layer is empty")
   best.to
 }
 
-fn trace_back(layers: [Layer], last: Scene) -> List<Move> {
-  var account = List<Move>.filled(layers.size - 1, :pass), scene = last
-  for at in reverse 0..account.size {
-    link = layers[at + 1].first_where(each => each.to == scene) else panic("a link leads here")
-    account[at] = link.move
-    scene = link.from
+// Returns the links that lead to the scene `last`, one from each layer.
+fn trace_back(layers: [Layer], last: Scene) -> List<Link> {
+  require layers.size > 0
+  claim is_path(layers, result) and result[result.size - 1].to == last
+
+  var path = List.filled(layers.size, start), scene = last
+  for at in reverse 0..layers.size {
+    invariant path.size == layers.size
+    invariant every done in at..path.size { layers[done].has(path[done]) }
+    invariant every done in at + 1..path.size { path[done].from == path[done - 1].to }
+    invariant if at == path.size {
+      scene == last
+    } else {
+      scene == path[at].from and path[path.size - 1].to == last
+    }
+
+    path[at] = layers[at].first_where(link => link.to == scene) else panic("a link leads here")
+    scene = path[at].from
   }
 
-  account
+  path
 }

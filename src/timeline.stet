@@ -1,6 +1,6 @@
 // Turns a lane's events into the steps that an account has to explain.
-import ./events { Event, Reading }
-import ./tolerances { Policy, Product }
+import ./events { Event, Reading, ScaleGrams }
+import ./tolerances { heaviest, Policy, Product }
 import ./weights { Span, Weights }
 
 // The products that a session scans, by code. One that has no stored range is left out.
@@ -9,14 +9,21 @@ pub type Catalog = Map<Text, Product>
 // One scanned item, which is known by the position of its scan among the session's events.
 pub data Item { event: Size, code: Text, product: Product }
 
+// These are as long as the search limits allow, at most.
+pub type RecentItems = List<Item> where it.size <= 6
+pub type EarlierDrops = List<EarlierDrop> where it.size <= 2
+
+// How far apart two readings are.
+pub type Difference = Int where 1 <= it <= 2 * heaviest
+
 // A bag of the shopper's own would be late here if the scanning has begun. `drops` are the recent
 // ones, latest first, which this may be undoing.
-pub data Rise { grams: Int, has_scanned: Bool, drops: List<EarlierDrop> }
-pub data EarlierDrop { event: Size, grams: Int }
+pub data Rise { grams: Difference, has_scanned: Bool, drops: EarlierDrops }
+pub data EarlierDrop { event: Size, grams: Difference }
 
 // Both what was taken off the scale and what's left on it are made up of scanned items and own
 // bags. `own_bags_needed` is the fewest own bags for which that adds up, or none if it can't.
-pub data Drop { grams: Int, own_bags_needed: Int? }
+pub data Drop { grams: Difference, own_bags_needed: Int? }
 
 pub type Happening = scan | unknown_scan | rise(Rise) | drop(Drop) | pay
 
@@ -31,18 +38,18 @@ pub fn Happening.change(self) -> Int? {
 
 // `recent` has the items that were scanned just before this step, latest first. An item's position
 // there is called its age.
-pub data Step { event: Size, what: Happening, recent: List<Item> }
+pub data Step { event: Size, what: Happening, recent: RecentItems }
 
 // The part of a session from its start, or from an attendant's visit, up to the next visit.
 pub type Timeline {
   pub readonly steps: List<Step> = [],
-  pub readonly recent: List<Item> = [],  // As in a Step, but after the last one.
+  pub readonly recent: RecentItems = [],  // As in a Step, but after the last one.
   pub readonly is_settled: Bool = true,
   pub readonly settled_steps: Size = 0,  // How many steps there were when it was last settled.
-  level: Int = 0,                        // The weight after the last rise or drop.
+  level: ScaleGrams = 0,                 // The weight after the last rise or drop.
   has_scanned: Bool = false,
   pending_pay: Size? = none,
-  drops: List<EarlierDrop> = [],
+  drops: EarlierDrops = [],
   goods: Weights = Weights(),  // of everything that has been scanned
 }
 
@@ -74,7 +81,7 @@ pub fn of(events: [Event], policy: Policy, catalog: Catalog) -> Timeline {
 }
 
 // Nothing is known of what an attendant leaves on the scale, so any part of it may be lifted out.
-fn starting_at(level: Int) -> Timeline {
+fn starting_at(level: ScaleGrams) -> Timeline {
   var timeline = Timeline { level, has_scanned: true }
   timeline.goods.include(Span { low: min(level, 0), high: max(level, 0) })
   timeline
@@ -93,8 +100,7 @@ fn Timeline.scan(edit self, event: Size, code: Str, policy: Policy, catalog: Cat
   @pending_pay = none
   product = catalog.get(code) else return @add_step(event, :unknown_scan)
   @add_step(event, :scan)
-  @recent.insert(0, Item { event, code, product })
-  @recent.truncate(policy.limits.recent_scans)
+  @recent = with_latest(Item { event, code, product }, @recent, policy.limits.recent_scans)
   @goods.include(as_weighed(product.min_grams, product.max_grams, policy))
 }
 
@@ -117,9 +123,15 @@ fn Timeline.weigh(edit self, event: Size, reading: Reading, policy: Policy) {
       own_bags_needed: @own_bags_to_lift(-change, policy),
     }))
 
-    @drops.insert(0, EarlierDrop { event, grams: -change })
-    @drops.truncate(policy.limits.recent_drops)
+    @drops = with_latest(EarlierDrop { event, grams: -change }, @drops, policy.limits.recent_drops)
   }
+}
+
+inline fn with_latest<T: Copy>(take latest: T, earlier: [T], limit: Size) -> List<T> {
+  var all = copy earlier
+  all.insert(0, latest)
+  all.truncate(limit)
+  all
 }
 
 fn Timeline.own_bags_to_lift(self, grams: Int, policy: Policy) -> Int? {
