@@ -14,3 +14,13 @@ pub data Cleared { grams: ScaleGrams }
 // At `pay`, the shopper has asked to pay, so everything should be in the bagging area.
 pub type Event = scan(Scan) | reading(Reading) | pay | cleared(Cleared)
 pub Event is Json { tag = :member("type") }
+
+// Whether the latest reading is unsettled, with no visit by an attendant since.
+pub spec fn is_moving(events: [Event]) -> Bool {
+  last = events.last() else return false
+  match last {
+    :reading(reading) => not reading.settled
+    :cleared(_) => false
+    :scan(_) | :pay => is_moving(events[..events.size - 1])
+  }
+}

@@ -1,5 +1,5 @@
 // Turns a lane's events into the steps that an account has to explain.
-import ./events { Event, Reading, ScaleGrams }
+import ./events { Event, is_moving, Reading, ScaleGrams }
 import ./tolerances { heaviest, Policy, Product }
 import ./weights { Span, Weights }
 
@@ -55,8 +55,12 @@ pub type Timeline {
 
 // Returns each of the session's timelines, in order. There's always at least one.
 pub fn all_of(events: [Event], policy: Policy, catalog: Catalog) -> List<Timeline> {
+  claim result.last() is some(last) and last.is_settled == not is_moving(events)
+
   var finished = List<Timeline>(), timeline = Timeline {}
   for at, event in events {
+    invariant timeline.is_settled == not is_moving(events[..at])
+
     match event {
       :scan(scan) => timeline.scan(at, scan.product, policy, catalog)
       :reading(reading) => timeline.weigh(at, reading, policy)
@@ -105,6 +109,11 @@ fn Timeline.scan(edit self, event: Size, code: Str, policy: Policy, catalog: Cat
 }
 
 fn Timeline.weigh(edit self, event: Size, reading: Reading, policy: Policy) {
+  claim @is_settled == reading.settled
+
+  // An unsettled reading's weight is forgotten, so no later call can come from it.
+  claim if not reading.settled { identical(self, Timeline { ..old self, is_settled: false }) }
+
   @is_settled = reading.settled
   if not reading.settled { return }
 

@@ -1,7 +1,8 @@
 // What a lane is told, and why.
 import json { Json }
 import ./account { Entry, Scanned }
-import ./events { Event }
+import ./events { Event, is_moving }
+import ./moves { Move, Scene }
 import ./search
 import ./timeline { Catalog, Happening, Timeline }
 import ./tolerances { Policy }
@@ -31,10 +32,36 @@ pub data Verdict {
 pub Verdict is Json { writes_null = true }
 
 pub fn judge(events: [Event], policy: Policy, catalog: Catalog) -> Verdict {
+  claim if is_moving(events) { result.decision is :wait }
+  claim if not is_moving(events) {
+    is_earned(result.decision, timeline.of(events, policy, catalog), policy)
+  }
+
   judge_timeline(timeline.of(events, policy, catalog), policy)
 }
 
+// The shopper continues just when an accepted account explains every step and leaves nothing to
+// bag. An attendant is called just when none explains every step.
+spec fn is_earned(decision: Decision, line: Timeline, policy: Policy) -> Bool {
+  can_explain = any tried: List<Move> { scene_at_end(line, policy, tried) is not none }
+  can_finish = any tried: List<Move> {
+    scene_at_end(line, policy, tried) is some(scene) and scene.is_complete(line.recent)
+  }
+
+  (decision is :go_on) == can_finish and (decision is :call_attendant) == not can_explain
+}
+
+spec fn scene_at_end(line: Timeline, policy: Policy, tried: [Move]) -> Scene? {
+  if tried.size == line.steps.size { moves.scene_after(policy, line.steps, tried) } else { none }
+}
+
 fn judge_timeline(line: Timeline, policy: Policy) -> Verdict {
+  claim if line.is_settled {
+    is_earned(result.decision, line, policy)
+  } else {
+    result.decision is :wait
+  }
+
   found = search.best_account(policy, line.steps, line.recent)
   stuck = line.steps.get(found.moves.size)
   recent = search.recent_after(line.steps, found.moves.size, line.recent)
