@@ -4,6 +4,8 @@
 - **Does an unsettled reading hold back a call that an earlier, settled one has earned?** Here it does: while the scale is moving, the answer is always `wait`. The call comes once it settles.
 - **What are the search limits?** Here they describe an account, such as how many items go in together, and aren't a budget of time. So the search never gives up, and an engineer can tell what will fit.
 - **Who may do what?** The spec names engineers, analysts and lanes. Here only engineers change what lanes are judged by, and a lane only reaches its own store.
+- **How long are sessions kept?** The spec doesn't say. Here a session with no label is deleted 30 days after it was last submitted, and a labeled one is kept.
+- **Should a session keep the tolerances that it began with?** Here it doesn't. Each submission is judged by what's stored now, so an engineer's change can bring or end a call in the middle of a shop.
 
 ## Rules that must always hold
 1. An item that I scanned once never explains two separate additions, unless I took it out in between.
@@ -12,3 +14,15 @@
 4. I only continue if every change in weight has an explanation that my store accepts, to the gram.
 5. A draft or a replay never changes what a lane is told. Only an engineer does.
 6. What a lane has reported is never rewritten, by a retry or by another store's lane.
+
+## Other rules
+- `pay` waits for the scale to settle, so the last item may still be landing. A scan before then calls it off.
+- In adding up a drop, each item or own bag may be out by the noise, and any part of what an attendant left may be lifted.
+- A lifted bag is known only by its weight, so its entry in an account names no items.
+- After `cleared`, earlier scans explain nothing, own bags are counted from 0, and each is late.
+- A submission that changes a session's earlier events gets 409 `events_changed`, and one from another lane of the store gets 409 `session_taken`. One that's just the start of what's stored is answered, and changes nothing.
+- A lane's key has to be revoked before another is issued, or the answer is 409 `has_key`.
+- Taking the label off a session that's more than 30 days old deletes it.
+- A replay counts at most one interruption between two recorded visits by an attendant. It counts a session as `missed` if it needed an attendant and got no call.
+- A name or a code is 1 to 64 letters, digits, hyphens or underscores. A weight is at most 200,000 grams, a session 2,000 events and a body 512 KiB.
+- A page of a list has 100 rows, or up to 1,000. A page of a replay has up to 10,000 sessions, and the counts of pages add up.
