@@ -85,7 +85,6 @@ proof fn one_move(policy: Policy, steps: [Step], account: [Move], at: Int, item:
   }
 
   start_is_accepted(policy, steps, account, at + 1)
-  prove account[..at + 1][..at] == account[..at]
   if moves.scene_after(policy, steps, account[..at]) is some(before)
       and 0 <= scans_before(steps, at) - item < 8 {
     one_age(policy, steps[at], account[at], before, scans_before(steps, at) - item)

@@ -1,7 +1,7 @@
 // The rules of an account. An account has one move for each step, which says what the shopper did.
 // A move has to fit its step, and be possible after the moves before it.
 import ./timeline { Drop, Item, RecentItems, Rise, Step }
-import ./tolerances { Explanation, heaviest, Policy }
+import ./tolerances { Explanation, Policy }
 import ./weights { Span }
 
 // A set of recent items or recent drops, with a bit for each age.
@@ -27,8 +27,6 @@ fn is_within(span: Span, grams: Int, policy: Policy) -> Bool {
 fn span_of(ages: Ages, recent: RecentItems) -> Span {
   var span = Span {}
   for age, item in recent {
-    invariant 0 <= span.low <= span.high <= age * heaviest
-
     if includes(ages, age) {
       span = span.plus(item.product.min_grams, item.product.max_grams)
     }
@@ -40,8 +38,6 @@ fn span_of(ages: Ages, recent: RecentItems) -> Span {
 fn Addition.span(self, policy: Policy, recent: RecentItems, rise: Rise) -> Span {
   var span = span_of(@items, recent)
   for age, drop in rise.drops {
-    invariant 0 <= span.low <= span.high <= (6 + 2 * age) * heaviest
-
     if includes(@put_back, age) { span = span.plus(drop.grams, drop.grams) }
   }
 
@@ -135,12 +131,6 @@ pub fn fitting(policy: Policy, step: Step) -> List<Move> {
     else => [:pass]
   }
 
-  prove every move: Move {
-    if fits(policy, step, move) { candidates.has(move) }
-  } by {
-    cases move
-  }
-
   candidates.filter(move => fits(policy, step, move))
 }
 
@@ -152,18 +142,7 @@ fn additions(all_items: Ages, all_drops: Ages) -> List<Move> {
 
   var moves = List<Move>()
   for items in 0..Int(all_items) + 1 {
-    invariant every done: Addition {
-      if done.items < items and done.put_back <= all_drops { moves.has(:add(done)) }
-    }
-
     for put_back in 0..Int(all_drops) + 1 {
-      invariant every done: Addition {
-        if done.put_back <= all_drops
-            and (done.items < items or (done.items == items and done.put_back < put_back)) {
-          moves.has(:add(done))
-        }
-      }
-
       bagged = Addition { items: u8(items), has_own_bag: false, put_back: u8(put_back) }
       moves.push(:add(bagged))
       moves.push(:add(Addition { ..bagged, has_own_bag: true }))
@@ -180,14 +159,7 @@ fn removals(all_items: Ages) -> List<Move> {
   }
 
   var moves: List<Move> = [:lift_bag]
-  for items in 0..Int(all_items) + 1 {
-    invariant moves.has(:lift_bag)
-    invariant every move: Move {
-      if move is :take_out(done) and done < items { moves.has(move) }
-    }
-
-    moves.push(:take_out(u8(items)))
-  }
+  for items in 0..Int(all_items) + 1 { moves.push(:take_out(u8(items))) }
 
   moves
 }

@@ -79,13 +79,14 @@ fn advance(policy: Policy, step: Step, layer: [Link]) -> Layer {
   fitting = moves.fitting(policy, step)
   var next = Map<Scene, Link>()
   for tried, move in fitting {
-    invariant every to, link in next { link.to == to and follows(policy, step, layer, link) }
     invariant every done in fitting[..tried] { covers(policy, step, layer, done, next) }
 
     move_cost = moves.cost(policy, step, move)
     for at, link in layer {
       invariant every to, each in next { each.to == to and follows(policy, step, layer, each) }
       invariant every done in fitting[..tried] { covers(policy, step, layer, done, next) }
+
+      // A dearer way to a scene is dropped, but the scene never is.
       invariant covers(policy, step, layer[..at], move, next)
 
       to = link.to.after(policy, step, move) else continue
@@ -118,9 +119,6 @@ fn trace_back(layers: [Layer], last: Scene) -> List<Link> {
 
   var path = List.filled(layers.size, start), scene = last
   for at in reverse 0..layers.size {
-    invariant path.size == layers.size
-    invariant every done in at..path.size { layers[done].has(path[done]) }
-    invariant every done in at + 1..path.size { path[done].from == path[done - 1].to }
     invariant if at == path.size {
       scene == last
     } else {

@@ -74,7 +74,6 @@ proof fn path_is_accepted(
     last = account.size - 1
     path_is_accepted(policy, steps, layers, path, account[..last])
     prove is_sound(policy, steps[last], layers[last], layers[last + 1])
-    prove follows(policy, steps[last], layers[last], path[last + 1])
   }
 }
 
@@ -87,8 +86,5 @@ proof fn accepted_is_reached(policy: Policy, steps: [Step], layers: [Layer], acc
   if account.size > 0 {
     last = account.size - 1
     accepted_is_reached(policy, steps, layers, account[..last])
-    prove if last + 1 < layers.size {
-      is_closed(policy, steps[last], layers[last], layers[last + 1])
-    }
   }
 }

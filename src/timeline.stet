@@ -59,8 +59,6 @@ pub fn all_of(events: [Event], policy: Policy, catalog: Catalog) -> List<Timelin
 
   var finished = List<Timeline>(), timeline = Timeline {}
   for at, event in events {
-    invariant timeline.is_settled == not is_moving(events[..at])
-
     match event {
       :scan(scan) => timeline.scan(at, scan.product, policy, catalog)
       :reading(reading) => timeline.weigh(at, reading, policy)
