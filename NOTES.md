@@ -13,7 +13,7 @@
 3. If an explanation that my store accepts fits within its search limits, I continue.
 4. I only continue if every change in weight has an explanation that my store accepts, to the gram.
 5. A draft or a replay never changes what a lane is told. Only an engineer does.
-6. What a lane has reported is never rewritten, by a retry or by another store's lane.
+6. What a lane has reported is never rewritten, even by a retry. No other lane, of any store, adds to it or takes it over, and it's only deleted once it has expired.
 
 ## Other rules
 - `pay` waits for the scale to settle, so the last item may still be landing. A scan before then calls it off.

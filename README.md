@@ -103,4 +103,4 @@ The numbers are those of the rules in NOTES.md.
 - (5) That drafts and replays don't affect lanes.
 - The routes: that a lane is judged by what's stored, that each route refuses the wrong callers, and that an answered session survives a crash.
 
-**Checked on every write,** and tested: (5) only an engineer changes products, policies and keys, and (6) a session's events only grow, and only by a lane of its own store.
+**Checked on every write,** and tested: (5) only an engineer changes products, policies and keys, and (6) a session's events only grow, only by the lane that began it, and it's only removed once it has expired.

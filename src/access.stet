@@ -36,8 +36,13 @@ fn lane_prefix(store: Str) -> Text { "lane:{store}/" }
 // The lane's name within its store.
 pub fn Lane.name(self) -> Str { @caller.id.trim_prefix(lane_prefix(@store)) }
 
-pub fn is_lane_of(store: Str, caller_id: Str, role: Int) -> Bool {
+fn is_lane_of(store: Str, caller_id: Str, role: Int) -> Bool {
   role == lane_role and caller_id.starts_with(lane_prefix(store))
+}
+
+// Whether the caller is this very lane, and not just one of its store's.
+pub fn is_lane(store: Str, lane: Str, caller_id: Str, role: Int) -> Bool {
+  is_lane_of(store, caller_id, role) and caller_id.trim_prefix(lane_prefix(store)) == lane
 }
 
 pub type StaffTokens { engineers: config.Tokens, analysts: config.Tokens }

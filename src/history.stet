@@ -20,6 +20,16 @@ pub data Session {
 // Lanes would fill any disk in time, so only labeled sessions are kept for good.
 const unlabeled_lifetime = 30 * 24h
 
+pub fn Session.has_expired(self, now: Moment) -> Bool {
+  @label is none and now >= @submitted_at + unlabeled_lifetime
+}
+
+pub fn Session.differs_only_in_label(self, other: Session) -> Bool {
+  // A new field won't compile until it's listed here.
+  Session { lane, events: reported, decision, submitted_at, label: _ } = other
+  @submitted_at == submitted_at and @lane == lane and @decision == decision and @events == reported
+}
+
 // `labeled` finds sessions by their store's name.
 pub data SessionIndexes { labeled: store.Index<Text>, expires: store.Due }
 

@@ -113,4 +113,8 @@ fn set_label(analyst: Analyst, request: Request, key: (Text, Text), label: Label
   })
 }
 
-fn expire(edit state: State, edit _tx: Tx, key: (Text, Text)) { state.sessions.remove(key) }
+fn expire(edit state: State, edit tx: Tx, key: (Text, Text)) {
+  if state.sessions.get(key) is some(session) and session.has_expired(tx.now) {
+    state.sessions.remove(key)
+  }
+}

@@ -74,20 +74,39 @@ pub State is saved_state.Stored {
 
     tx.guard_rule("a session's events are never rewritten", only_grows)
 
-    by_own_lane = sessions.all_changes(before.sessions, ((store_name, _), earlier, later) => {
-      later is none
-        or earlier?.events == later?.events
-        or access.is_lane_of(store_name, tx.user_id, tx.role)
+    same_lane = sessions.all_changes(before.sessions, (_, earlier, later) => {
+      (some(was), some(now)) = (earlier, later) else return true
+      now.lane == was.lane
     })
 
-    tx.guard_rule("only a store's own lane reports events", by_own_lane)
+    tx.guard_rule("a session stays with the lane that began it", same_lane)
+
+    by_own_lane = sessions.all_changes(before.sessions, ((store_name, _), earlier, later) => {
+      now = later else return true
+      if earlier is some(was) and was.differs_only_in_label(now) { return true }
+      access.is_lane(store_name, now.lane, tx.user_id, tx.role)
+    })
+
+    tx.guard_rule("only a session's own lane changes more than its label", by_own_lane)
+
+    // Otherwise a change could age a session, and the next rule would let it go.
+    dated_now =
+      sessions.all_new_values(before.sessions, each => each.submitted_at, at => at == tx.now)
+    tx.guard_rule("a submission is dated when it's saved", dated_now)
+
+    only_expired = sessions.all_changes(before.sessions, (_, earlier, later) => {
+      (some(was), none) = (earlier, later) else return true
+      was.has_expired(tx.now)
+    })
+
+    tx.guard_rule("a session is only removed once it has expired", only_expired)
 
     is_analyst = tx.role >= access.analyst_role
     by_analyst = sessions.all_changes(before.sessions, (_, earlier, later) => {
       is_analyst or earlier?.label == later?.label
     })
 
-    tx.guard_rule("only an analyst changes a label, or removes a labeled session", by_analyst)
+    tx.guard_rule("only an analyst changes a label", by_analyst)
 
     drafts_by_analyst = drafts.all_changes(before.drafts, (_, _, _) => is_analyst)
     tx.guard_rule("only an analyst changes a draft", drafts_by_analyst)

@@ -3,10 +3,14 @@
 
 import ./shop
 
-// Returns whether the rules let a caller with this role make the edit. With role 0, that's a lane
+// Returns whether the rules let a caller with this role make the edit. With role 0, that's lane 1
 // of the store bondi.
 fn is_allowed(role: Int, before: State, make_edit: fn(edit State)) -> Bool {
-  var after = copy before, tx = saved_state.fake_tx("lane:bondi/1", Moment.epoch(), role: role)
+  is_allowed_at(Moment.epoch(), role, before, make_edit)
+}
+
+fn is_allowed_at(now: Moment, role: Int, before: State, make_edit: fn(edit State)) -> Bool {
+  var after = copy before, tx = saved_state.fake_tx("lane:bondi/1", now, role: role)
   make_edit(edit after)
   saved_state.run_rules(before, after, edit tx)
   tx.broken_rule is none
@@ -55,16 +59,53 @@ test "only a store's own lane reports events" {
     == (role == 0 and store_name == "bondi")
 }
 
-test "only an analyst changes a label, or removes a labeled session" {
-  role = each(0..=2)
-  key: (Text, Text) = ("bondi", "a")
-  var before = State {}
-  put_session(edit before, "bondi", "milk")
-  expect is_allowed(role, before, state => state.sessions.remove(key))
+const session_key: (Text, Text) = ("bondi", "a")
 
-  _ = before.sessions.update(key, session => { session.label = :honest })
-  expect is_allowed(role, before, state => state.sessions.remove(key)) == (role > 0)
-  expect is_allowed(role, before, state => put_session(edit state, "bondi", "milk")) == (role > 0)
+fn with_session(change: fn(edit Session)) -> State {
+  var state = State {}
+  put_session(edit state, "bondi", "milk")
+  _ = state.sessions.update(session_key, change)
+  state
+}
+
+fn may_change_session(role: Int, before: State, change: fn(edit Session)) -> Bool {
+  is_allowed(role, before, state => { _ = state.sessions.update(session_key, change) })
+}
+
+test "a lane can't begin, add to or take over the session of another lane of its store" {
+  owner = each("1", "2", "11", "")
+  before = with_session(session => { session.lane = owner })
+  is_own = owner == "1"
+  expect may_change_session(0, before, session => session.events.push(:pay)) == is_own
+  expect may_change_session(0, before, session => { session.decision = :go_on }) == is_own
+  expect may_change_session(0, before, session => { session.lane = "1" }) == is_own
+  expect is_own == is_allowed(0, State {}, state => {
+    put_session(edit state, "bondi", "")
+    _ = state.sessions.update(session_key, session => { session.lane = owner })
+  })
+}
+
+test "nobody gives a session to another lane, or changes its date" {
+  (role, before) = (each(0..=2), with_session(_ => {}))
+  expect not may_change_session(role, before, session => { session.lane = "2" })
+  expect not may_change_session(role, before, session => { session.submitted_at -= 1ms })
+  expect not may_change_session(role, before, session => { session.submitted_at += 1ms })
+}
+
+test "a session can only be removed if it has no label and is 30 days old" {
+  (role, age, has_label) = (each(0..=2), each(0s, 720h - 1ms, 720h, 9_000h), each(false, true))
+  before = with_session(session => if has_label { session.label = :honest })
+  expect is_allowed_at(Moment.epoch() + age, role, before, it => it.sessions.remove(session_key))
+    == (age >= 720h and not has_label)
+}
+
+test "only an analyst changes a label" {
+  role = each(0..=2)
+  expect may_change_session(role, with_session(_ => {}), session => { session.label = :honest })
+    == (role > 0)
+
+  labeled = with_session(session => { session.label = :honest })
+  expect is_allowed(role, labeled, state => put_session(edit state, "bondi", "milk")) == (role > 0)
 }
 
 test "only an analyst changes a draft" {
