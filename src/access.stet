@@ -4,6 +4,7 @@ import error
 import server/auth
 import server/config
 import server/http
+import server/saved_state { Tx }
 import server/verbs
 import ./state { database }
 import ./tolerances { Name }
@@ -15,6 +16,20 @@ pub const engineer_role = 2
 // An engineer may do whatever an analyst may.
 pub type Analyst = verbs.HasRole<Text, analyst_role>
 pub type Engineer = verbs.HasRole<Text, engineer_role>
+
+// A proof doesn't know that a change is made for the caller whom its route admitted. So a change
+// begins by confirming who it's for, and can then be proved to keep `State.rules`.
+pub fn confirm_analyst(tx: Tx) {
+  if tx.role < analyst_role { fail error.forbidden() }
+}
+
+pub fn confirm_engineer(tx: Tx) {
+  if tx.role < engineer_role { fail error.forbidden() }
+}
+
+pub fn confirm_lane(tx: Tx, store: Str, lane: Str) {
+  if not is_lane(store, lane, tx.user_id, tx.role) { fail error.forbidden() }
+}
 
 // A lane of the store that's in the request's path.
 pub check Lane { pub caller: http.SignedIn<Text>, pub readonly store: Text }

@@ -38,7 +38,8 @@ fn show(_: Analyst, store: Name, name: Name) -> Draft {
 }
 
 fn put(analyst: Analyst, request: Request, store: Name, name: Name, draft: Draft) -> Response {
-  database.write(request, analyst.caller, (state, _) => {
+  database.write(request, analyst.caller, (state, tx) => {
+    access.confirm_analyst(tx)
     _ = state.policy_of(store)
     state.drafts.put((store, name), draft)
     http.json_of(200, draft)
@@ -46,7 +47,8 @@ fn put(analyst: Analyst, request: Request, store: Name, name: Name, draft: Draft
 }
 
 fn delete(analyst: Analyst, request: Request, store: Name, name: Name) -> Response {
-  database.write(request, analyst.caller, (state, _) => {
+  database.write(request, analyst.caller, (state, tx) => {
+    access.confirm_analyst(tx)
     if not state.drafts.has((store, name)) { fail error.not_found() }
     state.drafts.remove((store, name))
     http.empty(204)

@@ -21,6 +21,9 @@ pub data Session {
 const unlabeled_lifetime = 30 * 24h
 
 pub fn Session.has_expired(self, now: Moment) -> Bool {
+  // The job that removes sessions and the rule that checks it both ask this.
+  claim if result { @label is none and now >= @submitted_at + 720h }
+
   @label is none and now >= @submitted_at + unlabeled_lifetime
 }
 
@@ -44,5 +47,7 @@ pub SessionIndexes is store.Indexes<(Text, Text), Session> {
 }
 
 pub fn begins_with(events: [Event], start: [Event]) -> Bool {
+  claim result == start.is_prefix_of(events)
+
   start.size <= events.size and events[..start.size] == start
 }

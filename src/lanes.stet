@@ -32,7 +32,8 @@ fn list(_: Engineer, request: Request, store: Name, wanted: paging.Wanted) -> La
 // stop a lane that's working.
 fn issue_key(engineer: Engineer, request: Request, store: Name, lane: Name) -> Response {
   token = auth.new_token()
-  database.write(request, engineer.caller, (state, _) => {
+  database.write(request, engineer.caller, (state, tx) => {
+    access.confirm_engineer(tx)
     _ = state.policy_of(store)
     if state.lane_keys.has((store, lane)) {
       fail error.conflict("the lane has a key", code: "has_key")
@@ -44,7 +45,8 @@ fn issue_key(engineer: Engineer, request: Request, store: Name, lane: Name) -> R
 }
 
 fn revoke_key(engineer: Engineer, request: Request, store: Name, lane: Name) -> Response {
-  database.write(request, engineer.caller, (state, _) => {
+  database.write(request, engineer.caller, (state, tx) => {
+    access.confirm_engineer(tx)
     if not state.lane_keys.has((store, lane)) { fail error.not_found() }
     state.lane_keys.remove((store, lane))
     http.empty(204)

@@ -213,6 +213,20 @@ test "of two submissions that disagree, only one is kept" with scenarios {
   })
 }
 
+test "of two lanes that begin a session at once, one gets it and keeps it" with scenarios {
+  with_server(() => {
+    both = [open_store("bondi"), new_lane("bondi", "2")]
+    statuses =
+      simulate(only: [], () => tasks.map_index(2, i => submit(both[i], "a", "milk").status()))
+    expect statuses.sorted() == [200, 409]
+
+    first = if statuses[0] == 200 { 0 } else { 1 }
+    expect submit(both[1 - first], "a", "milk 1040").text_at("error") == "session_taken"
+    expect saved_session("a").text_at("lane") == "{first + 1}"
+    expect saved_session("a").int_at("events.size") == 1
+  })
+}
+
 test "whatever fails, a session that was answered is kept, and a retry works" with scenarios {
   set_time_limit(5m)
   with_server(() => {
@@ -255,6 +269,20 @@ test "a session is kept for 30 days, or for as long as it has a label" with scen
     expect analyst().delete("/stores/bondi/sessions/b/label").status() == 204
     wait(1h)
     expect saved_session("b").status() == 404
+  })
+}
+
+test "a session's 30 days run from its lane's last submission" with scenarios {
+  with_server(() => {
+    (lane, other) = (open_store("bondi"), new_lane("bondi", "2"))
+    expect submit(lane, "a", "milk").status() == 200
+    wait(day * 20)
+    expect submit(lane, "a", "milk 1040").status() == 200
+    wait(day * 30 - 1h)
+    expect submit(other, "a", "milk 1040").status() == 409
+    expect saved_session("a").status() == 200
+    wait(2h)
+    expect saved_session("a").status() == 404
   })
 }
 

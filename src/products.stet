@@ -34,14 +34,16 @@ fn list(_: Analyst, request: Request, wanted: paging.Wanted) -> Products {
 fn show(_: Analyst, code: Name) -> Product { error.found(database.state().products.get(code)) }
 
 fn put(engineer: Engineer, request: Request, code: Name, product: Product) -> Response {
-  database.write(request, engineer.caller, (state, _) => {
+  database.write(request, engineer.caller, (state, tx) => {
+    access.confirm_engineer(tx)
     state.products.put(code, product)
     http.json_of(200, product)
   })
 }
 
 fn delete(engineer: Engineer, request: Request, code: Name) -> Response {
-  database.write(request, engineer.caller, (state, _) => {
+  database.write(request, engineer.caller, (state, tx) => {
+    access.confirm_engineer(tx)
     if not state.products.has(code) { fail error.not_found() }
     state.products.remove(code)
     http.empty(204)

@@ -36,6 +36,7 @@ fn submit(lane: Lane, request: Request, id: Name, submission: Submission) -> Res
   })
 
   database.write(request, lane.caller, (state, tx) => {
+    access.confirm_lane(tx, lane.store, lane.name())
     record(edit state, (lane.store, id), Session {
       lane: lane.name(),
       events: submission.events,
@@ -48,6 +49,23 @@ fn submit(lane: Lane, request: Request, id: Name, submission: Submission) -> Res
 }
 
 fn record(edit state: State, key: (Text, Text), take submitted: Session) {
+  spec earlier = (old state).sessions.row(key)
+  spec sent = (old submitted).events
+
+  // A lane is only refused if the session is another's, or its events contradict the stored ones.
+  claim succeeds
+    == if earlier is some(was) {
+      was.lane == (old submitted).lane
+        and (was.events.is_prefix_of(sent) or sent.is_prefix_of(was.events))
+    }
+
+  // What's stored then begins with all that it sent, and with all that was there.
+  claim if succeeds {
+    state.sessions.row(key) is some(now)
+      and sent.is_prefix_of(now.events)
+      and if earlier is some(was) { was.events.is_prefix_of(now.events) }
+  }
+
   saved = state.sessions.get(key) else return state.sessions.insert(key, submitted)
   if saved.lane != submitted.lane {
     fail error.conflict("another lane has a session with this id", code: "session_taken")
@@ -104,7 +122,8 @@ fn delete_label(analyst: Analyst, request: Request, store: Name, id: Name) -> Re
 }
 
 fn set_label(analyst: Analyst, request: Request, key: (Text, Text), label: Label?) -> Response {
-  database.write(request, analyst.caller, (state, _) => {
+  database.write(request, analyst.caller, (state, tx) => {
+    access.confirm_analyst(tx)
     if not state.sessions.update(key, session => { session.label = label }) {
       fail error.not_found()
     }

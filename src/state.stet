@@ -62,24 +62,30 @@ pub State is saved_state.Stored {
     is_engineer = tx.role >= access.engineer_role
     by_engineer = products.all_changes(before.products, (_, _, _) => is_engineer)
       and policies.all_changes(before.policies, (_, _, _) => is_engineer)
-    tx.guard_rule("only an engineer changes what lanes are judged by", by_engineer)
+    kept_by_engineer =
+      tx.keeps_rule("only an engineer changes what lanes are judged by", by_engineer)
+    proved require kept_by_engineer
 
     keys_by_engineer = lane_keys.all_changes(before.lane_keys, (_, _, _) => is_engineer)
-    tx.guard_rule("only an engineer gives or revokes a lane's key", keys_by_engineer)
+    kept_keys_by_engineer =
+      tx.keeps_rule("only an engineer gives or revokes a lane's key", keys_by_engineer)
+    proved require kept_keys_by_engineer
 
     only_grows = sessions.all_changes(before.sessions, (_, earlier, later) => {
       (some(was), some(now)) = (earlier, later) else return true
       history.begins_with(now.events, was.events)
     })
 
-    tx.guard_rule("a session's events are never rewritten", only_grows)
+    kept_only_grows = tx.keeps_rule("a session's events are never rewritten", only_grows)
+    proved require kept_only_grows
 
     same_lane = sessions.all_changes(before.sessions, (_, earlier, later) => {
       (some(was), some(now)) = (earlier, later) else return true
       now.lane == was.lane
     })
 
-    tx.guard_rule("a session stays with the lane that began it", same_lane)
+    kept_same_lane = tx.keeps_rule("a session stays with the lane that began it", same_lane)
+    proved require kept_same_lane
 
     by_own_lane = sessions.all_changes(before.sessions, ((store_name, _), earlier, later) => {
       now = later else return true
@@ -87,28 +93,34 @@ pub State is saved_state.Stored {
       access.is_lane(store_name, now.lane, tx.user_id, tx.role)
     })
 
-    tx.guard_rule("only a session's own lane changes more than its label", by_own_lane)
+    kept_by_own_lane =
+      tx.keeps_rule("only a session's own lane changes more than its label", by_own_lane)
+    proved require kept_by_own_lane
 
     // Otherwise a change could age a session, and the next rule would let it go.
     dated_now =
       sessions.all_new_values(before.sessions, each => each.submitted_at, at => at == tx.now)
-    tx.guard_rule("a submission is dated when it's saved", dated_now)
+    kept_dated_now = tx.keeps_rule("a submission is dated when it's saved", dated_now)
+    proved require kept_dated_now
 
     only_expired = sessions.all_changes(before.sessions, (_, earlier, later) => {
       (some(was), none) = (earlier, later) else return true
       was.has_expired(tx.now)
     })
 
-    tx.guard_rule("a session is only removed once it has expired", only_expired)
+    kept_only_expired = tx.keeps_rule("a session is only removed once it has expired", only_expired)
+    proved require kept_only_expired
 
     is_analyst = tx.role >= access.analyst_role
     by_analyst = sessions.all_changes(before.sessions, (_, earlier, later) => {
       is_analyst or earlier?.label == later?.label
     })
 
-    tx.guard_rule("only an analyst changes a label", by_analyst)
+    kept_by_analyst = tx.keeps_rule("only an analyst changes a label", by_analyst)
+    proved require kept_by_analyst
 
     drafts_by_analyst = drafts.all_changes(before.drafts, (_, _, _) => is_analyst)
-    tx.guard_rule("only an analyst changes a draft", drafts_by_analyst)
+    kept_drafts_by_analyst = tx.keeps_rule("only an analyst changes a draft", drafts_by_analyst)
+    proved require kept_drafts_by_analyst
   }
 }

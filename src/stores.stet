@@ -27,7 +27,8 @@ fn list(_: Analyst, request: Request, wanted: paging.Wanted) -> Stores {
 fn show(_: Analyst, store: Name) -> Policy { database.state().policy_of(store) }
 
 fn put(engineer: Engineer, request: Request, store: Name, policy: Policy) -> Response {
-  database.write(request, engineer.caller, (state, _) => {
+  database.write(request, engineer.caller, (state, tx) => {
+    access.confirm_engineer(tx)
     state.policies.put(store, policy)
     http.json_of(200, policy)
   })
