@@ -304,6 +304,29 @@ test "an analyst keeps drafts, which no lane is judged by" with scenarios {
   })
 }
 
+test "whoever saves, replays or deletes a draft, a lane is told the same" with scenarios {
+  is_engineer = each(false, true)
+  with_server(() => {
+    (lane, staff) = (open_store("bondi"), if is_engineer { engineer() } else { analyst() })
+    shops = ["milk 1100", "milk 1040 1120", "milk bread 1740", "caviar 50"]
+    told = List.filled_by(shops.size, i => submit(lane, "s{i}", shops[i]).body)
+    for i in 0..shops.size { expect label("s{i}", "honest").status() == 204 }
+
+    path = "/stores/bondi/drafts/bondi"
+    draft = `{"policy":{"accepts":["late_own_bag"]},"products":{`
+      + `"milk":{"min_grams":1020,"max_grams":1100},"caviar":{"min_grams":50,"max_grams":50}}}`
+    for step in 0..3 {
+      match step {
+        0 => expect staff.put(path, draft).status() == 200
+        1 => expect staff.get("{path}/replay").int_at("changed.size") == shops.size
+        else => expect staff.delete(path).status() == 204
+      }
+
+      for i, words in shops { expect submit(lane, "s{i}", words).body == told[i] }
+    }
+  })
+}
+
 test "a replay compares interruptions in the store's labeled sessions, and changes nothing"
     with scenarios {
   with_server(() => {

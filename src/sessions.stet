@@ -12,7 +12,7 @@ import ./history { Label, Session }
 import ./paging
 import ./state { database, State }
 import ./tolerances { Name }
-import ./verdict { Decision }
+import ./verdict { Decision, Verdict }
 
 pub fn add_routes(edit router: http.Router<Text>) {
   router.write("PUT /stores/:store/sessions/:id", submit)
@@ -30,11 +30,14 @@ type Events = List<Event> where it.size <= 2_000, "can have at most 2,000 events
 data Submission is Json { events: Events }
 
 fn submit(lane: Lane, request: Request, id: Name, submission: Submission) -> Response {
-  answer = database.read(request, state => {
-    events = submission.events
-    verdict.judge(events, state.policy_of(lane.store), state.catalog_for(events))
-  })
+  // The only verdict that's sent is the one on these events, at the lane's own store.
+  claim before http.json_of<Verdict>(_, sent) {
+    any State.verdict_on(_, store, judged) returned verdict {
+      store == lane.store and judged == submission.events and sent == verdict
+    }
+  }
 
+  answer = database.read(request, state => state.verdict_on(lane.store, submission.events))
   database.write(request, lane.caller, (state, tx) => {
     access.confirm_lane(tx, lane.store, lane.name())
     record(edit state, (lane.store, id), Session {

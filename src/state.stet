@@ -7,6 +7,7 @@ import ./events { Event }
 import ./history { Session, SessionIndexes }
 import ./timeline { Catalog }
 import ./tolerances { Draft, Policy, Product }
+import ./verdict { Verdict }
 
 pub data LaneKey { hash: Text }
 pub data LaneKeyIndexes { hash: store.Index<Text> }
@@ -32,6 +33,11 @@ pub const database = saved_state.Database<State>.new()
 pub fn State.policy_of(self, store_name: Str) -> Policy { error.found(@policies.get(store_name)) }
 
 pub fn State.catalog_for(self, events: [Event]) -> Catalog {
+  claim every code, product in result { @products.row(code) == product }
+  claim every event in events {
+    if event is :scan(scan) { result.get(scan.product) == @products.row(scan.product) }
+  }
+
   var catalog = Catalog()
   for event in events {
     if event is :scan(scan) and @products.get(scan.product) is some(product) {
@@ -40,6 +46,17 @@ pub fn State.catalog_for(self, events: [Event]) -> Catalog {
   }
 
   catalog
+}
+
+// What a lane of this store is told. It depends only on the store's policy and the stored products.
+pub fn State.verdict_on(self, store_name: Str, events: [Event]) -> Verdict {
+  claim if @policies.row(store_name) is some(policy) {
+    succeeds and result == verdict.judge(events, policy, @catalog_for(events))
+  } else {
+    fails
+  }
+
+  verdict.judge(events, @policy_of(store_name), @catalog_for(events))
 }
 
 // Returns the names of the store and the lane.
@@ -122,5 +139,12 @@ pub State is saved_state.Stored {
     drafts_by_analyst = drafts.all_changes(before.drafts, (_, _, _) => is_analyst)
     kept_drafts_by_analyst = tx.keeps_rule("only an analyst changes a draft", drafts_by_analyst)
     proved require kept_drafts_by_analyst
+
+    // An engineer may change drafts too, so the first rule wouldn't stop one from going live.
+    is_live_same = products.all_changes(before.products, (_, _, _) => false)
+      and policies.all_changes(before.policies, (_, _, _) => false)
+    drafts_apart = drafts.all_changes(before.drafts, (_, _, _) => is_live_same)
+    kept_drafts_apart = tx.keeps_rule("changing a draft changes no product or policy", drafts_apart)
+    proved require kept_drafts_apart
   }
 }

@@ -113,3 +113,15 @@ test "only an analyst changes a draft" {
   expect is_allowed(role, State {}, state => state.drafts.put(("bondi", "a"), Draft {}))
     == (role > 0)
 }
+
+test "not even an engineer changes a product or a policy along with a draft" {
+  is_product = each(false, true)
+  expect not is_allowed(2, State {}, state => {
+    state.drafts.put(("bondi", "a"), Draft {})
+    if is_product {
+      state.products.put("milk", Product { min_grams: 1020, max_grams: 1060 })
+    } else {
+      state.policies.put("bondi", Policy { accepts: [] })
+    }
+  })
+}
