@@ -1,87 +1,166 @@
 // A slow, plain model of what a lane is told, written from the words of README.md. It shares only
 // data types with the code, keeps real sets of items, and tries every account.
-import ./events { Event }
-import ./timeline { Catalog }
-import ./tolerances { Explanation, Policy, Product }
+import ./account { Entry, Scanned }
+import ./events { Event, Reading }
+import ./timeline { Catalog, Item }
+import ./tolerances { Explanation, Policy }
+import ./verdict { Decision, Reason, Unexplained }
 
 // One way that the session may have gone so far. Items and drops are known by their events.
-data World {
-  on_scale: List<Int> = [],
-  bags_out: List<Int> = [],
-  own_bags: Int = 0,
-  explanations: Int = 0,
-}
+data World { off_scale: List<Int> = [], bags_out: List<Int> = [], own_bags: Int = 0 }
+
+// An account's count of explanations, and then its half grams from the middles of the ranges.
+type Score = (Int, Int)
+
+// One way to explain a change in weight, and the world that it leads to.
+data Guess { entry: Entry, next: World, half_grams_off: Int = 0 }
 
 // What's the same in every world, since the last visit by an attendant.
 data Facts {
-  scans: List<(Int, Product)> = [],
+  scans: List<Item> = [],
   drops: List<(Int, Int)> = [],
   level: Int = 0,
   left_by_attendant: Int? = none,
 }
 
-// `explanations` is the fewest of any account that lets the shopper continue.
-pub type Answer = go_on(explanations: Int) | wait | call
+// Each world has the best score of the accounts that lead to it. Once a call is due, the worlds and
+// the facts stay as they were just before it.
+data Lane {
+  worlds: Map<World, Score> = Map.of_pairs([(World {}, (0, 0))]),
+  facts: Facts = Facts {},
+  is_settled: Bool = true,
+  asked_to_pay: Int? = none,
+  call: (Reason, Unexplained)? = none,
+}
+
+// Accounts may tie, and this is what all the best ones have in common.
+pub data Answer {
+  decision: Decision,
+  reason: Reason?,
+  unexplained: Unexplained?,
+  is_all_bagged: Bool,
+  score: Score,
+}
 
 pub fn answer(events: [Event], policy: Policy, catalog: Catalog) -> Answer {
-  var worlds: List<World> = [World {}], facts = Facts {}, is_settled = true, is_paying = false
+  play(events, policy, catalog, _ => true).answer()
+}
+
+// Tries just this account, and also returns what it leaves to bag.
+pub fn follow(
+  account: [Entry],
+  events: [Event],
+  policy: Policy,
+  catalog: Catalog,
+) -> (Answer, List<Scanned>) {
+  lane = play(events, policy, catalog, entry => account.has(entry))
+  (lane.answer(), named(still_due(lane.worlds.keys()[0], lane.facts.scans)))
+}
+
+fn play(events: [Event], policy: Policy, catalog: Catalog, may_try: fn(Entry) -> Bool) -> Lane {
+  var lane = Lane {}
   for at, event in events {
     match event {
-      :cleared(cleared) => {
-        worlds = [World {}]
-        facts = Facts { level: cleared.grams, left_by_attendant: cleared.grams }
-        is_settled = true
-        is_paying = false
+      :cleared(cleared) => lane = Lane {
+        facts: Facts { level: cleared.grams, left_by_attendant: cleared.grams },
       }
-      :pay => is_paying = true
-      :scan(scan) => {
-        is_paying = false
-        if catalog.get(scan.product) is some(product) {
-          facts.scans.push((at, product))
-        } else {
-          worlds.clear()
-        }
-
-        too_old = facts.scans[..max(facts.scans.size - policy.limits.recent_scans, 0)]
-        worlds.retain(world => has_bagged(world, too_old))
-      }
-      :reading(reading) => {
-        is_settled = reading.settled
-        change = reading.grams - facts.level
-        if is_settled and change.abs() > policy.noise_grams {
-          if change < 0 and is_paying {
-            worlds.retain(world => has_bagged(world, facts.scans))
-            is_paying = false
-          }
-
-          facts.level = reading.grams
-          worlds = Set.of(worlds.flat_map(world => {
-            if change > 0 {
-              after_rise(world, facts, change, policy)
-            } else {
-              after_drop(world, facts, at, -change, policy)
-            }
-          })).keys()
-
-          if change < 0 { facts.drops.push((at, -change)) }
-        }
-      }
+      :pay => lane.asked_to_pay = at
+      :scan(scan) => lane.scan(at, scan.product, policy, catalog)
+      :reading(reading) => lane.weigh(at, reading, policy, may_try)
     }
 
-    if is_paying and is_settled {
-      worlds.retain(world => has_bagged(world, facts.scans))
-      is_paying = false
+    if lane.is_settled { lane.pay_if_asked() }
+  }
+
+  lane
+}
+
+fn Lane.answer(self) -> Answer {
+  ranks = @worlds.map((world, score) => (not still_due(world, @facts.scans).is_empty(), score))
+  (has_more_to_bag, score) = ranks.min() else panic("there's always a world")
+  var decision = Decision.go_on, reason: Reason? = none
+  if has_more_to_bag { (decision, reason) = (:wait, :item_not_bagged) }
+  if @call is some((why, _)) { (decision, reason) = (:call_attendant, why) }
+  if not @is_settled { (decision, reason) = (:wait, :scale_unsettled) }
+  unexplained = @call.map(((_, where_at)) => where_at)
+  Answer { decision, reason, unexplained, is_all_bagged: not has_more_to_bag, score }
+}
+
+fn Lane.scan(edit self, event: Int, code: Str, policy: Policy, catalog: Catalog) {
+  @asked_to_pay = none
+  if @call is not none { return }
+  product = catalog.get(code) else {
+    @call = (:unknown_product, Unexplained { event, grams: none })
+    return
+  }
+
+  scans = @facts.scans + [Item { event, code, product }]
+  @demand_bagged(event, scans[..max(scans.size - policy.limits.recent_scans, 0)])
+  if @call is not none { return }
+  @facts.scans = scans
+  for world, score in replace(edit @worlds, Map()) {
+    keep_best(edit @worlds, World { ..world, off_scale: world.off_scale + [event] }, score)
+  }
+}
+
+fn Lane.pay_if_asked(edit self) {
+  if @asked_to_pay.take() is some(event) and @call is none { @demand_bagged(event, @facts.scans) }
+}
+
+fn Lane.demand_bagged(edit self, event: Int, items: [Item]) {
+  if @worlds.any((world, _) => still_due(world, items).is_empty()) {
+    @worlds.retain((world, _) => still_due(world, items).is_empty())
+  } else {
+    @call = (:item_not_bagged, Unexplained { event, grams: none })
+  }
+}
+
+fn Lane.weigh(edit self, event: Int, reading: Reading, policy: Policy, may_try: fn(Entry) -> Bool) {
+  @is_settled = reading.settled
+  grams = reading.grams - @facts.level
+  if not reading.settled or grams.abs() <= policy.noise_grams { return }
+  if grams < 0 { @pay_if_asked() }
+  if @call is not none { return }
+
+  blank = Entry { event, grams, explanations: [] }
+  var reached = Map<World, Score>()
+  for world, (explanations, off) in @worlds {
+    guesses = if grams > 0 {
+      for_rise(blank, world, @facts, policy)
+    } else {
+      for_drop(blank, world, @facts, policy)
+    }
+
+    for guess in guesses {
+      used = guess.entry.explanations
+      if used.all(it => policy.accepts.has(it)) and may_try(guess.entry) {
+        keep_best(edit reached, guess.next, (explanations + used.size, off + guess.half_grams_off))
+      }
     }
   }
 
-  if not is_settled { return :wait }
-  if worlds.is_empty() { return :call }
-  finished = worlds.filter(world => has_bagged(world, facts.scans))
-  :go_on(finished.map(world => world.explanations).min() else return :wait)
+  if reached.is_empty() {
+    reason: Reason = if grams > 0 { :unexplained_addition } else { :unexplained_removal }
+    @call = (reason, Unexplained { event, grams })
+    return
+  }
+
+  @worlds = reached
+  @facts.level = reading.grams
+  if grams < 0 { @facts.drops.push((event, -grams)) }
 }
 
-fn has_bagged(world: World, scans: [(Int, Product)]) -> Bool {
-  scans.all(((at, product)) => product.exempt or world.on_scale.has(at))
+fn keep_best(edit worlds: Map<World, Score>, world: World, score: Score) {
+  if worlds.get(world) is some(known) and known <= score { return }
+  worlds[world] = score
+}
+
+fn still_due(world: World, items: [Item]) -> List<Item> {
+  items.filter(it => not it.product.exempt and world.off_scale.has(it.event))
+}
+
+fn named(items: [Item]) -> List<Scanned> {
+  items.map(it => Scanned { event: it.event, product: it.code })
 }
 
 fn subsets<T: Copy>(things: [T]) -> List<List<T>> {
@@ -90,67 +169,75 @@ fn subsets<T: Copy>(things: [T]) -> List<List<T>> {
   all
 }
 
-fn after_rise(world: World, facts: Facts, grams: Int, policy: Policy) -> List<World> {
+fn for_rise(blank: Entry, world: World, facts: Facts, policy: Policy) -> List<Guess> {
   off = facts.scans.last_items(policy.limits.recent_scans)
-    .filter(((at, _)) => not world.on_scale.has(at))
+    .filter(it => world.off_scale.has(it.event))
   out = facts.drops.last_items(policy.limits.recent_drops)
     .filter(((at, _)) => world.bags_out.has(at))
   is_late = not facts.scans.is_empty() or facts.left_by_attendant is not none
-  var worlds = List<World>()
+  grams = blank.grams
+  var guesses = List<Guess>()
   for items in subsets(off) {
     for back in subsets(out) {
       for bags in 0..=min(1, policy.limits.own_bags - world.own_bags) {
         returned = back.sum(((_, weight)) => weight)
-        low = items.sum(((_, it)) => it.min_grams) + returned + bags * policy.own_bag.min_grams
-        high = items.sum(((_, it)) => it.max_grams) + returned + bags * policy.own_bag.max_grams
-        heavy = items.count(((_, it)) => not it.exempt)
-        var used = List<Explanation>()
-        if heavy > 1 { used.push(:bagged_together) }
-        if not back.is_empty() { used.push(:bag_lifted) }
-        if bags > 0 and is_late { used.push(:late_own_bag) }
+        low = items.sum(it => it.product.min_grams) + returned + bags * policy.own_bag.min_grams
+        high = items.sum(it => it.product.max_grams) + returned + bags * policy.own_bag.max_grams
+        heavy = items.count(it => not it.product.exempt)
         if grams < low - policy.noise_grams or grams > high + policy.noise_grams { continue }
-        if heavy > policy.limits.items_together or used.any(it => not policy.accepts.has(it)) {
-          continue
-        }
+        if heavy > policy.limits.items_together { continue }
 
-        worlds.push(World {
-          on_scale: (world.on_scale + items.map(((at, _)) => at)).sorted(),
+        var entry = Entry { ..blank, items: named(items), own_bag: bags > 0 }
+        for (at, _) in back { entry.put_back.push(at) }
+        if heavy > 1 { entry.explanations.push(:bagged_together) }
+        if not back.is_empty() { entry.explanations.push(:bag_lifted) }
+        if bags > 0 and is_late { entry.explanations.push(:late_own_bag) }
+        next = World {
+          off_scale: world.off_scale.filter(at => items.all(it => it.event != at)),
           bags_out: world.bags_out.filter(lifted => back.all(((at, _)) => at != lifted)),
           own_bags: world.own_bags + bags,
-          explanations: world.explanations + used.size,
-        })
+        }
+
+        guesses.push(Guess { entry, next, half_grams_off: (2 * grams - low - high).abs() })
       }
     }
   }
 
-  worlds
+  guesses
 }
 
-fn after_drop(world: World, facts: Facts, event: Int, grams: Int, policy: Policy) -> List<World> {
-  var worlds = List<World>(), adds_up = false
+fn for_drop(blank: Entry, world: World, facts: Facts, policy: Policy) -> List<Guess> {
+  grams = -blank.grams
+  var adds_up = false
   for taken in 0..=world.own_bags {
     for left in 0..=world.own_bags - taken {
-      if could_weigh(facts, taken, grams, policy)
-          and could_weigh(facts, left, facts.level, policy) {
-        adds_up = true
-      }
+      adds_up = adds_up
+        or (could_weigh(facts, taken, grams, policy)
+          and could_weigh(facts, left, facts.level - grams, policy))
     }
   }
 
-  if not adds_up { return worlds }
-  next = World { ..world, explanations: world.explanations + 1 }
-  if policy.accepts.has(:bag_lifted) {
-    worlds.push(World { ..next, bags_out: world.bags_out + [event] })
-  }
+  if not adds_up { return [] }
+  var guesses: List<Guess> = [
+    Guess {
+      entry: Entry { ..blank, explanations: [:bag_lifted] },
+      next: World { ..world, bags_out: world.bags_out + [blank.event] },
+    },
+  ]
 
-  for (at, item) in facts.scans.last_items(policy.limits.recent_scans) {
-    is_match = item.min_grams - policy.noise_grams <= grams <= item.max_grams + policy.noise_grams
-    if is_match and world.on_scale.has(at) and policy.accepts.has(:rebagged) {
-      worlds.push(World { ..next, on_scale: world.on_scale.filter(other => other != at) })
+  for item in facts.scans.last_items(policy.limits.recent_scans) {
+    (low, high) = (item.product.min_grams, item.product.max_grams)
+    is_match = low - policy.noise_grams <= grams <= high + policy.noise_grams
+    if is_match and not world.off_scale.has(item.event) {
+      guesses.push(Guess {
+        entry: Entry { ..blank, items: named([item]), explanations: [:rebagged] },
+        next: World { ..world, off_scale: (world.off_scale + [item.event]).sorted() },
+        half_grams_off: (2 * grams - low - high).abs(),
+      })
     }
   }
 
-  worlds
+  guesses
 }
 
 // Whether some scanned items, this many own bags and part of what an attendant left weigh `grams`.
@@ -158,8 +245,8 @@ fn could_weigh(facts: Facts, bags: Int, grams: Int, policy: Policy) -> Bool {
   left = facts.left_by_attendant else 0
   subsets(facts.scans).any(items => {
     slack = (items.size + bags + 1) * policy.noise_grams
-    low = items.sum(((_, it)) => it.min_grams) + bags * policy.own_bag.min_grams + min(left, 0)
-    high = items.sum(((_, it)) => it.max_grams) + bags * policy.own_bag.max_grams + max(left, 0)
+    low = items.sum(it => it.product.min_grams) + bags * policy.own_bag.min_grams + min(left, 0)
+    high = items.sum(it => it.product.max_grams) + bags * policy.own_bag.max_grams + max(left, 0)
     low - slack <= grams <= high + slack
   })
 }

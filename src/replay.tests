@@ -41,7 +41,8 @@ test "a replay counts the calls that a lane would have been told of" (seed: u64)
   events = shoppers.any_session(edit rng) + shoppers.any_session(edit rng).first_items(6)
   for at, event in events {
     if event is :cleared(_) { is_called = false }
-    if not is_called and model.answer(events[..at + 1], policy, catalog) is :call {
+    if not is_called
+        and model.answer(events[..at + 1], policy, catalog).decision is :call_attendant {
       is_called = true
       count += 1
     }

@@ -176,38 +176,38 @@ fn for_many_sessions(check: fn([Event], Policy)) {
   }
 }
 
-fn as_in_model(verdict: Verdict) -> model.Answer {
-  match verdict.decision {
-    :go_on => :go_on(verdict.account.sum(entry => entry.explanations.size))
-    :wait => :wait
-    :call_attendant => :call
-  }
+// Judges a session, and expects the model to agree with every part of the verdict.
+fn judge_as_in_model(events: [Event], policy: Policy) -> Verdict {
+  verdict = judge(events, policy, catalog)
+  best = model.answer(events, policy, catalog)
+  expect (verdict.decision, verdict.reason) == (best.decision, best.reason)
+  expect verdict.unexplained == best.unexplained
+  expect model.follow(verdict.account, events, policy, catalog) == (best, verdict.left_to_bag)
+  expect verdict.account.sum(entry => entry.explanations.size) == best.score.0
+  verdict
 }
 
-test "a lane is told what the model says, with as few explanations" {
+test "a lane is told what the model says, with one of the best accounts" {
   set_time_limit(120s)
   var seen = Map<Text, Int>()
   for_many_sessions((events, policy) => {
-    verdict = judge(events, policy, catalog)
-    expect as_in_model(verdict) == model.answer(events, policy, catalog)
+    verdict = judge_as_in_model(events, policy)
+    if verdict.reason is some(reason) { seen.increment(reason.name) }
     seen.increment(verdict.decision.name)
     for entry in verdict.account {
       for explanation in entry.explanations { seen.increment(explanation.name) }
     }
   })
 
-  // Each decision and each explanation came up often.
-  expect seen.size == 7 and seen.all((_, count) => count >= 50)
+  // Each decision, reason and explanation came up often.
+  expect seen.size == 12 and seen.all((_, count) => count >= 50)
 }
 
 test "the model agrees on a new session at every event" (seed: u64) {
   var rng = random.new(seed)
   policy = shoppers.any_policy(edit rng)
   events = shoppers.any_session(edit rng)
-  for count in 0..=events.size {
-    so_far = events[..count]
-    expect as_in_model(judge(so_far, policy, catalog)) == model.answer(so_far, policy, catalog)
-  }
+  for count in 0..=events.size { _ = judge_as_in_model(events[..count], policy) }
 }
 
 test "an account never adds an item or a bag that's on the scale, and its weights add up" {
