@@ -3,7 +3,7 @@
 import ./account { Entry, Scanned }
 import ./events { Event, Reading }
 import ./timeline { Catalog, Item }
-import ./tolerances { Explanation, Policy }
+import ./tolerances { Policy, Product }
 import ./verdict { Decision, Reason, Unexplained }
 
 // One way that the session may have gone so far. Items and drops are known by their events.
@@ -18,6 +18,7 @@ data Guess { entry: Entry, next: World, half_grams_off: Int = 0 }
 // What's the same in every world, since the last visit by an attendant.
 data Facts {
   scans: List<Item> = [],
+  subset_weights: List<(Int, Int)> = [(0, 0)],
   drops: List<(Int, Int)> = [],
   level: Int = 0,
   left_by_attendant: Int? = none,
@@ -98,8 +99,15 @@ fn Lane.scan(edit self, event: Int, code: Str, policy: Policy, catalog: Catalog)
   @demand_bagged(event, scans[..max(scans.size - policy.limits.recent_scans, 0)])
   if @call is not none { return }
   @facts.scans = scans
+  @facts.subset_weights = with_one_more(@facts.subset_weights, product, policy)
+
+  // Worlds would double all through a trolley, if they didn't forget what's out of reach.
+  recent = scans.last_items(policy.limits.recent_scans).map(it => Int(it.event))
+  recent_drops = @facts.drops.last_items(policy.limits.recent_drops).map(((at, _)) => at)
   for world, score in replace(edit @worlds, Map()) {
-    keep_best(edit @worlds, World { ..world, off_scale: world.off_scale + [event] }, score)
+    off_scale = (world.off_scale + [event]).filter(at => recent.has(at))
+    bags_out = world.bags_out.filter(at => recent_drops.has(at))
+    keep_best(edit @worlds, World { ..world, off_scale, bags_out }, score)
   }
 }
 
@@ -243,10 +251,30 @@ fn for_drop(blank: Entry, world: World, facts: Facts, policy: Policy) -> List<Gu
 // Whether some scanned items, this many own bags and part of what an attendant left weigh `grams`.
 fn could_weigh(facts: Facts, bags: Int, grams: Int, policy: Policy) -> Bool {
   left = facts.left_by_attendant else 0
-  subsets(facts.scans).any(items => {
-    slack = (items.size + bags + 1) * policy.noise_grams
-    low = items.sum(it => it.product.min_grams) + bags * policy.own_bag.min_grams + min(left, 0)
-    high = items.sum(it => it.product.max_grams) + bags * policy.own_bag.max_grams + max(left, 0)
+  facts.subset_weights.any(((least, most)) => {
+    slack = (bags + 1) * policy.noise_grams
+    low = least + bags * policy.own_bag.min_grams + min(left, 0)
+    high = most + bags * policy.own_bag.max_grams + max(left, 0)
     low - slack <= grams <= high + slack
   })
+}
+
+// The range of each subset, with and without one more item. A trolley has too many subsets to list,
+// so past 256, ranges that overlap are joined.
+fn with_one_more(ranges: [(Int, Int)], item: Product, policy: Policy) -> List<(Int, Int)> {
+  noise = policy.noise_grams
+  all = ranges
+    + ranges.map(((low, high)) => (low + item.min_grams - noise, high + item.max_grams + noise))
+  if all.size <= 256 { return all }
+
+  var joined = List<(Int, Int)>()
+  for (low, high) in all.sorted() {
+    if edit joined.last() is some(last) and low <= last.1 {
+      last.1 = max(last.1, high)
+    } else {
+      joined.push((low, high))
+    }
+  }
+
+  joined
 }

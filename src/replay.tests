@@ -35,18 +35,19 @@ test "a draft may give a range to a product that has none" {
     == Comparison { id: "a", label: :honest, live: 1, draft: 0 }
 }
 
-test "a replay counts the calls that a lane would have been told of" (seed: u64) {
+test "a replay counts the calls that a lane would have been told of" (seed: u64, is_plain: Bool) {
   var rng = random.new(seed), count = 0, is_called = false
-  policy = shoppers.any_policy(edit rng)
-  events = shoppers.any_session(edit rng) + shoppers.any_session(edit rng).first_items(6)
+  trip = shoppers.any_trip(edit rng, if is_plain { :plain_basket } else { :odd_basket })
+  policy = trip.policy
+  events = trip.events + shoppers.any_basket(edit rng, policy, trip.catalog).first_items(6)
   for at, event in events {
     if event is :cleared(_) { is_called = false }
     if not is_called
-        and model.answer(events[..at + 1], policy, catalog).decision is :call_attendant {
+        and model.answer(events[..at + 1], policy, trip.catalog).decision is :call_attendant {
       is_called = true
       count += 1
     }
   }
 
-  expect interruptions(events, policy, catalog) == count
+  expect interruptions(events, policy, trip.catalog) == count
 }

@@ -1,10 +1,66 @@
 // Makes up sessions that come close to being explained, which random events seldom do.
 import random
 import ./events { Cleared, Event, Reading, Scan }
-import ./shop { catalog }
-import ./tolerances { Explanation, Policy, SearchLimits }
+import ./shop
+import ./timeline { Catalog }
+import ./tolerances { Explanation, OwnBag, Policy, Product, SearchLimits }
 
-pub fn any_policy(edit rng: random.Rng) -> Policy {
+// A session, with the tolerances that it's judged by.
+pub data Trip { events: List<Event>, policy: Policy, catalog: Catalog }
+
+// A basket is short, and its shopper is erratic. The first kind is from the tests' small shop, and
+// the others have any products and any limits.
+pub type Kind = plain_basket | odd_basket | trolley
+
+pub fn any_trip(edit rng: random.Rng, kind: Kind) -> Trip {
+  (policy, catalog) = if kind is :plain_basket {
+    (plain_policy(edit rng), shop.catalog)
+  } else {
+    (any_policy(edit rng), any_catalog(edit rng))
+  }
+
+  events = if kind is :trolley {
+    any_trolley(edit rng, policy, catalog)
+  } else {
+    any_basket(edit rng, policy, catalog)
+  }
+
+  Trip { events, policy, catalog }
+}
+
+fn between(edit rng: random.Rng, low: Int, high: Int) -> Int { low + rng.below(high - low + 1) }
+fn one_of(edit rng: random.Rng, choices: [Int]) -> Int { choices[rng.below(choices.size)] }
+
+// Ranges may be exact, wide or the same as each other. A light product needn't be exempt, and a
+// heavy one may be.
+fn any_catalog(edit rng: random.Rng) -> Catalog {
+  var catalog = Catalog()
+  for number in 0..between(edit rng, 1, 12) {
+    min_grams = one_of(edit rng, [rng.below(2) * 4, 100, 500, rng.below(300), rng.below(3_000)])
+    max_grams = min_grams + one_of(edit rng, [0, 1, 8, 40, 600])
+    exempt = (min_grams < 30) != (rng.below(10) == 0)
+    catalog["p{number}"] = Product { min_grams, max_grams, exempt }
+  }
+
+  catalog
+}
+
+fn any_policy(edit rng: random.Rng) -> Policy {
+  min_grams = one_of(edit rng, [0, 20, 100, rng.below(900)])
+  Policy {
+    accepts: Explanation.all.filter(_ => rng.below(4) > 0),
+    noise_grams: one_of(edit rng, [0, 1, 5, 5, 25]),
+    own_bag: OwnBag { min_grams, max_grams: min_grams + one_of(edit rng, [0, 30, 130, 500]) },
+    limits: SearchLimits {
+      recent_scans: min(between(edit rng, 1, 8), 6),
+      items_together: min(between(edit rng, 2, 7), 6),
+      recent_drops: between(edit rng, 0, 2),
+      own_bags: between(edit rng, 0, 8),
+    },
+  }
+}
+
+fn plain_policy(edit rng: random.Rng) -> Policy {
   Policy {
     accepts: Explanation.all.filter(_ => rng.below(4) > 0),
     noise_grams: rng.below(3) * 4,
@@ -18,7 +74,7 @@ pub fn any_policy(edit rng: random.Rng) -> Policy {
 }
 
 // A shopper moves real things on and off the scale, and now and then one that they didn't scan.
-pub fn any_session(edit rng: random.Rng) -> List<Event> {
+pub fn any_basket(edit rng: random.Rng, policy: Policy, catalog: Catalog) -> List<Event> {
   var events = List<Event>(), in_hand = List<Int>(), on_scale = List<Int>()
   codes = catalog.keys()
   for _ in 0..rng.below(18) {
@@ -38,7 +94,8 @@ pub fn any_session(edit rng: random.Rng) -> List<Event> {
 
         events.push(:reading(Reading { grams: on_scale.sum() + rng.below(3) - 1, settled: true }))
       }
-      32 | 33 => in_hand.push(20 + rng.below(140))
+      32 | 33 =>
+        in_hand.push(between(edit rng, policy.own_bag.min_grams, policy.own_bag.max_grams + 9))
       34 => in_hand.push(on_scale.last() else 300)
       35 | 36 => events.push(:reading(Reading { grams: rng.below(5_000), settled: false }))
       37 => events.push(:pay)
@@ -55,5 +112,86 @@ fn shift(edit rng: random.Rng, edit from: List<Int>, edit to: List<Int>) {
   while not from.is_empty() {
     to.push(from.remove(rng.below(from.size)))
     if rng.below(2) == 0 { return }
+  }
+}
+
+// A shopper with up to 200 items mostly keeps to what the store accepts, or they'd never get far.
+fn any_trolley(edit rng: random.Rng, policy: Policy, catalog: Catalog) -> List<Event> {
+  var checkout = Checkout {}
+  size = between(edit rng, 20, 200)
+  while checkout.scans < size and checkout.on_scale.sum() < 150_000 {
+    match rng.below(400) {
+      0..=239 => checkout.scan_and_bag(edit rng, policy, catalog)
+      240..=319 => if dares(edit rng, policy.accepts.has(:bag_lifted)) { checkout.lift(edit rng) }
+      320..=379 => {
+        is_welcome = checkout.scans == 0 or policy.accepts.has(:late_own_bag)
+        if dares(edit rng, is_welcome and checkout.own_bags < policy.limits.own_bags) {
+          checkout.own_bags += 1
+          checkout.put([between(edit rng, policy.own_bag.min_grams, policy.own_bag.max_grams)])
+        }
+      }
+      380..=397 => checkout.events.push(:pay)
+      398 => checkout.put([rng.below(2_000)])
+      else => checkout.events.push(:cleared(Cleared { grams: checkout.on_scale.sum() }))
+    }
+  }
+
+  checkout.events
+}
+
+fn dares(edit rng: random.Rng, is_allowed: Bool) -> Bool { is_allowed or rng.below(100) == 0 }
+
+// `drops` has what's still out from each drop, latest first.
+data Checkout {
+  events: List<Event> = [],
+  on_scale: List<Int> = [],
+  drops: List<List<Int>> = [],
+  scans: Int = 0,
+  own_bags: Int = 0,
+}
+
+fn Checkout.put(edit self, things: [Int]) {
+  @on_scale.extend(things)
+  @events.push(:reading(Reading { grams: @on_scale.sum(), settled: true }))
+}
+
+fn Checkout.lift(edit self, edit rng: random.Rng) {
+  var bag = List<Int>()
+  for _ in 0..=rng.below(5) { shift(edit rng, edit @on_scale, edit bag) }
+  @drops.insert(0, bag)
+  @put([])
+}
+
+// Scans a handful, and bags it in groups. One may go in with a bag that was lifted, and the last
+// item may be taken out and bagged again.
+fn Checkout.scan_and_bag(edit self, edit rng: random.Rng, policy: Policy, catalog: Catalog) {
+  (codes, limits) = (catalog.keys(), policy.limits)
+  over = if dares(edit rng, false) { 1 } else { 0 }
+  var in_hand = List<Int>()
+  for _ in 0..between(edit rng, 1, limits.recent_scans) + over {
+    code = codes[rng.below(codes.size)]
+    @events.push(:scan(Scan { product: code }))
+    @scans += 1
+    in_hand.push(between(edit rng, catalog[code].min_grams, catalog[code].max_grams))
+  }
+
+  rng.shuffle(edit in_hand)
+  most = if policy.accepts.has(:bagged_together) { Int(limits.items_together) } else { 1 }
+  while not in_hand.is_empty() {
+    if rng.below(4) == 0 {
+      @events.push(:reading(Reading { grams: rng.below(9_000), settled: false }))
+    }
+
+    group = in_hand.split_off(max(in_hand.size - between(edit rng, 1, most) - over, 0))
+    age = rng.below(4)
+    is_in_reach = age < min(@drops.size, limits.recent_drops + over)
+    @put(if is_in_reach { replace(edit @drops[age], []) + group } else { group })
+  }
+
+  if rng.below(4) == 0 and dares(edit rng, policy.accepts.has(:rebagged)) {
+    item = @on_scale.pop() else panic("one was just bagged")
+    @drops.insert(0, [])
+    @put([])
+    @put([item])
   }
 }

@@ -1,14 +1,14 @@
 import random
 import ./events { Reading, Scan }
 import ./model
-import ./shoppers
-import ./shop { catalog, session }
+import ./shoppers { Trip }
+import ./shop { session }
 import ./tolerances { Explanation, SearchLimits }
 
 const strict = Policy { accepts: [] }
 const lenient = Policy { accepts: Explanation.all }
 
-fn verdict_on(words: Str, policy: Policy) -> Verdict { judge(session(words), policy, catalog) }
+fn verdict_on(words: Str, policy: Policy) -> Verdict { judge(session(words), policy, shop.catalog) }
 
 // Returns "continue", or the decision and its reason.
 fn told(words: Str, policy: Policy) -> Text {
@@ -167,17 +167,17 @@ test "an attendant's visit doesn't free an earlier scan, or make an own bag earl
   expect told("milk 3000 =3000 3080", strict) == "call_attendant unexplained_addition"
 }
 
-// Runs `check` on the same 3,000 made-up sessions each time.
-fn for_many_sessions(check: fn([Event], Policy)) {
+// Runs `check` on the same made-up sessions each time.
+fn for_many_sessions(kind: shoppers.Kind, check: fn([Event], Policy, Catalog)) {
   var rng = random.new(1)
-  for _ in 0..3_000 {
-    policy = shoppers.any_policy(edit rng)
-    check(shoppers.any_session(edit rng), policy)
+  for _ in 0..(if kind is :trolley { 200 } else { 3_000 }) {
+    trip = shoppers.any_trip(edit rng, kind)
+    check(trip.events, trip.policy, trip.catalog)
   }
 }
 
 // Judges a session, and expects the model to agree with every part of the verdict.
-fn judge_as_in_model(events: [Event], policy: Policy) -> Verdict {
+fn judge_as_in_model(events: [Event], policy: Policy, catalog: Catalog) -> Verdict {
   verdict = judge(events, policy, catalog)
   best = model.answer(events, policy, catalog)
   expect (verdict.decision, verdict.reason) == (best.decision, best.reason)
@@ -190,8 +190,8 @@ fn judge_as_in_model(events: [Event], policy: Policy) -> Verdict {
 test "a lane is told what the model says, with one of the best accounts" {
   set_time_limit(120s)
   var seen = Map<Text, Int>()
-  for_many_sessions((events, policy) => {
-    verdict = judge_as_in_model(events, policy)
+  for_many_sessions(each(:plain_basket, :odd_basket), (events, policy, catalog) => {
+    verdict = judge_as_in_model(events, policy, catalog)
     if verdict.reason is some(reason) { seen.increment(reason.name) }
     seen.increment(verdict.decision.name)
     for entry in verdict.account {
@@ -203,15 +203,41 @@ test "a lane is told what the model says, with one of the best accounts" {
   expect seen.size == 12 and seen.all((_, count) => count >= 50)
 }
 
-test "the model agrees on a new session at every event" (seed: u64) {
+test "the model agrees on whole trolleys, which reach the highest limits" {
+  set_time_limit(120s)
+  var seen = Map<Text, Int>()
+  for_many_sessions(:trolley, (events, policy, catalog) => {
+    verdict = judge_as_in_model(events, policy, catalog)
+    entries = verdict.account
+    if entries.size >= 100 { seen.increment("long, and {verdict.unexplained is none}") }
+    if entries.count(entry => entry.own_bag) == 8 { seen.increment("eight own bags") }
+    if entries.any(entry => entry.put_back.size == 2) { seen.increment("two bags back") }
+    if entries.any(entry => entry.items.count(item => not catalog[item.product].exempt) == 6) {
+      seen.increment("six together")
+    }
+  })
+
+  expect seen.size == 5 and seen.all((_, count) => count >= 3)
+}
+
+test "the model agrees on a new basket at every event" (seed: u64) {
   var rng = random.new(seed)
-  policy = shoppers.any_policy(edit rng)
-  events = shoppers.any_session(edit rng)
-  for count in 0..=events.size { _ = judge_as_in_model(events[..count], policy) }
+  for kind in [shoppers.Kind.plain_basket, :odd_basket] {
+    Trip { events, policy, catalog } = shoppers.any_trip(edit rng, kind)
+    for count in 0..=events.size { _ = judge_as_in_model(events[..count], policy, catalog) }
+  }
+}
+
+test "the model agrees partway through a new trolley" (seed: u64) {
+  set_time_limit(120s)
+  var rng = random.new(seed)
+  Trip { events, policy, catalog } = shoppers.any_trip(edit rng, :trolley)
+  _ = judge_as_in_model(events[..rng.below(events.size)], policy, catalog)
 }
 
 test "an account never adds an item or a bag that's on the scale, and its weights add up" {
-  for_many_sessions((events, policy) => {
+  set_time_limit(120s)
+  for_many_sessions(each(shoppers.Kind.all), (events, policy, catalog) => {
     var on_scale = Set<Int>(), bags_out = Map<Int, Int>()
     for entry in judge(events, policy, catalog).account {
       expect entry.explanations.all(used => policy.accepts.has(used))
@@ -248,7 +274,8 @@ test "an account never adds an item or a bag that's on the scale, and its weight
 }
 
 test "an unsettled reading, wherever it comes, makes no call that there wouldn't have been" {
-  for_many_sessions((events, policy) => {
+  set_time_limit(120s)
+  for_many_sessions(each(:plain_basket, :odd_basket), (events, policy, catalog) => {
     if judge(events, policy, catalog).decision is :call_attendant { return }
     for at in 0..=events.size {
       var shaken = copy events
