@@ -1,5 +1,8 @@
 // Turns a lane's events into the steps that an account has to explain.
+part timeline_proof
+
 import ./events { Event, is_moving, Reading, ScaleGrams }
+import ./reported { but_last }
 import ./tolerances { heaviest, Policy, Product }
 import ./weights { Span, Weights }
 
@@ -53,12 +56,32 @@ pub type Timeline {
   goods: Weights = Weights(),  // of everything that has been scanned
 }
 
+// Whether it has a step for each scan, change and payment, in order, and no others.
+pub spec fn Timeline.is_of(self, events: [Event], policy: Policy, catalog: Catalog) -> Bool {
+  @steps.size == step_count(events, policy)
+    and has_steps_of(@steps, events, policy, catalog)
+    and @recent == reported.recent_scans(events, policy, catalog)
+}
+
 // Returns each of the session's timelines, in order. There's always at least one.
 pub fn all_of(events: [Event], policy: Policy, catalog: Catalog) -> List<Timeline> {
   claim result.last() is some(last) and last.is_settled == not is_moving(events)
+  claim result.last() is some(last) and last.is_of(events, policy, catalog)
 
   var finished = List<Timeline>(), timeline = Timeline {}
   for at, event in events {
+    invariant timeline.is_settled == not is_moving(events[..at])
+    invariant timeline.level == reported.level(events[..at], policy)
+    invariant timeline.has_scanned == reported.has_begun(events[..at])
+    invariant timeline.recent == reported.recent_scans(events[..at], policy, catalog)
+    invariant timeline.drops == reported.recent_drops(events[..at], policy)
+    invariant (timeline.pending_pay is not none)
+      == (reported.wants_to_pay(events[..at]) and is_moving(events[..at]))
+    invariant has_goods_of(timeline.goods, events[..at], policy, catalog)
+    invariant timeline.steps.size == step_count(events[..at], policy)
+    invariant has_steps_of(timeline.steps, events[..at], policy, catalog)
+
+    spec earlier_steps = timeline.steps
     match event {
       :scan(scan) => timeline.scan(at, scan.product, policy, catalog)
       :reading(reading) => timeline.weigh(at, reading, policy)
@@ -70,6 +93,11 @@ pub fn all_of(events: [Event], policy: Policy, catalog: Catalog) -> List<Timelin
     if timeline.is_settled {
       timeline.add_pending_pay()
       timeline.settled_steps = timeline.steps.size
+    }
+
+    prove but_last(events[..at + 1]) == events[..at]
+    proof if event is not :cleared(_) {
+      steps_stay(earlier_steps, timeline.steps, events[..at], policy, catalog)
     }
   }
 
@@ -149,6 +177,17 @@ fn Timeline.own_bags_to_lift(self, grams: Int, policy: Policy) -> Int? {
 
 // The fewest own bags that make up this weight, along with any of the scanned items.
 fn Timeline.own_bags_in(self, grams: Int, policy: Policy) -> Int? {
+  claim if result is some(count) {
+    0 <= count <= policy.limits.own_bags
+      and @goods.has_one_in(reported.less_bags(grams, count, policy))
+  }
+
+  claim every count in 0..=policy.limits.own_bags {
+    if @goods.has_one_in(reported.less_bags(grams, count, policy)) {
+      result is some(fewest) and fewest <= count
+    }
+  }
+
   bag = as_weighed(policy.own_bag.min_grams, policy.own_bag.max_grams, policy)
   whole = as_weighed(grams, grams, policy)
   for count in 0..=policy.limits.own_bags {

@@ -1,0 +1,126 @@
+// What a lane's events say, for claims to use. Each answer is read straight from the events, and
+// is about the time just after the last of them. None of this is built.
+import ./events { Event, is_moving }
+import ./timeline { Catalog, EarlierDrop, Item }
+import ./tolerances { heaviest, Policy }
+import ./weights { Range }
+
+pub spec fn but_last<T: Exact>(all: [T]) -> [T] { all[..max(all.size - 1, 0)] }
+
+// The weight after the last change, or else what an attendant left, or else 0.
+pub spec fn level(events: [Event], policy: Policy) -> Int {
+  claim -heaviest <= result <= heaviest
+
+  last = events.last() else return 0
+  was = level(but_last(events), policy)
+  match last {
+    :cleared(cleared) => cleared.grams
+    :reading(reading) if reading.settled and (reading.grams - was).abs() > policy.noise_grams =>
+      reading.grams
+    else => was
+  }
+}
+
+// How far the last event raised the weight, which is 0 if it wasn't a change.
+pub spec fn change(events: [Event], policy: Policy) -> Int {
+  if events.last() is some(:reading(_)) {
+    level(events, policy) - level(but_last(events), policy)
+  } else {
+    0
+  }
+}
+
+// Whether an own bag would be late by now.
+pub spec fn has_begun(events: [Event]) -> Bool {
+  last = events.last() else return false
+  last is :scan(_) | :cleared(_) or has_begun(but_last(events))
+}
+
+// Whether the shopper has asked to pay, and that hadn't been dealt with before the last event.
+pub spec fn wants_to_pay(events: [Event]) -> Bool {
+  last = events.last() else return false
+  match last {
+    :pay => true
+    :scan(_) | :cleared(_) => false
+    :reading(_) => is_moving(but_last(events)) and wants_to_pay(but_last(events))
+  }
+}
+
+// Paying waits for the scale to settle.
+pub spec fn pays_now(events: [Event]) -> Bool { wants_to_pay(events) and not is_moving(events) }
+
+// The latest items scanned since an attendant's visit, latest first.
+pub spec fn recent_scans(events: [Event], policy: Policy, catalog: Catalog) -> [Item] {
+  claim result.size <= policy.limits.recent_scans
+  claim every item in result {
+    events.get(item.event) is some(:scan(scan))
+      and scan.product == item.code
+      and catalog.get(item.code) == item.product
+  }
+
+  claim every older in 0..result.size {
+    every newer in 0..older { result[older].event < result[newer].event }
+  }
+
+  last = events.last() else return []
+  earlier = recent_scans(but_last(events), policy, catalog)
+  match last {
+    :cleared(_) => []
+    :scan(scan) if catalog.get(scan.product) is some(product) => [
+      Item { event: events.size - 1, code: scan.product, product },
+    ] + earlier[..min(earlier.size, policy.limits.recent_scans - 1)]
+    else => earlier
+  }
+}
+
+// The latest drops since an attendant's visit, latest first.
+pub spec fn recent_drops(events: [Event], policy: Policy) -> [EarlierDrop] {
+  claim result.size <= policy.limits.recent_drops
+  claim every drop in result { drop.event < events.size }
+  claim every older in 0..result.size {
+    every newer in 0..older { result[older].event < result[newer].event }
+  }
+
+  last = events.last() else return []
+  if last is :cleared(_) or policy.limits.recent_drops == 0 { return [] }
+  earlier = recent_drops(but_last(events), policy)
+  if change(events, policy) >= 0 { return earlier }
+  [EarlierDrop { event: events.size - 1, grams: -change(events, policy) }]
+    + earlier[..min(earlier.size, policy.limits.recent_drops - 1)]
+}
+
+// Whether some of the scanned items, and part of what an attendant left, could weigh this much.
+// Each item may be out by the noise.
+pub spec fn could_weigh(events: [Event], policy: Policy, catalog: Catalog, range: Range) -> Bool {
+  last = events.last() else return range.low <= 0 <= range.high
+  earlier = but_last(events)
+  match last {
+    :cleared(left) => range.low <= max(left.grams, 0) and min(left.grams, 0) <= range.high
+    :scan(scan) if catalog.get(scan.product) is some(item) => {
+      rest = range.without(item.min_grams - policy.noise_grams, item.max_grams + policy.noise_grams)
+      could_weigh(earlier, policy, catalog, range) or could_weigh(earlier, policy, catalog, rest)
+    }
+    else => could_weigh(earlier, policy, catalog, range)
+  }
+}
+
+// What goods may weigh, if with this many own bags they show as `grams`. Each bag may be out by the
+// noise, and so may the whole.
+pub spec fn less_bags(grams: Int, bags: Int, policy: Policy) -> Range {
+  noise = policy.noise_grams
+  Range {
+    low: grams - noise - bags * (policy.own_bag.max_grams + noise),
+    high: grams + noise - bags * (policy.own_bag.min_grams - noise),
+  }
+}
+
+// Whether what the last event took off the scale, and what it left, both add up from scanned items
+// and at most this many own bags between them.
+pub spec fn adds_up(events: [Event], policy: Policy, catalog: Catalog, own_bags: Int) -> Bool {
+  any lifted in 0..=own_bags {
+    any left in 0..=own_bags - lifted {
+      could_weigh(events, policy, catalog, less_bags(-change(events, policy), lifted, policy))
+        and could_weigh(events, policy, catalog, less_bags(level(events, policy), left, policy))
+    }
+  }
+}

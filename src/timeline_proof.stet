@@ -1,0 +1,99 @@
+// Why a timeline has just the steps that its events call for. None of this is built.
+part of timeline
+
+// Whether the last event is a scan or a change in weight.
+pub spec fn has_own_step(events: [Event], policy: Policy) -> Bool {
+  events.last() is some(:scan(_)) or reported.change(events, policy) != 0
+}
+
+// There's a step for each scan, change and payment since an attendant's visit.
+pub spec fn step_count(events: [Event], policy: Policy) -> Int {
+  claim result >= 0
+
+  if events.last() is none | some(:cleared(_)) { return 0 }
+  step_count(but_last(events), policy)
+    + (if has_own_step(events, policy) { 1 } else { 0 })
+    + (if reported.pays_now(events) { 1 } else { 0 })
+}
+
+// Where the last event's own step is. A payment that was waiting comes before a drop.
+pub spec fn own_step_at(events: [Event], policy: Policy) -> Int {
+  is_second = reported.pays_now(events) and reported.change(events, policy) < 0
+  step_count(but_last(events), policy) + if is_second { 1 } else { 0 }
+}
+
+// Where its payment is, which comes after a rise.
+pub spec fn pay_step_at(events: [Event], policy: Policy) -> Int {
+  step_count(but_last(events), policy) + if reported.change(events, policy) > 0 { 1 } else { 0 }
+}
+
+// Whether `steps` begins with the steps of these events.
+pub spec fn has_steps_of(steps: [Step], events: [Event], policy: Policy, catalog: Catalog) -> Bool {
+  if events.last() is none | some(:cleared(_)) { return true }
+  earlier = but_last(events)
+  recent = reported.recent_scans(earlier, policy, catalog)
+  has_steps_of(steps, earlier, policy, catalog)
+    and (if has_own_step(events, policy) {
+      steps.get(own_step_at(events, policy)) is some(step)
+        and step.event == earlier.size
+        and step.recent == recent
+        and is_last_event(step.what, events, policy, catalog)
+    })
+    and (if reported.pays_now(events) {
+      steps.get(pay_step_at(events, policy)) is some(step)
+        and step.what is :pay
+        and step.recent == recent
+    })
+}
+
+pub spec fn is_last_event(
+  what: Happening,
+  events: [Event],
+  policy: Policy,
+  catalog: Catalog,
+) -> Bool {
+  match what {
+    :scan => events.last() is some(:scan(scan)) and catalog.has(scan.product)
+    :unknown_scan => events.last() is some(:scan(scan)) and not catalog.has(scan.product)
+    :rise(rise) => rise.grams == reported.change(events, policy)
+      and rise.has_scanned == reported.has_begun(events)
+      and rise.drops == reported.recent_drops(events, policy)
+    :drop(drop) => drop.grams == -reported.change(events, policy)
+      and is_fewest_bags(drop.own_bags_needed, events, policy, catalog)
+    :pay => false
+  }
+}
+
+pub spec fn is_fewest_bags(
+  needed: Int?,
+  events: [Event],
+  policy: Policy,
+  catalog: Catalog,
+) -> Bool {
+  every bags in 0..=policy.limits.own_bags {
+    reported.adds_up(events, policy, catalog, bags) == (needed is some(fewest) and fewest <= bags)
+  }
+}
+
+spec fn has_goods_of(goods: Weights, events: [Event], policy: Policy, catalog: Catalog) -> Bool {
+  every range: weights.Range {
+    if range.is_weighable() {
+      goods.has_one_in(range) == reported.could_weigh(events, policy, catalog, range)
+    }
+  }
+}
+
+proof fn steps_stay(
+  steps: [Step],
+  more: [Step],
+  events: [Event],
+  policy: Policy,
+  catalog: Catalog,
+) {
+  require has_steps_of(steps, events, policy, catalog), steps.is_prefix_of(more)
+  claim has_steps_of(more, events, policy, catalog)
+
+  if events.last() is some(last) and last is not :cleared(_) {
+    steps_stay(steps, more, but_last(events), policy, catalog)
+  }
+}
