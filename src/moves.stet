@@ -1,6 +1,12 @@
 // The rules of an account. An account has one move for each step, which says what the shopper did.
 // A move has to fit its step, and be possible after the moves before it.
-import ./timeline { Drop, Item, RecentItems, Rise, Step }
+part moves_proof
+
+import ./accepted
+import ./account { Entry }
+import ./events { Event }
+import ./reported { but_last }
+import ./timeline { Catalog, Drop, EarlierDrop, Item, RecentItems, Rise, Step }
 import ./tolerances { Explanation, Policy }
 import ./weights { Span }
 
@@ -50,6 +56,9 @@ fn Addition.span(self, policy: Policy, recent: RecentItems, rise: Rise) -> Span 
 
 // How many of these items the scale has to notice, which is those that aren't exempt.
 fn count_due(ages: Ages, recent: [Item]) -> Int {
+  claim result == range_list(0, recent.size)
+    .count(age => includes(ages, age) and not recent[age].product.exempt)
+
   var count = 0
   for age, item in recent {
     if includes(ages, age) and not item.product.exempt { count += 1 }

@@ -29,15 +29,15 @@ pub spec fn pay_step_at(events: [Event], policy: Policy) -> Int {
 
 // Whether `steps` begins with the steps of these events.
 pub spec fn has_steps_of(steps: [Step], events: [Event], policy: Policy, catalog: Catalog) -> Bool {
+  require events.size <= Size.max_items()
+
   if events.last() is none | some(:cleared(_)) { return true }
   earlier = but_last(events)
   recent = reported.recent_scans(earlier, policy, catalog)
   has_steps_of(steps, earlier, policy, catalog)
     and (if has_own_step(events, policy) {
       steps.get(own_step_at(events, policy)) is some(step)
-        and step.event == earlier.size
-        and step.recent == recent
-        and is_last_event(step.what, events, policy, catalog)
+        and step.is_for_last_of(events, policy, catalog)
     })
     and (if reported.pays_now(events) {
       steps.get(pay_step_at(events, policy)) is some(step)
@@ -46,13 +46,10 @@ pub spec fn has_steps_of(steps: [Step], events: [Event], policy: Policy, catalog
     })
 }
 
-pub spec fn is_last_event(
-  what: Happening,
-  events: [Event],
-  policy: Policy,
-  catalog: Catalog,
-) -> Bool {
-  match what {
+pub spec fn Step.is_for_last_of(self, events: [Event], policy: Policy, catalog: Catalog) -> Bool {
+  if @event != events.size - 1 { return false }
+  if @recent != reported.recent_scans(but_last(events), policy, catalog) { return false }
+  match @what {
     :scan => events.last() is some(:scan(scan)) and catalog.has(scan.product)
     :unknown_scan => events.last() is some(:scan(scan)) and not catalog.has(scan.product)
     :rise(rise) => rise.grams == reported.change(events, policy)
@@ -62,6 +59,18 @@ pub spec fn is_last_event(
       and is_fewest_bags(drop.own_bags_needed, events, policy, catalog)
     :pay => false
   }
+}
+
+// So no scan or drop has two ages.
+pub spec fn Step.is_latest_first(self) -> Bool {
+  (every older, item in @recent {
+    every newer in 0..older { item.event < @recent[newer].event }
+  })
+    and if @what is :rise(rise) {
+      every older, drop in rise.drops {
+        every newer in 0..older { drop.event < rise.drops[newer].event }
+      }
+    }
 }
 
 pub spec fn is_fewest_bags(
@@ -90,6 +99,7 @@ proof fn steps_stay(
   policy: Policy,
   catalog: Catalog,
 ) {
+  require events.size <= Size.max_items()
   require has_steps_of(steps, events, policy, catalog), steps.is_prefix_of(more)
   claim has_steps_of(more, events, policy, catalog)
 

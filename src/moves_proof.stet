@@ -1,0 +1,276 @@
+// Why a move is allowed just when src/accepted.stet allows the entry that tells of it. A move and a
+// scene know items by their ages, and an entry knows them by their scans. None of this is built.
+part of moves
+
+pub spec fn Move.items(self) -> Ages {
+  match self {
+    :add(addition) => addition.items
+    :take_out(item) => item
+    :pass | :lift_bag => 0
+  }
+}
+
+pub spec fn are_below(ages: Ages, count: Int) -> Bool {
+  every age in 0..8 {
+    if includes(ages, age) { age < count }
+  }
+}
+
+pub spec fn are_items_of(ages: Ages, entry: Entry, recent: [Item]) -> Bool {
+  every age, item in recent { includes(ages, age) == accepted.names(entry, item.event) }
+}
+
+pub spec fn are_drops_of(ages: Ages, entry: Entry, drops: [EarlierDrop]) -> Bool {
+  every age, drop in drops { includes(ages, age) == entry.put_back.has(drop.event) }
+}
+
+// The move is of the right kind for this change in weight, and has only ages that exist.
+pub spec fn is_well_formed(step: Step, move: Move) -> Bool {
+  are_below(move.items(), step.recent.size) and match (step.what, move) {
+    (:rise(rise), :add(addition)) => are_below(addition.put_back, rise.drops.size)
+    (:drop(_), :take_out(item)) => item != 0
+    (:drop(_), :lift_bag) => true
+    else => false
+  }
+}
+
+// The entry and the move have the same things going on or coming off at this step.
+pub spec fn tells_of(entry: Entry, step: Step, move: Move) -> Bool {
+  entry.event == step.event
+    and step.what.change() == entry.grams
+    and accepted.lists_some_items(entry, step.recent)
+    and are_items_of(move.items(), entry, step.recent)
+    and if (step.what, move) is (:rise(rise), :add(addition)) {
+      entry.own_bag == addition.has_own_bag
+        and accepted.lists_some_drops(entry, rise.drops)
+        and are_drops_of(addition.put_back, entry, rise.drops)
+    } else {
+      not entry.own_bag and entry.put_back.size == 0
+    }
+}
+
+pub spec fn has_explanations_of(entry: Entry, step: Step, move: Move) -> Bool {
+  every each: Explanation { entry.explanations.has(each) == relies_on(step, move, each) }
+}
+
+// The scene has what the account leaves off the scale, after these events.
+pub spec fn Scene.sums_up(
+  self,
+  account: [Entry],
+  events: [Event],
+  policy: Policy,
+  catalog: Catalog,
+) -> Bool {
+  are_unbagged(@unbagged, account, reported.recent_scans(events, policy, catalog))
+    and are_out(@lifted, account, reported.recent_drops(events, policy))
+    and @own_bags == accepted.own_bags(account)
+    and @own_bags <= policy.limits.own_bags
+    and every scan: Int {
+      if accepted.is_bagged(account, scan) { scan < events.size }
+    }
+}
+
+spec fn are_unbagged(ages: Ages, account: [Entry], recent: [Item]) -> Bool {
+  every age, item in recent {
+    includes(ages, age) == not accepted.is_bagged(account, item.event)
+  }
+}
+
+spec fn are_out(ages: Ages, account: [Entry], drops: [EarlierDrop]) -> Bool {
+  every age, drop in drops { includes(ages, age) == accepted.is_out(account, drop.event) }
+}
+
+proof fn as_sets(a: Ages, b: Ages) {
+  claim every age in 0..8 {
+    includes(a & ~b, age) == (includes(a, age) and not includes(b, age))
+  }
+
+  claim every age in 0..8 {
+    includes(a | b, age) == (includes(a, age) or includes(b, age))
+  }
+
+  claim (b & ~a == 0) == every age in 0..8 { includes(a, age) or not includes(b, age) }
+  claim (b & a == 0) == every age in 0..8 { not (includes(a, age) and includes(b, age)) }
+}
+
+proof fn as_set(ages: Ages, count: Int) {
+  require 0 <= count <= 8
+  claim (ages <= all_ages(count)) == are_below(ages, count) by { cases count }
+  claim (ages != 0) == any age in 0..8 { includes(ages, age) }
+  claim (ages.count_ones() > 1) == has_several(ages)
+}
+
+spec fn has_several(ages: Ages) -> Bool {
+  any older in 0..8 {
+    any newer in 0..8 {
+      newer < older and includes(ages, older) and includes(ages, newer)
+    }
+  }
+}
+
+proof fn same_number(ages: Ages, entry: Entry, step: Step) {
+  require step.is_latest_first(), accepted.lists_some_items(entry, step.recent)
+  require are_below(ages, step.recent.size), are_items_of(ages, entry, step.recent)
+  claim has_several(ages) == (entry.items.size > 1)
+
+  if entry.items.size > 1
+      and step.recent.find_where(item => item.event == entry.items[0].event) is some(older)
+      and step.recent.find_where(item => item.event == entry.items[1].event) is some(newer) {
+    prove newer < older and includes(ages, older) and includes(ages, newer)
+  }
+}
+
+proof fn same_weights(ages: Ages, entry: Entry, recent: RecentItems) {
+  require are_items_of(ages, entry, recent)
+  claim span_of(ages, recent).low == accepted.least_grams(entry, recent)
+  claim span_of(ages, recent).high == accepted.most_grams(entry, recent)
+  claim count_due(ages, recent) == accepted.count_not_exempt(entry, recent)
+}
+
+proof fn rise_fits(policy: Policy, step: Step, rise: Rise, addition: Addition, entry: Entry) {
+  spec move = Move.add(addition)
+
+  require step.what == :rise(rise), is_well_formed(step, move), tells_of(entry, step, move)
+
+  claim (fits(policy, step, move) and has_explanations_of(entry, step, move))
+    == (accepted.matches_rise(entry, step.recent, rise.drops, rise.has_scanned, policy)
+      and every used in entry.explanations { policy.accepts.has(used) })
+
+  same_weights(addition.items, entry, step.recent)
+  as_set(addition.items, step.recent.size)
+  as_set(addition.put_back, rise.drops.size)
+  prove (addition.put_back != 0) == (entry.put_back.size > 0)
+}
+
+proof fn drop_fits(policy: Policy, step: Step, move: Move, entry: Entry) {
+  require step.what is :drop(_), is_well_formed(step, move), tells_of(entry, step, move)
+  require step.is_latest_first()
+  claim (fits(policy, step, move) and has_explanations_of(entry, step, move))
+    == (accepted.matches_drop(entry, step.recent, policy)
+      and every used in entry.explanations { policy.accepts.has(used) })
+  claim (move is :lift_bag) == (entry.items.size == 0)
+
+  same_weights(move.items(), entry, step.recent)
+  as_set(move.items(), step.recent.size)
+  prove (move.items() != 0) == (entry.items.size > 0)
+  same_number(move.items(), entry, step)
+}
+
+proof fn after_rise(
+  scene: Scene,
+  policy: Policy,
+  step: Step,
+  rise: Rise,
+  addition: Addition,
+  account: [Entry],
+  entry: Entry,
+) {
+  spec before = but_last(account)
+
+  require account.last() == entry, step.what == :rise(rise)
+  require is_well_formed(step, :add(addition)), tells_of(entry, step, :add(addition))
+  require are_unbagged(scene.unbagged, before, step.recent),
+    are_out(scene.lifted, before, rise.drops)
+  require scene.own_bags == accepted.own_bags(before),
+    every drop in rise.drops { drop.event < step.event }
+
+  spec after = scene.after_addition(policy, addition)
+  claim (after is not none) == accepted.can_go_on(entry, before, policy)
+  claim if after is some(next) {
+    are_unbagged(next.unbagged, account, step.recent) and are_out(next.lifted, account, rise.drops)
+  }
+
+  as_sets(scene.unbagged, addition.items)
+  as_sets(scene.lifted, addition.put_back)
+}
+
+proof fn drops_age(scene: Scene, policy: Policy, latest: Ages) {
+  require latest <= 1
+  claim every age in 0..policy.limits.recent_drops {
+    includes(scene.lifted_after_drop(policy, latest), age)
+      == if age == 0 { latest == 1 } else { includes(scene.lifted, age - 1) }
+  }
+}
+
+// The last event is a change in weight, and `entry` is the account's entry for it.
+pub proof fn one_change(
+  scene: Scene,
+  step: Step,
+  move: Move,
+  entry: Entry,
+  account: [Entry],
+  events: [Event],
+  policy: Policy,
+  catalog: Catalog,
+) {
+  spec before = but_last(account)
+
+  require account.last() == entry, scene.sums_up(before, but_last(events), policy, catalog)
+  require step.is_for_last_of(events, policy, catalog)
+  require is_well_formed(step, move), tells_of(entry, step, move)
+
+  spec after = scene.after(policy, step, move)
+  claim accepted.explains(entry, before, events, policy, catalog)
+    == (fits(policy, step, move) and has_explanations_of(entry, step, move) and after is not none)
+  claim if after is some(next) { next.sums_up(account, events, policy, catalog) }
+
+  prove step.recent == reported.recent_scans(events, policy, catalog)
+  if (step.what, move) is (:rise(rise), :add(addition)) {
+    prove rise.drops == reported.recent_drops(but_last(events), policy)
+    rise_fits(policy, step, rise, addition, entry)
+    after_rise(scene, policy, step, rise, addition, account, entry)
+  } else {
+    drop_fits(policy, step, move, entry)
+    as_sets(scene.unbagged, move.items())
+    drops_age(scene, policy, if move is :lift_bag { 1 } else { 0 })
+    prove (move.items() & scene.unbagged == 0)
+      == every item in entry.items { accepted.is_bagged(before, item.event) }
+  }
+}
+
+pub proof fn one_scan(
+  scene: Scene,
+  step: Step,
+  account: [Entry],
+  events: [Event],
+  policy: Policy,
+  catalog: Catalog,
+) {
+  require scene.sums_up(account, but_last(events), policy, catalog)
+  require events.last() is some(:scan(_)), step.is_for_last_of(events, policy, catalog)
+
+  spec after = scene.after(policy, step, :pass)
+  claim accepted.may_scan_or_pay(account, events, policy, catalog)
+    == (fits(policy, step, :pass) and after is not none)
+  claim if after is some(next) { next.sums_up(account, events, policy, catalog) }
+
+  items_age(scene.unbagged, policy.limits.recent_scans - 1)
+}
+
+proof fn items_age(ages: Ages, staying: Int) {
+  require 0 <= staying < 6
+  claim every age in 0..8 {
+    includes(ages & ~all_ages(staying), age) == (age >= staying and includes(ages, age))
+  } by {
+    cases staying
+  }
+
+  claim every age in 0..=staying {
+    includes(((ages & all_ages(staying)) << 1) | 1, age) == (age == 0 or includes(ages, age - 1))
+  } by {
+    cases staying
+  }
+}
+
+pub proof fn when_complete(
+  scene: Scene,
+  account: [Entry],
+  events: [Event],
+  policy: Policy,
+  catalog: Catalog,
+) {
+  require scene.sums_up(account, events, policy, catalog)
+
+  spec recent = reported.recent_scans(events, policy, catalog)
+  claim scene.is_complete(recent) == accepted.is_all_bagged(account, recent)
+}
