@@ -22,11 +22,24 @@ pub spec fn explains_all(
   policy: Policy,
   catalog: Catalog,
 ) -> Bool {
+  decreases events.size
+
   if events.last() is none | some(:cleared(_)) { return account.size == 0 }
   explains_all(before_last_event(account, events, policy), but_last(events), policy, catalog)
     and if reported.change(events, policy) != 0 {
       account.last() is some(entry) and explains(entry, but_last(account), events, policy, catalog)
     }
+}
+
+// The same, up to some point of the session, as in the account that comes with a call.
+pub spec fn explains_a_start(
+  account: [Entry],
+  events: [Event],
+  policy: Policy,
+  catalog: Catalog,
+) -> Bool {
+  explains_all(account, events, policy, catalog)
+    or (events.size > 0 and explains_a_start(account, but_last(events), policy, catalog))
 }
 
 // The account gets past every scan and payment since an attendant's visit.
@@ -36,6 +49,8 @@ pub spec fn is_in_time(
   policy: Policy,
   catalog: Catalog,
 ) -> Bool {
+  decreases events.size
+
   if events.last() is none | some(:cleared(_)) { return true }
   is_in_time(before_last_event(account, events, policy), but_last(events), policy, catalog)
     and may_scan_or_pay(account, events, policy, catalog)
@@ -93,7 +108,7 @@ pub spec fn explains(
 // The entry's items are among these, and each is listed once.
 pub spec fn lists_some_items(entry: Entry, recent: [Item]) -> Bool {
   every at, listed in entry.items {
-    (any item in recent { item.event == listed.event and item.code == listed.product })
+    (any item in recent { listed.is_of(item) })
       and every earlier in 0..at { entry.items[earlier].event < listed.event }
   }
 }

@@ -127,6 +127,16 @@ proof fn same_weights(ages: Ages, entry: Entry, recent: RecentItems) {
   claim count_due(ages, recent) == accepted.count_not_exempt(entry, recent)
 }
 
+pub proof fn if_it_fits(policy: Policy, step: Step, move: Move) {
+  require step.what.change() is not none, fits(policy, step, move)
+  claim is_well_formed(step, move)
+
+  as_set(move.items(), step.recent.size)
+  if (step.what, move) is (:rise(rise), :add(addition)) {
+    as_set(addition.put_back, rise.drops.size)
+  }
+}
+
 proof fn rise_fits(policy: Policy, step: Step, rise: Rise, addition: Addition, entry: Entry) {
   spec move = Move.add(addition)
 

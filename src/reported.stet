@@ -62,12 +62,12 @@ pub spec fn recent_scans(events: [Event], policy: Policy, catalog: Catalog) -> [
     every newer in 0..older { result[older].event < result[newer].event }
   }
 
-  last = events.last() else return []
+  at = Size.of(events.size - 1) else return []
   earlier = recent_scans(but_last(events), policy, catalog)
-  match last {
+  match events[at] {
     :cleared(_) => []
     :scan(scan) if catalog.get(scan.product) is some(product) => [
-      Item { event: events.size - 1, code: scan.product, product },
+      Item { event: at, code: scan.product, product },
     ] + earlier[..min(earlier.size, policy.limits.recent_scans - 1)]
     else => earlier
   }
@@ -81,11 +81,11 @@ pub spec fn recent_drops(events: [Event], policy: Policy) -> [EarlierDrop] {
     every newer in 0..older { result[older].event < result[newer].event }
   }
 
-  last = events.last() else return []
-  if last is :cleared(_) or policy.limits.recent_drops == 0 { return [] }
+  at = Size.of(events.size - 1) else return []
+  if events[at] is :cleared(_) or policy.limits.recent_drops == 0 { return [] }
   earlier = recent_drops(but_last(events), policy)
   if change(events, policy) >= 0 { return earlier }
-  [EarlierDrop { event: events.size - 1, grams: -change(events, policy) }]
+  [EarlierDrop { event: at, grams: -change(events, policy) }]
     + earlier[..min(earlier.size, policy.limits.recent_drops - 1)]
 }
 

@@ -29,8 +29,6 @@ pub spec fn pay_step_at(events: [Event], policy: Policy) -> Int {
 
 // Whether `steps` begins with the steps of these events.
 pub spec fn has_steps_of(steps: [Step], events: [Event], policy: Policy, catalog: Catalog) -> Bool {
-  require events.size <= Size.max_items()
-
   if events.last() is none | some(:cleared(_)) { return true }
   earlier = but_last(events)
   recent = reported.recent_scans(earlier, policy, catalog)
@@ -99,7 +97,6 @@ proof fn steps_stay(
   policy: Policy,
   catalog: Catalog,
 ) {
-  require events.size <= Size.max_items()
   require has_steps_of(steps, events, policy, catalog), steps.is_prefix_of(more)
   claim has_steps_of(more, events, policy, catalog)
 

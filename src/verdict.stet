@@ -1,11 +1,14 @@
 // What a lane is told, and why.
 import json { Json }
+import ./accepted
 import ./account { Entry, Scanned }
 import ./events { Event, is_moving }
 import ./moves { Move, Scene }
+import ./reported
 import ./search
 import ./timeline { Catalog, Happening, Timeline }
 import ./tolerances { Policy }
+import ./whole_account
 
 pub type Decision = go_on | wait | call_attendant
 pub Decision is Json { go_on as "continue" }
@@ -37,7 +40,46 @@ pub fn judge(events: [Event], policy: Policy, catalog: Catalog) -> Verdict {
     is_earned(result.decision, timeline.of(events, policy, catalog), policy)
   }
 
-  judge_timeline(timeline.of(events, policy, catalog), policy)
+  spec recent = reported.recent_scans(events, policy, catalog)
+
+  // If the store accepts any account, no attendant is called. If one leaves nothing to bag, and the
+  // scale has settled, the shopper continues.
+  claim every tried: List<Entry> {
+    if accepted.is_accepted(tried, events, policy, catalog) {
+      result.unexplained is none
+        and if accepted.is_all_bagged(tried, recent) and not is_moving(events) {
+          result.decision is :go_on
+        }
+    }
+  }
+
+  claim (result.decision is :call_attendant)
+    == (result.unexplained is not none and not is_moving(events))
+
+  // The shopper only continues with an account that the store accepts, and with nothing to bag.
+  claim if result.decision is :go_on {
+    result.unexplained is none and accepted.is_all_bagged(result.account, recent)
+  }
+
+  claim if result.unexplained is none {
+    accepted.is_accepted(result.account, events, policy, catalog) and every listed: Scanned {
+      result.left_to_bag.has(listed)
+        == any item in recent { accepted.is_due(result.account, item) and listed.is_of(item) }
+    }
+  }
+
+  claim accepted.explains_a_start(result.account, events, policy, catalog)
+
+  line = timeline.of(events, policy, catalog)
+  found = search.best_account(policy, line.steps, line.recent)
+  verdict = verdict_for(line, found)
+  proof whole_account.from_moves(found.moves, verdict.account, line.steps, events, policy, catalog)
+  proof whole_account.none_is_missed(line.steps, events, policy, catalog)
+  proof if found.moves.size == line.steps.size {
+    moves.when_complete(found.scene, verdict.account, events, policy, catalog)
+  }
+
+  verdict
 }
 
 // The shopper continues just when an accepted account explains every step and leaves nothing to
@@ -55,14 +97,7 @@ spec fn scene_at_end(line: Timeline, policy: Policy, tried: [Move]) -> Scene? {
   if tried.size == line.steps.size { moves.scene_after(policy, line.steps, tried) } else { none }
 }
 
-fn judge_timeline(line: Timeline, policy: Policy) -> Verdict {
-  claim if line.is_settled {
-    is_earned(result.decision, line, policy)
-  } else {
-    result.decision is :wait
-  }
-
-  found = search.best_account(policy, line.steps, line.recent)
+fn verdict_for(line: Timeline, found: search.Found) -> Verdict {
   stuck = line.steps.get(found.moves.size)
   recent = search.recent_after(line.steps, found.moves.size, line.recent)
   (decision, reason) = decide(line.is_settled, stuck?.what, found.scene.is_complete(recent))
