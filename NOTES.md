@@ -8,7 +8,7 @@
 - **Should a session keep the tolerances that it began with?** Here it doesn't. Each submission is judged by what's stored now, so an engineer's change can bring or end a call in the middle of a shop.
 
 ## Rules that must always hold
-1. An item that I scanned once never explains two separate additions, unless I took it out in between.
+1. An item that I scanned once never explains two separate additions, unless I took it out in between. A bag only comes back after I lifted it, and only once.
 2. A reading that hasn't settled never gets an attendant called on me.
 3. If an explanation that my store accepts fits within its search limits, I continue.
 4. I only continue if every change in weight has an explanation that my store accepts, to the gram.

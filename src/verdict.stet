@@ -3,6 +3,7 @@ import json { Json }
 import ./accepted
 import ./account { Entry, Scanned }
 import ./events { Event, is_moving }
+import ./harms
 import ./moves { Move, Scene }
 import ./reported
 import ./search
@@ -69,12 +70,17 @@ pub fn judge(events: [Event], policy: Policy, catalog: Catalog) -> Verdict {
   }
 
   claim accepted.explains_a_start(result.account, events, policy, catalog)
+  claim harms.adds_no_item_twice(result.account)
+  claim harms.invents_no_item(result.account, events)
+  claim harms.invents_no_bag(result.account)
+  claim if result.decision is :go_on { harms.misses_no_weight(result.account, events, policy) }
 
   line = timeline.of(events, policy, catalog)
   found = search.best_account(policy, line.steps, line.recent)
   verdict = verdict_for(line, found)
   proof whole_account.from_moves(found.moves, verdict.account, line.steps, events, policy, catalog)
   proof whole_account.none_is_missed(line.steps, events, policy, catalog)
+  proof harms.none_is_done(verdict.account, events, policy, catalog)
   proof if found.moves.size == line.steps.size {
     moves.when_complete(found.scene, verdict.account, events, policy, catalog)
   }
