@@ -86,7 +86,11 @@ pub fn all_of(events: [Event], policy: Policy, catalog: Catalog) -> List<Timelin
       :scan(scan) => timeline.scan(at, scan.product, policy, catalog)
       :reading(reading) => timeline.weigh(at, reading, policy)
       :pay => timeline.pending_pay = at
-      :cleared(cleared) => finished.push(replace(edit timeline, starting_at(cleared.grams)))
+      :cleared(cleared) => {
+        // These can take megabytes, and a hundred visits' worth wouldn't fit in a request's memory.
+        timeline.goods = Weights()
+        finished.push(replace(edit timeline, starting_at(cleared.grams)))
+      }
     }
 
     // The last item may still be landing when the shopper asks to pay.

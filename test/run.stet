@@ -45,11 +45,37 @@ fn longest_session() -> Text {
     }
   })
 
-  "\{\"events\":[{events.join(",")}]}"
+  submission(events)
 }
+
+fn submission(events: [Text]) -> Text { "\{\"events\":[{events.join(",")}]}" }
 
 fn put(client: web.Client, path: Url, body: Str) -> web.Response {
   client.request(path, web.Request { method: "PUT", body: :json(body) })
+}
+
+// Products of exactly 2, 4, 8 and so on grams give a lifted bag the most weights that it can have.
+// Those have to be kept all through one long shop, but not for each of many that an attendant ends.
+fn try_most_weights(engineer: web.Client, lane: web.Client) {
+  for power in 1..=17 {
+    range = json.object().put("min_grams", 1 << power).put("max_grams", 1 << power)
+    _ = put(engineer, "/products/p{power}", range.put("exempt", true).finish())
+  }
+
+  for visit_every in [20, 2_000] {
+    events = List.filled_by(2_000, at => {
+      if at % visit_every == 0 {
+        json.object().put("type", "cleared").put("grams", 0).finish()
+      } else {
+        json.object().put("type", "scan").put("product", "p{at % 17 + 1}").finish()
+      }
+    })
+
+    reply = put(lane, "/stores/bondi/sessions/every-{visit_every}", submission(events))
+    if json.parse(reply.body).at("decision").text() != "continue" {
+      panic("a shopper with only exempt items was stopped")
+    }
+  }
 }
 
 fn main() {
@@ -65,6 +91,7 @@ fn main() {
   if answer.at("decision").text() != "continue" { panic("the longest session wasn't explained") }
   _ = put(engineer, "/stores/bondi/sessions/a/label", `{"label":"honest"}`)
   _ = put(engineer, "/stores/bondi/drafts/strict", `{"policy":{"accepts":[]}}`)
+  try_most_weights(engineer, lane)
 
   // All of that is really on the disk.
   _ = exec.stop(server, :kill, 0s)
