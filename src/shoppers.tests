@@ -28,6 +28,35 @@ pub fn any_trip(edit rng: random.Rng, kind: Kind) -> Trip {
   Trip { events, policy, catalog }
 }
 
+// Every weight is at or near the least, the middle or the most that the service takes.
+pub fn extreme_trip(edit rng: random.Rng) -> Trip {
+  var policy = any_policy(edit rng), catalog = Catalog(), events = List<Event>()
+  policy.noise_grams = extreme(edit rng)
+  bag = [extreme(edit rng), extreme(edit rng)].sorted()
+  policy.own_bag = OwnBag { min_grams: bag[0], max_grams: bag[1] }
+  for number in 0..3 {
+    ends = [extreme(edit rng), extreme(edit rng)].sorted()
+    catalog["p{number}"] = Product {
+      min_grams: ends[0],
+      max_grams: ends[1],
+      exempt: rng.below(2) == 0,
+    }
+  }
+
+  for _ in 0..12 {
+    grams = extreme(edit rng) * one_of(edit rng, [1, 1, -1])
+    events.push(match rng.below(12) {
+      0..=4 => :scan(Scan { product: "p{rng.below(3)}" })
+      5..=9 => :reading(Reading { grams, settled: rng.below(4) > 0 })
+      10 => :pay
+      else => :cleared(Cleared { grams })
+    })
+  }
+
+  Trip { events, policy, catalog }
+}
+
+fn extreme(edit rng: random.Rng) -> Int { one_of(edit rng, [0, 1, 2, 100_000, 199_999, 200_000]) }
 fn between(edit rng: random.Rng, low: Int, high: Int) -> Int { low + rng.below(high - low + 1) }
 fn one_of(edit rng: random.Rng, choices: [Int]) -> Int { choices[rng.below(choices.size)] }
 

@@ -3,7 +3,7 @@ import ./events { Reading, Scan }
 import ./model
 import ./shoppers { Trip }
 import ./shop { session }
-import ./tolerances { Explanation, SearchLimits }
+import ./tolerances { Explanation, Product, SearchLimits }
 
 const strict = Policy { accepts: [] }
 const lenient = Policy { accepts: Explanation.all }
@@ -88,6 +88,20 @@ test "an item explains a second addition only if it was taken out in between" {
 test "only an item that's on the scale can be taken out, and one at a time" {
   expect told("milk bread 1040 340", rebagging) == "call_attendant unexplained_removal"
   expect told("milk 1040 bread 1740 0", rebagging) == "call_attendant unexplained_removal"
+}
+
+// NOTES.md asks the owner about these two.
+test "an item may weigh anything in its range, each time that it goes in or comes out" {
+  roast: Catalog = Map.of_pairs([("roast", Product { min_grams: 500, max_grams: 1500 })])
+  expect judge(session("roast 1500 1000 2500 pay"), rebagging, roast).decision is :go_on
+  expect judge(session("roast 1500 1000 2500 2000"), rebagging, roast).decision is :call_attendant
+}
+
+test "a product that's lighter than the noise can't be bagged alone, unless it's exempt" {
+  exempt = each(false, true)
+  stamp: Catalog = Map.of_pairs([("stamp", Product { min_grams: 1, max_grams: 3, exempt })])
+  expect judge(session("stamp 2 pay"), lenient, stamp).decision
+    == if exempt { :go_on } else { :call_attendant }
 }
 
 const late_bags = Policy { accepts: [:late_own_bag], limits: SearchLimits { own_bags: 2 } }
@@ -233,6 +247,15 @@ test "the model agrees partway through a new trolley" (seed: u64) {
   var rng = random.new(seed)
   Trip { events, policy, catalog } = shoppers.any_trip(edit rng, :trolley)
   _ = judge_as_in_model(events[..rng.below(events.size)], policy, catalog)
+}
+
+// The proofs are only about calls that return, and a shopper never comes near these weights.
+test "the model agrees at the ends of every range" (seed: u64) {
+  var rng = random.new(seed)
+  for _ in 0..20 {
+    Trip { events, policy, catalog } = shoppers.extreme_trip(edit rng)
+    for count in 0..=events.size { _ = judge_as_in_model(events[..count], policy, catalog) }
+  }
 }
 
 test "an account never adds an item or a bag that's on the scale, and its weights add up" {
