@@ -33,8 +33,6 @@ pub fn entries(steps: [Step], account: [Move]) -> List<Entry> {
 
   var listed = List<Entry>()
   for at, move in account {
-    invariant tells_of_all(listed, steps, account[..at])
-
     if steps[at].what.change() is some(grams) { listed.push(entry(steps[at], move, grams)) }
   }
 

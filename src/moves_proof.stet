@@ -95,7 +95,7 @@ proof fn as_sets(a: Ages, b: Ages) {
 
 proof fn as_set(ages: Ages, count: Int) {
   require 0 <= count <= 8
-  claim (ages <= all_ages(count)) == are_below(ages, count) by { cases count }
+  claim (ages <= all_ages(count)) == are_below(ages, count)
   claim (ages != 0) == any age in 0..8 { includes(ages, age) }
   claim (ages.count_ones() > 1) == has_several(ages)
 }
@@ -112,12 +112,6 @@ proof fn same_number(ages: Ages, entry: Entry, step: Step) {
   require step.is_latest_first(), accepted.lists_some_items(entry, step.recent)
   require are_below(ages, step.recent.size), are_items_of(ages, entry, step.recent)
   claim has_several(ages) == (entry.items.size > 1)
-
-  if entry.items.size > 1
-      and step.recent.find_where(item => item.event == entry.items[0].event) is some(older)
-      and step.recent.find_where(item => item.event == entry.items[1].event) is some(newer) {
-    prove newer < older and includes(ages, older) and includes(ages, newer)
-  }
 }
 
 proof fn same_weights(ages: Ages, entry: Entry, recent: RecentItems) {
@@ -130,11 +124,6 @@ proof fn same_weights(ages: Ages, entry: Entry, recent: RecentItems) {
 pub proof fn if_it_fits(policy: Policy, step: Step, move: Move) {
   require step.what.change() is not none, fits(policy, step, move)
   claim is_well_formed(step, move)
-
-  as_set(move.items(), step.recent.size)
-  if (step.what, move) is (:rise(rise), :add(addition)) {
-    as_set(addition.put_back, rise.drops.size)
-  }
 }
 
 proof fn rise_fits(policy: Policy, step: Step, rise: Rise, addition: Addition, entry: Entry) {
@@ -189,9 +178,6 @@ proof fn after_rise(
   claim if after is some(next) {
     are_unbagged(next.unbagged, account, step.recent) and are_out(next.lifted, account, rise.drops)
   }
-
-  as_sets(scene.unbagged, addition.items)
-  as_sets(scene.lifted, addition.put_back)
 }
 
 proof fn drops_age(scene: Scene, policy: Policy, latest: Ages) {
@@ -253,23 +239,6 @@ pub proof fn one_scan(
   claim accepted.may_scan_or_pay(account, events, policy, catalog)
     == (fits(policy, step, :pass) and after is not none)
   claim if after is some(next) { next.sums_up(account, events, policy, catalog) }
-
-  items_age(scene.unbagged, policy.limits.recent_scans - 1)
-}
-
-proof fn items_age(ages: Ages, staying: Int) {
-  require 0 <= staying < 6
-  claim every age in 0..8 {
-    includes(ages & ~all_ages(staying), age) == (age >= staying and includes(ages, age))
-  } by {
-    cases staying
-  }
-
-  claim every age in 0..=staying {
-    includes(((ages & all_ages(staying)) << 1) | 1, age) == (age == 0 or includes(ages, age - 1))
-  } by {
-    cases staying
-  }
 }
 
 pub proof fn when_complete(

@@ -51,16 +51,14 @@ pub fn Weights.include(edit self, thing: Span) {
   without = replace(edit @spans, [])
   var next = 0
   for at, span in without {
-    invariant 0 <= next <= without.size
-    invariant if next < without.size { @begins_by(without[next].low) }
     invariant if at < without.size { @begins_by(without[at].low + thing.low) }
+
+    // So far it has the first `next` spans as they were, and the first `at` with the thing added.
     invariant @is_merge_of(without[..next], without[..at], thing)
 
     with_thing = span.plus(thing.low, thing.high)
     while next < without.size and without[next].low <= with_thing.low {
-      invariant 0 <= next <= without.size
       invariant if next < without.size { @begins_by(without[next].low) }
-      invariant @begins_by(with_thing.low)
       invariant @is_merge_of(without[..next], without[..at], thing)
 
       @append(without[next])
