@@ -92,15 +92,28 @@ A call stands until `cleared`, where the account starts again. The best account 
 ## What's proved, and what's only tested
 The numbers are those of the rules in NOTES.md.
 
-**Proved,** of the functions that judge a session, whenever they return:
-- (1) In the account that the search returns, an item never explains two additions unless it's taken out in between. Items are counted there by the order of their scans. Naming them in the reply is only tested.
-- (2) While the latest reading is unsettled, with no attendant's visit since, the decision is `wait`. An unsettled reading's weight is never kept.
-- (3, 4) Otherwise the decision is `continue` exactly when some accepted account gets past every step (a scan, a change or `pay`) and leaves nothing to bag, and `call_attendant` exactly when none gets past them all. So the search misses nothing within the limits.
+**Proved of every verdict,** for any events, policy and products. The claims are on `judge`, in src/verdict.stet.
+- (1) In the reply's account, one scan never explains two additions unless it's taken out in between. Each item there was scanned, as that product, before the change that it explains. A bag only comes back after it was lifted, and only once.
+- (2) While the latest reading is unsettled, with no attendant's visit since, the decision is `wait`. An unsettled reading's weight plays no part in later decisions.
+- (3, 4) Otherwise the decision is `continue` exactly when the store accepts an account that leaves nothing to bag, and `call_attendant` exactly when it accepts none.
+- (4) When a shopper continues, the reply's own account is such a one. It has an entry for every change, with the store's ranges, explanations and limits, and its grams add up to what the scale has gained since any attendant's visit, give or take the noise.
+- Unless something is unexplained, `left_to_bag` has just the items that the account leaves to bag.
+
+Those proofs stop here:
+- What a store accepts is the section above, as it's written out in src/accepted.stet and src/reported.stet, which call none of the code that they check. Rule 1 and the adding up of grams are in src/harms.stet, and don't depend on that wording being right.
+- They're about calls that return. That judging doesn't panic, or run out of time or memory, is only tested, at the ends of every range and on three of the costliest sessions that we could make.
+
+**Proved of every route and job,** if the store library works as it says. The rules in src/state.stet are also checked on every write.
+- (5) The verdict for a lane is the one on the events that it sent, under its own store's policy and the stored products. No draft goes into it, and a change to a draft changes no product or policy.
+- (6) A session's events only grow, and it stays with the lane that began it. It's only removed when it has no label and was last submitted at least 30 days ago.
+- (6) Recording a submission is only refused if the session is another lane's, or the events contradict the stored ones. Otherwise the stored session then begins with all that was sent.
+
+**Checked on every write,** and it's proved that no route or job leaves the check out:
+- (5) Only an engineer changes products, policies and keys, and only an analyst or an engineer changes labels and drafts.
+- (6) Only a session's own lane begins it, or changes more than its label.
 
 **Only tested:**
-- (3, 4) How events become steps, which accounts are accepted, and what counts as left to bag. The proofs take those from src/timeline.stet and src/moves.stet. Tests compare the decisions with a plain model of the section above, on generated sessions, and try ranges to the gram.
-- That the account is the best of those that fit, the reasons, and a replay's counts.
-- (5) That drafts and replays don't affect lanes.
-- The routes: that a lane is judged by what's stored, that each route refuses the wrong callers, and that an answered session survives a crash.
-
-**Checked on every write,** and tested: (5) only an engineer changes products, policies and keys, and (6) a session's events only grow, only by the lane that began it, and it's only removed once it has expired.
+- That the account is the best of those that fit, the `reason`, which event is `unexplained`, and in that case how far the account goes and what it leaves to bag. Tests compare all of these with a plain model, on generated baskets and trolleys of up to about 200 items, with generated products and every limit up to its ceiling.
+- A replay's counts.
+- (5, 6) That a token or a key signs in the right person or lane, that lanes' names are told apart, and that each route refuses the wrong callers.
+- Reading a request's JSON and sending the reply's, that an answered session survives a crash, and that an expired one does get deleted.

@@ -62,6 +62,8 @@ pub fn judge(events: [Event], policy: Policy, catalog: Catalog) -> Verdict {
     result.unexplained is none and accepted.is_all_bagged(result.account, recent)
   }
 
+  claim if result.decision is :go_on { harms.misses_no_weight(result.account, events, policy) }
+
   claim if result.unexplained is none {
     accepted.is_accepted(result.account, events, policy, catalog) and every listed: Scanned {
       result.left_to_bag.has(listed)
@@ -69,11 +71,11 @@ pub fn judge(events: [Event], policy: Policy, catalog: Catalog) -> Verdict {
     }
   }
 
+  // These are so of every account, even one that stops short at a call.
   claim accepted.explains_a_start(result.account, events, policy, catalog)
   claim harms.adds_no_item_twice(result.account)
   claim harms.invents_no_item(result.account, events)
   claim harms.invents_no_bag(result.account)
-  claim if result.decision is :go_on { harms.misses_no_weight(result.account, events, policy) }
 
   line = timeline.of(events, policy, catalog)
   found = search.best_account(policy, line.steps, line.recent)
