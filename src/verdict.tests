@@ -90,11 +90,38 @@ test "only an item that's on the scale can be taken out, and one at a time" {
   expect told("milk 1040 bread 1740 0", rebagging) == "call_attendant unexplained_removal"
 }
 
+const roasts: Catalog = Map.of_pairs([("roast", Product { min_grams: 500, max_grams: 1500 })])
+
+fn unexplained_in(words: Str, policy: Policy) -> Unexplained? {
+  judge(session(words), policy, roasts).unexplained
+}
+
+test "an item hasn't been taken out while the scale holds more than the rest could weigh" {
+  expect unexplained_in("roast 1500 1000 2500 pay", rebagging)
+    == Unexplained { event: 2, grams: -500 }
+  expect unexplained_in("roast 1500 1000 2500 2000", rebagging)
+    == Unexplained { event: 2, grams: -500 }
+  expect unexplained_in("roast 1500 5 1500 pay", rebagging) is none
+  expect unexplained_in("roast 1500 6 1500 pay", rebagging)
+    == Unexplained { event: 2, grams: -1494 }
+}
+
+test "taking things out and putting them back makes no room for goods that weren't scanned" {
+  expect unexplained_in("roast 1500 1000 2500 pay", lenient)
+    == Unexplained { event: 3, grams: 1500 }
+  expect unexplained_in("roast 1500 1000 0 1500 2000 pay", Policy {
+    accepts: [:rebagged, :bag_lifted],
+  }) == Unexplained { event: 5, grams: 500 }
+
+  // Each time, the bag comes back heavier by the noise.
+  expect unexplained_in("roast 1505 0 1510 pay", lifting) is none
+  expect unexplained_in("roast 1505 0 1510 0 1515 pay", lifting)
+    == Unexplained { event: 5, grams: 1515 }
+}
+
 // NOTES.md asks the owner about these two.
 test "an item may weigh anything in its range, each time that it goes in or comes out" {
-  roast: Catalog = Map.of_pairs([("roast", Product { min_grams: 500, max_grams: 1500 })])
-  expect judge(session("roast 1500 1000 2500 pay"), rebagging, roast).decision is :go_on
-  expect judge(session("roast 1500 1000 2500 2000"), rebagging, roast).decision is :call_attendant
+  expect judge(session("roast 500 0 1500 pay"), rebagging, roasts).decision is :go_on
 }
 
 test "a product that's lighter than the noise can't be bagged alone, unless it's exempt" {
