@@ -79,6 +79,32 @@ pub spec fn misses_no_weight(account: [Entry], events: [Event], policy: Policy) 
   (account.sum(entry => entry.grams) - gained).abs() <= policy.noise_grams
 }
 
+// However things were moved about, the scale holds no more than everything that was scanned could
+// weigh, with the account's own bags and what an attendant left. Each of those things may be out by
+// the noise, and so may the last change and the reading since.
+pub spec fn hides_no_goods(
+  account: [Entry],
+  events: [Event],
+  policy: Policy,
+  catalog: Catalog,
+) -> Bool {
+  own_bags = account.count(entry => entry.own_bag)
+  last_settled(events) - left_by_attendant(events)
+    <= heaviest_shop(events, policy, catalog)
+      + own_bags * (policy.own_bag.max_grams + policy.noise_grams)
+      + 2 * policy.noise_grams
+}
+
+spec fn heaviest_shop(events: [Event], policy: Policy, catalog: Catalog) -> Int {
+  if events.last() is none | some(:cleared(_)) { return 0 }
+  earlier = heaviest_shop(but_last(events), policy, catalog)
+  if events.last() is some(:scan(scan)) and catalog.get(scan.product) is some(product) {
+    earlier + product.max_grams + policy.noise_grams
+  } else {
+    earlier
+  }
+}
+
 spec fn last_settled(events: [Event]) -> Int {
   last = events.last() else return 0
   match last {

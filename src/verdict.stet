@@ -63,6 +63,9 @@ pub fn judge(events: [Event], policy: Policy, catalog: Catalog) -> Verdict {
   }
 
   claim if result.decision is :go_on { harms.misses_no_weight(result.account, events, policy) }
+  claim if result.decision is :go_on {
+    harms.hides_no_goods(result.account, events, policy, catalog)
+  }
 
   claim if result.unexplained is none {
     accepted.is_accepted(result.account, events, policy, catalog) and every listed: Scanned {
