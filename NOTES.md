@@ -6,20 +6,21 @@
 - **Who may do what?** The spec names engineers, analysts and lanes. Here only engineers change what lanes are judged by, and a lane only reaches its own store.
 - **How long are sessions kept?** The spec doesn't say. Here a session with no label is deleted 30 days after it was last submitted, and a labeled one is kept.
 - **Should a session keep the tolerances that it began with?** Here it doesn't. Each submission is judged by what's stored now, so an engineer's change can bring or end a call in the middle of a shop.
-- **Should an item have to weigh the same each time that it moves?** Here it needn't, so each change is only held to the product's range. A roast of 500 to 1,500 g can go in as 1,500, come out as 500 and go back as 1,500, and the shopper continues with 2,500 g on the scale. That keeps rule 1 as the account tells it, but a wide range can hide unscanned goods. Closing it would change which accounts a store accepts, and make the search larger.
+- **Should an item have to weigh the same each time that it moves?** Here it needn't. A roast of 500 to 1,500 g can go in as 500, come out and go back as 1,500. The whole scale is held to what all the scanned items could weigh, so in a full trolley, or once a bag stays out, one item can use the room that the others leave. Closing that would make the search remember a weight for each item that's out.
 - **Should a product that's lighter than the noise be exempt by itself?** Here it isn't. Bagged alone it never registers, so paying brings a call, until an engineer marks it `exempt`.
 
 ## Rules that must always hold
 1. An item that I scanned once never explains two separate additions, unless I took it out in between. A bag only comes back after I lifted it, and only once.
 2. A reading that hasn't settled never gets an attendant called on me.
 3. If an explanation that my store accepts fits within its search limits, I continue.
-4. I only continue if every change in weight has an explanation that my store accepts, to the gram.
+4. I only continue if every change in weight has an explanation that my store accepts, to the gram, and the scale holds no more than my scanned items and own bags could weigh.
 5. A draft or a replay never changes what a lane is told. Only an engineer does.
 6. What a lane has reported is never rewritten, even by a retry. No other lane, of any store, adds to it or takes it over, and it's only deleted once it has expired.
 
 ## Other rules
 - `pay` waits for the scale to settle, so the last item may still be landing. A scan before then calls it off.
 - In adding up a drop, each item or own bag may be out by the noise, and any part of what an attendant left may be lifted. Items that would weigh over 400,000 grams together aren't tried.
+- In the most that the whole scale may show, each item and own bag may be out by the noise, and so may the whole. An exempt item always counts, since it may be there unnoticed.
 - A lifted bag is known only by its weight, so its entry in an account names no items.
 - After `cleared`, earlier scans explain nothing, own bags are counted from 0, and each is late.
 - A submission that changes a session's earlier events gets 409 `events_changed`, and one from another lane of the store gets 409 `session_taken`. One that's just the start of what's stored is answered, and changes nothing.

@@ -78,6 +78,7 @@ A settled reading is a change if it's more than `noise_grams` from the weight af
   - Two or more items that aren't exempt are `bagged_together`, up to `items_together`.
   - An own bag is a `late_own_bag` once the scanning has begun. There can be `own_bags` of them, early or late.
 - **A drop** is one of those latest items, taken out to be `rebagged`, or else a `bag_lifted`. That bag may stay out, or come back whole while it's among the `recent_drops` latest drops. Either way, what came off and what's left both have to add up from scanned items and own bags.
+- **The whole scale** can't show more after a change than the account's things could weigh. Those are the scanned items that aren't still to be bagged, the own bags and what an attendant left.
 - **An item** has to be bagged before `pay`, and before it stops being one of the latest. An exempt one needn't register, but if it does, it has to weigh what its range says.
 
 | `decision` | `reason` | When |
@@ -97,10 +98,11 @@ The numbers are those of the rules in NOTES.md.
 - (2) While the latest reading is unsettled, with no attendant's visit since, the decision is `wait`. An unsettled reading's weight plays no part in later decisions.
 - (3, 4) Otherwise the decision is `continue` exactly when the store accepts an account that leaves nothing to bag, and `call_attendant` exactly when it accepts none.
 - (4) When a shopper continues, the reply's own account is such a one. It has an entry for every change, with the store's ranges, explanations and limits, and its grams add up to what the scale has gained since any attendant's visit, give or take the noise.
+- (4) When a shopper continues, the scale has gained no more since any attendant's visit than the scanned items and the account's own bags could weigh. Each of them may be out by the noise, and the whole by twice that.
 - Unless something is unexplained, `left_to_bag` has just the items that the account leaves to bag.
 
 Those proofs stop here:
-- What a store accepts is the section above, as it's written out in src/accepted.stet and src/reported.stet, which call none of the code that they check. Rule 1 and the adding up of grams are in src/harms.stet, and don't depend on that wording being right.
+- What a store accepts is the section above, as it's written out in src/accepted.stet and src/reported.stet, which call none of the code that they check. Rule 1, the adding up of grams and the most that the scale may gain are in src/harms.stet, and don't depend on that wording being right.
 - They're about calls that return. That judging doesn't panic, or run out of time or memory, is only tested, at the ends of every range and on three of the costliest sessions that we could make.
 
 **Proved of every route and job,** if the store library works as it says. The rules in src/state.stet are also checked on every write.

@@ -27,8 +27,37 @@ pub spec fn explains_all(
   if events.last() is none | some(:cleared(_)) { return account.size == 0 }
   explains_all(before_last_event(account, events, policy), but_last(events), policy, catalog)
     and if reported.change(events, policy) != 0 {
-      account.last() is some(entry) and explains(entry, but_last(account), events, policy, catalog)
+      account.last() is some(entry)
+        and explains(entry, but_last(account), events, policy, catalog)
+        and is_heavy_enough(account, events, policy, catalog)
     }
+}
+
+// The scale shows no more than the account's things could weigh, without those that are still to be
+// bagged. Each item and own bag may be out by the noise, and so may the whole.
+pub spec fn is_heavy_enough(
+  account: [Entry],
+  events: [Event],
+  policy: Policy,
+  catalog: Catalog,
+) -> Bool {
+  opaque
+
+  noise = policy.noise_grams
+  to_bag = most_still_due(account, reported.recent_scans(events, policy, catalog), policy)
+  reported.level(events, policy)
+    <= reported.heaviest_load(events, policy, catalog)
+      - to_bag
+      + own_bags(account) * (policy.own_bag.max_grams + noise)
+      + noise
+}
+
+pub spec fn most_still_due(account: [Entry], recent: [Item], policy: Policy) -> Int {
+  recent.sum(item => if is_due(account, item) {
+    item.product.max_grams + policy.noise_grams
+  } else {
+    0
+  })
 }
 
 // The same, up to some point of the session, as in the account that comes with a call.

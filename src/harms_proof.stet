@@ -7,12 +7,14 @@ pub proof fn none_is_done(account: [Entry], events: [Event], policy: Policy, cat
   claim adds_no_item_twice(account) and invents_no_bag(account)
   claim invents_no_item(account, events)
   claim if accepted.explains_all(account, events, policy, catalog) {
-    misses_no_weight(account, events, policy)
+    misses_no_weight(account, events, policy) and hides_no_goods(account, events, policy, catalog)
   }
 
   if accepted.explains_all(account, events, policy, catalog) {
     if_explained(account, events, policy, catalog)
     weights_add_up(account, events, policy, catalog)
+    same_shop(events, policy, catalog)
+    level_is_covered(account, events, policy, catalog)
     items_stay(account)
     bags_stay(account)
   } else {
@@ -64,6 +66,31 @@ proof fn weights_add_up(account: [Entry], events: [Event], policy: Policy, catal
     policy,
     catalog,
   )
+}
+
+proof fn same_shop(events: [Event], policy: Policy, catalog: Catalog) {
+  decreases events.size
+  claim reported.heaviest_load(events, policy, catalog)
+    == left_by_attendant(events) + heaviest_shop(events, policy, catalog)
+
+  if events.size > 0 { same_shop(but_last(events), policy, catalog) }
+}
+
+// Each change is held to this, and a scan only makes more room.
+proof fn level_is_covered(account: [Entry], events: [Event], policy: Policy, catalog: Catalog) {
+  require accepted.explains_all(account, events, policy, catalog)
+  decreases events.size
+  claim reported.level(events, policy)
+    <= reported.heaviest_load(events, policy, catalog)
+      + accepted.own_bags(account) * (policy.own_bag.max_grams + policy.noise_grams)
+      + policy.noise_grams
+
+  if events.last() is none | some(:cleared(_)) { return }
+  if reported.change(events, policy) == 0 {
+    level_is_covered(account, but_last(events), policy, catalog)
+  } else {
+    unfold accepted.is_heavy_enough(account, events, policy, catalog)
+  }
 }
 
 // An item that has been added stays bagged until it's taken out.

@@ -141,6 +141,7 @@ fn Lane.weigh(edit self, event: Int, reading: Reading, policy: Policy, may_try: 
 
     for guess in guesses {
       used = guess.entry.explanations
+      if reading.grams > most_on_scale(guess.next, @facts, policy) { continue }
       if used.all(it => policy.accepts.has(it)) and may_try(guess.entry) {
         keep_best(edit reached, guess.next, (explanations + used.size, off + guess.half_grams_off))
       }
@@ -156,6 +157,15 @@ fn Lane.weigh(edit self, event: Int, reading: Reading, policy: Policy, may_try: 
   @worlds = reached
   @facts.level = reading.grams
   if grams < 0 { @facts.drops.push((event, -grams)) }
+}
+
+// Everything but what's still to be bagged, with each thing and the whole out by the noise.
+fn most_on_scale(world: World, facts: Facts, policy: Policy) -> Int {
+  items = facts.scans.filter(it => it.product.exempt or not world.off_scale.has(it.event))
+  (facts.left_by_attendant else 0)
+    + items.sum(it => it.product.max_grams)
+    + world.own_bags * policy.own_bag.max_grams
+    + (items.size + world.own_bags + 1) * policy.noise_grams
 }
 
 fn keep_best(edit worlds: Map<World, Score>, world: World, score: Score) {

@@ -180,18 +180,33 @@ pub fn Scene.after(self, policy: Policy, step: Step, move: Move) -> Scene? {
   match (step.what, move) {
     (:scan, :pass) => @after_scan(policy, step.recent)
     (:pay, :pass) if @is_complete(step.recent) => self
-    (:rise(_), :add(addition)) => @after_addition(policy, addition)
-    (:drop(drop), :take_out(item)) if @adds_up(drop) and item & @unbagged == 0 => Scene {
-      ..self,
-      unbagged: @unbagged | item,
-      lifted: @lifted_after_drop(policy, 0),
-    }
-    (:drop(drop), :lift_bag) if @adds_up(drop) => Scene {
-      ..self,
-      lifted: @lifted_after_drop(policy, 1),
-    }
+    (:rise(rise), :add(addition)) =>
+      (try @after_addition(policy, addition)).if_heavy_enough(policy, step.recent, rise.spare_grams)
+    (:drop(drop), _) if @adds_up(drop) =>
+      (try @after_removal(policy, move)).if_heavy_enough(policy, step.recent, drop.spare_grams)
     else => none
   }
+}
+
+// A change is only held to its ranges, so moving the same things again and again could add up to
+// any weight. The scale can't show more than the things that a scene has on it could weigh.
+fn Scene.if_heavy_enough(self, policy: Policy, recent: RecentItems, spare_grams: Int) -> Scene? {
+  noise = policy.noise_grams
+  own_bags = Int(@own_bags) * (policy.own_bag.max_grams + noise)
+  if most_due(@unbagged, recent, policy) - own_bags - noise <= spare_grams { self } else { none }
+}
+
+// The most that the scale could show for these items. An exempt one may be on it unnoticed, so it's
+// left out.
+fn most_due(ages: Ages, recent: RecentItems, policy: Policy) -> Int {
+  var grams = 0
+  for age, item in recent {
+    if includes(ages, age) and not item.product.exempt {
+      grams += item.product.max_grams + policy.noise_grams
+    }
+  }
+
+  grams
 }
 
 // Taking out an item has to add up too, or it could be one that has already left in a bag.
@@ -207,6 +222,19 @@ fn Scene.after_addition(self, policy: Policy, addition: Addition) -> Scene? {
     unbagged: @unbagged & ~addition.items,
     lifted: @lifted & ~addition.put_back,
     own_bags: if addition.has_own_bag { @own_bags + 1 } else { @own_bags },
+  }
+}
+
+// Only what's on the scale can be taken out.
+fn Scene.after_removal(self, policy: Policy, move: Move) -> Scene? {
+  match move {
+    :take_out(item) if item & @unbagged == 0 => Scene {
+      ..self,
+      unbagged: @unbagged | item,
+      lifted: @lifted_after_drop(policy, 0),
+    }
+    :lift_bag => Scene { ..self, lifted: @lifted_after_drop(policy, 1) }
+    else => none
   }
 }
 

@@ -188,6 +188,31 @@ proof fn drops_age(scene: Scene, policy: Policy, latest: Ages) {
   }
 }
 
+proof fn same_due(ages: Ages, account: [Entry], recent: RecentItems, policy: Policy) {
+  require are_unbagged(ages, account, recent)
+  claim most_due(ages, recent, policy) == accepted.most_still_due(account, recent, policy)
+}
+
+proof fn same_load(
+  scene: Scene,
+  recent: RecentItems,
+  spare_grams: Int,
+  account: [Entry],
+  events: [Event],
+  policy: Policy,
+  catalog: Catalog,
+) {
+  require scene.sums_up(account, events, policy, catalog)
+  require recent == reported.recent_scans(events, policy, catalog)
+  require spare_grams
+    == reported.heaviest_load(events, policy, catalog) - reported.level(events, policy)
+  claim (scene.if_heavy_enough(policy, recent, spare_grams) is not none)
+    == accepted.is_heavy_enough(account, events, policy, catalog)
+
+  unfold accepted.is_heavy_enough(account, events, policy, catalog)
+  same_due(scene.unbagged, account, recent, policy)
+}
+
 // The last event is a change in weight, and `entry` is the account's entry for it.
 pub proof fn one_change(
   scene: Scene,
@@ -206,7 +231,8 @@ pub proof fn one_change(
   require is_well_formed(step, move), tells_of(entry, step, move)
 
   spec after = scene.after(policy, step, move)
-  claim accepted.explains(entry, before, events, policy, catalog)
+  claim (accepted.explains(entry, before, events, policy, catalog)
+      and accepted.is_heavy_enough(account, events, policy, catalog))
     == (fits(policy, step, move) and has_explanations_of(entry, step, move) and after is not none)
   claim if after is some(next) { next.sums_up(account, events, policy, catalog) }
 
@@ -215,12 +241,20 @@ pub proof fn one_change(
     prove rise.drops == reported.recent_drops(but_last(events), policy)
     rise_fits(policy, step, rise, addition, entry)
     after_rise(scene, policy, step, rise, addition, account, entry)
+    if scene.after_addition(policy, addition) is some(next) {
+      prove next.sums_up(account, events, policy, catalog)
+      same_load(next, step.recent, rise.spare_grams, account, events, policy, catalog)
+    }
   } else {
     drop_fits(policy, step, move, entry)
     as_sets(scene.unbagged, move.items())
     drops_age(scene, policy, if move is :lift_bag { 1 } else { 0 })
     prove (move.items() & scene.unbagged == 0)
       == every item in entry.items { accepted.is_bagged(before, item.event) }
+    if step.what is :drop(drop) and scene.after_removal(policy, move) is some(next) {
+      prove next.sums_up(account, events, policy, catalog)
+      same_load(next, step.recent, drop.spare_grams, account, events, policy, catalog)
+    }
   }
 }
 

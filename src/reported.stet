@@ -104,6 +104,18 @@ pub spec fn could_weigh(events: [Event], policy: Policy, catalog: Catalog, range
   }
 }
 
+// What an attendant left, with every item scanned since at its heaviest and out by the noise.
+pub spec fn heaviest_load(events: [Event], policy: Policy, catalog: Catalog) -> Int {
+  last = events.last() else return 0
+  was = heaviest_load(but_last(events), policy, catalog)
+  match last {
+    :cleared(left) => left.grams
+    :scan(scan) if catalog.get(scan.product) is some(item) =>
+      was + item.max_grams + policy.noise_grams
+    else => was
+  }
+}
+
 // What goods may weigh, if with this many own bags they show as `grams`. Each bag may be out by the
 // noise, and so may the whole.
 pub spec fn less_bags(grams: Int, bags: Int, policy: Policy) -> Range {

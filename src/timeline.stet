@@ -20,13 +20,14 @@ pub type EarlierDrops = List<EarlierDrop> where it.size <= 2
 pub type Difference = Int where 1 <= it <= 2 * heaviest
 
 // A bag of the shopper's own would be late here if the scanning has begun. `drops` are the recent
-// ones, latest first, which this may be undoing.
-pub data Rise { grams: Difference, has_scanned: Bool, drops: EarlierDrops }
+// ones, latest first, which this may be undoing. After a rise or a drop, the scale shows
+// `spare_grams` less than it would with every scanned item on it at its heaviest, and no own bag.
+pub data Rise { grams: Difference, has_scanned: Bool, drops: EarlierDrops, spare_grams: Int }
 pub data EarlierDrop { event: Size, grams: Difference }
 
 // Both what was taken off the scale and what's left on it are made up of scanned items and own
 // bags. `own_bags_needed` is the fewest own bags for which that adds up, or none if it can't.
-pub data Drop { grams: Difference, own_bags_needed: Int? }
+pub data Drop { grams: Difference, own_bags_needed: Int?, spare_grams: Int }
 
 pub type Happening = scan | unknown_scan | rise(Rise) | drop(Drop) | pay
 
@@ -54,6 +55,7 @@ pub type Timeline {
   pending_pay: Size? = none,
   drops: EarlierDrops = [],
   goods: Weights = Weights(),  // of everything that has been scanned
+  heaviest_load: Int = 0,      // All of that at once, with what an attendant left.
 }
 
 // Whether it has a step for each scan, change and payment, in order, and no others.
@@ -78,6 +80,7 @@ pub fn all_of(events: [Event], policy: Policy, catalog: Catalog) -> List<Timelin
     invariant (timeline.pending_pay is not none)
       == (reported.wants_to_pay(events[..at]) and is_moving(events[..at]))
     invariant has_goods_of(timeline.goods, events[..at], policy, catalog)
+    invariant timeline.heaviest_load == reported.heaviest_load(events[..at], policy, catalog)
     invariant timeline.steps.size == step_count(events[..at], policy)
     invariant has_steps_of(timeline.steps, events[..at], policy, catalog)
 
@@ -116,7 +119,7 @@ pub fn of(events: [Event], policy: Policy, catalog: Catalog) -> Timeline {
 
 // Nothing is known of what an attendant leaves on the scale, so any part of it may be lifted out.
 fn starting_at(level: ScaleGrams) -> Timeline {
-  var timeline = Timeline { level, has_scanned: true }
+  var timeline = Timeline { level, has_scanned: true, heaviest_load: level }
   timeline.goods.include(Span { low: min(level, 0), high: max(level, 0) })
   timeline
 }
@@ -135,7 +138,9 @@ fn Timeline.scan(edit self, event: Size, code: Str, policy: Policy, catalog: Cat
   product = catalog.get(code) else return @add_step(event, :unknown_scan)
   @add_step(event, :scan)
   @recent = with_latest(Item { event, code, product }, @recent, policy.limits.recent_scans)
-  @goods.include(as_weighed(product.min_grams, product.max_grams, policy))
+  weighed = as_weighed(product.min_grams, product.max_grams, policy)
+  @goods.include(weighed)
+  @heaviest_load += weighed.high
 }
 
 fn Timeline.weigh(edit self, event: Size, reading: Reading, policy: Policy) {
@@ -152,14 +157,17 @@ fn Timeline.weigh(edit self, event: Size, reading: Reading, policy: Policy) {
   if change.abs() <= policy.noise_grams { return }
 
   @level = reading.grams
+  spare_grams = @heaviest_load - @level
   if change > 0 {
-    @add_step(event, :rise(Rise { grams: change, has_scanned: @has_scanned, drops: @drops }))
+    rise = Rise { grams: change, has_scanned: @has_scanned, drops: @drops, spare_grams }
+    @add_step(event, :rise(rise))
   } else {
     // Waiting for the scale mustn't count against a shopper who had bagged everything.
     @add_pending_pay()
     @add_step(event, :drop(Drop {
       grams: -change,
       own_bags_needed: @own_bags_to_lift(-change, policy),
+      spare_grams,
     }))
 
     @drops = with_latest(EarlierDrop { event, grams: -change }, @drops, policy.limits.recent_drops)

@@ -47,14 +47,17 @@ pub spec fn has_steps_of(steps: [Step], events: [Event], policy: Policy, catalog
 pub spec fn Step.is_for_last_of(self, events: [Event], policy: Policy, catalog: Catalog) -> Bool {
   if @event != events.size - 1 { return false }
   if @recent != reported.recent_scans(but_last(events), policy, catalog) { return false }
+  spare_grams = reported.heaviest_load(events, policy, catalog) - reported.level(events, policy)
   match @what {
     :scan => events.last() is some(:scan(scan)) and catalog.has(scan.product)
     :unknown_scan => events.last() is some(:scan(scan)) and not catalog.has(scan.product)
     :rise(rise) => rise.grams == reported.change(events, policy)
       and rise.has_scanned == reported.has_begun(events)
       and rise.drops == reported.recent_drops(events, policy)
+      and rise.spare_grams == spare_grams
     :drop(drop) => drop.grams == -reported.change(events, policy)
       and is_fewest_bags(drop.own_bags_needed, events, policy, catalog)
+      and drop.spare_grams == spare_grams
     :pay => false
   }
 }
