@@ -116,6 +116,7 @@ Those proofs stop here:
 
 **Only tested:**
 - That the account is the best of those that fit, the `reason`, which event is `unexplained`, and in that case how far the account goes and what it leaves to bag. Tests compare all of these with a plain model, on generated baskets and trolleys of up to about 200 items, with generated products and every limit up to its ceiling.
+- That the rules above aren't too strict: generated shoppers who only do what their store accepts, with things that are heavy enough to register, all get to pay.
 - A replay's counts.
 - (5, 6) That a token or a key signs in the right person or lane, that lanes' names are told apart, and that each route refuses the wrong callers.
 - Reading a request's JSON and sending the reply's, that an answered session survives a crash, and that an expired one does get deleted.

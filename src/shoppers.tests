@@ -20,9 +20,28 @@ pub fn any_trip(edit rng: random.Rng, kind: Kind) -> Trip {
   }
 
   events = if kind is :trolley {
-    any_trolley(edit rng, policy, catalog)
+    any_trolley(edit rng, policy, catalog, is_honest: false)
   } else {
     any_basket(edit rng, policy, catalog)
+  }
+
+  Trip { events, policy, catalog }
+}
+
+// A shopper who only does what their store accepts, with things that are heavy enough to register.
+// A bag that comes back is judged by four readings, so each is out by up to a quarter of the noise.
+pub fn honest_trip(edit rng: random.Rng) -> Trip {
+  var policy = any_policy(edit rng), catalog = Catalog()
+  (more, error) = (2 * policy.noise_grams + 1, policy.noise_grams / 4)
+  bag = policy.own_bag
+  policy.own_bag = OwnBag { min_grams: bag.min_grams + more, max_grams: bag.max_grams + more }
+  for code, it in any_catalog(edit rng) {
+    catalog[code] = Product { ..it, min_grams: it.min_grams + more, max_grams: it.max_grams + more }
+  }
+
+  var events = any_trolley(edit rng, policy, catalog, is_honest: true)
+  for edit event in events {
+    if edit event is :reading(reading) { reading.grams += between(edit rng, -error, error) }
   }
 
   Trip { events, policy, catalog }
@@ -145,38 +164,52 @@ fn shift(edit rng: random.Rng, edit from: List<Int>, edit to: List<Int>) {
 }
 
 // A shopper with up to 200 items mostly keeps to what the store accepts, or they'd never get far.
-fn any_trolley(edit rng: random.Rng, policy: Policy, catalog: Catalog) -> List<Event> {
-  var checkout = Checkout {}
+fn any_trolley(
+  edit rng: random.Rng,
+  policy: Policy,
+  catalog: Catalog,
+  is_honest: Bool,
+) -> List<Event> {
+  var checkout = Checkout { is_honest }
   size = between(edit rng, 20, 200)
   while checkout.scans < size and checkout.on_scale.sum() < 150_000 {
     match rng.below(400) {
       0..=239 => checkout.scan_and_bag(edit rng, policy, catalog)
-      240..=319 => if dares(edit rng, policy.accepts.has(:bag_lifted)) { checkout.lift(edit rng) }
+      240..=319 => if checkout.dares(edit rng, policy.accepts.has(:bag_lifted)) {
+        checkout.lift(edit rng)
+      }
       320..=379 => {
-        is_welcome = checkout.scans == 0 or policy.accepts.has(:late_own_bag)
-        if dares(edit rng, is_welcome and checkout.own_bags < policy.limits.own_bags) {
+        is_late = checkout.events.any(event => event is :scan(_) | :cleared(_))
+        is_welcome = not is_late or policy.accepts.has(:late_own_bag)
+        if checkout.dares(edit rng, is_welcome and checkout.own_bags < policy.limits.own_bags) {
           checkout.own_bags += 1
           checkout.put([between(edit rng, policy.own_bag.min_grams, policy.own_bag.max_grams)])
         }
       }
       380..=397 => checkout.events.push(:pay)
-      398 => checkout.put([rng.below(2_000)])
-      else => checkout.events.push(:cleared(Cleared { grams: checkout.on_scale.sum() }))
+      398 => if not is_honest { checkout.put([rng.below(2_000)]) }
+      else => {
+        checkout.events.push(:cleared(Cleared { grams: checkout.on_scale.sum() }))
+        if is_honest { checkout.drops.clear() }
+      }
     }
   }
 
   checkout.events
 }
 
-fn dares(edit rng: random.Rng, is_allowed: Bool) -> Bool { is_allowed or rng.below(100) == 0 }
-
 // `drops` has what's still out from each drop, latest first.
 data Checkout {
+  is_honest: Bool,
   events: List<Event> = [],
   on_scale: List<Int> = [],
   drops: List<List<Int>> = [],
   scans: Int = 0,
   own_bags: Int = 0,
+}
+
+fn Checkout.dares(self, edit rng: random.Rng, is_allowed: Bool) -> Bool {
+  is_allowed or (not @is_honest and rng.below(100) == 0)
 }
 
 fn Checkout.put(edit self, things: [Int]) {
@@ -195,7 +228,7 @@ fn Checkout.lift(edit self, edit rng: random.Rng) {
 // item may be taken out and bagged again.
 fn Checkout.scan_and_bag(edit self, edit rng: random.Rng, policy: Policy, catalog: Catalog) {
   (codes, limits) = (catalog.keys(), policy.limits)
-  over = if dares(edit rng, false) { 1 } else { 0 }
+  over = if @dares(edit rng, false) { 1 } else { 0 }
   var in_hand = List<Int>()
   for _ in 0..between(edit rng, 1, limits.recent_scans) + over {
     code = codes[rng.below(codes.size)]
@@ -217,7 +250,7 @@ fn Checkout.scan_and_bag(edit self, edit rng: random.Rng, policy: Policy, catalo
     @put(if is_in_reach { replace(edit @drops[age], []) + group } else { group })
   }
 
-  if rng.below(4) == 0 and dares(edit rng, policy.accepts.has(:rebagged)) {
+  if rng.below(4) == 0 and @dares(edit rng, policy.accepts.has(:rebagged)) {
     item = @on_scale.pop() else panic("one was just bagged")
     @drops.insert(0, [])
     @put([])

@@ -39,7 +39,7 @@ pub data SearchLimits {
   own_bags: OwnBags = 4,
 }
 
-// One store's tolerances. The scale may be out by `noise_grams` either way.
+// One store's tolerances. A change in weight may be out by `noise_grams` either way.
 pub data Policy {
   accepts: List<Explanation>,
   noise_grams: Grams = 5,

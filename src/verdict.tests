@@ -276,6 +276,14 @@ test "the model agrees partway through a new trolley" (seed: u64) {
   _ = judge_as_in_model(events[..rng.below(events.size)], policy, catalog)
 }
 
+// The claims and the model would both pass a rule that's too strict, and this wouldn't.
+test "a shopper who only does what their store accepts gets to pay" (seed: u64) {
+  set_time_limit(120s)
+  var rng = random.new(seed)
+  Trip { events, policy, catalog } = shoppers.honest_trip(edit rng)
+  expect judge(events + [:pay], policy, catalog).decision is :go_on
+}
+
 // The proofs are only about calls that return, and a shopper never comes near these weights.
 test "the model agrees at the ends of every range" (seed: u64) {
   var rng = random.new(seed)
