@@ -108,7 +108,7 @@ Those proofs stop here:
 **Proved of every route and job,** if the store library works as it says. The rules in src/state.stet are also checked on every write.
 - (5) The verdict for a lane is the one on the events that it sent, under its own store's policy and the stored products. No draft goes into it, and a change to a draft changes no product or policy.
 - (6) A session's events only grow, and it stays with the lane that began it. It's only removed when it has no label and was last submitted at least 30 days ago.
-- (6) Recording a submission is only refused if the session is another lane's, or the events contradict the stored ones. Otherwise the stored session then begins with all that was sent.
+- (6) Recording a submission is only refused if the session is another lane's, or the events contradict the stored ones. Otherwise the stored session then begins with all that was sent. A lane is only sent a verdict once that has been done for its events.
 
 **Checked on every write,** and it's proved that no route or job leaves the check out:
 - (5) Only an engineer changes products, policies and keys, and only an analyst or an engineer changes labels and drafts.

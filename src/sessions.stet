@@ -37,6 +37,16 @@ fn submit(lane: Lane, request: Request, id: Name, submission: Submission) -> Res
     }
   }
 
+  // No verdict is sent until these very events have been recorded, as this lane's.
+  claim before http.json_of<Verdict>(_, sent) {
+    any record(_, key, submitted) returned _ {
+      key == (lane.store, id)
+        and submitted.lane == lane.name()
+        and submitted.events == submission.events
+        and submitted.decision == sent.decision
+    }
+  }
+
   answer = database.read(request, state => state.verdict_on(lane.store, submission.events))
   database.write(request, lane.caller, (state, tx) => {
     access.confirm_lane(tx, lane.store, lane.name())
