@@ -190,6 +190,20 @@ test "a session is kept, and can grow but can't be rewritten" with scenarios {
   })
 }
 
+// The access test can't make every kind of event work by itself.
+test "only a session's own lane adds to it, whatever the event" with scenarios {
+  words = "milk {each("bread", "1040", "~1040", "pay", "=0")}"
+  with_server(() => {
+    lane = open_store("bondi")
+    expect submit(lane, "a", "milk").status() == 200
+    others = [anonymous(), analyst(), engineer(), open_store("manly"), new_lane("bondi", "2")]
+    expect others.map(other => submit(other, "a", words).status()) == [401, 403, 403, 403, 409]
+    expect saved_session("a").int_at("events.size") == 1
+    expect submit(lane, "a", words).status() == 200
+    expect saved_session("a").json_at("events") == json.encode(shop.session(words))
+  })
+}
+
 test "of submissions that overtake each other, the longest is kept" with scenarios {
   with_server(() => {
     lane = open_store("bondi")
@@ -384,6 +398,11 @@ fn set_up_store(name: Str) -> Customer {
       "/stores/:store/sessions",
       "GET /stores/:store/sessions/:id",
       "/stores/:store/sessions/:id/label",
+    ],
+    refused: [
+      (analyst(), "PUT DELETE /products/*"),
+      (analyst(), "PUT /stores/:store"),
+      (analyst(), "/stores/:store/lanes/*"),
     ],
     leavers: [(spare, engineer().new_request("DELETE", "/stores/{name}/lanes/2/key", ""))],
   }
