@@ -52,7 +52,7 @@ The lane and the analyst are told:
 | `GET /stores/:store/whoami` | lane | Tries its key |
 | `GET /products[/:code]`, `/stores[/:store]`, `/stores/:store/sessions[/:id]`, `/stores/:store/drafts[/:name]` | analyst | What's stored |
 | `PUT`, `DELETE /stores/:store/sessions/:id/label` | analyst | `{label}`: `honest` or `needed_attendant` |
-| `PUT`, `DELETE /stores/:store/drafts/:name` | analyst | `{policy, products}`, which are both optional. `products` has ranges by code |
+| `PUT`, `DELETE /stores/:store/drafts/:name` | analyst | `{policy, products}`, which are both optional. `products` has ranges by code. Each replaces the whole stored policy or product, so a field that it leaves out has its default |
 | `GET /stores/:store/drafts/:name/replay` | analyst | Interruptions in the store's labeled sessions, as stored and under the draft |
 | `GET /healthz` | anyone | |
 

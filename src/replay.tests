@@ -1,3 +1,4 @@
+import json
 import random
 import ./model
 import ./shoppers
@@ -21,18 +22,36 @@ test "a call counts only if the scale was settled when it was due, or settled la
   expect calls("~10 caviar 0") == 1
 }
 
-test "a draft may give a range to a product that has none" {
-  saved = Session {
+fn honest(words: Str) -> Session {
+  Session {
     lane: "1",
-    events: session("milk 1040 caviar 1090"),
+    events: session(words),
     decision: :call_attendant,
     submitted_at: Moment.epoch(),
     label: :honest,
   }
+}
 
+test "a draft may give a range to a product that has none" {
+  saved = honest("milk 1040 caviar 1090")
   draft = Draft { products: Map.of_pairs([("caviar", Product { min_grams: 50, max_grams: 50 })]) }
   expect compare("a", saved, strict, catalog, draft)
     == Comparison { id: "a", label: :honest, live: 1, draft: 0 }
+}
+
+// NOTES.md asks the owner about these two.
+test "a draft's policy has the default for what it leaves out, and not the store's" {
+  noisy = Policy { ..strict, noise_grams: 20 }
+  draft = json.decode<Draft>(`{"policy":{"accepts":[]}}`)
+  expect compare("a", honest("milk 1075 pay"), noisy, catalog, draft)
+    == Comparison { id: "a", label: :honest, live: 0, draft: 1 }
+}
+
+test "a recorded visit starts the account again, even under a draft that wouldn't have called" {
+  draft = Draft { policy: Policy { accepts: [:bag_lifted] } }
+  expect compare("a", honest("milk 1040 0 1040 pay"), strict, catalog, draft)?.draft == 0
+  expect compare("a", honest("milk 1040 0 =0 1040 =1040 pay"), strict, catalog, draft)
+    == Comparison { id: "a", label: :honest, live: 2, draft: 1 }
 }
 
 test "a replay counts the calls that a lane would have been told of" (seed: u64, is_plain: Bool) {

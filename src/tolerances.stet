@@ -49,6 +49,7 @@ pub data Policy {
 
 pub Policy is Json
 
-// Changes to try on one store. Whatever a draft leaves out stays as it's stored.
+// Changes to try on one store. A policy or a product here replaces the whole of the stored one, as
+// it would if an engineer saved it. The others stay as they're stored.
 pub data Draft { policy: Policy? = none, products: Map<Name, Product> = Map() }
 pub Draft is Json

@@ -152,6 +152,12 @@ test "own bags are limited in weight and in number" {
   expect told("80 milk 1120 1200 1280", late_bags) == "call_attendant unexplained_addition"
 }
 
+// NOTES.md asks the owner about this.
+test "own bags go down one at a time" {
+  expect told("milk 1040 1160 1280", lenient) == "continue"
+  expect told("milk 1040 1280", lenient) == "call_attendant unexplained_addition"
+}
+
 test "the best account doesn't use an explanation that it can do without" {
   expect verdict_on("milk 1065", lenient).account[0].explanations.is_empty()
 }
@@ -191,6 +197,11 @@ test "what's lifted and what's left both have to add up" {
   expect told("milk 1040 beans 1530 1040 550", no_bags) == "call_attendant unexplained_removal"
 }
 
+// NOTES.md asks the owner about this.
+test "one item may count both in a lifted bag and in what's left, even if it was never bagged" {
+  expect told("milk 1040 soup 520", lifting) == "wait item_not_bagged"
+}
+
 test "a lifted bag may be the shopper's own, if they put one down" {
   expect told("100 milk 1140 0 1140", lifting) == "continue"
   expect told("milk 1040 940", lifting) == "call_attendant unexplained_removal"
@@ -205,6 +216,7 @@ test "a call stands until an attendant clears it, and the account then starts ag
 
 test "an attendant's visit doesn't free an earlier scan, or make an own bag early" {
   expect told("milk 3000 =3000 4040", lenient) == "call_attendant unexplained_addition"
+  expect told("milk bread 1040 pay =1040 1740", lenient) == "call_attendant unexplained_addition"
   expect told("milk 3000 =3000 3080", strict) == "call_attendant unexplained_addition"
 }
 
