@@ -209,7 +209,6 @@ proof fn same_load(
   claim (scene.if_heavy_enough(policy, recent, spare_grams) is not none)
     == accepted.is_heavy_enough(account, events, policy, catalog)
 
-  unfold accepted.is_heavy_enough(account, events, policy, catalog)
   same_due(scene.unbagged, account, recent, policy)
 }
 

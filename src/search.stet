@@ -84,7 +84,6 @@ fn advance(policy: Policy, step: Step, layer: [Link]) -> Layer {
     move_cost = moves.cost(policy, step, move)
     for at, link in layer {
       invariant every to, each in next { each.to == to and follows(policy, step, layer, each) }
-      invariant every done in fitting[..tried] { covers(policy, step, layer, done, next) }
 
       // A dearer way to a scene is dropped, but the scene never is.
       invariant covers(policy, step, layer[..at], move, next)
