@@ -52,7 +52,7 @@ The lane and the analyst are told:
 | `GET /stores/:store/whoami` | lane | Tries its key |
 | `GET /products[/:code]`, `/stores[/:store]`, `/stores/:store/sessions[/:id]`, `/stores/:store/drafts[/:name]` | analyst | What's stored |
 | `PUT`, `DELETE /stores/:store/sessions/:id/label` | analyst | `{label}`: `honest` or `needed_attendant` |
-| `PUT`, `DELETE /stores/:store/drafts/:name` | analyst | `{policy, products}`, which are both optional. `products` has ranges by code. Each replaces the whole stored policy or product, so a field that it leaves out has its default |
+| `PUT`, `DELETE /stores/:store/drafts/:name` | analyst | `{policy, products}`, which are both optional. `products` has ranges by code. See Drafts and replays, below |
 | `GET /stores/:store/drafts/:name/replay` | analyst | Interruptions in the store's labeled sessions, as stored and under the draft |
 | `GET /healthz` | anyone | |
 
@@ -89,6 +89,9 @@ A settled reading is a change if it's more than `noise_grams` from the weight af
 | `call_attendant` | `unexplained_addition`, `unexplained_removal`, `item_not_bagged`, `unknown_product` | There's no such account. `unexplained` is the first event that none gets past. |
 
 A call stands until `cleared`, where the account starts again. The best account leaves nothing to bag if it can, then uses the fewest explanations, and then is closest to the middles of the ranges.
+
+## Drafts and replays
+A draft tries only what it names, and shows only that when it's read back. Whatever its policy leaves out, even `accepts` or one of the `limits`, comes from the store's policy at the time of the replay. A product that leaves out `exempt` has the stored product's, or false if none is stored. A range, a product's or `own_bag`, needs both ends, or the answer is 400.
 
 ## What's proved, and what's only tested
 The numbers are those of the rules in NOTES.md.

@@ -318,6 +318,77 @@ test "an analyst keeps drafts, which no lane is judged by" with scenarios {
   })
 }
 
+test "a draft is read back with only what it names, even after a crash" with scenarios {
+  with_server(() => {
+    _ = open_store("bondi")
+    bodies = [
+      `{"policy":{"accepts":["bag_lifted"]},"products":{}}`,
+      `{"policy":{"noise_grams":5,"limits":{"own_bags":0}},"products":{}}`,
+      `{"policy":{"accepts":[]},"products":{"card":{"min_grams":3,"max_grams":14}}}`,
+    ]
+
+    for i, body in bodies {
+      expect analyst().put("/stores/bondi/drafts/d{i}", body).body == body
+    }
+
+    kill()
+    start([])
+    for i, body in bodies {
+      expect analyst().get("/stores/bondi/drafts/d{i}").body == body
+    }
+  })
+}
+
+test "a draft's ranges need both ends, and its values are those that could be stored"
+    with scenarios {
+  with_server(() => {
+    _ = open_store("bondi")
+    for body in [
+      `{"policy":{"own_bag":{"max_grams":300}}}`,
+      `{"policy":{"own_bag":{"min_grams":30}}}`,
+      `{"policy":{"own_bag":{}}}`,
+      `{"policy":{"own_bag":{"min_grams":31,"max_grams":30}}}`,
+      `{"products":{"milk":{"max_grams":1100}}}`,
+      `{"products":{"milk":{"exempt":true}}}`,
+      `{"policy":{"limits":{"recent_scans":7}}}`,
+      `{"policy":{"noise_grams":null}}`,
+      `{"policy":{"noise":5}}`,
+    ] {
+      expect analyst().put("/stores/bondi/drafts/a", body).status() == 400
+    }
+
+    // An engineer's own policy still takes the defaults.
+    saved = engineer().put("/stores/bondi", `{"accepts":[],"own_bag":{"max_grams":300}}`)
+    expect saved.int_at("own_bag.min_grams") == 20
+  })
+}
+
+// Returns the interruptions as stored and under the draft.
+fn replay_counts(draft: Str) -> (Int, Int) {
+  replayed = analyst().get("/stores/bondi/drafts/{draft}/replay")
+  (replayed.int_at("live.interruptions"), replayed.int_at("draft.interruptions"))
+}
+
+test "what a draft leaves out is whatever is stored at the time of the replay" with scenarios {
+  with_server(() => {
+    lane = open_store("bondi")
+    expect submit(lane, "a", "card pay").status() == 200 and label("a", "honest").status() == 204
+    wider = `{"products":{"card":{"min_grams":3,"max_grams":14}}}`
+    expect analyst().put("/stores/bondi/drafts/wider", wider).status() == 200
+    expect replay_counts("wider") == (0, 0)
+    expect engineer().put("/products/card", `{"min_grams":4,"max_grams":12}`).status() == 200
+    expect replay_counts("wider") == (1, 1)
+
+    expect submit(lane, "b", "milk 1075 pay").status() == 200
+    expect label("b", "honest").status() == 204
+    lifting = `{"policy":{"accepts":["bag_lifted"]}}`
+    expect analyst().put("/stores/bondi/drafts/lifting", lifting).status() == 200
+    expect replay_counts("lifting") == (2, 2)
+    expect engineer().put("/stores/bondi", `{"accepts":[],"noise_grams":20}`).status() == 200
+    expect replay_counts("lifting") == (1, 1)
+  })
+}
+
 test "whoever saves, replays or deletes a draft, a lane is told the same" with scenarios {
   is_engineer = each(false, true)
   with_server(() => {

@@ -29,7 +29,7 @@ pub fn compare(
   var drafted = copy catalog
   for event in session.events {
     if event is :scan(scan) and draft.products.get(scan.product) is some(product) {
-      drafted[scan.product] = product
+      drafted[scan.product] = product.applied_to(catalog.get(scan.product))
     }
   }
 
@@ -37,7 +37,7 @@ pub fn compare(
     id,
     label,
     live: interruptions(session.events, policy, catalog),
-    draft: interruptions(session.events, draft.policy else policy, drafted),
+    draft: interruptions(session.events, draft.policy?.applied_to(policy) else policy, drafted),
   }
 }
 

@@ -3,7 +3,6 @@ import random
 import ./model
 import ./shoppers
 import ./shop { catalog, session }
-import ./tolerances { Product }
 
 const strict = Policy { accepts: [] }
 
@@ -32,23 +31,29 @@ fn honest(words: Str) -> Session {
   }
 }
 
-test "a draft may give a range to a product that has none" {
-  saved = honest("milk 1040 caviar 1090")
-  draft = Draft { products: Map.of_pairs([("caviar", Product { min_grams: 50, max_grams: 50 })]) }
-  expect compare("a", saved, strict, catalog, draft)
-    == Comparison { id: "a", label: :honest, live: 1, draft: 0 }
+// Returns the interruptions as stored and under the draft.
+fn counts(words: Str, draft: Str, policy: Policy = strict) -> (Int, Int) {
+  compared = compare("a", honest(words), policy, catalog, json.decode<Draft>(draft))
+    else panic("it has a label")
+  (compared.live, compared.draft)
 }
 
-// NOTES.md asks the owner about these two.
-test "a draft's policy has the default for what it leaves out, and not the store's" {
+const lifting = `{"policy":{"accepts":["bag_lifted"]}}`
+
+test "a draft may give a range to a product that has none, which isn't then exempt" {
+  draft = `{"products":{"caviar":{"min_grams":50,"max_grams":50}}}`
+  expect counts("milk 1040 caviar 1090", draft) == (1, 0)
+  expect counts("caviar pay", draft) == (1, 1)
+}
+
+test "a draft's policy has the store's values for what it leaves out" {
   noisy = Policy { ..strict, noise_grams: 20 }
-  draft = json.decode<Draft>(`{"policy":{"accepts":[]}}`)
-  expect compare("a", honest("milk 1075 pay"), noisy, catalog, draft)
-    == Comparison { id: "a", label: :honest, live: 0, draft: 1 }
+  expect counts("milk 1075 pay", lifting, noisy) == (0, 0)
+  expect counts("milk 1075 pay", `{"policy":{"noise_grams":5}}`, noisy) == (0, 1)
 }
 
 test "a recorded visit starts the account again, even under a draft that wouldn't have called" {
-  draft = Draft { policy: Policy { accepts: [:bag_lifted] } }
+  draft = json.decode<Draft>(lifting)
   expect compare("a", honest("milk 1040 0 1040 pay"), strict, catalog, draft)?.draft == 0
   expect compare("a", honest("milk 1040 0 =0 1040 =1040 pay"), strict, catalog, draft)
     == Comparison { id: "a", label: :honest, live: 2, draft: 1 }

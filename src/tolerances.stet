@@ -1,5 +1,6 @@
 // What engineers maintain: how much products weigh, and what each store accepts.
 import json { Json }
+import server/store
 
 // More than any bagging scale holds.
 pub const heaviest = 200_000
@@ -49,7 +50,84 @@ pub data Policy {
 
 pub Policy is Json
 
-// Changes to try on one store. A policy or a product here replaces the whole of the stored one, as
-// it would if an engineer saved it. The others stay as they're stored.
-pub data Draft { policy: Policy? = none, products: Map<Name, Product> = Map() }
+// Changes to try on one store. Whatever a draft leaves out stays as it's stored.
+pub data Draft { policy: DraftPolicy? = none, products: Map<Name, DraftProduct> = Map() }
 pub Draft is Json
+
+pub data DraftPolicy {
+  accepts: List<Explanation>? = none,
+  noise_grams: Grams? = none,
+  own_bag: DraftOwnBag? = none,
+  limits: DraftLimits? = none,
+}
+
+pub DraftPolicy is Json { null_is_none = false }
+
+// A range needs both ends, since one alone could cross the other end that's stored at a replay.
+pub data DraftOwnBag { min_grams: Grams, max_grams: Grams }
+  where min_grams <= max_grams, "min_grams can't be more than max_grams"
+
+pub data DraftLimits {
+  recent_scans: RecentScans? = none,
+  items_together: ItemsTogether? = none,
+  recent_drops: RecentDrops? = none,
+  own_bags: OwnBags? = none,
+}
+
+pub DraftLimits is Json { null_is_none = false }
+
+pub data DraftProduct { min_grams: Grams, max_grams: Grams, exempt: Bool? = none }
+  where min_grams <= max_grams, "min_grams can't be more than max_grams"
+
+pub DraftProduct is Json { null_is_none = false }
+
+pub fn DraftPolicy.applied_to(self, stored: Policy) -> Policy {
+  own_bag = @own_bag.map(bag => OwnBag { min_grams: bag.min_grams, max_grams: bag.max_grams })
+  Policy {
+    accepts: @accepts else stored.accepts,
+    noise_grams: @noise_grams else stored.noise_grams,
+    own_bag: own_bag else stored.own_bag,
+    limits: SearchLimits {
+      recent_scans: @limits?.recent_scans else stored.limits.recent_scans,
+      items_together: @limits?.items_together else stored.limits.items_together,
+      recent_drops: @limits?.recent_drops else stored.limits.recent_drops,
+      own_bags: @limits?.own_bags else stored.limits.own_bags,
+    },
+  }
+}
+
+pub fn DraftProduct.applied_to(self, stored: Product?) -> Product {
+  exempt = @exempt else stored?.exempt else false
+  Product { min_grams: @min_grams, max_grams: @max_grams, exempt }
+}
+
+// A draft used to hold a whole policy and whole products, with the defaults filled in. Nothing says
+// which values its analyst wrote, so it goes on naming all of them.
+data DraftV1 { policy: Policy? = none, products: Map<Name, Product> = Map() }
+pub DraftV1 is store.Row
+
+pub Draft is store.Row {
+  version = 2
+  fn upgrade(take old: DraftV1) -> Draft { old.upgraded() }
+}
+
+fn DraftV1.upgraded(self) -> Draft {
+  var products = Map<Name, DraftProduct>()
+  for code, product in @products {
+    Product { min_grams, max_grams, exempt } = product
+    products[code] = DraftProduct { min_grams, max_grams, exempt }
+  }
+
+  Draft { policy: @policy.map(policy => naming_all_of(policy)), products }
+}
+
+fn naming_all_of(policy: Policy) -> DraftPolicy {
+  OwnBag { min_grams, max_grams } = policy.own_bag
+  SearchLimits { recent_scans, items_together, recent_drops, own_bags } = policy.limits
+  DraftPolicy {
+    accepts: policy.accepts,
+    noise_grams: policy.noise_grams,
+    own_bag: DraftOwnBag { min_grams, max_grams },
+    limits: DraftLimits { recent_scans, items_together, recent_drops, own_bags },
+  }
+}

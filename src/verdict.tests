@@ -119,7 +119,6 @@ test "taking things out and putting them back makes no room for goods that weren
     == Unexplained { event: 5, grams: 1515 }
 }
 
-// NOTES.md asks the owner about these two.
 test "an item may weigh anything in its range, each time that it goes in or comes out" {
   expect judge(session("roast 500 0 1500 pay"), rebagging, roasts).decision is :go_on
 }
@@ -152,7 +151,6 @@ test "own bags are limited in weight and in number" {
   expect told("80 milk 1120 1200 1280", late_bags) == "call_attendant unexplained_addition"
 }
 
-// NOTES.md asks the owner about this.
 test "own bags go down one at a time" {
   expect told("milk 1040 1160 1280", lenient) == "continue"
   expect told("milk 1040 1280", lenient) == "call_attendant unexplained_addition"
@@ -197,7 +195,6 @@ test "what's lifted and what's left both have to add up" {
   expect told("milk 1040 beans 1530 1040 550", no_bags) == "call_attendant unexplained_removal"
 }
 
-// NOTES.md asks the owner about this.
 test "one item may count both in a lifted bag and in what's left, even if it was never bagged" {
   expect told("milk 1040 soup 520", lifting) == "wait item_not_bagged"
 }
