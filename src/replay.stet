@@ -3,15 +3,40 @@ import json { Json }
 import ./events { Event }
 import ./history { Label, Session }
 import ./search
-import ./timeline { Catalog }
+import ./timeline { Catalog, Timeline }
 import ./tolerances { Draft, Policy }
 
-// How many times an attendant would be called, if the lane asked after every event. A call stands
-// until the next visit that was recorded, so there's at most one between two visits.
-pub fn interruptions(events: [Event], policy: Policy, catalog: Catalog) -> Int {
-  timeline.all_of(events, policy, catalog).count(line => {
-    search.best_account(policy, line.steps, line.recent).moves.size < line.settled_steps
-  })
+// A lane that asks for a verdict after every event. A call stands until the next visit, so there's
+// at most one between two visits.
+data Lane {
+  policy: Policy,
+  catalog: Catalog,
+  line: Timeline = Timeline(),
+  progress: search.Progress = search.Progress(),
+  cleared_calls: Int = 0,
+}
+
+fn Lane.is_calling(self) -> Bool { @progress.is_stuck() }
+
+fn Lane.calls(self) -> Int {
+  @cleared_calls + if @is_calling() { 1 } else { 0 }
+}
+
+fn Lane.add(edit self, at: Size, event: Event) {
+  if event is :cleared(_) {
+    @cleared_calls = @calls()
+    @progress = search.Progress()
+  }
+
+  @line.add(at, event, @policy, @catalog)
+  if @line.is_settled { @progress.catch_up(@policy, @line.steps) }
+}
+
+// How many times an attendant would be called.
+fn interruptions(events: [Event], policy: Policy, catalog: Catalog) -> Int {
+  var lane = Lane { policy, catalog }
+  for at, event in events { lane.add(at, event) }
+  lane.calls()
 }
 
 // `live` and `draft` are the session's interruptions under each.

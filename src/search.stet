@@ -53,6 +53,21 @@ pub fn best_account(policy: Policy, steps: [Step], recent: [Item]) -> Found {
   Found { moves: account, scene }
 }
 
+// A search that takes a timeline's steps as they come, and only finds out whether any account gets
+// past them. So it keeps just the last layer.
+pub type Progress { layer: Layer, steps_done: Size }
+
+pub fn Progress.new() -> Progress { Progress { layer: [start], steps_done: 0 } }
+pub fn Progress.is_stuck(self) -> Bool { @layer.is_empty() }
+
+// `steps` begins with those that it has been given before.
+pub fn Progress.catch_up(edit self, policy: Policy, steps: [Step]) {
+  while @steps_done < steps.size and not @is_stuck() {
+    @layer = advance(policy, steps[@steps_done], @layer)
+    @steps_done += 1
+  }
+}
+
 // The items that are recent after the first `count` steps.
 pub fn recent_after(steps: [Step], count: Size, at_end: [Item]) -> [Item] {
   if count < steps.size { steps[count].recent } else { at_end }

@@ -44,13 +44,12 @@ pub fn Happening.change(self) -> Int? {
 // there is called its age.
 pub data Step { event: Size, what: Happening, recent: RecentItems }
 
-// The part of a session from its start, or from an attendant's visit, up to the next visit.
+// The part of a session since an attendant's last visit, or all of it if there hasn't been one.
 pub type Timeline {
   pub readonly steps: List<Step> = [],
   pub readonly recent: RecentItems = [],  // As in a Step, but after the last one.
   pub readonly is_settled: Bool = true,
-  pub readonly settled_steps: Size = 0,  // How many steps there were when it was last settled.
-  level: ScaleGrams = 0,                 // The weight after the last rise or drop.
+  level: ScaleGrams = 0,  // The weight after the last rise or drop.
   has_scanned: Bool = false,
   pending_pay: Size? = none,
   drops: EarlierDrops = [],
@@ -65,12 +64,14 @@ pub spec fn Timeline.is_of(self, events: [Event], policy: Policy, catalog: Catal
     and @recent == reported.recent_scans(events, policy, catalog)
 }
 
-// Returns each of the session's timelines, in order. There's always at least one.
-pub fn all_of(events: [Event], policy: Policy, catalog: Catalog) -> List<Timeline> {
-  claim result.last() is some(last) and last.is_settled == not is_moving(events)
-  claim result.last() is some(last) and last.is_of(events, policy, catalog)
+pub fn Timeline.new() -> Timeline { Timeline {} }
 
-  var finished = List<Timeline>(), timeline = Timeline {}
+// The timeline that the shopper is in now.
+pub fn of(events: [Event], policy: Policy, catalog: Catalog) -> Timeline {
+  claim result.is_settled == not is_moving(events)
+  claim result.is_of(events, policy, catalog)
+
+  var timeline = Timeline()
   for at, event in events {
     invariant timeline.is_settled == not is_moving(events[..at])
     invariant timeline.level == reported.level(events[..at], policy)
@@ -85,36 +86,27 @@ pub fn all_of(events: [Event], policy: Policy, catalog: Catalog) -> List<Timelin
     invariant has_steps_of(timeline.steps, events[..at], policy, catalog)
 
     spec earlier_steps = timeline.steps
-    match event {
-      :scan(scan) => timeline.scan(at, scan.product, policy, catalog)
-      :reading(reading) => timeline.weigh(at, reading, policy)
-      :pay => timeline.pending_pay = at
-      :cleared(cleared) => {
-        // These can take megabytes, and a hundred visits' worth wouldn't fit in a request's memory.
-        timeline.goods = Weights()
-        finished.push(replace(edit timeline, starting_at(cleared.grams)))
-      }
-    }
-
-    // The last item may still be landing when the shopper asks to pay.
-    if timeline.is_settled {
-      timeline.add_pending_pay()
-      timeline.settled_steps = timeline.steps.size
-    }
-
+    timeline.add(at, event, policy, catalog)
     prove but_last(events[..at + 1]) == events[..at]
     proof if event is not :cleared(_) {
       steps_stay(earlier_steps, timeline.steps, events[..at], policy, catalog)
     }
   }
 
-  finished + [timeline]
+  timeline
 }
 
-// The timeline that the shopper is in now.
-pub fn of(events: [Event], policy: Policy, catalog: Catalog) -> Timeline {
-  var timelines = all_of(events, policy, catalog)
-  timelines.pop() else panic("there's always a timeline")
+// Adds the session's next event, whose position is `at`.
+pub fn Timeline.add(edit self, at: Size, event: Event, policy: Policy, catalog: Catalog) {
+  match event {
+    :scan(scan) => @scan(at, scan.product, policy, catalog)
+    :reading(reading) => @weigh(at, reading, policy)
+    :pay => @pending_pay = at
+    :cleared(cleared) => self = starting_at(cleared.grams)
+  }
+
+  // The last item may still be landing when the shopper asks to pay.
+  if @is_settled { @add_pending_pay() }
 }
 
 // Nothing is known of what an attendant leaves on the scale, so any part of it may be lifted out.
