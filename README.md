@@ -93,6 +93,12 @@ A call stands until `cleared`, where the account starts again. The best account 
 ## Drafts and replays
 A draft tries only what it names, and shows only that when it's read back. Whatever its policy leaves out, even `accepts` or one of the `limits`, comes from the store's policy at the time of the replay. A product that leaves out `exempt` has the stored product's, or false if none is stored. A range, a product's or `own_bag`, needs both ends, or the answer is 400.
 
+A replay counts the calls that a lane would get if it asked after every event. Under the draft, a recorded `cleared` counts as a settled reading of its grams if both of these hold:
+- Since the previous recorded visit, or the start, the stored tolerances brought a call and the draft brought none.
+- Its grams are within the draft's noise of the latest settled reading or visit before it, or of 0 if there's none.
+
+Any other visit starts the account again, and the `live` counts skip no visit.
+
 ## What's proved, and what's only tested
 The numbers are those of the rules in NOTES.md.
 

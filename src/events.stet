@@ -15,6 +15,15 @@ pub data Cleared { grams: ScaleGrams }
 pub type Event = scan(Scan) | reading(Reading) | pay | cleared(Cleared)
 pub Event is Json { tag = :member("type") }
 
+// The whole weight on the scale, if this is a settled reading or an attendant's visit.
+pub fn Event.settled_grams(self) -> ScaleGrams? {
+  match self {
+    :reading(reading) if reading.settled => reading.grams
+    :cleared(cleared) => cleared.grams
+    :scan(_) | :reading(_) | :pay => none
+  }
+}
+
 // Whether the latest reading is unsettled, with no visit by an attendant since.
 pub spec fn is_moving(events: [Event]) -> Bool {
   last = events.last() else return false

@@ -58,6 +58,50 @@ pub fn follow(
   (lane.answer(), named(still_due(lane.worlds.keys()[0], lane.facts.scans)))
 }
 
+// How many calls a lane that asks after every event is told of. One stands until the next visit.
+pub fn interruptions(events: [Event], policy: Policy, catalog: Catalog) -> Int {
+  var count = 0, is_called = false
+  for at, event in events {
+    if event is :cleared(_) { is_called = false }
+    if not is_called and answer(events[..at + 1], policy, catalog).decision is :call_attendant {
+      is_called = true
+      count += 1
+    }
+  }
+
+  count
+}
+
+// The events that a draft is judged by, in which each visit that it would have saved is a reading.
+pub fn without_saved_visits(
+  events: [Event],
+  stored: (Policy, Catalog),
+  draft: (Policy, Catalog),
+) -> List<Event> {
+  var seen = copy events, previous_visit = 0, latest_grams = 0
+  for at, event in events {
+    if event is :reading(reading) and reading.settled { latest_grams = reading.grams }
+    :cleared(visit) = event else continue
+    if has_call_from(previous_visit, events[..at], stored.0, stored.1)
+        and not has_call_from(previous_visit, seen[..at], draft.0, draft.1)
+        and (visit.grams - latest_grams).abs() <= draft.0.noise_grams {
+      seen[at] = :reading(Reading { grams: visit.grams, settled: true })
+    }
+
+    (previous_visit, latest_grams) = (at, visit.grams)
+  }
+
+  seen
+}
+
+fn has_call_from(first: Int, events: [Event], policy: Policy, catalog: Catalog) -> Bool {
+  for at in first..events.size {
+    if answer(events[..at + 1], policy, catalog).decision is :call_attendant { return true }
+  }
+
+  false
+}
+
 fn play(events: [Event], policy: Policy, catalog: Catalog, may_try: fn(Entry) -> Bool) -> Lane {
   var lane = Lane {}
   for at, event in events {

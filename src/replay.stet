@@ -1,6 +1,6 @@
 // Compares how often labeled sessions are interrupted under the stored tolerances and a draft.
 import json { Json }
-import ./events { Event }
+import ./events { Event, Reading }
 import ./history { Label, Session }
 import ./search
 import ./timeline { Catalog, Timeline }
@@ -32,11 +32,25 @@ fn Lane.add(edit self, at: Size, event: Event) {
   if @line.is_settled { @progress.catch_up(@policy, @line.steps) }
 }
 
-// How many times an attendant would be called.
-fn interruptions(events: [Event], policy: Policy, catalog: Catalog) -> Int {
-  var lane = Lane { policy, catalog }
-  for at, event in events { lane.add(at, event) }
-  lane.calls()
+// How many times an attendant would be called at each of two new lanes. The draft's lane skips the
+// visits that it would have saved, unless the attendant changed the weight.
+fn interruptions(events: [Event], take live: Lane, take draft: Lane) -> (Int, Int) {
+  var settled_grams = 0
+  for at, event in events {
+    if event is :cleared(visit)
+        and live.is_calling()
+        and not draft.is_calling()
+        and (visit.grams - settled_grams).abs() <= draft.policy.noise_grams {
+      draft.add(at, :reading(Reading { grams: visit.grams, settled: true }))
+    } else {
+      draft.add(at, event)
+    }
+
+    live.add(at, event)
+    settled_grams = event.settled_grams() else settled_grams
+  }
+
+  (live.calls(), draft.calls())
 }
 
 // `live` and `draft` are the session's interruptions under each.
@@ -51,19 +65,27 @@ pub fn compare(
   draft: Draft,
 ) -> Comparison? {
   label = try session.label
-  var drafted = copy catalog
-  for event in session.events {
+  (live, drafted) = interruptions(
+    session.events,
+    Lane { policy, catalog },
+    Lane {
+      policy: draft.policy?.applied_to(policy) else policy,
+      catalog: catalog_under(draft, session.events, catalog),
+    },
+  )
+
+  Comparison { id, label, live, draft: drafted }
+}
+
+fn catalog_under(draft: Draft, events: [Event], stored: Catalog) -> Catalog {
+  var drafted = copy stored
+  for event in events {
     if event is :scan(scan) and draft.products.get(scan.product) is some(product) {
-      drafted[scan.product] = product.applied_to(catalog.get(scan.product))
+      drafted[scan.product] = product.applied_to(stored.get(scan.product))
     }
   }
 
-  Comparison {
-    id,
-    label,
-    live: interruptions(session.events, policy, catalog),
-    draft: interruptions(session.events, draft.policy?.applied_to(policy) else policy, drafted),
-  }
+  drafted
 }
 
 // The last two count sessions: the honest ones that were interrupted, and those that needed an

@@ -3,10 +3,11 @@ import random
 import ./model
 import ./shoppers
 import ./shop { catalog, session }
+import ./tolerances { DraftPolicy }
 
 const strict = Policy { accepts: [] }
 
-fn calls(words: Str) -> Int { interruptions(session(words), strict, catalog) }
+fn calls(words: Str) -> Int { counts(words, `{}`).0 }
 
 test "each call is one interruption, however long it stands" {
   expect calls("milk 1040 pay") == 0
@@ -52,26 +53,80 @@ test "a draft's policy has the store's values for what it leaves out" {
   expect counts("milk 1075 pay", `{"policy":{"noise_grams":5}}`, noisy) == (0, 1)
 }
 
-test "a recorded visit starts the account again, even under a draft that wouldn't have called" {
-  draft = json.decode<Draft>(lifting)
-  expect compare("a", honest("milk 1040 0 1040 pay"), strict, catalog, draft)?.draft == 0
-  expect compare("a", honest("milk 1040 0 =0 1040 =1040 pay"), strict, catalog, draft)
-    == Comparison { id: "a", label: :honest, live: 2, draft: 1 }
+test "a draft skips the visits that it would have saved" {
+  expect counts("milk 1040 0 1040 pay", lifting) == (1, 0)
+  expect counts("milk 1040 0 =0 1040 =1040 pay", lifting) == (2, 0)
+  expect counts("milk 1040 0 =0 1040 =1040 pay", `{}`) == (2, 2)
+
+  // Without the visit, nothing excuses the bread.
+  expect counts("milk 1040 bread 0 =0 pay", lifting) == (1, 1)
+}
+
+test "a visit isn't skipped unless only the stored tolerances have called since the last one" {
+  expect counts("milk =0 pay", lifting) == (0, 0)
+  expect counts("milk 1040 0 =0 bread =0 pay", lifting) == (1, 0)
+  expect counts("milk 3000 =3000 9000", lifting) == (2, 2)
+  expect counts("milk 1065 =1065 9000", `{"policy":{"noise_grams":0}}`) == (1, 2)
+}
+
+test "a visit that changes the weight by more than the draft's noise isn't skipped" {
+  expect counts("milk 1040 0 =1540 bread 2240 pay", lifting) == (1, 0)
+
+  noisy = `{"policy":{"accepts":["bag_lifted"],"noise_grams":20}}`
+  expect counts("milk 1040 bread 0 ={each(-20, 20)} pay", noisy) == (1, 1)
+  expect counts("milk 1040 bread 0 ={each(-21, 21)} pay", noisy) == (1, 0)
+}
+
+test "a visit is compared with the latest settled reading or visit, or else with 0" {
+  expect counts("milk 1040 0 ~900 =0 1040", lifting) == (2, 0)
+  expect counts("milk 1040 bread 0 4 =-4 pay", lifting) == (1, 0)
+
+  // Paying is a call just when the last visit is skipped.
+  draft = `{"products":{"caviar":{"min_grams":50,"max_grams":50}}}`
+  expect counts("{each("caviar =5", "=900 caviar =900")} pay", draft) == (1, 1)
+  expect counts("{each("caviar =6", "=900 caviar =0")} pay", draft) == (1, 0)
+}
+
+test "a call that a skipped visit's own reading brings stands until the next visit" {
+  expect counts("milk 1040 0 4 =8", lifting) == (1, 1)
+  expect counts("milk 1040 bread 0 ~9 pay =0", lifting) == (1, 1)
+  expect counts("milk 1040 0 4 =8 caviar =8 caviar", lifting) == (3, 2)
+}
+
+fn compare_trip(trip: shoppers.Trip, draft: Draft) -> Comparison {
+  saved = Session { ..honest(""), events: trip.events }
+  compare("a", saved, trip.policy, trip.catalog, draft) else panic("it has a label")
 }
 
 test "a replay counts the calls that a lane would have been told of" (seed: u64, is_plain: Bool) {
-  var rng = random.new(seed), count = 0, is_called = false
-  trip = shoppers.any_trip(edit rng, if is_plain { :plain_basket } else { :odd_basket })
-  policy = trip.policy
-  events = trip.events + shoppers.any_basket(edit rng, policy, trip.catalog).first_items(6)
-  for at, event in events {
-    if event is :cleared(_) { is_called = false }
-    if not is_called
-        and model.answer(events[..at + 1], policy, trip.catalog).decision is :call_attendant {
-      is_called = true
-      count += 1
+  var rng = random.new(seed)
+  var trip = shoppers.any_trip(edit rng, if is_plain { :plain_basket } else { :odd_basket })
+  trip.events += shoppers.any_basket(edit rng, trip.policy, trip.catalog).first_items(6)
+  count = model.interruptions(trip.events, trip.policy, trip.catalog)
+  expect compare_trip(trip, Draft {})
+    == Comparison { id: "a", label: :honest, live: count, draft: count }
+}
+
+test "a draft's count is the model's, once the visits that it saves are readings" {
+  set_time_limit(120s)
+  var rng = random.new(1), changed_by_skipping = 0
+  for _ in 0..2_000 {
+    var trip = shoppers.any_trip(edit rng, :plain_basket)
+    drafted = copy trip.policy
+    trip.events = shoppers.with_visits(edit rng, trip.events, drafted.noise_grams)
+    trip.policy.accepts = tolerances.Explanation.all.filter(_ => rng.below(4) == 0)
+    trip.policy.noise_grams = rng.below(3) * 4
+    compared = compare_trip(trip, Draft {
+      policy: DraftPolicy { accepts: drafted.accepts, noise_grams: drafted.noise_grams },
+    })
+
+    seen = model.without_saved_visits(trip.events, (trip.policy, catalog), (drafted, catalog))
+    expect compared.live == model.interruptions(trip.events, trip.policy, catalog)
+    expect compared.draft == model.interruptions(seen, drafted, catalog)
+    if compared.draft != model.interruptions(trip.events, drafted, catalog) {
+      changed_by_skipping += 1
     }
   }
 
-  expect interruptions(events, policy, trip.catalog) == count
+  expect changed_by_skipping >= 20
 }

@@ -155,6 +155,22 @@ pub fn any_basket(edit rng: random.Rng, policy: Policy, catalog: Catalog) -> Lis
   events
 }
 
+// The same session with many more visits. Most leave the weight as it was, and others change it by
+// about the noise.
+pub fn with_visits(edit rng: random.Rng, events: [Event], noise: Int) -> List<Event> {
+  var visited = List<Event>(), grams = 0
+  for event in events {
+    visited.push(event)
+    if event is :reading(reading) and reading.settled { grams = reading.grams }
+    if rng.below(3) == 0 {
+      change = one_of(edit rng, [0, 0, 0, 0, noise, -noise, noise + 1, -noise - 1])
+      visited.push(:cleared(Cleared { grams: grams + change }))
+    }
+  }
+
+  visited
+}
+
 // Moves one thing, and often more.
 fn shift(edit rng: random.Rng, edit from: List<Int>, edit to: List<Int>) {
   while not from.is_empty() {
