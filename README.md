@@ -88,7 +88,19 @@ A settled reading is a change if it's more than `noise_grams` from the weight af
 | `wait` | `item_not_bagged` | There are such accounts, but each leaves something to bag. The shopper may scan on. |
 | `call_attendant` | `unexplained_addition`, `unexplained_removal`, `item_not_bagged`, `unknown_product` | There's no such account. `unexplained` is the first event that none gets past. |
 
-A call stands until `cleared`, where the account starts again. The best account leaves nothing to bag if it can, then uses the fewest explanations, and then is closest to the middles of the ranges.
+The best account leaves nothing to bag if it can, then uses the fewest explanations, and then is closest to the middles of the ranges.
+
+A call stands until `cleared`, where the account starts again with just the items that seem to be still in hand:
+- Each of the `recent_scans` latest items is **kept** if the rises since its scan, explained or not, add up to less than its `min_grams` less the noise. A visit's grams make a rise just as a settled reading would, and drops take nothing off.
+- Kept items are the first items of the new account, in order, off the scale, and named by their original events. Each is treated as an exempt item is, and a later visit tries it again by the same rule.
+- The other items explain nothing, and a lifted bag is forgotten.
+
+### Limits to know about
+- A bag put back after a visit can bring a second call, and so can an item that wasn't kept.
+- An item can be kept though it's already on the scale, if something heavy came off as it went in. The scale only shows the difference.
+- In a full trolley, nearly any drop passes as a lifted bag.
+- An item may weigh anything in its range each time that it moves, and a bag that stays out leaves room on the whole scale. So with rice of 5,000 to 5,060 g, a roast of 500 to 1,500 g and everything accepted, `rice 5030 0 roast 1500 1000 2500 pay` continues, where a product is a scan and a number is a settled reading. Engineers should keep ranges narrow.
+- A lane should send only the first reading of each wobble, to stay within 2,000 events. A longer session gets 400 and no verdict.
 
 ## Drafts and replays
 A draft tries only what it names, and shows only that when it's read back. Whatever its policy leaves out, even `accepts` or one of the `limits`, comes from the store's policy at the time of the replay. A product that leaves out `exempt` has the stored product's, or false if none is stored. A range, a product's or `own_bag`, needs both ends, or the answer is 400.

@@ -106,9 +106,8 @@ fn play(events: [Event], policy: Policy, catalog: Catalog, may_try: fn(Entry) ->
   var lane = Lane {}
   for at, event in events {
     match event {
-      :cleared(cleared) => lane = Lane {
-        facts: Facts { level: cleared.grams, left_by_attendant: cleared.grams },
-      }
+      :cleared(cleared) =>
+        lane = after_visit(cleared.grams, kept_items(events[..at + 1], policy, catalog), policy)
       :pay => lane.asked_to_pay = at
       :scan(scan) => lane.scan(at, scan.product, policy, catalog)
       :reading(reading) => lane.weigh(at, reading, policy, may_try)
@@ -118,6 +117,43 @@ fn play(events: [Event], policy: Policy, catalog: Catalog, may_try: fn(Entry) ->
   }
 
   lane
+}
+
+fn after_visit(grams: Int, kept: [Item], policy: Policy) -> Lane {
+  var facts = Facts { level: grams, left_by_attendant: grams }
+  for item in kept {
+    facts.scans.push(Item { ..item, product: Product { ..item.product, exempt: true } })
+    facts.subset_weights = with_one_more(facts.subset_weights, item.product, policy)
+  }
+
+  world = World { off_scale: kept.map(it => Int(it.event)) }
+  Lane { worlds: Map.of_pairs([(world, (0, 0))]), facts }
+}
+
+// The last event is a visit. Scans and rises count here even if they came after a call.
+fn kept_items(events: [Event], policy: Policy, catalog: Catalog) -> List<Item> {
+  var items = List<Item>(), rises = List.filled(events.size, 0), level = 0
+  for at, event in events {
+    match event {
+      :scan(scan) => if catalog.get(scan.product) is some(product) {
+        items.push(Item { event: at, code: scan.product, product })
+      }
+      :reading(reading)
+          if reading.settled and (reading.grams - level).abs() > policy.noise_grams => {
+        rises[at] = max(reading.grams - level, 0)
+        level = reading.grams
+      }
+      :cleared(visit) => {
+        if visit.grams > level + policy.noise_grams { rises[at] = visit.grams - level }
+        level = visit.grams
+        items = items.last_items(policy.limits.recent_scans)
+          .filter(it => rises[it.event..].sum() < it.product.min_grams - policy.noise_grams)
+      }
+      else => {}
+    }
+  }
+
+  items
 }
 
 fn Lane.answer(self) -> Answer {

@@ -23,8 +23,9 @@ pub data Addition { items: Ages, has_own_bag: Bool, put_back: Ages }
 pub type Move = pass | add(Addition) | take_out(Ages) | lift_bag
 
 // All that later moves need to know about earlier ones. `unbagged` are the items that are off the
-// scale, and `lifted` are the drops whose bags are still out.
-pub data Scene { unbagged: Ages = 0, lifted: Ages = 0, own_bags: u8 = 0 }
+// scale, and `lifted` are the drops whose bags are still out. Every age starts off the scale, as
+// the items that were kept at a visit do. An age that has no item plays no part.
+pub data Scene { unbagged: Ages = 0xFF, lifted: Ages = 0, own_bags: u8 = 0 }
 
 fn is_within(span: Span, grams: Int, policy: Policy) -> Bool {
   span.low - policy.noise_grams <= grams <= span.high + policy.noise_grams

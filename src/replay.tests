@@ -22,6 +22,10 @@ test "a call counts only if the scale was settled when it was due, or settled la
   expect calls("~10 caviar 0") == 1
 }
 
+test "a replay keeps an item that's still in hand at a visit" {
+  expect counts("milk 300 =300 1340 pay", lifting) == (1, 1)
+}
+
 fn honest(words: Str) -> Session {
   Session {
     lane: "1",

@@ -9,7 +9,8 @@ import ./weights { Span, Weights }
 // The products that a session scans, by code. One that has no stored range is left out.
 pub type Catalog = Map<Text, Product>
 
-// One scanned item, which is known by the position of its scan among the session's events.
+// One scanned item, which is known by the position of its scan among the session's events. If it
+// was kept at an attendant's visit, its product is exempt here, whatever is stored.
 pub data Item { event: Size, code: Text, product: Product }
 
 // These are as long as the search limits allow, at most.
@@ -44,6 +45,14 @@ pub fn Happening.change(self) -> Int? {
 // there is called its age.
 pub data Step { event: Size, what: Happening, recent: RecentItems }
 
+// All of a session's rises added up, now and at each item's scan. They go on through every visit.
+data Rises { total: Int = 0, at_scan: Map<Size, Int> = Map() }
+
+// Whether the scale has risen too little since the item's scan for it to have gone in.
+fn Rises.leave_in_hand(self, item: Item, policy: Policy) -> Bool {
+  @total - @at_scan[item.event] < item.product.min_grams - policy.noise_grams
+}
+
 // The part of a session since an attendant's last visit, or all of it if there hasn't been one.
 pub type Timeline {
   pub readonly steps: List<Step> = [],
@@ -53,8 +62,9 @@ pub type Timeline {
   has_scanned: Bool = false,
   pending_pay: Size? = none,
   drops: EarlierDrops = [],
-  goods: Weights = Weights(),  // of everything that has been scanned
+  goods: Weights = Weights(),  // of everything that has been scanned or kept
   heaviest_load: Int = 0,      // All of that at once, with what an attendant left.
+  rises: Rises = Rises {},
 }
 
 // Whether it has a step for each scan, change and payment, in order, and no others.
@@ -102,11 +112,26 @@ pub fn Timeline.add(edit self, at: Size, event: Event, policy: Policy, catalog: 
     :scan(scan) => @scan(at, scan.product, policy, catalog)
     :reading(reading) => @weigh(at, reading, policy)
     :pay => @pending_pay = at
-    :cleared(cleared) => self = starting_at(cleared.grams)
+    :cleared(cleared) => @start_again(cleared.grams, policy)
   }
 
   // The last item may still be landing when the shopper asks to pay.
   if @is_settled { @add_pending_pay() }
+}
+
+// An attendant's visit leaves only the items that are still in hand. That's a guess, so the shopper
+// isn't made to bag them.
+fn Timeline.start_again(edit self, grams: ScaleGrams, policy: Policy) {
+  var rises = replace(edit @rises, Rises {})
+  if grams - @level > policy.noise_grams { rises.total += grams - @level }
+  kept = @recent
+    .filter(item => rises.leave_in_hand(item, policy))
+    .map(item => Item { ..item, product: Product { ..item.product, exempt: true } })
+
+  self = starting_at(grams)
+  for item in kept { @add_goods(item.product, policy) }
+  @recent = kept
+  @rises = rises
 }
 
 // Nothing is known of what an attendant leaves on the scale, so any part of it may be lifted out.
@@ -130,6 +155,11 @@ fn Timeline.scan(edit self, event: Size, code: Str, policy: Policy, catalog: Cat
   product = catalog.get(code) else return @add_step(event, :unknown_scan)
   @add_step(event, :scan)
   @recent = with_latest(Item { event, code, product }, @recent, policy.limits.recent_scans)
+  @rises.at_scan[event] = @rises.total
+  @add_goods(product, policy)
+}
+
+fn Timeline.add_goods(edit self, product: Product, policy: Policy) {
   weighed = as_weighed(product.min_grams, product.max_grams, policy)
   @goods.include(weighed)
   @heaviest_load += weighed.high
@@ -153,6 +183,7 @@ fn Timeline.weigh(edit self, event: Size, reading: Reading, policy: Policy) {
   if change > 0 {
     rise = Rise { grams: change, has_scanned: @has_scanned, drops: @drops, spare_grams }
     @add_step(event, :rise(rise))
+    @rises.total += change
   } else {
     // Waiting for the scale mustn't count against a shopper who had bagged everything.
     @add_pending_pay()

@@ -123,6 +123,12 @@ test "an item may weigh anything in its range, each time that it goes in or come
   expect judge(session("roast 500 0 1500 pay"), rebagging, roasts).decision is :go_on
 }
 
+test "a bag that stays out leaves room on the whole scale" {
+  var catalog = copy roasts
+  catalog["rice"] = Product { min_grams: 5_000, max_grams: 5_060 }
+  expect judge(session("rice 5030 0 roast 1500 1000 2500 pay"), lenient, catalog).decision is :go_on
+}
+
 test "a product that's lighter than the noise can't be bagged alone, unless it's exempt" {
   exempt = each(false, true)
   stamp: Catalog = Map.of_pairs([("stamp", Product { min_grams: 1, max_grams: 3, exempt })])
@@ -211,10 +217,65 @@ test "a call stands until an attendant clears it, and the account then starts ag
   expect told("milk 3000 =3000 1234", lifting) == "continue"
 }
 
-test "an attendant's visit doesn't free an earlier scan, or make an own bag early" {
+test "an attendant's visit doesn't free a scan that may be bagged, or make an own bag early" {
   expect told("milk 3000 =3000 4040", lenient) == "call_attendant unexplained_addition"
   expect told("milk bread 1040 pay =1040 1740", lenient) == "call_attendant unexplained_addition"
   expect told("milk 3000 =3000 3080", strict) == "call_attendant unexplained_addition"
+}
+
+// The event at which there's a call for an addition.
+fn addition_called_at(words: Str, policy: Policy = strict) -> Int? {
+  verdict = verdict_on(words, policy)
+  if verdict.reason is :unexplained_addition { verdict.unexplained?.event } else { none }
+}
+
+test "an item that's still in hand outlasts a visit, and goes in once or not at all" {
+  verdict = verdict_on("milk 300 =300 1340 pay", strict)
+  items = [Scanned { event: 0, product: "milk" }]
+  expect verdict.decision is :go_on
+  expect verdict.account == [Entry { event: 3, grams: 1040, items, explanations: [] }]
+
+  unbagged = verdict_on("milk 300 =300 pay", strict)
+  expect unbagged.decision is :go_on and unbagged.left_to_bag.is_empty()
+  expect addition_called_at("milk 300 =300 1340 2380") == 4
+  expect addition_called_at("milk 300 =300 {each(1314, 1366)}") == 3
+}
+
+test "an item is kept only if the rises since its scan add up to less than it could show" {
+  expect told("milk 300 =1014 2054", strict) == "continue"
+  expect addition_called_at("milk 300 =1015 2055") == 3
+  expect addition_called_at("milk 500 1040 =1040 2080") == 4
+
+  // Drops take nothing off, and neither noise nor a rise before the scan adds anything.
+  expect addition_called_at("milk 600 0 600 0 =0 1040") == 6
+  expect told("milk 1014 =1019 2059", strict) == "continue"
+  expect told("3000 milk =3000 4040", strict) == "continue"
+}
+
+test "kept items go in together with no explanation" {
+  verdict = verdict_on("milk bread pay =0 1740 pay", strict)
+  items = [Scanned { event: 0, product: "milk" }, Scanned { event: 1, product: "bread" }]
+  expect verdict.decision is :go_on
+  expect verdict.account == [Entry { event: 4, grams: 1740, items, explanations: [] }]
+}
+
+test "a later visit tries a kept item again, with all the rises since its scan" {
+  expect told("milk pay =0 300 =300 1340", strict) == "continue"
+  expect addition_called_at("milk pay =0 1040 =1040 2080") == 5
+  expect addition_called_at("milk 600 =600 1200 =1200 2240") == 5
+}
+
+test "only the latest items are kept, and they're the oldest in the new account" {
+  two_scans = Policy { ..strict, limits: SearchLimits { recent_scans: 2 } }
+  expect addition_called_at("milk bread beans =0 1040", two_scans) == 4
+  expect addition_called_at("milk bread =0 beans 1040", two_scans) == 4
+  expect told("milk bread =0 beans 700 1190 pay", two_scans) == "continue"
+  expect told("milk bread 700 =700 beans 1740 2230 pay", two_scans) == "continue"
+}
+
+test "a kept item may come out again, but a bag that was lifted before a visit is forgotten" {
+  expect told("milk pay =0 1040 0 1040 pay", each(rebagging, lifting)) == "continue"
+  expect addition_called_at("milk 1040 0 =0 1040", lenient) == 4
 }
 
 // Runs `check` on the same made-up sessions each time.
@@ -276,6 +337,26 @@ test "the model agrees on a new basket at every event" (seed: u64) {
     Trip { events, policy, catalog } = shoppers.any_trip(edit rng, kind)
     for count in 0..=events.size { _ = judge_as_in_model(events[..count], policy, catalog) }
   }
+}
+
+test "the model agrees on baskets with many visits, and no item is added on both sides of one" {
+  set_time_limit(120s)
+  var rng = random.new(2), kept_and_bagged = 0
+  for_many_sessions(each(:plain_basket, :odd_basket), (basket, policy, catalog) => {
+    events = shoppers.with_visits(edit rng, basket, policy.noise_grams)
+    var last_visit = -1, added_after = Map<Int, Int>()
+    for at, event in events {
+      if event is :cleared(_) { last_visit = at }
+      for entry in judge_as_in_model(events[..at + 1], policy, catalog).account {
+        for item in entry.items {
+          expect added_after.get_or_insert(item.event, last_visit) == last_visit
+          if entry.event == at and item.event < last_visit { kept_and_bagged += 1 }
+        }
+      }
+    }
+  })
+
+  expect kept_and_bagged >= 500
 }
 
 test "the model agrees partway through a new trolley" (seed: u64) {
