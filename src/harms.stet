@@ -95,8 +95,13 @@ pub spec fn hides_no_goods(
       + 2 * policy.noise_grams
 }
 
+// Of the items from before a visit, only those that it kept count.
 spec fn heaviest_shop(events: [Event], policy: Policy, catalog: Catalog) -> Int {
-  if events.last() is none | some(:cleared(_)) { return 0 }
+  if events.last() is none | some(:cleared(_)) {
+    kept = reported.recent_scans(events, policy, catalog)
+    return kept.sum(item => item.product.max_grams + policy.noise_grams)
+  }
+
   earlier = heaviest_shop(but_last(events), policy, catalog)
   if events.last() is some(:scan(scan)) and catalog.get(scan.product) is some(product) {
     earlier + product.max_grams + policy.noise_grams

@@ -2,7 +2,7 @@
 // is about the time just after the last of them. None of this is built.
 import ./events { Event, is_moving }
 import ./timeline { Catalog, EarlierDrop, Item }
-import ./tolerances { heaviest, Policy }
+import ./tolerances { heaviest, Policy, Product }
 import ./weights { Range }
 
 pub spec fn but_last<T: Exact>(all: [T]) -> [T] { all[..max(all.size - 1, 0)] }
@@ -49,23 +49,68 @@ pub spec fn wants_to_pay(events: [Event]) -> Bool {
 // Paying waits for the scale to settle.
 pub spec fn pays_now(events: [Event]) -> Bool { wants_to_pay(events) and not is_moving(events) }
 
-// The latest items scanned since an attendant's visit, latest first.
+// The position of an attendant's last visit, or -1 if there hasn't been one.
+pub spec fn last_visit(events: [Event]) -> Int {
+  claim -1 <= result < events.size
+
+  if events.last() is none | some(:cleared(_)) { return events.size - 1 }
+  last_visit(but_last(events))
+}
+
+// Every rise after this scan, added up. A visit's grams make one just as a settled reading does.
+pub spec fn risen_since(scan: Size, events: [Event], policy: Policy) -> Int {
+  claim result >= 0
+
+  if events.size <= scan + 1 { return 0 }
+  gain = level(events, policy) - level(but_last(events), policy)
+  risen_since(scan, but_last(events), policy) + if gain > policy.noise_grams { gain } else { 0 }
+}
+
+// Those of these items that the last event, a visit, keeps. Each is then exempt.
+pub spec fn kept(items: [Item], events: [Event], policy: Policy) -> [Item] {
+  claim result.size <= items.size
+  claim every item in result {
+    any was in items { item == as_exempt(was) and is_in_hand(was, events, policy) }
+  }
+
+  claim if are_latest_first(items) { are_latest_first(result) }
+
+  item = items.last() else return []
+  others = kept(but_last(items), events, policy)
+  if is_in_hand(item, events, policy) { others + [as_exempt(item)] } else { others }
+}
+
+pub spec fn is_in_hand(item: Item, events: [Event], policy: Policy) -> Bool {
+  risen_since(item.event, events, policy) < item.product.min_grams - policy.noise_grams
+}
+
+spec fn as_exempt(item: Item) -> Item {
+  Item { ..item, product: Product { ..item.product, exempt: true } }
+}
+
+spec fn are_latest_first(items: [Item]) -> Bool {
+  every older in 0..items.size {
+    every newer in 0..older { items[older].event < items[newer].event }
+  }
+}
+
+// The latest of the items that an attendant's visit kept and those scanned since, latest first.
 pub spec fn recent_scans(events: [Event], policy: Policy, catalog: Catalog) -> [Item] {
   claim result.size <= policy.limits.recent_scans
   claim every item in result {
     events.get(item.event) is some(:scan(scan))
       and scan.product == item.code
-      and catalog.get(item.code) == item.product
+      and catalog.get(item.code) is some(stored)
+      and item.product
+        == Product { ..stored, exempt: stored.exempt or item.event < last_visit(events) }
   }
 
-  claim every older in 0..result.size {
-    every newer in 0..older { result[older].event < result[newer].event }
-  }
+  claim are_latest_first(result)
 
   at = Size.of(events.size - 1) else return []
   earlier = recent_scans(but_last(events), policy, catalog)
   match events[at] {
-    :cleared(_) => []
+    :cleared(_) => kept(earlier, events, policy)
     :scan(scan) if catalog.get(scan.product) is some(product) => [
       Item { event: at, code: scan.product, product },
     ] + earlier[..min(earlier.size, policy.limits.recent_scans - 1)]
@@ -95,7 +140,8 @@ pub spec fn could_weigh(events: [Event], policy: Policy, catalog: Catalog, range
   last = events.last() else return range.low <= 0 <= range.high
   earlier = but_last(events)
   match last {
-    :cleared(left) => range.low <= max(left.grams, 0) and min(left.grams, 0) <= range.high
+    :cleared(left) =>
+      could_start_with(recent_scans(events, policy, catalog), left.grams, policy, range)
     :scan(scan) if catalog.get(scan.product) is some(item) => {
       rest = range.without(item.min_grams - policy.noise_grams, item.max_grams + policy.noise_grams)
       could_weigh(earlier, policy, catalog, range) or could_weigh(earlier, policy, catalog, rest)
@@ -104,12 +150,22 @@ pub spec fn could_weigh(events: [Event], policy: Policy, catalog: Catalog, range
   }
 }
 
-// What an attendant left, with every item scanned since at its heaviest and out by the noise.
+// The same at a visit that keeps these items, and leaves this weight.
+pub spec fn could_start_with(items: [Item], left: Int, policy: Policy, range: Range) -> Bool {
+  item = items.last()?.product else return range.low <= max(left, 0) and min(left, 0) <= range.high
+  rest = range.without(item.min_grams - policy.noise_grams, item.max_grams + policy.noise_grams)
+  could_start_with(but_last(items), left, policy, range)
+    or could_start_with(but_last(items), left, policy, rest)
+}
+
+// What an attendant left, with every item kept or scanned since at its heaviest and out by the
+// noise.
 pub spec fn heaviest_load(events: [Event], policy: Policy, catalog: Catalog) -> Int {
   last = events.last() else return 0
   was = heaviest_load(but_last(events), policy, catalog)
   match last {
-    :cleared(left) => left.grams
+    :cleared(left) => left.grams + recent_scans(events, policy, catalog)
+      .sum(item => item.product.max_grams + policy.noise_grams)
     :scan(scan) if catalog.get(scan.product) is some(item) =>
       was + item.max_grams + policy.noise_grams
     else => was

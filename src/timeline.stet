@@ -48,9 +48,25 @@ pub data Step { event: Size, what: Happening, recent: RecentItems }
 // All of a session's rises added up, now and at each item's scan. They go on through every visit.
 data Rises { total: Int = 0, at_scan: Map<Size, Int> = Map() }
 
-// Whether the scale has risen too little since the item's scan for it to have gone in.
-fn Rises.leave_in_hand(self, item: Item, policy: Policy) -> Bool {
-  @total - @at_scan[item.event] < item.product.min_grams - policy.noise_grams
+// Returns the items for which the scale has risen too little since their scans. It's only a guess
+// that they're in hand, so they become exempt, and the shopper isn't made to bag them.
+fn Rises.still_in_hand(self, items: RecentItems, policy: Policy) -> RecentItems {
+  claim every events: [Event] {
+    if @are_of(items, events, policy) { result == reported.kept(items, events, policy) }
+  }
+
+  var kept = List<Item>()
+  for at, item in items {
+    invariant every events: [Event] {
+      if @are_of(items, events, policy) { kept == reported.kept(items[..at], events, policy) }
+    }
+
+    if @total - @at_scan[item.event] < item.product.min_grams - policy.noise_grams {
+      kept.push(Item { ..item, product: Product { ..item.product, exempt: true } })
+    }
+  }
+
+  kept
 }
 
 // The part of a session since an attendant's last visit, or all of it if there hasn't been one.
@@ -92,6 +108,7 @@ pub fn of(events: [Event], policy: Policy, catalog: Catalog) -> Timeline {
       == (reported.wants_to_pay(events[..at]) and is_moving(events[..at]))
     invariant has_goods_of(timeline.goods, events[..at], policy, catalog)
     invariant timeline.heaviest_load == reported.heaviest_load(events[..at], policy, catalog)
+    invariant timeline.rises.are_of(timeline.recent, events[..at], policy)
     invariant timeline.steps.size == step_count(events[..at], policy)
     invariant has_steps_of(timeline.steps, events[..at], policy, catalog)
 
@@ -119,26 +136,33 @@ pub fn Timeline.add(edit self, at: Size, event: Event, policy: Policy, catalog: 
   if @is_settled { @add_pending_pay() }
 }
 
-// An attendant's visit leaves only the items that are still in hand. That's a guess, so the shopper
-// isn't made to bag them.
 fn Timeline.start_again(edit self, grams: ScaleGrams, policy: Policy) {
   var rises = replace(edit @rises, Rises {})
   if grams - @level > policy.noise_grams { rises.total += grams - @level }
-  kept = @recent
-    .filter(item => rises.leave_in_hand(item, policy))
-    .map(item => Item { ..item, product: Product { ..item.product, exempt: true } })
-
-  self = starting_at(grams)
-  for item in kept { @add_goods(item.product, policy) }
-  @recent = kept
-  @rises = rises
+  kept = rises.still_in_hand(@recent, policy)
+  self = Timeline {
+    recent: kept,
+    level: grams,
+    has_scanned: true,
+    goods: goods_after_visit(grams, kept, policy),
+    heaviest_load: grams + kept.sum(item => item.product.max_grams + policy.noise_grams),
+    rises,
+  }
 }
 
 // Nothing is known of what an attendant leaves on the scale, so any part of it may be lifted out.
-fn starting_at(level: ScaleGrams) -> Timeline {
-  var timeline = Timeline { level, has_scanned: true, heaviest_load: level }
-  timeline.goods.include(Span { low: min(level, 0), high: max(level, 0) })
-  timeline
+fn goods_after_visit(left: ScaleGrams, kept: [Item], policy: Policy) -> Weights {
+  claim has_goods_at_visit(result, kept, left, policy)
+
+  var goods = Weights()
+  goods.include(Span { low: min(left, 0), high: max(left, 0) })
+  for at, item in kept {
+    invariant has_goods_at_visit(goods, kept[..at], left, policy)
+
+    goods.include(as_weighed(item.product.min_grams, item.product.max_grams, policy))
+  }
+
+  goods
 }
 
 fn Timeline.add_step(edit self, event: Size, take what: Happening) {
@@ -156,10 +180,6 @@ fn Timeline.scan(edit self, event: Size, code: Str, policy: Policy, catalog: Cat
   @add_step(event, :scan)
   @recent = with_latest(Item { event, code, product }, @recent, policy.limits.recent_scans)
   @rises.at_scan[event] = @rises.total
-  @add_goods(product, policy)
-}
-
-fn Timeline.add_goods(edit self, product: Product, policy: Policy) {
   weighed = as_weighed(product.min_grams, product.max_grams, policy)
   @goods.include(weighed)
   @heaviest_load += weighed.high
