@@ -36,6 +36,22 @@ spec fn takes_out(account: [Entry], at: Int, scan: Size) -> Bool {
   account.get(at) is some(entry) and entry.grams < 0 and has_scan(entry, scan)
 }
 
+// No scan explains both an addition in the earlier account and, in the later one, a change after
+// the event `visit`.
+pub spec fn reuses_no_item(earlier: [Entry], later: [Entry], visit: Int) -> Bool {
+  every scan: Size {
+    not (is_added(earlier, scan) and is_named_after(later, scan, visit))
+  }
+}
+
+spec fn is_added(account: [Entry], scan: Size) -> Bool {
+  any entry in account { entry.grams > 0 and has_scan(entry, scan) }
+}
+
+spec fn is_named_after(account: [Entry], scan: Size, visit: Int) -> Bool {
+  any entry in account { entry.event > visit and has_scan(entry, scan) }
+}
+
 // Each item was scanned as that product, before the change that it explains.
 pub spec fn invents_no_item(account: [Entry], events: [Event]) -> Bool {
   every entry in account {

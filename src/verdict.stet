@@ -93,6 +93,35 @@ pub fn judge(events: [Event], policy: Policy, catalog: Catalog) -> Verdict {
   verdict
 }
 
+// An item that explains an addition in any reply before an attendant's visit explains nothing after
+// it. That reply is the one to the first `count` events.
+pub proof fn no_item_is_added_across_a_visit(
+  events: [Event],
+  count: Size,
+  visit: Size,
+  policy: Policy,
+  catalog: Catalog,
+) {
+  require count <= visit, events.get(visit) is some(:cleared(_))
+
+  claim if judge(events[..count], policy, catalog) returns earlier {
+    if judge(events, policy, catalog) returns later {
+      harms.reuses_no_item(earlier.account, later.account, visit)
+    }
+  }
+
+  prove every earlier: List<Entry> {
+    every later: List<Entry> {
+      if accepted.explains_a_start(earlier, events[..count], policy, catalog)
+          and accepted.explains_a_start(later, events, policy, catalog) {
+        harms.reuses_no_item(earlier, later, visit)
+      }
+    }
+  } by {
+    harms.none_is_reused(earlier, later, count, visit, events, policy, catalog)
+  }
+}
+
 // The shopper continues just when an accepted account explains every step and leaves nothing to
 // bag. An attendant is called just when none explains every step.
 spec fn is_earned(decision: Decision, line: Timeline, policy: Policy) -> Bool {
