@@ -35,8 +35,13 @@ fn Lane.add(edit self, at: Size, event: Event) {
 // How many times an attendant would be called at each of two new lanes. The draft's lane skips the
 // visits that it would have saved, unless the attendant changed the weight.
 fn interruptions(events: [Event], take live: Lane, take draft: Lane) -> (Int, Int) {
+  spec are_alike = identical(old live, old draft)
+  claim if are_alike { result.0 == result.1 }
+
   var settled_grams = 0
   for at, event in events {
+    invariant if are_alike { identical(live, draft) }
+
     if event is :cleared(visit)
         and live.is_calling()
         and not draft.is_calling()
@@ -64,6 +69,10 @@ pub fn compare(
   catalog: Catalog,
   draft: Draft,
 ) -> Comparison? {
+  claim if result is some(compared) and names_nothing_new(draft, session.events, policy, catalog) {
+    compared.live == compared.draft
+  }
+
   label = try session.label
   (live, drafted) = interruptions(
     session.events,
@@ -77,9 +86,28 @@ pub fn compare(
   Comparison { id, label, live, draft: drafted }
 }
 
+spec fn names_nothing_new(draft: Draft, events: [Event], policy: Policy, catalog: Catalog) -> Bool {
+  has_no_new_product(draft, events, catalog)
+    and if draft.policy is some(named) { named.agrees_with(policy) }
+}
+
+// A session's catalog has just the products that it scans, so only those are compared.
+spec fn has_no_new_product(draft: Draft, events: [Event], catalog: Catalog) -> Bool {
+  every event in events {
+    if event is :scan(scan) and draft.products.get(scan.product) is some(named) {
+      catalog.get(scan.product) is some(stored) and named.agrees_with(stored)
+    }
+  }
+}
+
 fn catalog_under(draft: Draft, events: [Event], stored: Catalog) -> Catalog {
+  claim if has_no_new_product(draft, events, stored) { identical(result, stored) }
+
+  proof maps_go_by_entries()
   var drafted = copy stored
   for event in events {
+    invariant if has_no_new_product(draft, events, stored) { identical(drafted, stored) }
+
     if event is :scan(scan) and draft.products.get(scan.product) is some(product) {
       drafted[scan.product] = product.applied_to(stored.get(scan.product))
     }
@@ -97,6 +125,10 @@ pub data Report { sessions: Int, live: Tally, draft: Tally, changed: List<Compar
 pub Report is Json
 
 pub fn report(compared: [Comparison]) -> Report {
+  claim if compared.all(each => each.live == each.draft) {
+    result.live == result.draft and result.changed.is_empty()
+  }
+
   Report {
     sessions: compared.size,
     live: tally(compared, each => each.live),

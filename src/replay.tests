@@ -111,6 +111,17 @@ test "a replay counts the calls that a lane would have been told of" (seed: u64,
     == Comparison { id: "a", label: :honest, live: count, draft: count }
 }
 
+test "a draft of what's already stored changes no count" (seed: u64, kind: shoppers.Kind) {
+  set_time_limit(120s)
+  var rng = random.new(seed)
+  var trip = shoppers.any_trip(edit rng, kind)
+  trip.events = shoppers.with_visits(edit rng, trip.events, trip.policy.noise_grams)
+  reordered = Policy { ..trip.policy, accepts: trip.policy.accepts.reversed() }
+  same = json.object().put("policy", reordered).put("products", trip.catalog).finish()
+  compared = compare_trip(trip, json.decode<Draft>(same))
+  expect compared.live == compared.draft
+}
+
 test "a draft's count is the model's, once the visits that it saves are readings" {
   set_time_limit(120s)
   var rng = random.new(1), changed_by_skipping = 0

@@ -101,6 +101,28 @@ pub fn DraftProduct.applied_to(self, stored: Product?) -> Product {
   Product { min_grams: @min_grams, max_grams: @max_grams, exempt }
 }
 
+// Whether every value that it names is already stored.
+pub spec fn DraftPolicy.agrees_with(self, stored: Policy) -> Bool {
+  is_none_or(@accepts, stored.accepts)
+    and is_none_or(@noise_grams, stored.noise_grams)
+    and is_none_or(@own_bag?.min_grams, stored.own_bag.min_grams)
+    and is_none_or(@own_bag?.max_grams, stored.own_bag.max_grams)
+    and is_none_or(@limits?.recent_scans, stored.limits.recent_scans)
+    and is_none_or(@limits?.items_together, stored.limits.items_together)
+    and is_none_or(@limits?.recent_drops, stored.limits.recent_drops)
+    and is_none_or(@limits?.own_bags, stored.limits.own_bags)
+}
+
+pub spec fn DraftProduct.agrees_with(self, stored: Product) -> Bool {
+  @min_grams == stored.min_grams
+    and @max_grams == stored.max_grams
+    and is_none_or(@exempt, stored.exempt)
+}
+
+spec fn is_none_or<T: Exact>(named: T?, stored: T) -> Bool {
+  if named is some(value) { identical(value, stored) }
+}
+
 // A draft used to hold a whole policy and whole products, with the defaults filled in. Nothing says
 // which values its analyst wrote, so it goes on naming all of them.
 data DraftV1 { policy: Policy? = none, products: Map<Name, Product> = Map() }
