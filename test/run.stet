@@ -1,5 +1,6 @@
 // Runs the built server, for what a simulation can't show: real sockets and files, and whether the
-// largest search fits in a request's time and memory.
+// largest search fits in a request's time and memory. The gate's build isn't optimized, and would
+// take over a minute on sessions of 2,000 events, so slow/largest.sh runs those.
 import exec
 import json { Json }
 import settings
@@ -15,6 +16,9 @@ const loosest_policy = `{"accepts":["bagged_together","rebagged","bag_lifted","l
 const loosest_product = `{"min_grams":0,"max_grams":1000,"exempt":true}`
 
 data Issued is Json { key: Text }
+
+// How many events each session has.
+fn session_size() -> Int { settings.int("EVENTS", 10, 2_000) else 200 }
 
 // Starts the server, and waits until it says that it's ready.
 fn start() -> exec.Child {
@@ -34,9 +38,9 @@ fn start() -> exec.Child {
   server
 }
 
-// Six scans, and then rises and drops by turns, up to the limit of 2,000 events.
+// Six scans, and then rises and drops by turns.
 fn longest_session() -> Text {
-  events = List.filled_by(2_000, at => {
+  events = List.filled_by(session_size(), at => {
     if at < 6 {
       json.object().put("type", "scan").put("product", "any").finish()
     } else {
@@ -63,7 +67,7 @@ fn try_most_weights(engineer: web.Client, lane: web.Client) {
   }
 
   for visit_every in [20, 2_000] {
-    events = List.filled_by(2_000, at => {
+    events = List.filled_by(session_size(), at => {
       if at % visit_every == 0 {
         json.object().put("type", "cleared").put("grams", 0).finish()
       } else {
