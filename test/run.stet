@@ -82,6 +82,32 @@ fn try_most_weights(engineer: web.Client, lane: web.Client) {
   }
 }
 
+// A strict store calls before each of many visits, and the loosest draft skips them all. That has
+// to take one search, and not one for each visit.
+fn try_most_skipped_visits(engineer: web.Client, lane: web.Client) {
+  events = List.filled_by(session_size(), at => {
+    if at < 6 {
+      json.object().put("type", "scan").put("product", "any").finish()
+    } else if at % 3 == 2 {
+      json.object().put("type", "cleared").put("grams", 0).finish()
+    } else {
+      grams = if at % 3 == 0 { 10 } else { 0 }
+      json.object().put("type", "reading").put("grams", grams).put("settled", true).finish()
+    }
+  })
+
+  _ = put(engineer, "/stores/bondi", `{"accepts":[]}`)
+  _ = engineer.request("/stores/bondi/sessions/a/label", web.Request { method: "DELETE" })
+  _ = put(lane, "/stores/bondi/sessions/visited", submission(events))
+  _ = put(engineer, "/stores/bondi/sessions/visited/label", `{"label":"honest"}`)
+  _ = put(engineer, "/stores/bondi/drafts/loosest", "\{\"policy\":{loosest_policy}}")
+  report = json.parse(engineer.get("/stores/bondi/drafts/loosest/replay").body)
+  if report.at("live").at("interruptions").int() != (events.size - 6).ceil_div(3)
+      or report.at("draft").at("interruptions").int() != 0 {
+    panic("the draft didn't skip every visit")
+  }
+}
+
 fn main() {
   url = settings.url("URL") else panic("URL isn't set")
   var server = start()
@@ -106,5 +132,6 @@ fn main() {
     panic("the replay is wrong")
   }
 
+  try_most_skipped_visits(engineer, lane)
   if exec.stop(server, :term, 10s) is not :exited(0) { panic("the server didn't stop cleanly") }
 }
