@@ -114,17 +114,21 @@ Any other visit starts the account again, and the `live` counts skip no visit.
 ## What's proved, and what's only tested
 The numbers are those of the rules in NOTES.md.
 
-**Proved of every verdict,** for any events, policy and products. The claims are on `judge`, in src/verdict.stet.
+**Proved of every verdict,** for any events, policy and products. The claims are about `judge`, in src/verdict.stet.
 - (1) In the reply's account, one scan never explains two additions unless it's taken out in between. Each item there was scanned, as that product, before the change that it explains. A bag only comes back after it was lifted, and only once.
 - (2) While the latest reading is unsettled, with no attendant's visit since, the decision is `wait`. An unsettled reading's weight plays no part in later decisions.
 - (3, 4) Otherwise the decision is `continue` exactly when the store accepts an account that leaves nothing to bag, and `call_attendant` exactly when it accepts none.
 - (4) When a shopper continues, the reply's own account is such a one. It has an entry for every change, with the store's ranges, explanations and limits, and its grams add up to what the scale has gained since any attendant's visit, give or take the noise.
-- (4) When a shopper continues, the scale has gained no more since any attendant's visit than the scanned items and the account's own bags could weigh. Each of them may be out by the noise, and the whole by twice that.
+- (4) When a shopper continues, the scale has gained no more since any attendant's visit than the items that were kept or scanned since and the account's own bags could weigh. Each of them may be out by the noise, and the whole by twice that.
+- (7) If an item explains an addition in a reply before an attendant's visit, it explains no change after that visit. That's for replies under the same policy and products, since an engineer's change has the whole session judged afresh.
 - Unless something is unexplained, `left_to_bag` has just the items that the account leaves to bag.
 
 Those proofs stop here:
-- What a store accepts is the section above, as it's written out in src/accepted.stet and src/reported.stet, which call none of the code that they check. Rule 1, the adding up of grams and the most that the scale may gain are in src/harms.stet, and don't depend on that wording being right.
-- They're about calls that return. That judging doesn't panic, or run out of time or memory, is only tested, at the ends of every range and on three of the costliest sessions that we could make.
+- What a store accepts is the section on how a session is judged, kept items included, as it's written out in src/accepted.stet and src/reported.stet, which call none of the code that they check. Rules 1 and 7, the adding up of grams and the most that the scale may gain are in src/harms.stet. They don't depend on that wording being right, except that the last takes its word for which items were kept.
+- They're about calls that return. That judging doesn't panic, or run out of time or memory, is only tested, at the ends of every range and on four of the costliest sessions that we could make. `slow/largest.sh` runs those with 2,000 events, and `stet test --scripts` with 200.
+
+**Proved of a replay,** in src/replay.stet, for calls that return:
+- (8) If a draft names nothing, or only values that are in the policy and products that a session is replayed with, that session has the same count under both. If every session does, the totals are the same and none is listed as changed. Fetching the stored values for the replay is only tested, and so is a draft that lists the same `accepts` in another order.
 
 **Proved of every route and job,** if the store library works as it says. The rules in src/state.stet are also checked on every write.
 - (5) The verdict for a lane is the one on the events that it sent, under its own store's policy and the stored products. No draft goes into it, and a change to a draft changes no product or policy.
@@ -138,6 +142,7 @@ Those proofs stop here:
 **Only tested:**
 - That the account is the best of those that fit, the `reason`, which event is `unexplained`, and in that case how far the account goes and what it leaves to bag. Tests compare all of these with a plain model, on generated baskets and trolleys of up to about 200 items, with generated products and every limit up to its ceiling.
 - That the rules above aren't too strict: generated shoppers who only do what their store accepts, with things that are heavy enough to register, all get to pay.
-- A replay's counts.
+- A replay's counts, and which visits it skips. Tests compare them with the plain model.
+- That a draft tries the values that it names, and that one saved by an earlier version still shows all that it did.
 - (5, 6) That a token or a key signs in the right person or lane, that lanes' names are told apart, and that each route refuses the wrong callers.
 - Reading a request's JSON and sending the reply's, that an answered session survives a crash, and that an expired one does get deleted.
