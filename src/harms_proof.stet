@@ -89,8 +89,6 @@ proof fn level_is_covered(account: [Entry], events: [Event], policy: Policy, cat
   if events.last() is none | some(:cleared(_)) { return }
   if reported.change(events, policy) == 0 {
     level_is_covered(account, but_last(events), policy, catalog)
-  } else {
-    unfold accepted.is_heavy_enough(account, events, policy, catalog)
   }
 }
 
@@ -214,6 +212,8 @@ proof fn spent_is_forgotten(
 
   if count < events.size {
     spent_is_forgotten(scan, count, visit, but_last(events), policy, catalog)
+
+    // If the last event is the visit, this is where the item is forgotten.
     stays_spent(scan, events, policy, catalog)
   }
 }

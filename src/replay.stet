@@ -106,8 +106,6 @@ fn catalog_under(draft: Draft, events: [Event], stored: Catalog) -> Catalog {
   proof maps_go_by_entries()
   var drafted = copy stored
   for event in events {
-    invariant if has_no_new_product(draft, events, stored) { identical(drafted, stored) }
-
     if event is :scan(scan) and draft.products.get(scan.product) is some(product) {
       drafted[scan.product] = product.applied_to(stored.get(scan.product))
     }
