@@ -125,7 +125,7 @@ The numbers are those of the rules in NOTES.md.
 
 Those proofs stop here:
 - What a store accepts is the section on how a session is judged, kept items included, as it's written out in src/accepted.stet and src/reported.stet, which call none of the code that they check. Rules 1 and 7, the adding up of grams and the most that the scale may gain are in src/harms.stet. They don't depend on that wording being right, except that the last takes its word for which items were kept.
-- They're about calls that return. That judging doesn't panic, or run out of time or memory, is only tested, at the ends of every range and on four of the costliest sessions that we could make. `slow/largest.sh` runs those with 2,000 events, and `stet test --scripts` with 200.
+- They're about calls that return. That judging doesn't panic, or run out of time or memory, is only tested, at the ends of every range and on four of the costliest sessions that we could make. `stet test --thorough --scripts` runs those.
 
 **Proved of a replay,** in src/replay.stet, for calls that return:
 - (8) If a draft names nothing, or only values that are in the policy and products that a session is replayed with, that session has the same count under both. If every session does, the totals are the same and none is listed as changed. Fetching the stored values for the replay is only tested, and so is a draft that lists the same `accepts` in another order.

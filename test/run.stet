@@ -1,6 +1,5 @@
 // Runs the built server, for what a simulation can't show: real sockets and files, and whether the
-// largest search fits in a request's time and memory. The gate's build isn't optimized, and would
-// take over a minute on sessions of 2,000 events, so slow/largest.sh runs those.
+// largest search fits in a request's time and memory.
 import exec
 import json { Json }
 import settings
@@ -17,8 +16,9 @@ const loosest_product = `{"min_grams":0,"max_grams":1000,"exempt":true}`
 
 data Issued is Json { key: Text }
 
-// How many events each session has.
-fn session_size() -> Int { settings.int("EVENTS", 10, 2_000) else 200 }
+// How many events each session has. The most that a lane may send need the optimized build of
+// `--thorough`. Without that, run `EVENTS=200 stet test --scripts --script-env EVENTS`.
+fn session_size() -> Int { settings.int("EVENTS", 10, 2_000) else 2_000 }
 
 // Starts the server, and waits until it says that it's ready.
 fn start() -> exec.Child {
