@@ -1,31 +1,39 @@
 # Notes
 
 ## Open questions about the spec
-None.
+- Should voiding an item that a visit didn't keep take anything off what the attendant left? For now it doesn't, since nothing says how much of that weight was the item. It has to come out, but then leaves room on the whole scale, as a bag that stays out does. So `milk 1040 =1040 void:milk 0 roast 1500 void:roast 1000 pay` continues, and rule 9 counts all that an attendant left among "my other things".
+- For how long may a voided exempt item come out? For now it's only as the next change, and before another void or a visit.
 
 ## Rules that must always hold
 1. An item that I scanned once never explains two separate additions, unless I took it out in between. A bag only comes back after I lifted it, and only once.
 2. A reading that hasn't settled never gets an attendant called on me.
 3. If an explanation that my store accepts fits within its search limits, I continue.
-4. I only continue if every change in weight has an explanation that my store accepts, to the gram, and the scale holds no more than my scanned items and own bags could weigh.
+4. I only continue if every change in weight has an explanation that my store accepts, to the gram, and the scale holds no more than my scanned items and my own or declared bags could weigh.
 5. A draft or a replay never changes what a lane is told. Only an engineer does.
 6. What a lane has reported is never rewritten, even by a retry. No other lane, of any store, adds to it or takes it over, and it's only deleted once it has expired.
 7. An item that I scanned once never explains one addition before an attendant's visit and another after it.
 8. A draft that names nothing, or only values that are already stored, changes no count in a replay.
+9. An item that I voided explains no later addition. Unless its product is exempt, I only continue if my other things could weigh all that's on the scale.
 
 ## Other rules
 - While the scale is moving, even a call that an earlier reading has earned waits. It comes once the scale settles.
 - The search limits describe an account, and aren't a budget of time, so the search never gives up.
 - Each submission is judged by what's stored now, so an engineer's change can bring or end a call in the middle of a shop. A replay uses today's products too, so deleting one interrupts each session that scanned it.
-- There are just four explanations. Two own bags at once that weigh more than one could, part of a lifted bag put back, and a swap before the scale settles are calls, unless the weight happens to fit something else.
+- There are just four explanations. Two undeclared own bags at once that weigh more than one could, part of a lifted bag put back, and a swap before the scale settles are calls, unless the weight happens to fit something else.
 - An item may weigh anything in its range each time that it moves.
 - A product that's lighter than the noise isn't exempt until an engineer says so, which goes for every store. Until then, bagging it alone and paying brings a call.
 - After a drop, what came off and what's left each add up by themselves, so one item may count in both, even before it's bagged.
-- `pay` waits for the scale to settle, so the last item may still be landing. A scan before then calls it off.
+- `pay` waits for the scale to settle, so the last item may still be landing. A scan before then calls it off, but a void, a skip or `my_bags` doesn't.
+- A `pay` that's waiting isn't a call for an item that was voided after it, or an unsettled reading would have brought that call (rule 2). If the scale settles on a drop that doesn't fit a voided item, the call is for that drop.
+- If one account has only something to remove, and another only something to bag, a wait or a call at `pay` is for `item_not_bagged`.
+- At a void, `too_many_voids` comes first, then `unknown_product`, and then `item_not_removed`.
+- A void or a skip may be for a scan from before a visit. Skipping an unknown product, or an item that isn't among the latest, only counts towards `skips`. Skipping an item that's on the scale leaves it there.
+- A lifted bag that turns out to be a voided item keeps its entry, which lists `bag_lifted` and names no items.
+- `my_bags` is used up by the next change, even one that's judged as if it hadn't been pressed. Only rises that were taken for declared bags count towards `my_bags_grams`.
 - In adding up a drop, each item or own bag may be out by the noise, and any part of what an attendant left may be lifted. Items that would weigh over 400,000 grams together aren't tried.
-- In the most that the whole scale may show, each item and own bag may be out by the noise, and so may the whole. An exempt item always counts, since it may be there unnoticed.
+- In the most that the whole scale may show, each item and own bag may be out by the noise, and so may the whole. An exempt item always counts, since it may be there unnoticed. So does a kept or skipped one, until it's voided.
 - A lifted bag is known only by its weight, so its entry in an account names no items.
-- At `cleared`, each of the account's `recent_scans` latest items is kept if the rises since its scan add up to less than its `min_grams` less the noise. Every rise counts, explained or not, and so does one that a visit's grams make. Drops take nothing off.
+- At `cleared`, each of the account's `recent_scans` latest items is kept if it isn't voided, and the rises since its scan add up to less than its `min_grams` less the noise. Every rise counts, explained or not, and so does one that a visit's grams make. Drops take nothing off.
 - Kept items are the first items of the new account, off the scale, and each is treated as an exempt one. A later visit tries it again, with all the rises since its scan. An item that wasn't kept explains nothing, and takes no place among the latest.
 - After `cleared`, a lifted bag is forgotten, own bags are counted from 0, and each is late.
 - A lane only reaches its own store.
@@ -33,7 +41,7 @@ None.
 - A lane's key has to be revoked before another is issued, or the answer is 409 `has_key`.
 - A session with no label is deleted 30 days after it was last submitted, and a labeled one is kept. Taking the label off one that's older than that deletes it.
 - What a draft leaves out of its policy, or a product's `exempt`, comes from what's stored at the time of the replay. `exempt` is false if no such product is stored. A range in a draft needs both ends, and reading a draft back shows only what it names.
-- A draft that was saved when drafts still took the defaults names all of those values.
+- A draft that was saved when drafts still took the defaults names all of those values, but not `voids`, `skips` or `my_bags_grams`.
 - Under a draft, a replay takes a recorded visit for a settled reading of its grams if, since the previous recorded visit, the stored tolerances brought a call and the draft brought none, and those grams are within the draft's noise of the latest settled reading or visit, or else of 0. The `live` counts skip no visit.
 - A skipped visit is no visit, so an item that was taken out before it may go back after it. If its own reading brings a call, that call stands until the next recorded visit, which isn't skipped.
 - A replay counts at most one interruption between two recorded visits by an attendant. It counts a session as `missed` if it needed an attendant and got no call.
