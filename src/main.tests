@@ -67,6 +67,8 @@ test "an engineer says which explanations a store accepts" with scenarios {
     saved = analyst().get("/stores/bondi")
     expect saved.json_at("accepts") == `["bag_lifted"]`
     expect saved.int_at("limits.own_bags") == 2 and saved.int_at("limits.recent_scans") == 6
+    expect saved.int_at("limits.voids") == 3 and saved.int_at("limits.skips") == 3
+    expect saved.int_at("my_bags_grams") == 1_000
     expect analyst().get("/stores").json_at("stores") == `["bondi"]`
   })
 }
@@ -78,6 +80,9 @@ test "a policy that the search couldn't honor is refused" with scenarios {
       `{"accepts":["magic"]}`,
       `{"accepts":[],"limits":{"recent_scans":7}}`,
       `{"accepts":[],"own_bag":{"min_grams":200}}`,
+      `{"accepts":[],"limits":{"voids":21}}`,
+      `{"accepts":[],"limits":{"skips":-1}}`,
+      `{"accepts":[],"my_bags_grams":5001}`,
     ] {
       expect engineer().put("/stores/bondi", body).status() == 400
     }
@@ -324,6 +329,7 @@ test "a draft is read back with only what it names, even after a crash" with sce
     bodies = [
       `{"policy":{"accepts":["bag_lifted"]},"products":{}}`,
       `{"policy":{"noise_grams":5,"limits":{"own_bags":0}},"products":{}}`,
+      `{"policy":{"limits":{"voids":0,"skips":20},"my_bags_grams":0},"products":{}}`,
       `{"policy":{"accepts":[]},"products":{"card":{"min_grams":3,"max_grams":14}}}`,
     ]
 
@@ -351,6 +357,8 @@ test "a draft's ranges need both ends, and its values are those that could be st
       `{"products":{"milk":{"max_grams":1100}}}`,
       `{"products":{"milk":{"exempt":true}}}`,
       `{"policy":{"limits":{"recent_scans":7}}}`,
+      `{"policy":{"limits":{"skips":21}}}`,
+      `{"policy":{"my_bags_grams":5001}}`,
       `{"policy":{"noise_grams":null}}`,
       `{"policy":{"noise":5}}`,
     ] {

@@ -33,11 +33,18 @@ pub type RecentDrops = Int where 0 <= it <= 2
 pub type ItemsTogether = Int where 2 <= it <= 6
 pub type OwnBags = Int where 0 <= it <= 8
 
+// How often a shopper may void or skip, and what their declared bags may weigh in all. Both start
+// again at an attendant's visit.
+pub type Presses = Int where 0 <= it <= 20
+pub type MyBagsGrams = Int where 0 <= it <= 5_000
+
 pub data SearchLimits {
   recent_scans: RecentScans = 6,      // Only this many of the latest scans can go in or come out.
   items_together: ItemsTogether = 3,  // The most in one addition, not counting exempt ones.
   recent_drops: RecentDrops = 2,      // A bag can be put back until this many more drops have come.
   own_bags: OwnBags = 4,
+  voids: Presses = 3,
+  skips: Presses = 3,
 }
 
 // One store's tolerances. A change in weight may be out by `noise_grams` either way.
@@ -46,6 +53,7 @@ pub data Policy {
   noise_grams: Grams = 5,
   own_bag: OwnBag = OwnBag {},
   limits: SearchLimits = SearchLimits {},
+  my_bags_grams: MyBagsGrams = 1_000,
 }
 
 pub Policy is Json
@@ -59,6 +67,7 @@ pub data DraftPolicy {
   noise_grams: Grams? = none,
   own_bag: DraftOwnBag? = none,
   limits: DraftLimits? = none,
+  my_bags_grams: MyBagsGrams? = none,
 }
 
 pub DraftPolicy is Json { null_is_none = false }
@@ -72,6 +81,8 @@ pub data DraftLimits {
   items_together: ItemsTogether? = none,
   recent_drops: RecentDrops? = none,
   own_bags: OwnBags? = none,
+  voids: Presses? = none,
+  skips: Presses? = none,
 }
 
 pub DraftLimits is Json { null_is_none = false }
@@ -92,7 +103,10 @@ pub fn DraftPolicy.applied_to(self, stored: Policy) -> Policy {
       items_together: @limits?.items_together else stored.limits.items_together,
       recent_drops: @limits?.recent_drops else stored.limits.recent_drops,
       own_bags: @limits?.own_bags else stored.limits.own_bags,
+      voids: @limits?.voids else stored.limits.voids,
+      skips: @limits?.skips else stored.limits.skips,
     },
+    my_bags_grams: @my_bags_grams else stored.my_bags_grams,
   }
 }
 
@@ -111,6 +125,9 @@ pub spec fn DraftPolicy.agrees_with(self, stored: Policy) -> Bool {
     and is_none_or(@limits?.items_together, stored.limits.items_together)
     and is_none_or(@limits?.recent_drops, stored.limits.recent_drops)
     and is_none_or(@limits?.own_bags, stored.limits.own_bags)
+    and is_none_or(@limits?.voids, stored.limits.voids)
+    and is_none_or(@limits?.skips, stored.limits.skips)
+    and is_none_or(@my_bags_grams, stored.my_bags_grams)
 }
 
 pub spec fn DraftProduct.agrees_with(self, stored: Product) -> Bool {
@@ -143,9 +160,10 @@ fn DraftV1.upgraded(self) -> Draft {
   Draft { policy: @policy.map(policy => naming_all_of(policy)), products }
 }
 
+// The fields that a policy has gained since then are left out.
 fn naming_all_of(policy: Policy) -> DraftPolicy {
   OwnBag { min_grams, max_grams } = policy.own_bag
-  SearchLimits { recent_scans, items_together, recent_drops, own_bags } = policy.limits
+  SearchLimits { recent_scans, items_together, recent_drops, own_bags, .. } = policy.limits
   DraftPolicy {
     accepts: policy.accepts,
     noise_grams: policy.noise_grams,
