@@ -69,6 +69,7 @@ fn entry(step: Step, move: Move, grams: Int) -> Entry {
       own_bag: addition.has_own_bag,
       put_back: select(addition.put_back, rise.drops).map(drop => drop.event),
     }
+    (_, :add_my_bags) => Entry { ..plain, own_bag: true }
     (_, :take_out(item)) => Entry { ..plain, items: named(select(item, step.recent)) }
     else => plain
   }

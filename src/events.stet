@@ -11,8 +11,9 @@ pub data Reading { grams: ScaleGrams, settled: Bool }
 // An attendant has vouched for everything so far, and left this weight on the scale.
 pub data Cleared { grams: ScaleGrams }
 
-// At `pay`, the shopper has asked to pay, so everything should be in the bagging area.
-pub type Event = scan(Scan) | reading(Reading) | pay | cleared(Cleared)
+// At `pay`, the shopper has asked to pay, so everything should be in the bagging area. At
+// `my_bags`, they've said that they're about to put down bags of their own.
+pub type Event = scan(Scan) | reading(Reading) | pay | cleared(Cleared) | my_bags
 pub Event is Json { tag = :member("type") }
 
 // The whole weight on the scale, if this is a settled reading or an attendant's visit.
@@ -20,7 +21,7 @@ pub fn Event.settled_grams(self) -> ScaleGrams? {
   match self {
     :reading(reading) if reading.settled => reading.grams
     :cleared(cleared) => cleared.grams
-    :scan(_) | :reading(_) | :pay => none
+    :scan(_) | :reading(_) | :pay | :my_bags => none
   }
 }
 
@@ -30,6 +31,6 @@ pub spec fn is_moving(events: [Event]) -> Bool {
   match last {
     :reading(reading) => not reading.settled
     :cleared(_) => false
-    :scan(_) | :pay => is_moving(events[..events.size - 1])
+    :scan(_) | :pay | :my_bags => is_moving(events[..events.size - 1])
   }
 }

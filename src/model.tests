@@ -22,6 +22,7 @@ data Facts {
   drops: List<(Int, Int)> = [],
   level: Int = 0,
   left_by_attendant: Int? = none,
+  declared_bags: List<Int> = [],
 }
 
 // Each world has the best score of the accounts that lead to it. Once a call is due, the worlds and
@@ -31,6 +32,7 @@ data Lane {
   facts: Facts = Facts {},
   is_settled: Bool = true,
   asked_to_pay: Int? = none,
+  pressed_my_bags: Bool = false,
   call: (Reason, Unexplained)? = none,
 }
 
@@ -109,6 +111,7 @@ fn play(events: [Event], policy: Policy, catalog: Catalog, may_try: fn(Entry) ->
       :cleared(cleared) =>
         lane = after_visit(cleared.grams, kept_items(events[..at + 1], policy, catalog), policy)
       :pay => lane.asked_to_pay = at
+      :my_bags => lane.pressed_my_bags = true
       :scan(scan) => lane.scan(at, scan.product, policy, catalog)
       :reading(reading) => lane.weigh(at, reading, policy, may_try)
     }
@@ -169,6 +172,7 @@ fn Lane.answer(self) -> Answer {
 
 fn Lane.scan(edit self, event: Int, code: Str, policy: Policy, catalog: Catalog) {
   @asked_to_pay = none
+  @pressed_my_bags = false
   if @call is not none { return }
   product = catalog.get(code) else {
     @call = (:unknown_product, Unexplained { event, grams: none })
@@ -210,10 +214,20 @@ fn Lane.weigh(edit self, event: Int, reading: Reading, policy: Policy, may_try: 
   if grams < 0 { @pay_if_asked() }
   if @call is not none { return }
 
+  is_my_bags = replace(edit @pressed_my_bags, false)
+    and grams > 0
+    and @facts.declared_bags.sum() + grams <= policy.my_bags_grams
+    and (policy.accepts.has(:late_own_bag) or not @facts.is_late())
+  var after = Facts { ..@facts, level: reading.grams }
+  if is_my_bags { after.declared_bags.push(grams) }
+  if grams < 0 { after.drops.push((event, -grams)) }
+
   blank = Entry { event, grams, explanations: [] }
   var reached = Map<World, Score>()
   for world, (explanations, off) in @worlds {
-    guesses = if grams > 0 {
+    guesses = if is_my_bags {
+      for_my_bags(blank, world, @facts)
+    } else if grams > 0 {
       for_rise(blank, world, @facts, policy)
     } else {
       for_drop(blank, world, @facts, policy)
@@ -221,7 +235,7 @@ fn Lane.weigh(edit self, event: Int, reading: Reading, policy: Policy, may_try: 
 
     for guess in guesses {
       used = guess.entry.explanations
-      if reading.grams > most_on_scale(guess.next, @facts, policy) { continue }
+      if reading.grams > most_on_scale(guess.next, after, policy) { continue }
       if used.all(it => policy.accepts.has(it)) and may_try(guess.entry) {
         keep_best(edit reached, guess.next, (explanations + used.size, off + guess.half_grams_off))
       }
@@ -235,14 +249,16 @@ fn Lane.weigh(edit self, event: Int, reading: Reading, policy: Policy, may_try: 
   }
 
   @worlds = reached
-  @facts.level = reading.grams
-  if grams < 0 { @facts.drops.push((event, -grams)) }
+  @facts = after
 }
+
+fn Facts.is_late(self) -> Bool { not @scans.is_empty() or @left_by_attendant is not none }
 
 // Everything but what's still to be bagged, with each thing and the whole out by the noise.
 fn most_on_scale(world: World, facts: Facts, policy: Policy) -> Int {
   items = facts.scans.filter(it => it.product.exempt or not world.off_scale.has(it.event))
   (facts.left_by_attendant else 0)
+    + facts.declared_bags.sum()
     + items.sum(it => it.product.max_grams)
     + world.own_bags * policy.own_bag.max_grams
     + (items.size + world.own_bags + 1) * policy.noise_grams
@@ -267,12 +283,17 @@ fn subsets<T: Copy>(things: [T]) -> List<List<T>> {
   all
 }
 
+fn for_my_bags(blank: Entry, world: World, facts: Facts) -> List<Guess> {
+  var entry = Entry { ..blank, own_bag: true }
+  if facts.is_late() { entry.explanations.push(:late_own_bag) }
+  [Guess { entry, next: world }]
+}
+
 fn for_rise(blank: Entry, world: World, facts: Facts, policy: Policy) -> List<Guess> {
   off = facts.scans.last_items(policy.limits.recent_scans)
     .filter(it => world.off_scale.has(it.event))
   out = facts.drops.last_items(policy.limits.recent_drops)
     .filter(((at, _)) => world.bags_out.has(at))
-  is_late = not facts.scans.is_empty() or facts.left_by_attendant is not none
   grams = blank.grams
   var guesses = List<Guess>()
   for items in subsets(off) {
@@ -289,7 +310,7 @@ fn for_rise(blank: Entry, world: World, facts: Facts, policy: Policy) -> List<Gu
         for (at, _) in back { entry.put_back.push(at) }
         if heavy > 1 { entry.explanations.push(:bagged_together) }
         if not back.is_empty() { entry.explanations.push(:bag_lifted) }
-        if bags > 0 and is_late { entry.explanations.push(:late_own_bag) }
+        if bags > 0 and facts.is_late() { entry.explanations.push(:late_own_bag) }
         next = World {
           off_scale: world.off_scale.filter(at => items.all(it => it.event != at)),
           bags_out: world.bags_out.filter(lifted => back.all(((at, _)) => at != lifted)),
@@ -338,13 +359,14 @@ fn for_drop(blank: Entry, world: World, facts: Facts, policy: Policy) -> List<Gu
   guesses
 }
 
-// Whether some scanned items, this many own bags and part of what an attendant left weigh `grams`.
+// Whether some scanned items, this many own bags and part of what an attendant left or the shopper
+// declared weigh `grams`.
 fn could_weigh(facts: Facts, bags: Int, grams: Int, policy: Policy) -> Bool {
   left = facts.left_by_attendant else 0
   facts.subset_weights.any(((least, most)) => {
     slack = (bags + 1) * policy.noise_grams
     low = least + bags * policy.own_bag.min_grams + min(left, 0)
-    high = most + bags * policy.own_bag.max_grams + max(left, 0)
+    high = most + bags * policy.own_bag.max_grams + max(left, 0) + facts.declared_bags.sum()
     low - slack <= grams <= high + slack
   })
 }

@@ -20,7 +20,7 @@ pub data Addition { items: Ages, has_own_bag: Bool, put_back: Ages }
 
 // `pass` is the move for a step that isn't a change in weight. An item that's taken out has to be
 // bagged again. A lifted bag may stay out, and is known only by its weight, so it comes back whole.
-pub type Move = pass | add(Addition) | take_out(Ages) | lift_bag
+pub type Move = pass | add(Addition) | add_my_bags | take_out(Ages) | lift_bag
 
 // All that later moves need to know about earlier ones. `unbagged` are the items that are off the
 // scale, and `lifted` are the drops whose bags are still out. Every age starts off the scale, as
@@ -76,9 +76,11 @@ pub fn relies_on(step: Step, move: Move, explanation: Explanation) -> Bool {
     :bagged_together => move is :add(addition) and count_due(addition.items, step.recent) > 1
     :rebagged => move is :take_out(_)
     :bag_lifted => move is :lift_bag or (move is :add(addition) and addition.put_back != 0)
-    :late_own_bag => (step.what, move) is (:rise(rise), :add(addition))
-      and addition.has_own_bag
-      and rise.has_scanned
+    :late_own_bag => match (step.what, move) {
+      (:rise(rise), :add(addition)) => addition.has_own_bag and rise.has_scanned
+      (:my_bags(rise), _) => rise.has_scanned
+      else => false
+    }
   }
 }
 
@@ -92,7 +94,7 @@ pub fn fits(policy: Policy, step: Step, move: Move) -> Bool {
     (:rise(rise), :add(addition)) => addition_fits(policy, step.recent, rise, addition)
     (:drop(drop), :take_out(item)) =>
       is_one_of(item, step.recent) and is_within(span_of(item, step.recent), drop.grams, policy)
-    (:drop(_), :lift_bag) => true
+    (:my_bags(_), :add_my_bags) | (:drop(_), :lift_bag) => true
     else => false
   }
 
@@ -137,6 +139,7 @@ pub fn fitting(policy: Policy, step: Step) -> List<Move> {
 
   candidates = match step.what {
     :rise(rise) => additions(all_ages(step.recent.size), all_ages(rise.drops.size))
+    :my_bags(_) => [:add_my_bags]
     :drop(_) => removals(all_ages(step.recent.size))
     else => [:pass]
   }
@@ -183,6 +186,7 @@ pub fn Scene.after(self, policy: Policy, step: Step, move: Move) -> Scene? {
     (:pay, :pass) if @is_complete(step.recent) => self
     (:rise(rise), :add(addition)) =>
       (try @after_addition(policy, addition)).if_heavy_enough(policy, step.recent, rise.spare_grams)
+    (:my_bags(rise), :add_my_bags) => @if_heavy_enough(policy, step.recent, rise.spare_grams)
     (:drop(drop), _) if @adds_up(drop) =>
       (try @after_removal(policy, move)).if_heavy_enough(policy, step.recent, drop.spare_grams)
     else => none

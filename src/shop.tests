@@ -12,12 +12,13 @@ pub const catalog: Catalog = Map.of_pairs([
 ])
 
 // Reads a session such as "milk ~900 1040 pay". A number is a settled reading, a number after ~ is
-// an unsettled one, a number after = is an attendant's visit, and any other word but `pay` is a
-// scan.
+// an unsettled one, a number after = is an attendant's visit, `bags` is `my_bags`, and any other
+// word but `pay` is a scan.
 pub fn session(words: Str) -> List<Event> { words.words().map(word => event(word)) }
 
 fn event(word: Str) -> Event {
   if word == "pay" { return :pay }
+  if word == "bags" { return :my_bags }
   if word.to_int() is some(grams) { return :reading(Reading { grams, settled: true }) }
   if word.strip_prefix("~")?.to_int() is some(grams) {
     return :reading(Reading { grams, settled: false })

@@ -171,6 +171,17 @@ pub fn with_visits(edit rng: random.Rng, events: [Event], noise: Int) -> List<Ev
   visited
 }
 
+// The same session, with buttons pressed at any point.
+pub fn with_presses(edit rng: random.Rng, take trip: Trip) -> Trip {
+  trip.policy.my_bags_grams = one_of(edit rng, [0, 150, 1_000, 5_000])
+  for event in replace(edit trip.events, []) {
+    if rng.below(6) == 0 { trip.events.push(:my_bags) }
+    trip.events.push(event)
+  }
+
+  trip
+}
+
 // Moves one thing, and often more.
 fn shift(edit rng: random.Rng, edit from: List<Int>, edit to: List<Int>) {
   while not from.is_empty() {

@@ -30,12 +30,13 @@ pub data EarlierDrop { event: Size, grams: Difference }
 // bags. `own_bags_needed` is the fewest own bags for which that adds up, or none if it can't.
 pub data Drop { grams: Difference, own_bags_needed: Int?, spare_grams: Int }
 
-pub type Happening = scan | unknown_scan | rise(Rise) | drop(Drop) | pay
+// `my_bags` is a rise that can only be the bags that the shopper declared.
+pub type Happening = scan | unknown_scan | rise(Rise) | my_bags(Rise) | drop(Drop) | pay
 
 // How far the weight went up, if this is a change in weight.
 pub fn Happening.change(self) -> Int? {
   match self {
-    :rise(rise) => rise.grams
+    :rise(rise) | :my_bags(rise) => rise.grams
     :drop(drop) => -drop.grams
     :scan | :unknown_scan | :pay => none
   }
@@ -77,8 +78,10 @@ pub type Timeline {
   level: ScaleGrams = 0,  // The weight after the last rise or drop.
   has_scanned: Bool = false,
   pending_pay: Size? = none,
+  expects_bags: Bool = false,
+  declared_grams: Int = 0,
   drops: EarlierDrops = [],
-  goods: Weights = Weights(),  // of everything that has been scanned or kept
+  goods: Weights = Weights(),  // of everything that has been scanned, kept or declared
   heaviest_load: Int = 0,      // All of that at once, with what an attendant left.
   rises: Rises = Rises {},
 }
@@ -130,6 +133,7 @@ pub fn Timeline.add(edit self, at: Size, event: Event, policy: Policy, catalog: 
     :reading(reading) => @weigh(at, reading, policy)
     :pay => @pending_pay = at
     :cleared(cleared) => @start_again(cleared.grams, policy)
+    :my_bags => @expects_bags = true
   }
 
   // The last item may still be landing when the shopper asks to pay.
@@ -176,6 +180,7 @@ fn Timeline.add_pending_pay(edit self) {
 fn Timeline.scan(edit self, event: Size, code: Str, policy: Policy, catalog: Catalog) {
   @has_scanned = true
   @pending_pay = none
+  @expects_bags = false
   product = catalog.get(code) else return @add_step(event, :unknown_scan)
   @add_step(event, :scan)
   @recent = with_latest(Item { event, code, product }, @recent, policy.limits.recent_scans)
@@ -199,22 +204,38 @@ fn Timeline.weigh(edit self, event: Size, reading: Reading, policy: Policy) {
   if change.abs() <= policy.noise_grams { return }
 
   @level = reading.grams
-  spare_grams = @heaviest_load - @level
-  if change > 0 {
-    rise = Rise { grams: change, has_scanned: @has_scanned, drops: @drops, spare_grams }
-    @add_step(event, :rise(rise))
-    @rises.total += change
-  } else {
-    // Waiting for the scale mustn't count against a shopper who had bagged everything.
-    @add_pending_pay()
-    @add_step(event, :drop(Drop {
-      grams: -change,
-      own_bags_needed: @own_bags_to_lift(-change, policy),
-      spare_grams,
-    }))
+  if change > 0 { @add_rise(event, change, policy) } else { @add_drop(event, -change, policy) }
+  @expects_bags = false
+}
 
-    @drops = with_latest(EarlierDrop { event, grams: -change }, @drops, policy.limits.recent_drops)
+fn Timeline.add_rise(edit self, event: Size, grams: Difference, policy: Policy) {
+  is_declared = @expects_bags
+    and @declared_grams + grams <= policy.my_bags_grams
+    and (not @has_scanned or policy.accepts.has(:late_own_bag))
+
+  // As with what an attendant leaves, any part of the bags may be lifted out.
+  if is_declared {
+    @declared_grams += grams
+    @goods.include(Span { low: 0, high: grams })
+    @heaviest_load += grams
   }
+
+  spare_grams = @heaviest_load - @level
+  rise = Rise { grams, has_scanned: @has_scanned, drops: @drops, spare_grams }
+  @add_step(event, if is_declared { :my_bags(rise) } else { :rise(rise) })
+  @rises.total += grams
+}
+
+fn Timeline.add_drop(edit self, event: Size, grams: Difference, policy: Policy) {
+  // Waiting for the scale mustn't count against a shopper who had bagged everything.
+  @add_pending_pay()
+  @add_step(event, :drop(Drop {
+    grams,
+    own_bags_needed: @own_bags_to_lift(grams, policy),
+    spare_grams: @heaviest_load - @level,
+  }))
+
+  @drops = with_latest(EarlierDrop { event, grams }, @drops, policy.limits.recent_drops)
 }
 
 inline fn with_latest<T: Copy>(take latest: T, earlier: [T], limit: Size) -> List<T> {

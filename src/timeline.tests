@@ -8,6 +8,7 @@ fn steps_of(words: Str) -> Text {
       :scan => "scan"
       :unknown_scan => "unknown"
       :rise(rise) => "+{rise.grams}"
+      :my_bags(rise) => "bags+{rise.grams}"
       :drop(drop) => "-{drop.grams}"
       :pay => "pay"
     })

@@ -51,7 +51,7 @@ pub spec fn Step.is_for_last_of(self, events: [Event], policy: Policy, catalog: 
   match @what {
     :scan => events.last() is some(:scan(scan)) and catalog.has(scan.product)
     :unknown_scan => events.last() is some(:scan(scan)) and not catalog.has(scan.product)
-    :rise(rise) => rise.grams == reported.change(events, policy)
+    :rise(rise) | :my_bags(rise) => rise.grams == reported.change(events, policy)
       and rise.has_scanned == reported.has_begun(events)
       and rise.drops == reported.recent_drops(events, policy)
       and rise.spare_grams == spare_grams

@@ -157,8 +157,8 @@ fn decide(is_settled: Bool, unexplained: Happening?, is_complete: Bool) -> (Deci
 }
 
 table reason_to_call(unexplained: Happening) -> Reason {
-  :scan or :pay => :item_not_bagged
-  :unknown_scan => :unknown_product
-  :rise(_)      => :unexplained_addition
-  :drop(_)      => :unexplained_removal
+  :scan or :pay           => :item_not_bagged
+  :unknown_scan           => :unknown_product
+  :rise(_) or :my_bags(_) => :unexplained_addition
+  :drop(_)                => :unexplained_removal
 }

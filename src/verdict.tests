@@ -278,6 +278,44 @@ test "a kept item may come out again, but a bag that was lifted before a visit i
   expect addition_called_at("milk 1040 0 =0 1040", lenient) == 4
 }
 
+test "declared bags may weigh up to the store's limit in all, with no noise allowed" {
+  expect told("bags 1000 milk 2040 pay", strict) == "continue"
+  expect addition_called_at("bags 1001") == 1
+  expect addition_called_at("bags 600 bags 1200") == 3
+  expect told("bags 600 bags 1000", strict) == "continue"
+  expect addition_called_at("bags 600 0 bags 500", lifting) == 4
+  expect told("bags 600 =600 bags 1200", late_bags) == "continue"
+}
+
+test "declared bags are the next change, unless a scan or a visit comes first" {
+  expect told("bags bread 700 pay", strict) == "continue"
+  expect told("bags 3 ~900 pay 600", strict) == "continue"
+  expect addition_called_at("bags =0 600", lenient) == 2
+  expect addition_called_at("bags 300 600") == 2
+  expect addition_called_at("milk 1040 bags 0 600", lenient) == 4
+
+  // The rise is the bags and nothing else, though it fits the bread.
+  expect told("bread bags 700", lenient) == "wait item_not_bagged"
+  expect told("bread bags 700", strict) == "continue"
+}
+
+test "declared bags are late as own bags are, but aren't counted with them" {
+  expect addition_called_at("milk 1040 bags 1640 pay") == 3
+
+  late = verdict_on("milk 1040 bags 1640 pay", lenient)
+  expect late.decision is :go_on
+  expect late.account[1]
+    == Entry { event: 3, grams: 600, own_bag: true, explanations: [:late_own_bag] }
+  expect verdict_on("bags 600", lenient).account
+    == [Entry { event: 1, grams: 600, own_bag: true, explanations: [] }]
+  expect told("bags 100 200 300 bags 400", late_bags) == "continue"
+}
+
+test "any part of declared bags may be lifted" {
+  expect told("bags 600 milk 1640 300 pay", lenient) == "continue"
+  expect told("bags 600 300", strict) == "call_attendant unexplained_removal"
+}
+
 // Runs `check` on the same made-up sessions each time.
 fn for_many_sessions(kind: shoppers.Kind, check: fn([Event], Policy, Catalog)) {
   var rng = random.new(1)
@@ -357,6 +395,21 @@ test "the model agrees on baskets with many visits, and no item is added on both
   })
 
   expect kept_and_bagged >= 500
+}
+
+test "the model agrees on baskets with buttons pressed at any point" {
+  set_time_limit(120s)
+  var rng = random.new(3)
+  for_many_sessions(each(:plain_basket, :odd_basket), (basket, policy, catalog) => {
+    var trip = shoppers.with_presses(edit rng, Trip { events: basket, policy, catalog })
+    if rng.below(4) == 0 {
+      trip.events = shoppers.with_visits(edit rng, trip.events, policy.noise_grams)
+    }
+
+    for count in 0..=trip.events.size {
+      _ = judge_as_in_model(trip.events[..count], trip.policy, catalog)
+    }
+  })
 }
 
 test "the model agrees partway through a new trolley" (seed: u64) {
