@@ -197,7 +197,7 @@ test "a session is kept, and can grow but can't be rewritten" with scenarios {
 
 // The access test can't make every kind of event work by itself.
 test "only a session's own lane adds to it, whatever the event" with scenarios {
-  words = "milk {each("bread", "1040", "~1040", "pay", "=0")}"
+  words = "milk {each("bread", "1040", "~1040", "pay", "=0", "bags", "skip:milk")}"
   with_server(() => {
     lane = open_store("bondi")
     expect submit(lane, "a", "milk").status() == 200
@@ -206,6 +206,18 @@ test "only a session's own lane adds to it, whatever the event" with scenarios {
     expect saved_session("a").int_at("events.size") == 1
     expect submit(lane, "a", words).status() == 200
     expect saved_session("a").json_at("events") == json.encode(shop.session(words))
+  })
+}
+
+test "a skip with no scan is refused, and nothing is stored" with scenarios {
+  with_server(() => {
+    lane = open_store("bondi")
+    expect submit(lane, "a", "milk").status() == 200
+    for words in ["milk skip:bread bread", "milk skip:milk skip:milk"] {
+      for id in ["a", "b"] { expect submit(lane, id, words).status() == 400 }
+    }
+
+    expect saved_session("a").int_at("events.size") == 1 and saved_session("b").status() == 404
   })
 }
 
@@ -394,6 +406,21 @@ test "what a draft leaves out is whatever is stored at the time of the replay" w
     expect replay_counts("lifting") == (2, 2)
     expect engineer().put("/stores/bondi", `{"accepts":[],"noise_grams":20}`).status() == 200
     expect replay_counts("lifting") == (1, 1)
+  })
+}
+
+test "a draft may try another limit on skips" with scenarios {
+  with_server(() => {
+    lane = open_store("bondi")
+    policy = `{"accepts":[],"limits":{"voids":1,"skips":1}}`
+    expect engineer().put("/stores/bondi", policy).status() == 200
+    told = submit(lane, "a", "milk skip:milk bread skip:bread pay")
+    expect told.text_at("reason") == "too_many_skips" and label("a", "honest").status() == 204
+
+    more = `{"policy":{"limits":{"skips":2}}}`
+    expect analyst().put("/stores/bondi/drafts/more", more).status() == 200
+    expect analyst().put("/stores/bondi/drafts/same", `{}`).status() == 200
+    expect replay_counts("more") == (1, 0) and replay_counts("same") == (1, 1)
   })
 }
 

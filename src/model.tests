@@ -23,6 +23,7 @@ data Facts {
   level: Int = 0,
   left_by_attendant: Int? = none,
   declared_bags: List<Int> = [],
+  skips: Int = 0,
 }
 
 // Each world has the best score of the accounts that lead to it. Once a call is due, the worlds and
@@ -106,11 +107,13 @@ fn has_call_from(first: Int, events: [Event], policy: Policy, catalog: Catalog) 
 
 fn play(events: [Event], policy: Policy, catalog: Catalog, may_try: fn(Entry) -> Bool) -> Lane {
   var lane = Lane {}
+  scan_for = scans_named(events)
   for at, event in events {
     match event {
       :cleared(cleared) =>
         lane = after_visit(cleared.grams, kept_items(events[..at + 1], policy, catalog), policy)
       :pay => lane.asked_to_pay = at
+      :skip(_) => lane.skip(at, scan_for[at], policy)
       :my_bags => lane.pressed_my_bags = true
       :scan(scan) => lane.scan(at, scan.product, policy, catalog)
       :reading(reading) => lane.weigh(at, reading, policy, may_try)
@@ -120,6 +123,22 @@ fn play(events: [Event], policy: Policy, catalog: Catalog, may_try: fn(Entry) ->
   }
 
   lane
+}
+
+// The scan that each skip is for, by their positions. One that has no such scan is left out.
+pub fn scans_named(events: [Event]) -> Map<Int, Int> {
+  var scan_for = Map<Int, Int>(), skipped = Set<Int>()
+  for at, event in events {
+    :skip(pressed) = event else continue
+    for scan in reverse 0..at {
+      if events[scan] != :scan(pressed) or skipped.has(scan) { continue }
+      scan_for[at] = scan
+      skipped.add(scan)
+      break
+    }
+  }
+
+  scan_for
 }
 
 fn after_visit(grams: Int, kept: [Item], policy: Policy) -> Lane {
@@ -174,11 +193,7 @@ fn Lane.scan(edit self, event: Int, code: Str, policy: Policy, catalog: Catalog)
   @asked_to_pay = none
   @pressed_my_bags = false
   if @call is not none { return }
-  product = catalog.get(code) else {
-    @call = (:unknown_product, Unexplained { event, grams: none })
-    return
-  }
-
+  product = catalog.get(code) else return @call_for(:unknown_product, event)
   scans = @facts.scans + [Item { event, code, product }]
   @demand_bagged(event, scans[..max(scans.size - policy.limits.recent_scans, 0)])
   if @call is not none { return }
@@ -195,6 +210,21 @@ fn Lane.scan(edit self, event: Int, code: Str, policy: Policy, catalog: Catalog)
   }
 }
 
+fn Lane.skip(edit self, event: Int, scan: Int, policy: Policy) {
+  if @call is not none { return }
+  if @facts.skips == policy.limits.skips { return @call_for(:too_many_skips, event) }
+  @facts.skips += 1
+  for at, edit item in @facts.scans {
+    if item.event == scan and at >= @facts.scans.size - policy.limits.recent_scans {
+      item.product.exempt = true
+    }
+  }
+}
+
+fn Lane.call_for(edit self, reason: Reason, event: Int) {
+  @call = (reason, Unexplained { event, grams: none })
+}
+
 fn Lane.pay_if_asked(edit self) {
   if @asked_to_pay.take() is some(event) and @call is none { @demand_bagged(event, @facts.scans) }
 }
@@ -203,7 +233,7 @@ fn Lane.demand_bagged(edit self, event: Int, items: [Item]) {
   if @worlds.any((world, _) => still_due(world, items).is_empty()) {
     @worlds.retain((world, _) => still_due(world, items).is_empty())
   } else {
-    @call = (:item_not_bagged, Unexplained { event, grams: none })
+    @call_for(:item_not_bagged, event)
   }
 }
 

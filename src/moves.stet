@@ -91,6 +91,7 @@ pub fn fits(policy: Policy, step: Step, move: Move) -> Bool {
 
   is_match = match (step.what, move) {
     (:scan | :pay, :pass) => true
+    (:skip(is_allowed), :pass) => is_allowed
     (:rise(rise), :add(addition)) => addition_fits(policy, step.recent, rise, addition)
     (:drop(drop), :take_out(item)) =>
       is_one_of(item, step.recent) and is_within(span_of(item, step.recent), drop.grams, policy)
@@ -183,6 +184,7 @@ pub fn Scene.after(self, policy: Policy, step: Step, move: Move) -> Scene? {
 
   match (step.what, move) {
     (:scan, :pass) => @after_scan(policy, step.recent)
+    (:skip(_), :pass) => self
     (:pay, :pass) if @is_complete(step.recent) => self
     (:rise(rise), :add(addition)) =>
       (try @after_addition(policy, addition)).if_heavy_enough(policy, step.recent, rise.spare_grams)

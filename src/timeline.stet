@@ -2,6 +2,7 @@
 part timeline_proof
 
 import ./events { Event, is_moving, Reading, ScaleGrams }
+import ./receipt { Receipt }
 import ./reported { but_last }
 import ./tolerances { heaviest, Policy, Product }
 import ./weights { Span, Weights }
@@ -10,8 +11,12 @@ import ./weights { Span, Weights }
 pub type Catalog = Map<Text, Product>
 
 // One scanned item, which is known by the position of its scan among the session's events. If it
-// was kept at an attendant's visit, its product is exempt here, whatever is stored.
+// was skipped, or kept at an attendant's visit, its product is exempt here, whatever is stored.
 pub data Item { event: Size, code: Text, product: Product }
+
+fn Item.exempted(self) -> Item {
+  Item { ..self, product: Product { ..@product, exempt: true } }
+}
 
 // These are as long as the search limits allow, at most.
 pub type RecentItems = List<Item> where it.size <= 6
@@ -31,14 +36,21 @@ pub data EarlierDrop { event: Size, grams: Difference }
 pub data Drop { grams: Difference, own_bags_needed: Int?, spare_grams: Int }
 
 // `my_bags` is a rise that can only be the bags that the shopper declared.
-pub type Happening = scan | unknown_scan | rise(Rise) | my_bags(Rise) | drop(Drop) | pay
+pub type Happening =
+  | scan
+  | unknown_scan
+  | rise(Rise)
+  | my_bags(Rise)
+  | drop(Drop)
+  | pay
+  | skip(is_allowed: Bool)
 
 // How far the weight went up, if this is a change in weight.
 pub fn Happening.change(self) -> Int? {
   match self {
     :rise(rise) | :my_bags(rise) => rise.grams
     :drop(drop) => -drop.grams
-    :scan | :unknown_scan | :pay => none
+    :scan | :unknown_scan | :pay | :skip(_) => none
   }
 }
 
@@ -63,7 +75,7 @@ fn Rises.still_in_hand(self, items: RecentItems, policy: Policy) -> RecentItems 
     }
 
     if @total - @at_scan[item.event] < item.product.min_grams - policy.noise_grams {
-      kept.push(Item { ..item, product: Product { ..item.product, exempt: true } })
+      kept.push(item.exempted())
     }
   }
 
@@ -80,10 +92,12 @@ pub type Timeline {
   pending_pay: Size? = none,
   expects_bags: Bool = false,
   declared_grams: Int = 0,
+  skips: Int = 0,
   drops: EarlierDrops = [],
   goods: Weights = Weights(),  // of everything that has been scanned, kept or declared
   heaviest_load: Int = 0,      // All of that at once, with what an attendant left.
   rises: Rises = Rises {},
+  receipt: Receipt = Receipt(),
 }
 
 // Whether it has a step for each scan, change and payment, in order, and no others.
@@ -128,12 +142,14 @@ pub fn of(events: [Event], policy: Policy, catalog: Catalog) -> Timeline {
 
 // Adds the session's next event, whose position is `at`.
 pub fn Timeline.add(edit self, at: Size, event: Event, policy: Policy, catalog: Catalog) {
+  named_scan = @receipt.add(event)
   match event {
     :scan(scan) => @scan(at, scan.product, policy, catalog)
     :reading(reading) => @weigh(at, reading, policy)
     :pay => @pending_pay = at
     :cleared(cleared) => @start_again(cleared.grams, policy)
     :my_bags => @expects_bags = true
+    :skip(_) => @skip(at, named_scan else panic("a skip with no scan is refused"), policy)
   }
 
   // The last item may still be landing when the shopper asks to pay.
@@ -151,6 +167,7 @@ fn Timeline.start_again(edit self, grams: ScaleGrams, policy: Policy) {
     goods: goods_after_visit(grams, kept, policy),
     heaviest_load: grams + kept.sum(item => item.product.max_grams + policy.noise_grams),
     rises,
+    receipt: replace(edit @receipt, Receipt()),
   }
 }
 
@@ -188,6 +205,12 @@ fn Timeline.scan(edit self, event: Size, code: Str, policy: Policy, catalog: Cat
   weighed = as_weighed(product.min_grams, product.max_grams, policy)
   @goods.include(weighed)
   @heaviest_load += weighed.high
+}
+
+fn Timeline.skip(edit self, event: Size, scan: Size, policy: Policy) {
+  @skips += 1
+  @add_step(event, :skip(@skips <= policy.limits.skips))
+  @recent = @recent.map(item => if item.event == scan { item.exempted() } else { item })
 }
 
 fn Timeline.weigh(edit self, event: Size, reading: Reading, policy: Policy) {

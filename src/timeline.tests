@@ -11,6 +11,7 @@ fn steps_of(words: Str) -> Text {
       :my_bags(rise) => "bags+{rise.grams}"
       :drop(drop) => "-{drop.grams}"
       :pay => "pay"
+      :skip(_) => "skip"
     })
     .join(" ")
 }

@@ -20,6 +20,7 @@ pub type Reason =
   | unexplained_addition
   | unexplained_removal
   | unknown_product
+  | too_many_skips
 
 // The first event that no accepted account gets past, with its change in weight if it has one.
 pub data Unexplained { event: Size, grams: Int? }
@@ -161,4 +162,5 @@ table reason_to_call(unexplained: Happening) -> Reason {
   :unknown_scan           => :unknown_product
   :rise(_) or :my_bags(_) => :unexplained_addition
   :drop(_)                => :unexplained_removal
+  :skip(_)                => :too_many_skips
 }

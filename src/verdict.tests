@@ -316,6 +316,43 @@ test "any part of declared bags may be lifted" {
   expect told("bags 600 300", strict) == "call_attendant unexplained_removal"
 }
 
+// The reason for a call and the event that it's at, or else the decision.
+fn call_in(words: Str, policy: Policy = strict, catalog: Catalog = shop.catalog) -> Text {
+  verdict = judge(session(words), policy, catalog)
+  (:call_attendant, some(reason), some(at)) =
+    (verdict.decision, verdict.reason, verdict.unexplained) else return verdict.decision.name
+  "{reason.name} at {at.event}"
+}
+
+test "a skipped item goes in once or not at all" {
+  expect told("milk skip:milk pay", strict) == "continue"
+  expect told("milk skip:milk 1040 pay", strict) == "continue"
+  expect addition_called_at("milk skip:milk 1040 2080") == 3
+  expect addition_called_at("milk 1040 skip:milk 2080") == 3
+  expect addition_called_at("milk 1040 =1040 skip:milk 2080") == 4
+}
+
+test "a skipped item is treated as a kept one is" {
+  expect told("milk bread skip:milk 1740 pay", strict) == "continue"
+  expect told("milk skip:milk 1040 0 pay", rebagging) == "continue"
+  expect told("milk skip:milk =0 1040 pay", strict) == "continue"
+}
+
+test "a skip is for the product's latest scan that isn't skipped" {
+  expect verdict_on("milk milk skip:milk", strict).left_to_bag
+    == [Scanned { event: 0, product: "milk" }]
+  expect told("milk milk skip:milk skip:milk pay", strict) == "continue"
+}
+
+const one_press = Policy { ..strict, limits: SearchLimits { voids: 1, skips: 1 } }
+
+test "skips are limited between two visits" {
+  expect told("milk skip:milk =0 bread skip:bread pay", one_press) == "continue"
+  expect call_in("milk skip:milk bread skip:bread pay", one_press) == "too_many_skips at 3"
+  expect call_in("caviar =0 skip:caviar milk skip:milk", one_press) == "too_many_skips at 4"
+  expect told("milk skip:milk bread ~5 skip:bread", one_press) == "wait scale_unsettled"
+}
+
 // Runs `check` on the same made-up sessions each time.
 fn for_many_sessions(kind: shoppers.Kind, check: fn([Event], Policy, Catalog)) {
   var rng = random.new(1)
