@@ -70,6 +70,10 @@ fn entry(step: Step, move: Move, grams: Int) -> Entry {
       put_back: select(addition.put_back, rise.drops).map(drop => drop.event),
     }
     (_, :add_my_bags) => Entry { ..plain, own_bag: true }
+    (:drop(drop), :remove_voided) if drop.voided is some(item) => Entry {
+      ..plain,
+      items: named([item]),
+    }
     (_, :take_out(item)) => Entry { ..plain, items: named(select(item, step.recent)) }
     else => plain
   }

@@ -11,10 +11,16 @@ pub data Reading { grams: ScaleGrams, settled: Bool }
 // An attendant has vouched for everything so far, and left this weight on the scale.
 pub data Cleared { grams: ScaleGrams }
 
-// At `pay`, the shopper has asked to pay, so everything should be in the bagging area. At
-// `my_bags`, they've said that they're about to put down bags of their own, and at `skip`, that
-// they won't bag a product that they scanned.
-pub type Event = scan(Scan) | reading(Reading) | pay | cleared(Cleared) | my_bags | skip(Scan)
+// At `pay`, the shopper has asked to pay, so everything should be in the bagging area.
+pub type Event =
+  | scan(Scan)
+  | reading(Reading)
+  | pay
+  | cleared(Cleared)
+  | my_bags     // The shopper is about to put down bags of their own.
+  | skip(Scan)  // They won't bag a product that they scanned.
+  | void(Scan)  // They cancel a scan.
+
 pub Event is Json { tag = :member("type") }
 
 // The whole weight on the scale, if this is a settled reading or an attendant's visit.
@@ -22,7 +28,7 @@ pub fn Event.settled_grams(self) -> ScaleGrams? {
   match self {
     :reading(reading) if reading.settled => reading.grams
     :cleared(cleared) => cleared.grams
-    :scan(_) | :reading(_) | :pay | :my_bags | :skip(_) => none
+    :scan(_) | :reading(_) | :pay | :my_bags | :skip(_) | :void(_) => none
   }
 }
 
@@ -32,6 +38,6 @@ pub spec fn is_moving(events: [Event]) -> Bool {
   match last {
     :reading(reading) => not reading.settled
     :cleared(_) => false
-    :scan(_) | :pay | :my_bags | :skip(_) => is_moving(events[..events.size - 1])
+    :scan(_) | :pay | :my_bags | :skip(_) | :void(_) => is_moving(events[..events.size - 1])
   }
 }

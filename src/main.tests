@@ -197,7 +197,7 @@ test "a session is kept, and can grow but can't be rewritten" with scenarios {
 
 // The access test can't make every kind of event work by itself.
 test "only a session's own lane adds to it, whatever the event" with scenarios {
-  words = "milk {each("bread", "1040", "~1040", "pay", "=0", "bags", "skip:milk")}"
+  words = "milk {each("bread", "1040", "~1040", "pay", "=0", "bags", "skip:milk", "void:milk")}"
   with_server(() => {
     lane = open_store("bondi")
     expect submit(lane, "a", "milk").status() == 200
@@ -209,11 +209,17 @@ test "only a session's own lane adds to it, whatever the event" with scenarios {
   })
 }
 
-test "a skip with no scan is refused, and nothing is stored" with scenarios {
+test "a void or a skip with no scan is refused, and nothing is stored" with scenarios {
   with_server(() => {
     lane = open_store("bondi")
     expect submit(lane, "a", "milk").status() == 200
-    for words in ["milk skip:bread bread", "milk skip:milk skip:milk"] {
+    for words in [
+      "milk void:bread",
+      "milk void:milk void:milk",
+      "milk skip:milk skip:milk",
+      "milk skip:bread bread",
+      "milk void:milk =0 skip:milk",
+    ] {
       for id in ["a", "b"] { expect submit(lane, id, words).status() == 400 }
     }
 

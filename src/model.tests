@@ -7,7 +7,20 @@ import ./tolerances { Policy, Product }
 import ./verdict { Decision, Reason, Unexplained }
 
 // One way that the session may have gone so far. Items and drops are known by their events.
-data World { off_scale: List<Int> = [], bags_out: List<Int> = [], own_bags: Int = 0 }
+data World {
+  off_scale: List<Int> = [],
+  bags_out: List<Int> = [],
+  own_bags: Int = 0,
+  coming_out: Item? = none,  // A voided item that the next change may be.
+  gone: List<Int> = [],      // The voided items that no longer count in the whole scale.
+}
+
+fn World.must_remove(self) -> Bool { @coming_out is some(item) and not item.product.exempt }
+
+fn World.without(self, item: Item) -> World {
+  gone = if item.product.exempt { @gone } else { @gone + [item.event] }
+  World { ..self, coming_out: none, gone }
+}
 
 // An account's count of explanations, and then its half grams from the middles of the ranges.
 type Score = (Int, Int)
@@ -23,6 +36,7 @@ data Facts {
   level: Int = 0,
   left_by_attendant: Int? = none,
   declared_bags: List<Int> = [],
+  voided: List<Int> = [],
   skips: Int = 0,
 }
 
@@ -33,6 +47,7 @@ data Lane {
   facts: Facts = Facts {},
   is_settled: Bool = true,
   asked_to_pay: Int? = none,
+  latest_void: Int = -1,
   pressed_my_bags: Bool = false,
   call: (Reason, Unexplained)? = none,
 }
@@ -113,6 +128,7 @@ fn play(events: [Event], policy: Policy, catalog: Catalog, may_try: fn(Entry) ->
       :cleared(cleared) =>
         lane = after_visit(cleared.grams, kept_items(events[..at + 1], policy, catalog), policy)
       :pay => lane.asked_to_pay = at
+      :void(it) => lane.void(at, scan_for[at], it.product, policy, catalog)
       :skip(_) => lane.skip(at, scan_for[at], policy)
       :my_bags => lane.pressed_my_bags = true
       :scan(scan) => lane.scan(at, scan.product, policy, catalog)
@@ -125,15 +141,16 @@ fn play(events: [Event], policy: Policy, catalog: Catalog, may_try: fn(Entry) ->
   lane
 }
 
-// The scan that each skip is for, by their positions. One that has no such scan is left out.
+// The scan that each void or skip is for, by their positions. One that has none is left out.
 pub fn scans_named(events: [Event]) -> Map<Int, Int> {
-  var scan_for = Map<Int, Int>(), skipped = Set<Int>()
+  var scan_for = Map<Int, Int>(), voided = Set<Int>(), skipped = Set<Int>()
   for at, event in events {
-    :skip(pressed) = event else continue
+    :void(pressed) | :skip(pressed) = event else continue
     for scan in reverse 0..at {
-      if events[scan] != :scan(pressed) or skipped.has(scan) { continue }
+      if events[scan] != :scan(pressed) or voided.has(scan) { continue }
+      if event is :skip(_) and skipped.has(scan) { continue }
       scan_for[at] = scan
-      skipped.add(scan)
+      if event is :skip(_) { skipped.add(scan) } else { voided.add(scan) }
       break
     }
   }
@@ -155,6 +172,8 @@ fn after_visit(grams: Int, kept: [Item], policy: Policy) -> Lane {
 // The last event is a visit. Scans and rises count here even if they came after a call.
 fn kept_items(events: [Event], policy: Policy, catalog: Catalog) -> List<Item> {
   var items = List<Item>(), rises = List.filled(events.size, 0), level = 0
+  var voided = List<Int>()
+  scan_for = scans_named(events)
   for at, event in events {
     match event {
       :scan(scan) => if catalog.get(scan.product) is some(product) {
@@ -165,10 +184,12 @@ fn kept_items(events: [Event], policy: Policy, catalog: Catalog) -> List<Item> {
         rises[at] = max(reading.grams - level, 0)
         level = reading.grams
       }
+      :void(_) => voided.push(scan_for[at])
       :cleared(visit) => {
         if visit.grams > level + policy.noise_grams { rises[at] = visit.grams - level }
         level = visit.grams
         items = items.last_items(policy.limits.recent_scans)
+          .filter(it => not voided.has(it.event))
           .filter(it => rises[it.event..].sum() < it.product.min_grams - policy.noise_grams)
       }
       else => {}
@@ -179,10 +200,13 @@ fn kept_items(events: [Event], policy: Policy, catalog: Catalog) -> List<Item> {
 }
 
 fn Lane.answer(self) -> Answer {
-  ranks = @worlds.map((world, score) => (not still_due(world, @facts.scans).is_empty(), score))
-  (has_more_to_bag, score) = ranks.min() else panic("there's always a world")
+  ranks = @worlds.map(
+    (world, score) => (world.must_remove(), not still_due(world, @facts.scans).is_empty(), score)
+  )
+  (must_remove, has_more_to_bag, score) = ranks.min() else panic("there's always a world")
   var decision = Decision.go_on, reason: Reason? = none
   if has_more_to_bag { (decision, reason) = (:wait, :item_not_bagged) }
+  if must_remove { (decision, reason) = (:wait, :item_not_removed) }
   if @call is some((why, _)) { (decision, reason) = (:call_attendant, why) }
   if not @is_settled { (decision, reason) = (:wait, :scale_unsettled) }
   unexplained = @call.map(((_, where_at)) => where_at)
@@ -210,6 +234,43 @@ fn Lane.scan(edit self, event: Int, code: Str, policy: Policy, catalog: Catalog)
   }
 }
 
+fn Lane.void(edit self, event: Int, scan: Int, code: Str, policy: Policy, catalog: Catalog) {
+  if @call is not none { return }
+  if @facts.voided.size == policy.limits.voids { return @call_for(:too_many_voids, event) }
+  product = catalog.get(code) else return @call_for(:unknown_product, event)
+  item = Item { event: scan, code, product }
+  is_recent = @facts.scans.last_items(policy.limits.recent_scans).any(it => it.event == scan)
+  latest_drop = @facts.drops.last_items(policy.limits.recent_drops).last()
+
+  var reached = Map<World, Score>()
+  for world, score in @worlds {
+    if world.must_remove() { continue }
+    var next = world.without(item)
+    if is_recent and world.off_scale.has(scan) {
+      next.off_scale.retain(at => at != scan)
+    } else if latest_drop is some((lifted, grams))
+        and world.bags_out.has(lifted)
+        and could_be(item, grams, policy) {
+      next.bags_out.retain(at => at != lifted)
+    } else {
+      next = World { ..world, coming_out: item }
+    }
+
+    if @facts.level <= most_on_scale(next, @facts, policy) { keep_best(edit reached, next, score) }
+  }
+
+  if reached.is_empty() { return @call_for(:item_not_removed, event) }
+  @worlds = reached
+  @facts.voided.push(scan)
+  @latest_void = event
+}
+
+fn could_be(item: Item, grams: Int, policy: Policy) -> Bool {
+  item.product.min_grams - policy.noise_grams
+    <= grams
+    <= item.product.max_grams + policy.noise_grams
+}
+
 fn Lane.skip(edit self, event: Int, scan: Int, policy: Policy) {
   if @call is not none { return }
   if @facts.skips == policy.limits.skips { return @call_for(:too_many_skips, event) }
@@ -225,8 +286,15 @@ fn Lane.call_for(edit self, reason: Reason, event: Int) {
   @call = (reason, Unexplained { event, grams: none })
 }
 
-fn Lane.pay_if_asked(edit self) {
-  if @asked_to_pay.take() is some(event) and @call is none { @demand_bagged(event, @facts.scans) }
+fn Lane.pay_if_asked(edit self, is_before_drop: Bool = false) {
+  event = @asked_to_pay.take() else return
+  if @call is not none { return }
+  if not is_before_drop and @latest_void < event {
+    if @worlds.all((world, _) => world.must_remove()) { return @call_for(:item_not_removed, event) }
+    @worlds.retain((world, _) => not world.must_remove())
+  }
+
+  @demand_bagged(event, @facts.scans)
 }
 
 fn Lane.demand_bagged(edit self, event: Int, items: [Item]) {
@@ -241,7 +309,7 @@ fn Lane.weigh(edit self, event: Int, reading: Reading, policy: Policy, may_try: 
   @is_settled = reading.settled
   grams = reading.grams - @facts.level
   if not reading.settled or grams.abs() <= policy.noise_grams { return }
-  if grams < 0 { @pay_if_asked() }
+  if grams < 0 { @pay_if_asked(is_before_drop: true) }
   if @call is not none { return }
 
   is_my_bags = replace(edit @pressed_my_bags, false)
@@ -255,7 +323,9 @@ fn Lane.weigh(edit self, event: Int, reading: Reading, policy: Policy, may_try: 
   blank = Entry { event, grams, explanations: [] }
   var reached = Map<World, Score>()
   for world, (explanations, off) in @worlds {
-    guesses = if is_my_bags {
+    var guesses: List<Guess> = if world.must_remove() {
+      []
+    } else if is_my_bags {
       for_my_bags(blank, world, @facts)
     } else if grams > 0 {
       for_rise(blank, world, @facts, policy)
@@ -263,11 +333,13 @@ fn Lane.weigh(edit self, event: Int, reading: Reading, policy: Policy, may_try: 
       for_drop(blank, world, @facts, policy)
     }
 
+    if grams < 0 { guesses += for_voided_item(blank, world, @facts, policy) }
     for guess in guesses {
       used = guess.entry.explanations
       if reading.grams > most_on_scale(guess.next, after, policy) { continue }
       if used.all(it => policy.accepts.has(it)) and may_try(guess.entry) {
-        keep_best(edit reached, guess.next, (explanations + used.size, off + guess.half_grams_off))
+        next = World { ..guess.next, coming_out: none }
+        keep_best(edit reached, next, (explanations + used.size, off + guess.half_grams_off))
       }
     }
   }
@@ -284,9 +356,11 @@ fn Lane.weigh(edit self, event: Int, reading: Reading, policy: Policy, may_try: 
 
 fn Facts.is_late(self) -> Bool { not @scans.is_empty() or @left_by_attendant is not none }
 
-// Everything but what's still to be bagged, with each thing and the whole out by the noise.
+// Everything but what's gone or still to be bagged, with each thing and the whole out by the noise.
 fn most_on_scale(world: World, facts: Facts, policy: Policy) -> Int {
-  items = facts.scans.filter(it => it.product.exempt or not world.off_scale.has(it.event))
+  items = facts.scans
+    .filter(it => it.product.exempt or not world.off_scale.has(it.event))
+    .filter(it => not world.gone.has(it.event))
   (facts.left_by_attendant else 0)
     + facts.declared_bags.sum()
     + items.sum(it => it.product.max_grams)
@@ -355,8 +429,7 @@ fn for_rise(blank: Entry, world: World, facts: Facts, policy: Policy) -> List<Gu
   guesses
 }
 
-fn for_drop(blank: Entry, world: World, facts: Facts, policy: Policy) -> List<Guess> {
-  grams = -blank.grams
+fn drop_adds_up(grams: Int, world: World, facts: Facts, policy: Policy) -> Bool {
   var adds_up = false
   for taken in 0..=world.own_bags {
     for left in 0..=world.own_bags - taken {
@@ -366,7 +439,24 @@ fn for_drop(blank: Entry, world: World, facts: Facts, policy: Policy) -> List<Gu
     }
   }
 
-  if not adds_up { return [] }
+  adds_up
+}
+
+fn for_voided_item(blank: Entry, world: World, facts: Facts, policy: Policy) -> List<Guess> {
+  grams = -blank.grams
+  item = world.coming_out else return []
+  if not could_be(item, grams, policy) or not drop_adds_up(grams, world, facts, policy) {
+    return []
+  }
+
+  half_grams_off = (2 * grams - item.product.min_grams - item.product.max_grams).abs()
+  entry = Entry { ..blank, items: named([item]) }
+  [Guess { entry, next: world.without(item), half_grams_off }]
+}
+
+fn for_drop(blank: Entry, world: World, facts: Facts, policy: Policy) -> List<Guess> {
+  grams = -blank.grams
+  if not drop_adds_up(grams, world, facts, policy) { return [] }
   var guesses: List<Guess> = [
     Guess {
       entry: Entry { ..blank, explanations: [:bag_lifted] },
@@ -376,8 +466,8 @@ fn for_drop(blank: Entry, world: World, facts: Facts, policy: Policy) -> List<Gu
 
   for item in facts.scans.last_items(policy.limits.recent_scans) {
     (low, high) = (item.product.min_grams, item.product.max_grams)
-    is_match = low - policy.noise_grams <= grams <= high + policy.noise_grams
-    if is_match and not world.off_scale.has(item.event) {
+    is_in_play = not world.off_scale.has(item.event) and not facts.voided.has(item.event)
+    if is_in_play and could_be(item, grams, policy) {
       guesses.push(Guess {
         entry: Entry { ..blank, items: named([item]), explanations: [:rebagged] },
         next: World { ..world, off_scale: (world.off_scale + [item.event]).sorted() },

@@ -6,7 +6,7 @@ import ./accepted
 import ./account { Entry }
 import ./events { Event }
 import ./reported { but_last }
-import ./timeline { Catalog, Drop, EarlierDrop, Item, RecentItems, Rise, Step }
+import ./timeline { Catalog, Drop, EarlierDrop, Item, RecentItems, Rise, Step, Void }
 import ./tolerances { Explanation, Policy }
 import ./weights { Span }
 
@@ -20,15 +20,27 @@ pub data Addition { items: Ages, has_own_bag: Bool, put_back: Ages }
 
 // `pass` is the move for a step that isn't a change in weight. An item that's taken out has to be
 // bagged again. A lifted bag may stay out, and is known only by its weight, so it comes back whole.
-pub type Move = pass | add(Addition) | add_my_bags | take_out(Ages) | lift_bag
+pub type Move = pass | add(Addition) | add_my_bags | take_out(Ages) | lift_bag | remove_voided
+
+// Whether the next change has to be the latest voided item coming out, or may be.
+pub type Removal = ruled_out | optional | due
 
 // All that later moves need to know about earlier ones. `unbagged` are the items that are off the
 // scale, and `lifted` are the drops whose bags are still out. Every age starts off the scale, as
 // the items that were kept at a visit do. An age that has no item plays no part.
-pub data Scene { unbagged: Ages = 0xFF, lifted: Ages = 0, own_bags: u8 = 0 }
+pub data Scene {
+  unbagged: Ages = 0xFF,
+  lifted: Ages = 0,
+  own_bags: u8 = 0,
+  removal: Removal = :ruled_out,
+}
 
 fn is_within(span: Span, grams: Int, policy: Policy) -> Bool {
   span.low - policy.noise_grams <= grams <= span.high + policy.noise_grams
+}
+
+fn range_of(item: Item) -> Span {
+  Span { low: item.product.min_grams, high: item.product.max_grams }
 }
 
 fn span_of(ages: Ages, recent: RecentItems) -> Span {
@@ -68,8 +80,20 @@ fn count_due(ages: Ages, recent: [Item]) -> Int {
   count
 }
 
-// Whether the shopper has nothing left to bag.
-pub fn Scene.is_complete(self, recent: [Item]) -> Bool { count_due(@unbagged, recent) == 0 }
+fn has_voided(ages: Ages, recent: [Item]) -> Bool {
+  for age, item in recent {
+    if item.is_voided and includes(ages, age) { return true }
+  }
+
+  false
+}
+
+pub fn Scene.is_all_bagged(self, recent: [Item]) -> Bool { count_due(@unbagged, recent) == 0 }
+
+// Whether the shopper has nothing left to remove or to bag.
+pub fn Scene.is_complete(self, recent: [Item]) -> Bool {
+  @removal is not :due and @is_all_bagged(recent)
+}
 
 pub fn relies_on(step: Step, move: Move, explanation: Explanation) -> Bool {
   match explanation {
@@ -90,11 +114,15 @@ pub fn fits(policy: Policy, step: Step, move: Move) -> Bool {
   claim never panics
 
   is_match = match (step.what, move) {
-    (:scan | :pay, :pass) => true
+    (:scan | :pay | :early_pay, :pass) => true
+    (:void(void), :pass) => void.is_allowed
     (:skip(is_allowed), :pass) => is_allowed
     (:rise(rise), :add(addition)) => addition_fits(policy, step.recent, rise, addition)
-    (:drop(drop), :take_out(item)) =>
-      is_one_of(item, step.recent) and is_within(span_of(item, step.recent), drop.grams, policy)
+    (:drop(drop), :take_out(item)) => is_one_of(item, step.recent)
+      and is_within(span_of(item, step.recent), drop.grams, policy)
+      and not has_voided(item, step.recent)
+    (:drop(drop), :remove_voided) =>
+      drop.voided is some(item) and is_within(range_of(item), drop.grams, policy)
     (:my_bags(_), :add_my_bags) | (:drop(_), :lift_bag) => true
     else => false
   }
@@ -110,6 +138,7 @@ fn addition_fits(policy: Policy, recent: RecentItems, rise: Rise, addition: Addi
     and addition.put_back <= all_ages(rise.drops.size)
     and is_within(addition.span(policy, recent, rise), rise.grams, policy)
     and count_due(addition.items, recent) <= policy.limits.items_together
+    and not has_voided(addition.items, recent)
 }
 
 fn is_one_of(ages: Ages, recent: RecentItems) -> Bool {
@@ -167,12 +196,12 @@ fn additions(all_items: Ages, all_drops: Ages) -> List<Move> {
 }
 
 fn removals(all_items: Ages) -> List<Move> {
-  claim result.has(:lift_bag)
+  claim result.has(:lift_bag) and result.has(:remove_voided)
   claim every move: Move {
     if move is :take_out(items) and items <= all_items { result.has(move) }
   }
 
-  var moves: List<Move> = [:lift_bag]
+  var moves: List<Move> = [:remove_voided, :lift_bag]
   for items in 0..Int(all_items) + 1 { moves.push(:take_out(u8(items))) }
 
   moves
@@ -186,6 +215,25 @@ pub fn Scene.after(self, policy: Policy, step: Step, move: Move) -> Scene? {
     (:scan, :pass) => @after_scan(policy, step.recent)
     (:skip(_), :pass) => self
     (:pay, :pass) if @is_complete(step.recent) => self
+    (:early_pay, :pass) if @is_all_bagged(step.recent) => self
+    (:void(void), :pass) => @after_void(policy, void)
+    else => (try @at_change(move)).after_change(policy, step, move)
+  }
+}
+
+// A voided item comes out at the next change, or not at all.
+fn Scene.at_change(self, move: Move) -> Scene? {
+  is_possible = if move is :remove_voided {
+    @removal is not :ruled_out
+  } else {
+    @removal is not :due
+  }
+
+  if is_possible { Scene { ..self, removal: :ruled_out } } else { none }
+}
+
+fn Scene.after_change(self, policy: Policy, step: Step, move: Move) -> Scene? {
+  match (step.what, move) {
     (:rise(rise), :add(addition)) =>
       (try @after_addition(policy, addition)).if_heavy_enough(policy, step.recent, rise.spare_grams)
     (:my_bags(rise), :add_my_bags) => @if_heavy_enough(policy, step.recent, rise.spare_grams)
@@ -193,6 +241,30 @@ pub fn Scene.after(self, policy: Policy, step: Step, move: Move) -> Scene? {
       (try @after_removal(policy, move)).if_heavy_enough(policy, step.recent, drop.spare_grams)
     else => none
   }
+}
+
+// The item was off the scale, or was the bag that was just lifted, or else has yet to come out.
+fn Scene.after_void(self, policy: Policy, void: Void) -> Scene? {
+  item = try void.item
+  if @removal is :due { return none }
+
+  var next = Scene { ..self, removal: :ruled_out }
+  if not @has_off_scale(item, void.recent) {
+    was_lifted = includes(@lifted, 0)
+      and void.latest_drop is some(drop)
+      and is_within(range_of(item), drop.grams, policy)
+    if not was_lifted {
+      return Scene { ..self, removal: if item.product.exempt { :optional } else { :due } }
+    }
+
+    next.lifted &= ~1
+  }
+
+  next.if_heavy_enough(policy, void.recent, void.spare_grams)
+}
+
+fn Scene.has_off_scale(self, item: Item, recent: [Item]) -> Bool {
+  recent.find_where(each => each.event == item.event) is some(age) and includes(@unbagged, age)
 }
 
 // A change is only held to its ranges, so moving the same things again and again could add up to
@@ -226,6 +298,7 @@ fn Scene.after_addition(self, policy: Policy, addition: Addition) -> Scene? {
   if addition.items & ~@unbagged != 0 or addition.put_back & ~@lifted != 0 { return none }
   if addition.has_own_bag and @own_bags >= policy.limits.own_bags { return none }
   Scene {
+    ..self,
     unbagged: @unbagged & ~addition.items,
     lifted: @lifted & ~addition.put_back,
     own_bags: if addition.has_own_bag { @own_bags + 1 } else { @own_bags },
@@ -241,6 +314,7 @@ fn Scene.after_removal(self, policy: Policy, move: Move) -> Scene? {
       lifted: @lifted_after_drop(policy, 0),
     }
     :lift_bag => Scene { ..self, lifted: @lifted_after_drop(policy, 1) }
+    :remove_voided => Scene { ..self, lifted: @lifted_after_drop(policy, 0) }
     else => none
   }
 }
@@ -268,6 +342,8 @@ pub fn cost(policy: Policy, step: Step, move: Move) -> Int {
     (:rise(rise), :add(addition)) =>
       half_grams_from_middle(addition.span(policy, step.recent, rise), rise.grams)
     (:drop(drop), :take_out(item)) => half_grams_from_middle(span_of(item, step.recent), drop.grams)
+    (:drop(drop), :remove_voided) if drop.voided is some(item) =>
+      half_grams_from_middle(range_of(item), drop.grams)
     else => 0
   }
 

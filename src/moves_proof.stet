@@ -6,7 +6,7 @@ pub spec fn Move.items(self) -> Ages {
   match self {
     :add(addition) => addition.items
     :take_out(item) => item
-    :pass | :add_my_bags | :lift_bag => 0
+    :pass | :add_my_bags | :lift_bag | :remove_voided => 0
   }
 }
 

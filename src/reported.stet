@@ -42,7 +42,7 @@ pub spec fn wants_to_pay(events: [Event]) -> Bool {
   match last {
     :pay => true
     :scan(_) | :cleared(_) => false
-    :reading(_) | :my_bags | :skip(_) =>
+    :reading(_) | :my_bags | :skip(_) | :void(_) =>
       is_moving(but_last(events)) and wants_to_pay(but_last(events))
   }
 }

@@ -19,8 +19,8 @@ const start = Link { from: Scene {}, move: :pass, to: Scene {}, cost: 0 }
 // `moves` explain as many steps from the start as any account does, and lead to `scene`.
 pub data Found { moves: List<Move>, scene: Scene }
 
-// Prefers an account that leaves nothing to bag, and then the cheapest. `recent` are the items that
-// are recent after the last step.
+// Prefers an account that leaves nothing to remove, then one that leaves nothing to bag, and then
+// the cheapest. `recent` are the items that are recent after the last step.
 pub fn best_account(policy: Policy, steps: [Step], recent: [Item]) -> Found {
   claim moves.scene_after(policy, steps, result.moves) == result.scene
   claim bagged_once.holds(steps, result.moves)
@@ -120,10 +120,16 @@ fn best_scene(layer: [Link], recent: [Item]) -> Scene {
     if link.to.is_complete(recent) { result.is_complete(recent) }
   }
 
-  complete = layer.filter(link => link.to.is_complete(recent))
-  candidates = if complete.is_empty() { layer } else { complete[..] }
-  best = candidates.min_by(link => (link.cost, link.to.unbagged)) else panic("no layer is empty")
+  removed = preferring(layer, scene => scene.removal is not :due)
+  bagged = preferring(removed, scene => scene.is_all_bagged(recent))
+  best = bagged.min_by(link => (link.cost, link.to.unbagged)) else panic("no layer is empty")
   best.to
+}
+
+// Returns the links to the scenes that are wanted, or all of them if there are none.
+inline fn preferring(links: [Link], is_wanted: fn(Scene) -> Bool) -> List<Link> {
+  wanted = links.filter(link => is_wanted(link.to))
+  if wanted.is_empty() { links } else { wanted }
 }
 
 // Returns the links that lead to the scene `last`, one from each layer.

@@ -29,7 +29,7 @@ type Events = List<Event> where it.size <= 2_000, "can have at most 2,000 events
 
 // A lane sends the whole session each time, so it can repeat a request that got no reply.
 data Submission is Json { events: Events }
-  where receipt.has_every_scan(events), "a skip has no scan to go with it"
+  where receipt.has_every_scan(events), "a void or a skip has no scan to go with it"
 
 fn submit(lane: Lane, request: Request, id: Name, submission: Submission) -> Response {
   // The only verdict that's sent is the one on these events, at the lane's own store.

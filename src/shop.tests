@@ -12,8 +12,8 @@ pub const catalog: Catalog = Map.of_pairs([
 ])
 
 // Reads a session such as "milk ~900 1040 pay". A number is a settled reading, a number after ~ is
-// an unsettled one, a number after = is an attendant's visit, `bags` is `my_bags`, `skip:milk` is
-// a skip, and any other word but `pay` is a scan.
+// an unsettled one, a number after = is an attendant's visit, `bags` is `my_bags`, `void:milk` and
+// `skip:milk` are a void and a skip, and any other word but `pay` is a scan.
 pub fn session(words: Str) -> List<Event> { words.words().map(word => event(word)) }
 
 fn event(word: Str) -> Event {
@@ -25,6 +25,7 @@ fn event(word: Str) -> Event {
   }
 
   if word.strip_prefix("=")?.to_int() is some(grams) { return :cleared(Cleared { grams }) }
+  if word.strip_prefix("void:") is some(product) { return :void(Scan { product }) }
   if word.strip_prefix("skip:") is some(product) { return :skip(Scan { product }) }
   :scan(Scan { product: word })
 }

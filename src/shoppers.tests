@@ -175,6 +175,7 @@ pub fn with_visits(edit rng: random.Rng, events: [Event], noise: Int) -> List<Ev
 // The same session, with buttons pressed at any point.
 pub fn with_presses(edit rng: random.Rng, take trip: Trip) -> Trip {
   trip.policy.my_bags_grams = one_of(edit rng, [0, 150, 1_000, 5_000])
+  trip.policy.limits.voids = one_of(edit rng, [0, 1, 3, 3, 20, 20])
   trip.policy.limits.skips = one_of(edit rng, [0, 1, 3, 3, 20, 20])
   var scanned = List<Scan>()
   for event in replace(edit trip.events, []) {
@@ -182,7 +183,7 @@ pub fn with_presses(edit rng: random.Rng, take trip: Trip) -> Trip {
     trip.events.push(event)
     if event is :scan(scan) { scanned.push(scan) }
     if rng.below(6) == 0 and rng.choice(scanned) is some(scan) {
-      trip.events.push(:skip(scan))
+      trip.events.push(if rng.below(3) == 0 { :skip(scan) } else { :void(scan) })
       if not model.scans_named(trip.events).has(trip.events.size - 1) { _ = trip.events.pop() }
     }
   }

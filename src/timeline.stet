@@ -11,8 +11,8 @@ import ./weights { Span, Weights }
 pub type Catalog = Map<Text, Product>
 
 // One scanned item, which is known by the position of its scan among the session's events. If it
-// was skipped, or kept at an attendant's visit, its product is exempt here, whatever is stored.
-pub data Item { event: Size, code: Text, product: Product }
+// was skipped, voided or kept at a visit, its product is exempt here, whatever is stored.
+pub data Item { event: Size, code: Text, product: Product, is_voided: Bool = false }
 
 fn Item.exempted(self) -> Item {
   Item { ..self, product: Product { ..@product, exempt: true } }
@@ -33,9 +33,21 @@ pub data EarlierDrop { event: Size, grams: Difference }
 
 // Both what was taken off the scale and what's left on it are made up of scanned items and own
 // bags. `own_bags_needed` is the fewest own bags for which that adds up, or none if it can't.
-pub data Drop { grams: Difference, own_bags_needed: Int?, spare_grams: Int }
+// `voided` is the item of the latest void since the last change.
+pub data Drop { grams: Difference, own_bags_needed: Int?, spare_grams: Int, voided: Item? }
 
-// `my_bags` is a rise that can only be the bags that the shopper declared.
+// `item` has its product as it's stored, and is none if that's unknown. `recent` and
+// `spare_grams` are as they'll be once it's voided and off the scale.
+pub data Void {
+  is_allowed: Bool,
+  item: Item?,
+  latest_drop: EarlierDrop?,
+  recent: RecentItems,
+  spare_grams: Int,
+}
+
+// `my_bags` is a rise that can only be the bags that the shopper declared. At `early_pay`, a voided
+// item may still be on the scale.
 pub type Happening =
   | scan
   | unknown_scan
@@ -43,6 +55,8 @@ pub type Happening =
   | my_bags(Rise)
   | drop(Drop)
   | pay
+  | early_pay
+  | void(Void)
   | skip(is_allowed: Bool)
 
 // How far the weight went up, if this is a change in weight.
@@ -50,7 +64,7 @@ pub fn Happening.change(self) -> Int? {
   match self {
     :rise(rise) | :my_bags(rise) => rise.grams
     :drop(drop) => -drop.grams
-    :scan | :unknown_scan | :pay | :skip(_) => none
+    :scan | :unknown_scan | :pay | :early_pay | :void(_) | :skip(_) => none
   }
 }
 
@@ -74,6 +88,7 @@ fn Rises.still_in_hand(self, items: RecentItems, policy: Policy) -> RecentItems 
       if @are_of(items, events, policy) { kept == reported.kept(items[..at], events, policy) }
     }
 
+    if item.is_voided { continue }
     if @total - @at_scan[item.event] < item.product.min_grams - policy.noise_grams {
       kept.push(item.exempted())
     }
@@ -90,12 +105,16 @@ pub type Timeline {
   level: ScaleGrams = 0,  // The weight after the last rise or drop.
   has_scanned: Bool = false,
   pending_pay: Size? = none,
+  has_voided_since_pay: Bool = false,
+  voided: Item? = none,  // As in a Drop.
   expects_bags: Bool = false,
   declared_grams: Int = 0,
+  voids: Int = 0,
   skips: Int = 0,
   drops: EarlierDrops = [],
-  goods: Weights = Weights(),  // of everything that has been scanned, kept or declared
-  heaviest_load: Int = 0,      // All of that at once, with what an attendant left.
+  scans: List<Size> = [],      // of every item that has been scanned or kept
+  goods: Weights = Weights(),  // of those items and the declared bags
+  heaviest_load: Int = 0,      // All of that but what's voided, with what an attendant left.
   rises: Rises = Rises {},
   receipt: Receipt = Receipt(),
 }
@@ -146,14 +165,23 @@ pub fn Timeline.add(edit self, at: Size, event: Event, policy: Policy, catalog: 
   match event {
     :scan(scan) => @scan(at, scan.product, policy, catalog)
     :reading(reading) => @weigh(at, reading, policy)
-    :pay => @pending_pay = at
+    :pay => {
+      @pending_pay = at
+      @has_voided_since_pay = false
+    }
     :cleared(cleared) => @start_again(cleared.grams, policy)
     :my_bags => @expects_bags = true
+    :void(voided) => {
+      scan = named_scan else panic("a void with no scan is refused")
+      code = voided.product
+      @void(at, catalog.get(code).map(product => Item { event: scan, code, product }), policy)
+    }
     :skip(_) => @skip(at, named_scan else panic("a skip with no scan is refused"), policy)
   }
 
-  // The last item may still be landing when the shopper asks to pay.
-  if @is_settled { @add_pending_pay() }
+  // The last item may still be landing when the shopper asks to pay. That wait mustn't bring a call
+  // for an item that they've voided since.
+  if @is_settled { @add_pending_pay(is_early: @has_voided_since_pay) }
 }
 
 fn Timeline.start_again(edit self, grams: ScaleGrams, policy: Policy) {
@@ -164,6 +192,7 @@ fn Timeline.start_again(edit self, grams: ScaleGrams, policy: Policy) {
     recent: kept,
     level: grams,
     has_scanned: true,
+    scans: kept.map(item => item.event),
     goods: goods_after_visit(grams, kept, policy),
     heaviest_load: grams + kept.sum(item => item.product.max_grams + policy.noise_grams),
     rises,
@@ -190,8 +219,10 @@ fn Timeline.add_step(edit self, event: Size, take what: Happening) {
   @steps.push(Step { event, what, recent: @recent })
 }
 
-fn Timeline.add_pending_pay(edit self) {
-  if @pending_pay.take() is some(asked) { @add_step(asked, :pay) }
+fn Timeline.add_pending_pay(edit self, is_early: Bool) {
+  if @pending_pay.take() is some(asked) {
+    @add_step(asked, if is_early { :early_pay } else { :pay })
+  }
 }
 
 fn Timeline.scan(edit self, event: Size, code: Str, policy: Policy, catalog: Catalog) {
@@ -202,9 +233,36 @@ fn Timeline.scan(edit self, event: Size, code: Str, policy: Policy, catalog: Cat
   @add_step(event, :scan)
   @recent = with_latest(Item { event, code, product }, @recent, policy.limits.recent_scans)
   @rises.at_scan[event] = @rises.total
+  @scans.push(event)
   weighed = as_weighed(product.min_grams, product.max_grams, policy)
   @goods.include(weighed)
   @heaviest_load += weighed.high
+}
+
+fn Timeline.void(edit self, event: Size, item: Item?, policy: Policy) {
+  // An item that a visit didn't keep has no weight of its own in the load.
+  if item is some(gone) and not gone.product.exempt and @scans.has(gone.event) {
+    @heaviest_load -= gone.product.max_grams + policy.noise_grams
+  }
+
+  recent = @recent.map(each => if item?.event == each.event {
+    Item { ..each.exempted(), is_voided: true }
+  } else {
+    each
+  })
+
+  @voids += 1
+  @add_step(event, :void(Void {
+    is_allowed: @voids <= policy.limits.voids,
+    item,
+    latest_drop: @drops.first(),
+    recent,
+    spare_grams: @heaviest_load - @level,
+  }))
+
+  @recent = recent
+  @voided = item
+  @has_voided_since_pay = true
 }
 
 fn Timeline.skip(edit self, event: Size, scan: Size, policy: Policy) {
@@ -229,6 +287,7 @@ fn Timeline.weigh(edit self, event: Size, reading: Reading, policy: Policy) {
   @level = reading.grams
   if change > 0 { @add_rise(event, change, policy) } else { @add_drop(event, -change, policy) }
   @expects_bags = false
+  @voided = none
 }
 
 fn Timeline.add_rise(edit self, event: Size, grams: Difference, policy: Policy) {
@@ -250,12 +309,14 @@ fn Timeline.add_rise(edit self, event: Size, grams: Difference, policy: Policy) 
 }
 
 fn Timeline.add_drop(edit self, event: Size, grams: Difference, policy: Policy) {
-  // Waiting for the scale mustn't count against a shopper who had bagged everything.
-  @add_pending_pay()
+  // Waiting for the scale mustn't count against a shopper who had bagged everything. The drop may
+  // also be a voided item, which was coming out as they asked to pay.
+  @add_pending_pay(is_early: true)
   @add_step(event, :drop(Drop {
     grams,
     own_bags_needed: @own_bags_to_lift(grams, policy),
     spare_grams: @heaviest_load - @level,
+    voided: @voided,
   }))
 
   @drops = with_latest(EarlierDrop { event, grams }, @drops, policy.limits.recent_drops)

@@ -10,7 +10,8 @@ fn steps_of(words: Str) -> Text {
       :rise(rise) => "+{rise.grams}"
       :my_bags(rise) => "bags+{rise.grams}"
       :drop(drop) => "-{drop.grams}"
-      :pay => "pay"
+      :pay | :early_pay => "pay"
+      :void(_) => "void"
       :skip(_) => "skip"
     })
     .join(" ")

@@ -58,7 +58,7 @@ pub spec fn Step.is_for_last_of(self, events: [Event], policy: Policy, catalog: 
     :drop(drop) => drop.grams == -reported.change(events, policy)
       and is_fewest_bags(drop.own_bags_needed, events, policy, catalog)
       and drop.spare_grams == spare_grams
-    :pay | :skip(_) => false
+    :pay | :early_pay | :void(_) | :skip(_) => false
   }
 }
 

@@ -7,7 +7,7 @@ import ./harms
 import ./moves { Move, Scene }
 import ./reported
 import ./search
-import ./timeline { Catalog, Happening, Timeline }
+import ./timeline { Catalog, Happening, Item, Timeline }
 import ./tolerances { Policy }
 import ./whole_account
 
@@ -20,6 +20,8 @@ pub type Reason =
   | unexplained_addition
   | unexplained_removal
   | unknown_product
+  | item_not_removed
+  | too_many_voids
   | too_many_skips
 
 // The first event that no accepted account gets past, with its change in weight if it has one.
@@ -141,7 +143,7 @@ spec fn scene_at_end(line: Timeline, policy: Policy, tried: [Move]) -> Scene? {
 fn verdict_for(line: Timeline, found: search.Found) -> Verdict {
   stuck = line.steps.get(found.moves.size)
   recent = search.recent_after(line.steps, found.moves.size, line.recent)
-  (decision, reason) = decide(line.is_settled, stuck?.what, found.scene.is_complete(recent))
+  (decision, reason) = decide(line.is_settled, stuck?.what, outstanding(found.scene, recent))
   Verdict {
     decision,
     reason,
@@ -151,16 +153,28 @@ fn verdict_for(line: Timeline, found: search.Found) -> Verdict {
   }
 }
 
-fn decide(is_settled: Bool, unexplained: Happening?, is_complete: Bool) -> (Decision, Reason?) {
-  if not is_settled { return (:wait, :scale_unsettled) }
-  if unexplained is some(what) { return (:call_attendant, reason_to_call(what)) }
-  if is_complete { (:go_on, none) } else { (:wait, :item_not_bagged) }
+// What the shopper has to do before they can pay, starting with any voided item.
+fn outstanding(scene: Scene, recent: [Item]) -> Reason? {
+  if scene.removal is :due { return :item_not_removed }
+  if scene.is_all_bagged(recent) { none } else { :item_not_bagged }
 }
 
-table reason_to_call(unexplained: Happening) -> Reason {
-  :scan or :pay           => :item_not_bagged
-  :unknown_scan           => :unknown_product
-  :rise(_) or :my_bags(_) => :unexplained_addition
-  :drop(_)                => :unexplained_removal
-  :skip(_)                => :too_many_skips
+fn decide(is_settled: Bool, unexplained: Happening?, to_do: Reason?) -> (Decision, Reason?) {
+  if not is_settled { return (:wait, :scale_unsettled) }
+  if unexplained is some(what) { return (:call_attendant, reason_to_call(what, to_do)) }
+  (if to_do is none { :go_on } else { :wait }, to_do)
+}
+
+fn reason_to_call(unexplained: Happening, to_do: Reason?) -> Reason {
+  match unexplained {
+    :pay if to_do == :item_not_removed => :item_not_removed
+    :scan | :pay | :early_pay => :item_not_bagged
+    :unknown_scan => :unknown_product
+    :rise(_) | :my_bags(_) => :unexplained_addition
+    :drop(_) => :unexplained_removal
+    :void(void) if not void.is_allowed => :too_many_voids
+    :void(void) if void.item is none => :unknown_product
+    :void(_) => :item_not_removed
+    :skip(_) => :too_many_skips
+  }
 }

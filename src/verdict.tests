@@ -353,6 +353,107 @@ test "skips are limited between two visits" {
   expect told("milk skip:milk bread ~5 skip:bread", one_press) == "wait scale_unsettled"
 }
 
+const first_milk = Scanned { event: 0, product: "milk" }
+
+test "a voided item that's off the scale stays off" {
+  verdict = verdict_on("milk milk 1040 void:milk pay", strict)
+  expect verdict.decision is :go_on
+  expect verdict.account == [Entry { event: 2, grams: 1040, items: [first_milk], explanations: [] }]
+  expect addition_called_at("milk void:milk 1040") == 2
+  expect addition_called_at("card void:card 8") == 2
+
+  // It keeps its place among the latest.
+  two_scans = Policy { ..strict, limits: SearchLimits { recent_scans: 2 } }
+  expect call_in("milk bread void:bread beans", two_scans) == "item_not_bagged at 3"
+}
+
+test "a voided item that's on the scale has to be the next change" {
+  waiting = verdict_on("milk 1040 void:milk", strict)
+  expect waiting.decision is :wait and waiting.reason == :item_not_removed
+  expect waiting.left_to_bag.is_empty()
+
+  removed = verdict_on("milk 1040 void:milk 0 pay", strict)
+  expect removed.decision is :go_on
+  expect removed.account[1]
+    == Entry { event: 3, grams: -1040, items: [first_milk], explanations: [] }
+  expect call_in("milk 1040 void:milk pay") == "item_not_removed at 3"
+  expect call_in("milk 1040 bread void:milk void:bread") == "item_not_removed at 4"
+  expect told("milk 1040 void:milk bread", strict) == "wait item_not_removed"
+  expect addition_called_at("milk 1040 void:milk bread 1740") == 4
+  expect addition_called_at("milk 1040 void:milk bags 1640", lenient) == 4
+  expect addition_called_at("milk 1040 void:milk 0 1040", lenient) == 4
+}
+
+test "paying while the scale is moving lets a voided item come out" {
+  expect told("milk 1040 void:milk ~500 pay 0", strict) == "continue"
+  expect call_in("milk 1040 void:milk ~500 pay 1040") == "item_not_removed at 4"
+  expect call_in("milk 1040 void:milk ~500 pay 500") == "unexplained_removal at 5"
+  expect call_in("milk 1040 bread void:milk ~500 pay 0") == "item_not_bagged at 5"
+
+  // Without the unsettled reading, this payment would have come before the void.
+  expect told("milk 1040 ~500 pay void:milk 1040", strict) == "wait item_not_removed"
+  expect call_in("milk bread ~500 pay void:milk 0") == "item_not_bagged at 3"
+}
+
+test "a voided item may be an old one, and may have been lifted out already" {
+  policy = Policy { ..lifting, limits: SearchLimits { recent_scans: 1 } }
+  start = "milk 1040 bread 1740"
+  expect told("{start} void:milk 700 pay", policy) == "continue"
+  expect told("{start} 700 void:milk pay", policy) == "continue"
+  expect addition_called_at("{start} 700 void:milk 1740", policy) == 6
+  expect call_in("{start} void:milk 1040", policy) == "unexplained_removal at 5"
+
+  // Only the latest drop counts, while it could come back, and for one item.
+  expect told("{start} 700 0 void:milk", policy) == "wait item_not_removed"
+  expect told("milk 1040 milk 2080 1040 void:milk void:milk", policy) == "wait item_not_removed"
+  no_drops = Policy { ..lifting, limits: SearchLimits { recent_drops: 0 } }
+  expect told("milk 1040 0 void:milk", no_drops) == "wait item_not_removed"
+}
+
+test "the whole scale has to fit without a voided item" {
+  expect call_in("roast 1500 void:roast 1000", lenient, roasts) == "unexplained_removal at 3"
+  expect call_in("roast 1500 1000 void:roast", lenient, roasts) == "item_not_removed at 3"
+  expect call_in("roast {each("=0", "skip:roast")} 1500 1000 void:roast", lenient, roasts)
+    == "item_not_removed at 4"
+}
+
+test "a voided item that was part of what an attendant left leaves room on the whole scale" {
+  var catalog = copy shop.catalog
+  catalog["roast"] = roasts["roast"]
+  words = "milk 1040 =1040 void:milk 0 roast 1500 void:roast 1000 pay"
+  expect judge(session(words), strict, catalog).decision is :go_on
+}
+
+test "a voided exempt product may be the next change, but needn't" {
+  expect told("card 8 void:card {each("pay", "0 pay", "pay 0", "milk 1048")}", strict) == "continue"
+  expect call_in("card 8 void:card milk 1048 1040") == "unexplained_removal at 5"
+  expect call_in("card 8 milk void:card void:milk 0") == "unexplained_removal at 5"
+  expect addition_called_at("card 8 0 void:card 8", lifting) == 4
+  expect call_in("milk skip:milk 1040 void:milk pay") == "item_not_removed at 4"
+}
+
+test "a visit ends the wait for a voided item and doesn't keep it, and a void reaches past a visit" {
+  expect told("milk 1040 void:milk =1040 pay", strict) == "continue"
+  expect told("milk 1040 =1040 void:milk 0 pay", strict) == "continue"
+  expect addition_called_at("milk 300 void:milk =300 1340") == 4
+  expect call_in("milk 300 =300 1340 void:milk pay") == "item_not_removed at 5"
+}
+
+test "the best account leaves nothing to remove, even if it leaves something to bag" {
+  expect told("beans soup 500 void:{each("beans", "soup")}", strict) == "continue"
+  expect told("beans soup bread 490 void:beans", strict) == "wait item_not_bagged"
+  expect call_in("beans soup bread 490 void:beans pay") == "item_not_bagged at 5"
+}
+
+test "voids are limited between two visits, ahead of any other reason" {
+  expect call_in("milk void:milk milk void:milk", one_press) == "too_many_voids at 3"
+  expect told("milk void:milk =0 milk void:milk pay", one_press) == "continue"
+
+  words = "caviar =0 milk 1040 void:milk void:caviar"
+  expect call_in(words, one_press) == "too_many_voids at 5"
+  expect call_in(words) == "unknown_product at 5"
+}
+
 // Runs `check` on the same made-up sessions each time.
 fn for_many_sessions(kind: shoppers.Kind, check: fn([Event], Policy, Catalog)) {
   var rng = random.new(1)
