@@ -97,6 +97,16 @@ test "a call that a skipped visit's own reading brings stands until the next vis
   expect counts("milk 1040 0 4 =8 caviar =8 caviar", lifting) == (3, 2)
 }
 
+test "a skipped visit doesn't start the count of voids again" {
+  two_voids = "milk void:milk milk void:milk"
+  expect counts("{two_voids} milk 1040 0 =0 {two_voids}", lifting) == (1, 1)
+}
+
+test "a draft may try other limits on voids and declared bags" {
+  expect counts("milk void:milk pay", `{"policy":{"limits":{"voids":0}}}`) == (0, 1)
+  expect counts("bags 1200 =1200 pay", `{"policy":{"my_bags_grams":1200}}`) == (1, 0)
+}
+
 fn compare_trip(trip: shoppers.Trip, draft: Draft) -> Comparison {
   saved = Session { ..honest(""), events: trip.events }
   compare("a", saved, trip.policy, trip.catalog, draft) else panic("it has a label")
@@ -125,8 +135,10 @@ test "a draft of what's already stored changes no count" (seed: u64, kind: shopp
 test "a draft's count is the model's, once the visits that it saves are readings" {
   set_time_limit(120s)
   var rng = random.new(1), changed_by_skipping = 0
+  has_presses = each(false, true)
   for _ in 0..2_000 {
     var trip = shoppers.any_trip(edit rng, :plain_basket)
+    if has_presses { trip = shoppers.with_presses(edit rng, trip) }
     drafted = copy trip.policy
     trip.events = shoppers.with_visits(edit rng, trip.events, drafted.noise_grams)
     trip.policy.accepts = tolerances.Explanation.all.filter(_ => rng.below(4) == 0)

@@ -4,7 +4,7 @@ import ./events { Cleared, Event, Reading, Scan }
 import ./model
 import ./shop
 import ./timeline { Catalog }
-import ./tolerances { Explanation, OwnBag, Policy, Product, SearchLimits }
+import ./tolerances { Explanation, heaviest, OwnBag, Policy, Product, SearchLimits }
 
 // A session, with the tolerances that it's judged by.
 pub data Trip { events: List<Event>, policy: Policy, catalog: Catalog }
@@ -177,18 +177,59 @@ pub fn with_presses(edit rng: random.Rng, take trip: Trip) -> Trip {
   trip.policy.my_bags_grams = one_of(edit rng, [0, 150, 1_000, 5_000])
   trip.policy.limits.voids = one_of(edit rng, [0, 1, 3, 3, 20, 20])
   trip.policy.limits.skips = one_of(edit rng, [0, 1, 3, 3, 20, 20])
-  var scanned = List<Scan>()
-  for event in replace(edit trip.events, []) {
-    if rng.below(6) == 0 { trip.events.push(:my_bags) }
-    trip.events.push(event)
-    if event is :scan(scan) { scanned.push(scan) }
-    if rng.below(6) == 0 and rng.choice(scanned) is some(scan) {
-      trip.events.push(if rng.below(3) == 0 { :skip(scan) } else { :void(scan) })
-      if not model.scans_named(trip.events).has(trip.events.size - 1) { _ = trip.events.pop() }
-    }
+  var presser = Presser {}
+  odds = max(trip.events.size / 8, 4)
+  for event in trip.events {
+    if rng.below(2 * odds) == 0 { presser.events.push(:my_bags) }
+    presser.add(event)
+    while rng.below(odds) == 0 { presser.void_or_skip(edit rng, trip.catalog) }
+  }
+
+  Trip { ..trip, events: presser.events }
+}
+
+// A basket with presses, and sometimes with many visits.
+pub fn basket_with_presses(edit rng: random.Rng) -> Trip {
+  kind: Kind = if rng.below(2) == 0 { :plain_basket } else { :odd_basket }
+  var trip = any_trip(edit rng, kind)
+  trip = with_presses(edit rng, trip)
+  if rng.below(4) == 0 {
+    trip.events = with_visits(edit rng, trip.events, trip.policy.noise_grams)
   }
 
   trip
+}
+
+// Copies a session's events, with each weight less by what has been voided and taken out.
+data Presser { events: List<Event> = [], scans: List<Scan> = [], grams: Int = 0, removed: Int = 0 }
+
+fn Presser.add(edit self, take event: Event) {
+  match edit event {
+    :scan(scan) => @scans.push(scan)
+    :reading(reading) => reading.grams = max(reading.grams - @removed, -heaviest)
+    :cleared(visit) => visit.grams = max(visit.grams - @removed, -heaviest)
+    else => {}
+  }
+
+  @grams = event.settled_grams() else @grams
+  @events.push(event)
+}
+
+// A voided item's weight often comes off, just before the void or just after it.
+fn Presser.void_or_skip(edit self, edit rng: random.Rng, catalog: Catalog) {
+  reach = one_of(edit rng, [1, 3, 200])
+  scan = rng.choice(@scans.last_items(reach)) else return
+  press: Event = if rng.below(3) == 0 { :skip(scan) } else { :void(scan) }
+  if not model.scans_named(@events + [press]).has(@events.size) { return }
+  @events.push(press)
+  if press is :skip(_) or rng.below(3) == 0 { return }
+
+  product = catalog.get(scan.product) else return
+  grams = between(edit rng, product.min_grams, product.max_grams)
+  if grams > @grams + 3 { return }
+  (@grams, @removed) = (@grams - grams, @removed + grams)
+  at = @events.size - one_of(edit rng, [0, 0, 1])
+  @events.insert(at, :reading(Reading { grams: @grams, settled: true }))
 }
 
 // Moves one thing, and often more.
@@ -210,6 +251,7 @@ fn any_trolley(
   size = between(edit rng, 20, 200)
   while checkout.scans < size and checkout.on_scale.sum() < 150_000 {
     match rng.below(400) {
+      0..=19 if is_honest => checkout.press(edit rng, policy, catalog)
       0..=239 => checkout.scan_and_bag(edit rng, policy, catalog)
       240..=319 => if checkout.dares(edit rng, policy.accepts.has(:bag_lifted)) {
         checkout.lift(edit rng)
@@ -251,6 +293,33 @@ fn Checkout.dares(self, edit rng: random.Rng, is_allowed: Bool) -> Bool {
 fn Checkout.put(edit self, things: [Int]) {
   @on_scale.extend(things)
   @events.push(:reading(Reading { grams: @on_scale.sum(), settled: true }))
+}
+
+// Declares a bag, skips an item, or voids one and takes it out if it went in.
+fn Checkout.press(edit self, edit rng: random.Rng, policy: Policy, catalog: Catalog) {
+  since_visit = copy @events[(@events.find_last_where(it => it is :cleared(_)) else 0)..]
+  scan = Scan { product: catalog.keys()[rng.below(catalog.size)] }
+  product = catalog[scan.product]
+  match rng.below(3) {
+    0 => if policy.accepts.has(:late_own_bag) and not since_visit.has(:my_bags) {
+      @events.push(:my_bags)
+      @put([between(edit rng, 100, 900)])
+    }
+    1 => if since_visit.count(it => it is :skip(_)) < policy.limits.skips {
+      @events += [:scan(scan), :skip(scan)]
+    }
+    else => if since_visit.count(it => it is :void(_)) < policy.limits.voids {
+      @events.push(:scan(scan))
+      if rng.below(3) == 0 { return @events.push(:void(scan)) }
+      @put([between(edit rng, product.min_grams, product.max_grams)])
+      place = @on_scale.size - 1
+      if rng.below(2) == 0 { @scan_and_bag(edit rng, policy, catalog) }
+      @events.push(:void(scan))
+      _ = @on_scale.remove(place)
+      @drops.insert(0, [])
+      @put([])
+    }
+  }
 }
 
 fn Checkout.lift(edit self, edit rng: random.Rng) {

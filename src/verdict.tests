@@ -537,17 +537,31 @@ test "the model agrees on baskets with many visits, and no item is added on both
 
 test "the model agrees on baskets with buttons pressed at any point" {
   set_time_limit(120s)
-  var rng = random.new(3)
-  for_many_sessions(each(:plain_basket, :odd_basket), (basket, policy, catalog) => {
-    var trip = shoppers.with_presses(edit rng, Trip { events: basket, policy, catalog })
-    if rng.below(4) == 0 {
-      trip.events = shoppers.with_visits(edit rng, trip.events, policy.noise_grams)
+  var rng = random.new(3), seen = Map<Text, Int>()
+  for _ in 0..6_000 {
+    Trip { events, policy, catalog } = shoppers.basket_with_presses(edit rng)
+    for at in 0..events.size {
+      verdict = judge_as_in_model(events[..at + 1], policy, catalog)
+      if verdict.reason is some(why) { seen.increment("{verdict.decision.name} {why.name}") }
+      entry = verdict.account.last() else continue
+      if entry.event == at and entry.grams < 0 and entry.explanations.is_empty() {
+        seen.increment("came out, and exempt is {catalog[entry.items[0].product].exempt}")
+      }
     }
+  }
 
-    for count in 0..=trip.events.size {
-      _ = judge_as_in_model(trip.events[..count], trip.policy, catalog)
-    }
-  })
+  // Three kinds of wait, seven of call and two of removal each came up often.
+  expect seen.size == 12 and seen.all((_, count) => count >= 50)
+}
+
+test "the model agrees on a new trolley with buttons pressed" (seed: u64) {
+  set_time_limit(120s)
+  var rng = random.new(seed)
+  honest = shoppers.honest_trip(edit rng)
+  erratic = shoppers.any_trip(edit rng, :trolley)
+  for trip in [honest, shoppers.with_presses(edit rng, erratic)] {
+    _ = judge_as_in_model(trip.events.first_items(150), trip.policy, trip.catalog)
+  }
 }
 
 test "the model agrees partway through a new trolley" (seed: u64) {
@@ -569,8 +583,11 @@ test "a shopper who only does what their store accepts gets to pay" (seed: u64) 
 test "the model agrees at the ends of every range" (seed: u64) {
   var rng = random.new(seed)
   for _ in 0..20 {
-    Trip { events, policy, catalog } = shoppers.extreme_trip(edit rng)
-    for count in 0..=events.size { _ = judge_as_in_model(events[..count], policy, catalog) }
+    plain = shoppers.extreme_trip(edit rng)
+    for trip in [plain, shoppers.with_presses(edit rng, plain)] {
+      Trip { events, policy, catalog } = trip
+      for count in 0..=events.size { _ = judge_as_in_model(events[..count], policy, catalog) }
+    }
   }
 }
 
@@ -614,12 +631,23 @@ test "an account never adds an item or a bag that's on the scale, and its weight
 
 test "an unsettled reading, wherever it comes, makes no call that there wouldn't have been" {
   set_time_limit(120s)
-  for_many_sessions(each(:plain_basket, :odd_basket), (events, policy, catalog) => {
-    if judge(events, policy, catalog).decision is :call_attendant { return }
-    for at in 0..=events.size {
-      var shaken = copy events
-      shaken.insert(at, :reading(Reading { grams: 9_999, settled: false }))
-      expect judge(shaken, policy, catalog).decision is not :call_attendant
-    }
-  })
+  for_many_sessions(each(:plain_basket, :odd_basket), shake_at_every_point)
+}
+
+test "an unsettled reading makes no call in a session with buttons pressed" {
+  set_time_limit(120s)
+  var rng = random.new(4)
+  for _ in 0..6_000 {
+    Trip { events, policy, catalog } = shoppers.basket_with_presses(edit rng)
+    shake_at_every_point(events, policy, catalog)
+  }
+}
+
+fn shake_at_every_point(events: [Event], policy: Policy, catalog: Catalog) {
+  if judge(events, policy, catalog).decision is :call_attendant { return }
+  for at in 0..=events.size {
+    var shaken = copy events
+    shaken.insert(at, :reading(Reading { grams: 9_999, settled: false }))
+    expect judge(shaken, policy, catalog).decision is not :call_attendant
+  }
 }
