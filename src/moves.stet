@@ -212,33 +212,24 @@ pub fn Scene.after(self, policy: Policy, step: Step, move: Move) -> Scene? {
   claim never panics
 
   match (step.what, move) {
-    (:scan, :pass) => @after_scan(policy, step.recent)
-    (:skip(_), :pass) => self
-    (:pay, :pass) if @is_complete(step.recent) => self
-    (:early_pay, :pass) if @is_all_bagged(step.recent) => self
-    (:void(void), :pass) => @after_void(policy, void)
-    else => (try @at_change(move)).after_change(policy, step, move)
-  }
-}
-
-// A voided item comes out at the next change, or not at all.
-fn Scene.at_change(self, move: Move) -> Scene? {
-  is_possible = if move is :remove_voided {
-    @removal is not :ruled_out
-  } else {
-    @removal is not :due
-  }
-
-  if is_possible { Scene { ..self, removal: :ruled_out } } else { none }
-}
-
-fn Scene.after_change(self, policy: Policy, step: Step, move: Move) -> Scene? {
-  match (step.what, move) {
     (:rise(rise), :add(addition)) =>
       (try @after_addition(policy, addition)).if_heavy_enough(policy, step.recent, rise.spare_grams)
-    (:my_bags(rise), :add_my_bags) => @if_heavy_enough(policy, step.recent, rise.spare_grams)
+    (:my_bags(rise), :add_my_bags) if @removal is not :due =>
+      Scene { ..self, removal: :ruled_out }.if_heavy_enough(policy, step.recent, rise.spare_grams)
     (:drop(drop), _) if @adds_up(drop) =>
       (try @after_removal(policy, move)).if_heavy_enough(policy, step.recent, drop.spare_grams)
+    (_, :pass) => @after_pass(policy, step)
+    else => none
+  }
+}
+
+fn Scene.after_pass(self, policy: Policy, step: Step) -> Scene? {
+  match step.what {
+    :scan => @after_scan(policy, step.recent)
+    :pay if @is_complete(step.recent) => self
+    :early_pay if @is_all_bagged(step.recent) => self
+    :void(void) => @after_void(policy, void)
+    :skip(_) => self
     else => none
   }
 }
@@ -297,24 +288,23 @@ fn Scene.adds_up(self, drop: Drop) -> Bool {
 fn Scene.after_addition(self, policy: Policy, addition: Addition) -> Scene? {
   if addition.items & ~@unbagged != 0 or addition.put_back & ~@lifted != 0 { return none }
   if addition.has_own_bag and @own_bags >= policy.limits.own_bags { return none }
+  if @removal is :due { return none }
   Scene {
-    ..self,
     unbagged: @unbagged & ~addition.items,
     lifted: @lifted & ~addition.put_back,
     own_bags: if addition.has_own_bag { @own_bags + 1 } else { @own_bags },
+    removal: :ruled_out,
   }
 }
 
 // Only what's on the scale can be taken out.
 fn Scene.after_removal(self, policy: Policy, move: Move) -> Scene? {
+  next = Scene { ..self, lifted: @lifted_after_drop(policy, 0), removal: :ruled_out }
   match move {
-    :take_out(item) if item & @unbagged == 0 => Scene {
-      ..self,
-      unbagged: @unbagged | item,
-      lifted: @lifted_after_drop(policy, 0),
-    }
-    :lift_bag => Scene { ..self, lifted: @lifted_after_drop(policy, 1) }
-    :remove_voided => Scene { ..self, lifted: @lifted_after_drop(policy, 0) }
+    :remove_voided if @removal is not :ruled_out => next
+    _ if @removal is :due => none
+    :take_out(item) if item & @unbagged == 0 => Scene { ..next, unbagged: @unbagged | item }
+    :lift_bag => Scene { ..next, lifted: @lifted_after_drop(policy, 1) }
     else => none
   }
 }
