@@ -6,7 +6,7 @@ import ./accepted
 import ./account { Entry }
 import ./events { Event }
 import ./reported { but_last }
-import ./timeline { Catalog }
+import ./timeline { Catalog, Item }
 import ./tolerances { Policy }
 
 spec fn has_scan(entry: Entry, scan: Size) -> Bool {
@@ -36,11 +36,21 @@ spec fn takes_out(account: [Entry], at: Int, scan: Size) -> Bool {
   account.get(at) is some(entry) and entry.grams < 0 and has_scan(entry, scan)
 }
 
+// An item explains no addition after it's voided.
+pub spec fn adds_no_voided_item(account: [Entry], events: [Event]) -> Bool {
+  every entry in account {
+    entry.event < events.size and every scan in reported.voided_scans(events[..entry.event]) {
+      not (entry.grams > 0 and has_scan(entry, scan))
+    }
+  }
+}
+
 // No scan explains both an addition in the earlier account and, in the later one, a change after
-// the event `visit`.
-pub spec fn reuses_no_item(earlier: [Entry], later: [Entry], visit: Int) -> Bool {
+// the event `visit`. A voided item may still come out.
+pub spec fn reuses_no_item(earlier: [Entry], later: [Entry], visit: Int, events: [Event]) -> Bool {
   every scan: Size {
-    not (is_added(earlier, scan) and is_named_after(later, scan, visit))
+    is_voided = reported.voided_scans(events).has(scan)
+    not (is_added(earlier, scan) and is_used_after(later, scan, is_voided, visit))
   }
 }
 
@@ -48,8 +58,10 @@ spec fn is_added(account: [Entry], scan: Size) -> Bool {
   any entry in account { entry.grams > 0 and has_scan(entry, scan) }
 }
 
-spec fn is_named_after(account: [Entry], scan: Size, visit: Int) -> Bool {
-  any entry in account { entry.event > visit and has_scan(entry, scan) }
+spec fn is_used_after(account: [Entry], scan: Size, is_voided: Bool, visit: Int) -> Bool {
+  any entry in account {
+    entry.event > visit and has_scan(entry, scan) and not (is_voided and entry.grams < 0)
+  }
 }
 
 // Each item was scanned as that product, before the change that it explains.
@@ -95,35 +107,43 @@ pub spec fn misses_no_weight(account: [Entry], events: [Event], policy: Policy) 
   (account.sum(entry => entry.grams) - gained).abs() <= policy.noise_grams
 }
 
-// However things were moved about, the scale holds no more than everything that was scanned could
-// weigh, with the account's own bags and what an attendant left. Each of those things may be out by
-// the noise, and so may the last change and the reading since.
+// However things were moved about, the scale holds no more than the items that weren't voided could
+// weigh, with the account's own bags, the declared ones and what an attendant left. Each item and
+// own bag may be out by the noise, and so may the last change and the reading since.
 pub spec fn hides_no_goods(
   account: [Entry],
   events: [Event],
   policy: Policy,
   catalog: Catalog,
 ) -> Bool {
-  own_bags = account.count(entry => entry.own_bag)
+  own_bags = account.count(entry => entry.own_bag) - reported.declared_count(events, policy)
   last_settled(events) - left_by_attendant(events)
-    <= heaviest_shop(events, policy, catalog)
+    <= heaviest_shop(events, reported.voided_scans(events), policy, catalog)
+      + min(reported.declared_grams(events, policy), policy.my_bags_grams)
       + own_bags * (policy.own_bag.max_grams + policy.noise_grams)
       + 2 * policy.noise_grams
 }
 
 // Of the items from before a visit, only those that it kept count.
-spec fn heaviest_shop(events: [Event], policy: Policy, catalog: Catalog) -> Int {
-  if events.last() is none | some(:cleared(_)) {
-    kept = reported.recent_scans(events, policy, catalog)
-    return kept.sum(item => item.product.max_grams + policy.noise_grams)
+spec fn heaviest_shop(events: [Event], voided: [Size], policy: Policy, catalog: Catalog) -> Int {
+  at = Size.of(events.size - 1) else return 0
+  earlier = heaviest_shop(but_last(events), voided, policy, catalog)
+  match events[at] {
+    :cleared(_) =>
+      heaviest_of(reported.recent_scans(events, policy, catalog), voided, policy, catalog)
+    :scan(scan) => earlier + heaviest_item(scan.product, voided.has(at), policy, catalog)
+    else => earlier
   }
+}
 
-  earlier = heaviest_shop(but_last(events), policy, catalog)
-  if events.last() is some(:scan(scan)) and catalog.get(scan.product) is some(product) {
-    earlier + product.max_grams + policy.noise_grams
-  } else {
-    earlier
-  }
+spec fn heaviest_of(items: [Item], voided: [Size], policy: Policy, catalog: Catalog) -> Int {
+  items.sum(item => heaviest_item(item.code, voided.has(item.event), policy, catalog))
+}
+
+// A voided item only counts if its product is exempt.
+spec fn heaviest_item(code: Str, is_voided: Bool, policy: Policy, catalog: Catalog) -> Int {
+  product = catalog.get(code) else return 0
+  if is_voided and not product.exempt { 0 } else { product.max_grams + policy.noise_grams }
 }
 
 spec fn last_settled(events: [Event]) -> Int {

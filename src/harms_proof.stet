@@ -5,22 +5,51 @@ pub proof fn none_is_done(account: [Entry], events: [Event], policy: Policy, cat
   require accepted.explains_a_start(account, events, policy, catalog)
   decreases events.size
   claim adds_no_item_twice(account) and invents_no_bag(account)
-  claim invents_no_item(account, events)
+  claim invents_no_item(account, events) and adds_no_voided_item(account, events)
   claim every entry in account { entry.event < events.size }
   claim if accepted.explains_all(account, events, policy, catalog) {
-    misses_no_weight(account, events, policy) and hides_no_goods(account, events, policy, catalog)
+    misses_no_weight(account, events, policy)
+  }
+
+  claim if has_nothing_to_remove(account, events, policy, catalog) {
+    hides_no_goods(account, events, policy, catalog)
   }
 
   if accepted.explains_all(account, events, policy, catalog) {
     if_explained(account, events, policy, catalog)
     weights_add_up(account, events, policy, catalog)
     same_shop(events, policy, catalog)
-    level_is_covered(account, events, policy, catalog)
+    if has_nothing_to_remove(account, events, policy, catalog) {
+      level_is_covered(account, events, policy, catalog)
+    }
+
+    voided_stay_off(account, events, policy, catalog)
     items_stay(account)
     bags_stay(account)
   } else {
     none_is_done(account, but_last(events), policy, catalog)
   }
+}
+
+spec fn has_nothing_to_remove(
+  account: [Entry],
+  events: [Event],
+  policy: Policy,
+  catalog: Catalog,
+) -> Bool {
+  accepted.is_accepted(account, events, policy, catalog)
+    and not accepted.must_remove(account, events, policy, catalog)
+}
+
+proof fn voided_stay_off(account: [Entry], events: [Event], policy: Policy, catalog: Catalog) {
+  require accepted.explains_all(account, events, policy, catalog)
+  decreases events.size
+  claim adds_no_voided_item(account, events)
+
+  if events.last() is none | some(:cleared(_)) { return }
+  before = accepted.before_last_event(account, events, policy)
+  voided_stay_off(before, but_last(events), policy, catalog)
+  prove every entry in before { events[..entry.event] == but_last(events)[..entry.event] }
 }
 
 // The entries are in order, and each adds only what's off the scale.
@@ -72,18 +101,83 @@ proof fn weights_add_up(account: [Entry], events: [Event], policy: Policy, catal
 proof fn same_shop(events: [Event], policy: Policy, catalog: Catalog) {
   decreases events.size
   claim reported.heaviest_load(events, policy, catalog)
-    == left_by_attendant(events) + heaviest_shop(events, policy, catalog)
+    == left_by_attendant(events)
+      + reported.declared_grams(events, policy)
+      + heaviest_shop(events, reported.voided_scans(events), policy, catalog)
 
-  if events.size > 0 { same_shop(but_last(events), policy, catalog) }
+  earlier = but_last(events)
+  if events.size > 0 { same_shop(earlier, policy, catalog) }
+  if events.last() is some(:void(named)) and reported.named_scan(events) is some(scan) {
+    shop_loses(scan, named.product, earlier, reported.voided_scans(earlier), policy, catalog)
+  }
+
+  if events.last() is some(:cleared(_)) {
+    kept = reported.recent_scans(events, policy, catalog)
+    prove every item in kept { not item.is_voided }
+    prove heaviest_of(kept, reported.voided_scans(events), policy, catalog)
+      == kept.sum(item => item.product.max_grams + policy.noise_grams)
+  }
 }
 
-// Each change is held to this, and a scan only makes more room.
+spec fn lost_by_voiding(code: Str, policy: Policy, catalog: Catalog) -> Int {
+  heaviest_item(code, false, policy, catalog) - heaviest_item(code, true, policy, catalog)
+}
+
+// One more void takes off just its own item, if that was counted.
+proof fn shop_loses(
+  scan: Size,
+  code: Str,
+  events: [Event],
+  voided: [Size],
+  policy: Policy,
+  catalog: Catalog,
+) {
+  require not voided.has(scan), scan >= events.size or reported.is_scan_of(code, events, scan)
+  decreases events.size
+
+  spec is_counted = reported.account_scans(events, policy, catalog).has(scan)
+  claim if is_counted { scan < events.size }
+  claim heaviest_shop(events, voided, policy, catalog)
+      - heaviest_shop(events, voided + [scan], policy, catalog)
+    == if is_counted { lost_by_voiding(code, policy, catalog) } else { 0 }
+
+  if events.size == 0 { return }
+  shop_loses(scan, code, but_last(events), voided, policy, catalog)
+  items_lose(scan, code, reported.recent_scans(events, policy, catalog), voided, policy, catalog)
+}
+
+proof fn items_lose(
+  scan: Size,
+  code: Str,
+  items: [Item],
+  voided: [Size],
+  policy: Policy,
+  catalog: Catalog,
+) {
+  require not voided.has(scan), reported.are_latest_first(items)
+  require every item in items {
+    if item.event == scan { item.code == code }
+  }
+
+  decreases items.size
+
+  spec is_counted = any item in items { item.event == scan }
+  claim heaviest_of(items, voided, policy, catalog)
+      - heaviest_of(items, voided + [scan], policy, catalog)
+    == if is_counted { lost_by_voiding(code, policy, catalog) } else { 0 }
+
+  if items.size > 0 {
+    items_lose(scan, code, but_last(items), voided, policy, catalog)
+  }
+}
+
+// Each change is held to this, as is a void of an item that's off. A scan only makes more room.
 proof fn level_is_covered(account: [Entry], events: [Event], policy: Policy, catalog: Catalog) {
-  require accepted.explains_all(account, events, policy, catalog)
+  require has_nothing_to_remove(account, events, policy, catalog)
   decreases events.size
   claim reported.level(events, policy)
     <= reported.heaviest_load(events, policy, catalog)
-      + accepted.own_bags(account) * (policy.own_bag.max_grams + policy.noise_grams)
+      + accepted.own_bags(account, events, policy) * (policy.own_bag.max_grams + policy.noise_grams)
       + policy.noise_grams
 
   if events.last() is none | some(:cleared(_)) { return }
@@ -130,13 +224,14 @@ pub proof fn none_is_reused(
   require count <= visit, events.get(visit) is some(:cleared(_))
   require accepted.explains_a_start(earlier, events[..count], policy, catalog)
   require accepted.explains_a_start(later, events, policy, catalog)
-  claim reuses_no_item(earlier, later, visit)
+  claim reuses_no_item(earlier, later, visit, events)
 
+  voided = reported.voided_scans(events)
   prove every scan: Size {
-    if is_added(earlier, scan) { not is_named_after(later, scan, visit) }
+    if is_added(earlier, scan) { not is_used_after(later, scan, voided.has(scan), visit) }
   } by {
     added_is_spent(earlier, scan, events[..count], policy, catalog)
-    spent_is_not_named(later, scan, count, visit, events, policy, catalog)
+    spent_is_not_used(later, scan, voided.has(scan), count, visit, events, policy, catalog)
   }
 }
 
@@ -218,9 +313,10 @@ proof fn spent_is_forgotten(
   }
 }
 
-proof fn spent_is_not_named(
+proof fn spent_is_not_used(
   account: [Entry],
   scan: Size,
+  is_voided: Bool,
   count: Size,
   visit: Size,
   events: [Event],
@@ -230,12 +326,13 @@ proof fn spent_is_not_named(
   require count <= visit, events.get(visit) is some(:cleared(_))
   require is_spent(scan, events[..count], policy, catalog)
   require accepted.explains_a_start(account, events, policy, catalog)
+  require if reported.voided_scans(events).has(scan) { is_voided }
   decreases events.size
-  claim not is_named_after(account, scan, visit)
+  claim not is_used_after(account, scan, is_voided, visit)
 
   if visit < events.size - 1 and account.size > 0 {
     before = before_last_event(account, events, policy, catalog)
-    spent_is_not_named(before, scan, count, visit, but_last(events), policy, catalog)
+    spent_is_not_used(before, scan, is_voided, count, visit, but_last(events), policy, catalog)
     spent_is_forgotten(scan, count, visit, events, policy, catalog)
   } else {
     none_is_done(account, events, policy, catalog)

@@ -29,7 +29,8 @@ pub spec fn is_well_formed(step: Step, move: Move) -> Bool {
   are_below(move.items(), step.recent.size) and match (step.what, move) {
     (:rise(rise), :add(addition)) => are_below(addition.put_back, rise.drops.size)
     (:drop(_), :take_out(item)) => item != 0
-    (:drop(_), :lift_bag) => true
+    (:my_bags(_), :add_my_bags) | (:drop(_), :lift_bag) => true
+    (:drop(drop), :remove_voided) => drop.voided is not none
     else => false
   }
 }
@@ -38,7 +39,19 @@ pub spec fn is_well_formed(step: Step, move: Move) -> Bool {
 pub spec fn tells_of(entry: Entry, step: Step, move: Move) -> Bool {
   entry.event == step.event
     and step.what.change() == entry.grams
-    and accepted.lists_some_items(entry, step.recent)
+    and accepted.is_removal(entry) == (move is :remove_voided)
+    and match (step.what, move) {
+      (_, :add_my_bags) => entry.own_bag and entry.items.size == 0 and entry.put_back.size == 0
+      (:drop(drop), :remove_voided) => drop.voided is some(item)
+        and accepted.names_only(entry, item)
+        and not entry.own_bag
+        and entry.put_back.size == 0
+      else => has_things_of(entry, step, move)
+    }
+}
+
+spec fn has_things_of(entry: Entry, step: Step, move: Move) -> Bool {
+  accepted.lists_some_items(entry, step.recent)
     and are_items_of(move.items(), entry, step.recent)
     and if (step.what, move) is (:rise(rise), :add(addition)) {
       entry.own_bag == addition.has_own_bag
@@ -61,9 +74,12 @@ pub spec fn Scene.sums_up(
   policy: Policy,
   catalog: Catalog,
 ) -> Bool {
+  voided = accepted.voided_drops(account, events, policy, catalog)
   are_unbagged(@unbagged, account, reported.recent_scans(events, policy, catalog))
-    and are_out(@lifted, account, reported.recent_drops(events, policy))
-    and @own_bags == accepted.own_bags(account)
+    and are_out(@lifted, account, voided, reported.recent_drops(events, policy))
+    and @own_bags == accepted.own_bags(account, events, policy)
+    and (@removal is :ruled_out) == (accepted.removable(account, events, policy, catalog) is none)
+    and (@removal is :due) == accepted.must_remove(account, events, policy, catalog)
     and @own_bags <= policy.limits.own_bags
     and every scan: Int {
       if accepted.is_bagged(account, scan) { scan < events.size }
@@ -72,12 +88,18 @@ pub spec fn Scene.sums_up(
 
 spec fn are_unbagged(ages: Ages, account: [Entry], recent: [Item]) -> Bool {
   every age, item in recent {
-    includes(ages, age) == not accepted.is_bagged(account, item.event)
+    if item.is_voided {
+      item.product.exempt
+    } else {
+      includes(ages, age) == not accepted.is_bagged(account, item.event)
+    }
   }
 }
 
-spec fn are_out(ages: Ages, account: [Entry], drops: [EarlierDrop]) -> Bool {
-  every age, drop in drops { includes(ages, age) == accepted.is_out(account, drop.event) }
+spec fn are_out(ages: Ages, account: [Entry], voided: [Size], drops: [EarlierDrop]) -> Bool {
+  every age, drop in drops {
+    includes(ages, age) == accepted.can_come_back(account, voided, drop.event)
+  }
 }
 
 proof fn as_sets(a: Ages, b: Ages) {
@@ -119,6 +141,7 @@ proof fn same_weights(ages: Ages, entry: Entry, recent: RecentItems) {
   claim span_of(ages, recent).low == accepted.least_grams(entry, recent)
   claim span_of(ages, recent).high == accepted.most_grams(entry, recent)
   claim count_due(ages, recent) == accepted.count_not_exempt(entry, recent)
+  claim has_voided(ages, recent) == not accepted.names_none_voided(entry, recent)
 }
 
 pub proof fn if_it_fits(policy: Policy, step: Step, move: Move) {
@@ -133,6 +156,7 @@ proof fn rise_fits(policy: Policy, step: Step, rise: Rise, addition: Addition, e
 
   claim (fits(policy, step, move) and has_explanations_of(entry, step, move))
     == (accepted.matches_rise(entry, step.recent, rise.drops, rise.has_scanned, policy)
+      and accepted.names_none_voided(entry, step.recent)
       and every used in entry.explanations { policy.accepts.has(used) })
 
   same_weights(addition.items, entry, step.recent)
@@ -143,9 +167,10 @@ proof fn rise_fits(policy: Policy, step: Step, rise: Rise, addition: Addition, e
 
 proof fn drop_fits(policy: Policy, step: Step, move: Move, entry: Entry) {
   require step.what is :drop(_), is_well_formed(step, move), tells_of(entry, step, move)
-  require step.is_latest_first()
+  require step.is_latest_first(), move is not :remove_voided
   claim (fits(policy, step, move) and has_explanations_of(entry, step, move))
     == (accepted.matches_drop(entry, step.recent, policy)
+      and accepted.names_none_voided(entry, step.recent)
       and every used in entry.explanations { policy.accepts.has(used) })
   claim (move is :lift_bag) == (entry.items.size == 0)
 
@@ -162,6 +187,7 @@ proof fn after_rise(
   rise: Rise,
   addition: Addition,
   account: [Entry],
+  voided: [Size],
   entry: Entry,
 ) {
   spec before = but_last(account)
@@ -169,14 +195,19 @@ proof fn after_rise(
   require account.last() == entry, step.what == :rise(rise)
   require is_well_formed(step, :add(addition)), tells_of(entry, step, :add(addition))
   require are_unbagged(scene.unbagged, before, step.recent),
-    are_out(scene.lifted, before, rise.drops)
-  require scene.own_bags == accepted.own_bags(before),
-    every drop in rise.drops { drop.event < step.event }
+    are_out(scene.lifted, before, voided, rise.drops)
+  require every drop in rise.drops { drop.event < step.event }
 
   spec after = scene.after_addition(policy, addition)
-  claim (after is not none) == accepted.can_go_on(entry, before, policy)
+  claim if accepted.names_none_voided(entry, step.recent) {
+    (after is not none)
+      == (scene.removal is not :due
+        and accepted.can_go_on(entry, before, voided, scene.own_bags, policy))
+  }
+
   claim if after is some(next) {
-    are_unbagged(next.unbagged, account, step.recent) and are_out(next.lifted, account, rise.drops)
+    are_unbagged(next.unbagged, account, step.recent)
+      and are_out(next.lifted, account, voided, rise.drops)
   }
 }
 
@@ -213,6 +244,23 @@ proof fn same_load(
 }
 
 // The last event is a change in weight, and `entry` is the account's entry for it.
+pub spec fn is_last_change(
+  scene: Scene,
+  step: Step,
+  move: Move,
+  entry: Entry,
+  account: [Entry],
+  events: [Event],
+  policy: Policy,
+  catalog: Catalog,
+) -> Bool {
+  account.last() == entry
+    and scene.sums_up(but_last(account), but_last(events), policy, catalog)
+    and step.is_for_last_of(events, policy, catalog)
+    and is_well_formed(step, move)
+    and tells_of(entry, step, move)
+}
+
 pub proof fn one_change(
   scene: Scene,
   step: Step,
@@ -223,37 +271,151 @@ pub proof fn one_change(
   policy: Policy,
   catalog: Catalog,
 ) {
-  spec before = but_last(account)
-
-  require account.last() == entry, scene.sums_up(before, but_last(events), policy, catalog)
-  require step.is_for_last_of(events, policy, catalog)
-  require is_well_formed(step, move), tells_of(entry, step, move)
+  require is_last_change(scene, step, move, entry, account, events, policy, catalog)
 
   spec after = scene.after(policy, step, move)
-  claim (accepted.explains(entry, before, events, policy, catalog)
+  claim (accepted.explains(entry, but_last(account), events, policy, catalog)
+      and accepted.is_heavy_enough(account, events, policy, catalog))
+    == (fits(policy, step, move) and has_explanations_of(entry, step, move) and after is not none)
+  claim if after is some(next) { next.sums_up(account, events, policy, catalog) }
+
+  if step.what is :rise(_) {
+    one_rise(scene, step, move, entry, account, events, policy, catalog)
+  } else if step.what is :my_bags(_) {
+    one_declared_rise(scene, step, move, entry, account, events, policy, catalog)
+  } else if move is :remove_voided {
+    one_removal(scene, step, move, entry, account, events, policy, catalog)
+  } else {
+    one_drop(scene, step, move, entry, account, events, policy, catalog)
+  }
+}
+
+proof fn one_rise(
+  scene: Scene,
+  step: Step,
+  move: Move,
+  entry: Entry,
+  account: [Entry],
+  events: [Event],
+  policy: Policy,
+  catalog: Catalog,
+) {
+  require is_last_change(scene, step, move, entry, account, events, policy, catalog)
+  require step.what is :rise(_)
+
+  spec after = scene.after(policy, step, move)
+  claim (accepted.explains(entry, but_last(account), events, policy, catalog)
       and accepted.is_heavy_enough(account, events, policy, catalog))
     == (fits(policy, step, move) and has_explanations_of(entry, step, move) and after is not none)
   claim if after is some(next) { next.sums_up(account, events, policy, catalog) }
 
   prove step.recent == reported.recent_scans(events, policy, catalog)
+  voided = accepted.voided_drops(account, events, policy, catalog)
+  prove voided == accepted.voided_drops(but_last(account), but_last(events), policy, catalog)
   if (step.what, move) is (:rise(rise), :add(addition)) {
     prove rise.drops == reported.recent_drops(but_last(events), policy)
     rise_fits(policy, step, rise, addition, entry)
-    after_rise(scene, policy, step, rise, addition, account, entry)
+    after_rise(scene, policy, step, rise, addition, account, voided, entry)
     if scene.after_addition(policy, addition) is some(next) {
       prove next.sums_up(account, events, policy, catalog)
       same_load(next, step.recent, rise.spare_grams, account, events, policy, catalog)
     }
-  } else {
-    drop_fits(policy, step, move, entry)
-    as_sets(scene.unbagged, move.items())
-    drops_age(scene, policy, if move is :lift_bag { 1 } else { 0 })
-    prove (move.items() & scene.unbagged == 0)
-      == every item in entry.items { accepted.is_bagged(before, item.event) }
-    if step.what is :drop(drop) and scene.after_removal(policy, move) is some(next) {
-      prove next.sums_up(account, events, policy, catalog)
-      same_load(next, step.recent, drop.spare_grams, account, events, policy, catalog)
-    }
+  }
+}
+
+proof fn one_declared_rise(
+  scene: Scene,
+  step: Step,
+  move: Move,
+  entry: Entry,
+  account: [Entry],
+  events: [Event],
+  policy: Policy,
+  catalog: Catalog,
+) {
+  require is_last_change(scene, step, move, entry, account, events, policy, catalog)
+  require step.what is :my_bags(_)
+
+  spec after = scene.after(policy, step, move)
+  claim (accepted.explains(entry, but_last(account), events, policy, catalog)
+      and accepted.is_heavy_enough(account, events, policy, catalog))
+    == (fits(policy, step, move) and has_explanations_of(entry, step, move) and after is not none)
+  claim if after is some(next) { next.sums_up(account, events, policy, catalog) }
+
+  prove step.recent == reported.recent_scans(events, policy, catalog)
+  voided = accepted.voided_drops(account, events, policy, catalog)
+  prove voided == accepted.voided_drops(but_last(account), but_last(events), policy, catalog)
+  if step.what is :my_bags(rise) {
+    next = Scene { ..scene, removal: :ruled_out }
+    prove next.sums_up(account, events, policy, catalog)
+    same_load(next, step.recent, rise.spare_grams, account, events, policy, catalog)
+  }
+}
+
+proof fn one_removal(
+  scene: Scene,
+  step: Step,
+  move: Move,
+  entry: Entry,
+  account: [Entry],
+  events: [Event],
+  policy: Policy,
+  catalog: Catalog,
+) {
+  require is_last_change(scene, step, move, entry, account, events, policy, catalog)
+  require move is :remove_voided
+
+  spec after = scene.after(policy, step, move)
+  claim (accepted.explains(entry, but_last(account), events, policy, catalog)
+      and accepted.is_heavy_enough(account, events, policy, catalog))
+    == (fits(policy, step, move) and has_explanations_of(entry, step, move) and after is not none)
+  claim if after is some(next) { next.sums_up(account, events, policy, catalog) }
+
+  prove step.recent == reported.recent_scans(events, policy, catalog)
+  voided = accepted.voided_drops(account, events, policy, catalog)
+  prove voided == accepted.voided_drops(but_last(account), but_last(events), policy, catalog)
+  drops_age(scene, policy, 0)
+  prove if entry.explanations.size > 0 { entry.explanations.has(entry.explanations[0]) }
+  prove has_explanations_of(entry, step, move) == accepted.is_removal(entry)
+  if step.what is :drop(drop) and scene.after_removal(policy, move) is some(next) {
+    prove next.sums_up(account, events, policy, catalog)
+    same_load(next, step.recent, drop.spare_grams, account, events, policy, catalog)
+  }
+}
+
+proof fn one_drop(
+  scene: Scene,
+  step: Step,
+  move: Move,
+  entry: Entry,
+  account: [Entry],
+  events: [Event],
+  policy: Policy,
+  catalog: Catalog,
+) {
+  require is_last_change(scene, step, move, entry, account, events, policy, catalog)
+  require step.what is :drop(_), move is not :remove_voided
+
+  spec after = scene.after(policy, step, move)
+  claim (accepted.explains(entry, but_last(account), events, policy, catalog)
+      and accepted.is_heavy_enough(account, events, policy, catalog))
+    == (fits(policy, step, move) and has_explanations_of(entry, step, move) and after is not none)
+  claim if after is some(next) { next.sums_up(account, events, policy, catalog) }
+
+  prove step.recent == reported.recent_scans(events, policy, catalog)
+  voided = accepted.voided_drops(account, events, policy, catalog)
+  prove voided == accepted.voided_drops(but_last(account), but_last(events), policy, catalog)
+  drop_fits(policy, step, move, entry)
+  as_sets(scene.unbagged, move.items())
+  drops_age(scene, policy, if move is :lift_bag { 1 } else { 0 })
+  prove if accepted.names_none_voided(entry, step.recent) {
+    (move.items() & scene.unbagged == 0)
+      == every item in entry.items { accepted.is_bagged(but_last(account), item.event) }
+  }
+
+  if step.what is :drop(drop) and scene.after_removal(policy, move) is some(next) {
+    prove next.sums_up(account, events, policy, catalog)
+    same_load(next, step.recent, drop.spare_grams, account, events, policy, catalog)
   }
 }
 
@@ -274,6 +436,67 @@ pub proof fn one_scan(
   claim if after is some(next) { next.sums_up(account, events, policy, catalog) }
 }
 
+pub proof fn one_void(
+  scene: Scene,
+  step: Step,
+  account: [Entry],
+  events: [Event],
+  policy: Policy,
+  catalog: Catalog,
+) {
+  require scene.sums_up(account, but_last(events), policy, catalog)
+  require events.last() is some(:void(_)), step.is_for_last_of(events, policy, catalog)
+
+  spec after = scene.after(policy, step, :pass)
+  claim accepted.may_void(account, events, policy, catalog)
+    == (fits(policy, step, :pass) and after is not none)
+  claim if after is some(next) { next.sums_up(account, events, policy, catalog) }
+
+  if step.what is :void(void) and void.item is some(item) {
+    prove reported.recent_drops(events, policy) == reported.recent_drops(but_last(events), policy)
+    prove are_unbagged(scene.unbagged, account, void.recent)
+    prove scene.has_off_scale(item, void.recent)
+      == accepted.is_off_scale(item, account, events, policy, catalog)
+    as_sets(scene.lifted, 1)
+
+    // This is the next scene, if the whole scale fits.
+    place = accepted.place_at_void(account, events, policy, catalog)
+    awaited: Removal = if item.product.exempt { :optional } else { :due }
+    next = Scene {
+      ..scene,
+      lifted: if place == :lifted { scene.lifted & ~1 } else { scene.lifted },
+      removal: if place == :on_scale { awaited } else { :ruled_out },
+    }
+
+    voided = accepted.voided_drops(account, events, policy, catalog)
+    prove are_out(next.lifted, account, voided, reported.recent_drops(events, policy))
+    prove next.sums_up(account, events, policy, catalog)
+    same_load(next, void.recent, void.spare_grams, account, events, policy, catalog)
+    prove if scene.removal is not :due {
+      after
+        == if place == :on_scale {
+          some(next)
+        } else {
+          next.if_heavy_enough(policy, void.recent, void.spare_grams)
+        }
+    }
+  }
+}
+
+// Any other event but a visit leaves the scene as it was.
+pub proof fn no_change(
+  scene: Scene,
+  account: [Entry],
+  events: [Event],
+  policy: Policy,
+  catalog: Catalog,
+) {
+  require scene.sums_up(account, but_last(events), policy, catalog)
+  require events.last() is some(:reading(_) | :pay | :my_bags | :skip(_))
+  require reported.change(events, policy) == 0
+  claim scene.sums_up(account, events, policy, catalog)
+}
+
 pub proof fn when_complete(
   scene: Scene,
   account: [Entry],
@@ -284,5 +507,6 @@ pub proof fn when_complete(
   require scene.sums_up(account, events, policy, catalog)
 
   spec recent = reported.recent_scans(events, policy, catalog)
-  claim scene.is_complete(recent) == accepted.is_all_bagged(account, recent)
+  claim scene.is_all_bagged(recent) == accepted.is_all_bagged(account, recent)
+  claim scene.is_complete(recent) == accepted.is_complete(account, events, policy, catalog)
 }

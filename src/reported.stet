@@ -50,6 +50,132 @@ pub spec fn wants_to_pay(events: [Event]) -> Bool {
 // Paying waits for the scale to settle.
 pub spec fn pays_now(events: [Event]) -> Bool { wants_to_pay(events) and not is_moving(events) }
 
+// Whether a payment now may leave a voided item on the scale. That's if it was waiting for this
+// drop, or was asked for before the void.
+pub spec fn pays_early(events: [Event], policy: Policy) -> Bool {
+  change(events, policy) < 0 or has_voided_since_pay(events)
+}
+
+pub spec fn has_voided_since_pay(events: [Event]) -> Bool {
+  if events.last() is none | some(:cleared(_) | :pay) { return false }
+  events.last() is some(:void(_)) or has_voided_since_pay(but_last(events))
+}
+
+// Whether the shopper has pressed `my_bags`, with no scan, visit or change since.
+pub spec fn expects_bags(events: [Event], policy: Policy) -> Bool {
+  if events.last() is none | some(:cleared(_) | :scan(_)) { return false }
+  events.last() is some(:my_bags)
+    or (change(events, policy) == 0 and expects_bags(but_last(events), policy))
+}
+
+// Whether the last event is a rise that's taken for declared bags.
+pub spec fn is_declared(events: [Event], policy: Policy) -> Bool {
+  is_declared_after(declared_grams(but_last(events), policy), events, policy)
+}
+
+spec fn is_declared_after(earlier_grams: Int, events: [Event], policy: Policy) -> Bool {
+  expects_bags(but_last(events), policy)
+    and 0 < change(events, policy) <= policy.my_bags_grams - earlier_grams
+    and if has_begun(events) { policy.accepts.has(:late_own_bag) }
+}
+
+// Those rises since an attendant's visit, added up.
+pub spec fn declared_grams(events: [Event], policy: Policy) -> Int {
+  claim 0 <= result <= policy.my_bags_grams
+
+  if events.last() is none | some(:cleared(_)) { return 0 }
+  was = declared_grams(but_last(events), policy)
+  if is_declared_after(was, events, policy) { was + change(events, policy) } else { was }
+}
+
+pub spec fn declared_count(events: [Event], policy: Policy) -> Int {
+  if events.last() is none | some(:cleared(_)) { return 0 }
+  declared_count(but_last(events), policy) + if is_declared(events, policy) { 1 } else { 0 }
+}
+
+pub spec fn void_count(events: [Event]) -> Int {
+  if events.last() is none | some(:cleared(_)) { return 0 }
+  void_count(but_last(events)) + if events.last() is some(:void(_)) { 1 } else { 0 }
+}
+
+pub spec fn skip_count(events: [Event]) -> Int {
+  if events.last() is none | some(:cleared(_)) { return 0 }
+  skip_count(but_last(events)) + if events.last() is some(:skip(_)) { 1 } else { 0 }
+}
+
+pub spec fn is_scan_of(code: Str, events: [Event], at: Int) -> Bool {
+  events.get(at) is some(:scan(scan)) and scan.product == code
+}
+
+// The position of the product's latest scan in the whole session, other than these.
+pub spec fn latest_scan(code: Str, events: [Event], others: [Size]) -> Size? {
+  claim if result is some(at) { is_scan_of(code, events, at) and not others.has(at) }
+  claim every at: Size {
+    if is_scan_of(code, events, at) and not others.has(at) {
+      result is some(latest) and at <= latest
+    }
+  }
+
+  if events.size == 0 { return none }
+  if Size.of(events.size - 1) is some(last)
+      and is_scan_of(code, events, last)
+      and not others.has(last) {
+    return last
+  }
+
+  latest_scan(code, but_last(events), others)
+}
+
+pub spec fn voided_scans(events: [Event]) -> [Size] {
+  claim every scan in result { scan < events.size }
+
+  last = events.last() else return []
+  earlier = voided_scans(but_last(events))
+  :void(named) = last else return earlier
+  scan = latest_scan(named.product, events, earlier) else return earlier
+  earlier + [scan]
+}
+
+pub spec fn skipped_scans(events: [Event]) -> [Size] {
+  claim every scan in result { scan < events.size }
+
+  last = events.last() else return []
+  earlier = skipped_scans(but_last(events))
+  :skip(named) = last else return earlier
+  scan = latest_scan(named.product, events, voided_scans(events) + earlier) else return earlier
+  earlier + [scan]
+}
+
+// The scan that the last event voids or skips.
+pub spec fn named_scan(events: [Event]) -> Size? {
+  earlier = but_last(events)
+  match events.last() {
+    some(:void(named)) => latest_scan(named.product, events, voided_scans(earlier))
+    some(:skip(named)) =>
+      latest_scan(named.product, events, voided_scans(events) + skipped_scans(earlier))
+    else => none
+  }
+}
+
+// The item that the last event voids, with its product as it's stored.
+pub spec fn voided_item(events: [Event], catalog: Catalog) -> Item? {
+  some(:void(named)) = events.last() else return none
+  scan = try named_scan(events)
+  product = try catalog.get(named.product)
+  Item { event: scan, code: named.product, product }
+}
+
+// The item of the latest void, if there has been no change or visit since.
+pub spec fn latest_voided(events: [Event], policy: Policy, catalog: Catalog) -> Item? {
+  claim if result is some(item) {
+    is_scan_of(item.code, events, item.event) and voided_scans(events).has(item.event)
+  }
+
+  if events.last() is none | some(:cleared(_)) or change(events, policy) != 0 { return none }
+  if events.last() is some(:void(_)) { return voided_item(events, catalog) }
+  latest_voided(but_last(events), policy, catalog)
+}
+
 // The position of an attendant's last visit, or -1 if there hasn't been one.
 pub spec fn last_visit(events: [Event]) -> Int {
   claim -1 <= result < events.size
@@ -82,17 +208,27 @@ pub spec fn kept(items: [Item], events: [Event], policy: Policy) -> [Item] {
 }
 
 pub spec fn is_in_hand(item: Item, events: [Event], policy: Policy) -> Bool {
-  risen_since(item.event, events, policy) < item.product.min_grams - policy.noise_grams
+  not item.is_voided
+    and risen_since(item.event, events, policy) < item.product.min_grams - policy.noise_grams
 }
 
 spec fn as_exempt(item: Item) -> Item {
   Item { ..item, product: Product { ..item.product, exempt: true } }
 }
 
-spec fn are_latest_first(items: [Item]) -> Bool {
+// These items, once the one of this scan is voided or else skipped.
+pub spec fn excusing(items: [Item], scan: Size?, is_voided: Bool) -> [Item] {
+  items.map(item => if scan == item.event { Item { ..as_exempt(item), is_voided } } else { item })
+}
+
+pub spec fn are_latest_first(items: [Item]) -> Bool {
   every older in 0..items.size {
     every newer in 0..older { items[older].event < items[newer].event }
   }
+}
+
+spec fn is_excused(scan: Size, events: [Event]) -> Bool {
+  scan < last_visit(events) or voided_scans(events).has(scan) or skipped_scans(events).has(scan)
 }
 
 // The latest of the items that an attendant's visit kept and those scanned since, latest first.
@@ -103,9 +239,10 @@ pub spec fn recent_scans(events: [Event], policy: Policy, catalog: Catalog) -> [
       and scan.product == item.code
       and catalog.get(item.code) is some(stored)
       and item.product
-        == Product { ..stored, exempt: stored.exempt or item.event < last_visit(events) }
+        == Product { ..stored, exempt: stored.exempt or is_excused(item.event, events) }
   }
 
+  claim every item in result { item.is_voided == voided_scans(events).has(item.event) }
   claim are_latest_first(result)
 
   at = Size.of(events.size - 1) else return []
@@ -115,6 +252,8 @@ pub spec fn recent_scans(events: [Event], policy: Policy, catalog: Catalog) -> [
     :scan(scan) if catalog.get(scan.product) is some(product) => [
       Item { event: at, code: scan.product, product },
     ] + earlier[..min(earlier.size, policy.limits.recent_scans - 1)]
+    :void(_) => excusing(earlier, named_scan(events), true)
+    :skip(_) => excusing(earlier, named_scan(events), false)
     else => earlier
   }
 }
@@ -135,8 +274,8 @@ pub spec fn recent_drops(events: [Event], policy: Policy) -> [EarlierDrop] {
     + earlier[..min(earlier.size, policy.limits.recent_drops - 1)]
 }
 
-// Whether some of the scanned items, and part of what an attendant left, could weigh this much.
-// Each item may be out by the noise.
+// Whether some of the scanned items, and part of what an attendant left or the shopper declared,
+// could weigh this much. Each item may be out by the noise.
 pub spec fn could_weigh(events: [Event], policy: Policy, catalog: Catalog, range: Range) -> Bool {
   last = events.last() else return range.low <= 0 <= range.high
   earlier = but_last(events)
@@ -145,6 +284,10 @@ pub spec fn could_weigh(events: [Event], policy: Policy, catalog: Catalog, range
       could_start_with(recent_scans(events, policy, catalog), left.grams, policy, range)
     :scan(scan) if catalog.get(scan.product) is some(item) => {
       rest = range.without(item.min_grams - policy.noise_grams, item.max_grams + policy.noise_grams)
+      could_weigh(earlier, policy, catalog, range) or could_weigh(earlier, policy, catalog, rest)
+    }
+    :reading(_) if is_declared(events, policy) => {
+      rest = range.without(0, change(events, policy))
       could_weigh(earlier, policy, catalog, range) or could_weigh(earlier, policy, catalog, rest)
     }
     else => could_weigh(earlier, policy, catalog, range)
@@ -159,8 +302,19 @@ pub spec fn could_start_with(items: [Item], left: Int, policy: Policy, range: Ra
     or could_start_with(but_last(items), left, policy, rest)
 }
 
-// What an attendant left, with every item kept or scanned since at its heaviest and out by the
-// noise.
+// The scans of all the items that an attendant's visit kept, and of those scanned since.
+pub spec fn account_scans(events: [Event], policy: Policy, catalog: Catalog) -> [Size] {
+  at = Size.of(events.size - 1) else return []
+  earlier = account_scans(but_last(events), policy, catalog)
+  match events[at] {
+    :cleared(_) => recent_scans(events, policy, catalog).map(item => item.event)
+    :scan(scan) if catalog.has(scan.product) => earlier + [at]
+    else => earlier
+  }
+}
+
+// What an attendant left and the shopper declared, with each of those items at its heaviest and out
+// by the noise. A voided one is left out, unless its product is stored as exempt.
 pub spec fn heaviest_load(events: [Event], policy: Policy, catalog: Catalog) -> Int {
   last = events.last() else return 0
   was = heaviest_load(but_last(events), policy, catalog)
@@ -169,6 +323,12 @@ pub spec fn heaviest_load(events: [Event], policy: Policy, catalog: Catalog) -> 
       .sum(item => item.product.max_grams + policy.noise_grams)
     :scan(scan) if catalog.get(scan.product) is some(item) =>
       was + item.max_grams + policy.noise_grams
+    :reading(_) if is_declared(events, policy) => was + change(events, policy)
+    :void(_)
+      if voided_item(events, catalog) is some(item)
+        and not item.product.exempt
+        and account_scans(but_last(events), policy, catalog).has(item.event) =>
+          was - item.product.max_grams - policy.noise_grams
     else => was
   }
 }

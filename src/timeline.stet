@@ -119,7 +119,7 @@ pub type Timeline {
   receipt: Receipt = Receipt(),
 }
 
-// Whether it has a step for each scan, change and payment, in order, and no others.
+// Whether it has a step for each scan, void, skip, change and payment, in order, and no others.
 pub spec fn Timeline.is_of(self, events: [Event], policy: Policy, catalog: Catalog) -> Bool {
   @steps.size == step_count(events, policy)
     and has_steps_of(@steps, events, policy, catalog)
@@ -135,6 +135,7 @@ pub fn of(events: [Event], policy: Policy, catalog: Catalog) -> Timeline {
 
   var timeline = Timeline()
   for at, event in events {
+    invariant timeline.receipt.is_of(events[..at])
     invariant timeline.is_settled == not is_moving(events[..at])
     invariant timeline.level == reported.level(events[..at], policy)
     invariant timeline.has_scanned == reported.has_begun(events[..at])
@@ -142,6 +143,13 @@ pub fn of(events: [Event], policy: Policy, catalog: Catalog) -> Timeline {
     invariant timeline.drops == reported.recent_drops(events[..at], policy)
     invariant (timeline.pending_pay is not none)
       == (reported.wants_to_pay(events[..at]) and is_moving(events[..at]))
+    invariant timeline.has_voided_since_pay == reported.has_voided_since_pay(events[..at])
+    invariant timeline.voided == reported.latest_voided(events[..at], policy, catalog)
+    invariant timeline.expects_bags == reported.expects_bags(events[..at], policy)
+    invariant timeline.declared_grams == reported.declared_grams(events[..at], policy)
+    invariant timeline.voids == reported.void_count(events[..at])
+    invariant timeline.skips == reported.skip_count(events[..at])
+    invariant timeline.scans == reported.account_scans(events[..at], policy, catalog)
     invariant has_goods_of(timeline.goods, events[..at], policy, catalog)
     invariant timeline.heaviest_load == reported.heaviest_load(events[..at], policy, catalog)
     invariant timeline.rises.are_of(timeline.recent, events[..at], policy)

@@ -1,12 +1,16 @@
 // Why a timeline has just the steps that its events call for. None of this is built.
 part of timeline
 
-// Whether the last event is a scan or a change in weight.
-pub spec fn has_own_step(events: [Event], policy: Policy) -> Bool {
-  events.last() is some(:scan(_)) or reported.change(events, policy) != 0
+pub spec fn names_a_product(events: [Event]) -> Bool {
+  events.last() is some(:scan(_) | :void(_) | :skip(_))
 }
 
-// There's a step for each scan, change and payment since an attendant's visit.
+// Whether the last event is a scan, a void, a skip or a change in weight.
+pub spec fn has_own_step(events: [Event], policy: Policy) -> Bool {
+  names_a_product(events) or reported.change(events, policy) != 0
+}
+
+// There's a step for each scan, void, skip, change and payment since an attendant's visit.
 pub spec fn step_count(events: [Event], policy: Policy) -> Int {
   claim result >= 0
 
@@ -39,7 +43,11 @@ pub spec fn has_steps_of(steps: [Step], events: [Event], policy: Policy, catalog
     })
     and (if reported.pays_now(events) {
       steps.get(pay_step_at(events, policy)) is some(step)
-        and step.what is :pay
+        and (if reported.pays_early(events, policy) {
+          step.what is :early_pay
+        } else {
+          step.what is :pay
+        })
         and step.recent == recent
     })
 }
@@ -52,13 +60,23 @@ pub spec fn Step.is_for_last_of(self, events: [Event], policy: Policy, catalog: 
     :scan => events.last() is some(:scan(scan)) and catalog.has(scan.product)
     :unknown_scan => events.last() is some(:scan(scan)) and not catalog.has(scan.product)
     :rise(rise) | :my_bags(rise) => rise.grams == reported.change(events, policy)
+      and (@what is :my_bags(_)) == reported.is_declared(events, policy)
       and rise.has_scanned == reported.has_begun(events)
       and rise.drops == reported.recent_drops(events, policy)
       and rise.spare_grams == spare_grams
     :drop(drop) => drop.grams == -reported.change(events, policy)
       and is_fewest_bags(drop.own_bags_needed, events, policy, catalog)
       and drop.spare_grams == spare_grams
-    :pay | :early_pay | :void(_) | :skip(_) => false
+      and drop.voided == reported.latest_voided(but_last(events), policy, catalog)
+    :void(void) => events.last() is some(:void(_))
+      and void.is_allowed == (reported.void_count(events) <= policy.limits.voids)
+      and void.item == reported.voided_item(events, catalog)
+      and void.latest_drop == reported.recent_drops(events, policy).first()
+      and void.recent == reported.recent_scans(events, policy, catalog)
+      and void.spare_grams == spare_grams
+    :skip(is_allowed) => events.last() is some(:skip(_))
+      and is_allowed == (reported.skip_count(events) <= policy.limits.skips)
+    :pay | :early_pay => false
   }
 }
 

@@ -46,12 +46,12 @@ pub fn judge(events: [Event], policy: Policy, catalog: Catalog) -> Verdict {
 
   spec recent = reported.recent_scans(events, policy, catalog)
 
-  // If the store accepts any account, no attendant is called. If one leaves nothing to bag, and the
-  // scale has settled, the shopper continues.
+  // If the store accepts any account, no attendant is called. If one leaves nothing to remove or to
+  // bag, and the scale has settled, the shopper continues.
   claim every tried: List<Entry> {
     if accepted.is_accepted(tried, events, policy, catalog) {
       result.unexplained is none
-        and if accepted.is_all_bagged(tried, recent) and not is_moving(events) {
+        and if accepted.is_complete(tried, events, policy, catalog) and not is_moving(events) {
           result.decision is :go_on
         }
     }
@@ -60,9 +60,9 @@ pub fn judge(events: [Event], policy: Policy, catalog: Catalog) -> Verdict {
   claim (result.decision is :call_attendant)
     == (result.unexplained is not none and not is_moving(events))
 
-  // The shopper only continues with an account that the store accepts, and with nothing to bag.
+  // The shopper only continues with an account that the store accepts, and with nothing to do.
   claim if result.decision is :go_on {
-    result.unexplained is none and accepted.is_all_bagged(result.account, recent)
+    result.unexplained is none and accepted.is_complete(result.account, events, policy, catalog)
   }
 
   claim if result.decision is :go_on { harms.misses_no_weight(result.account, events, policy) }
@@ -80,6 +80,7 @@ pub fn judge(events: [Event], policy: Policy, catalog: Catalog) -> Verdict {
   // These are so of every account, even one that stops short at a call.
   claim accepted.explains_a_start(result.account, events, policy, catalog)
   claim harms.adds_no_item_twice(result.account)
+  claim harms.adds_no_voided_item(result.account, events)
   claim harms.invents_no_item(result.account, events)
   claim harms.invents_no_bag(result.account)
 
@@ -97,7 +98,7 @@ pub fn judge(events: [Event], policy: Policy, catalog: Catalog) -> Verdict {
 }
 
 // An item that explains an addition in any reply before an attendant's visit explains nothing after
-// it. That reply is the one to the first `count` events.
+// it but its own removal, once it's voided. That reply is the one to the first `count` events.
 pub proof fn no_item_is_added_across_a_visit(
   events: [Event],
   count: Size,
@@ -109,7 +110,7 @@ pub proof fn no_item_is_added_across_a_visit(
 
   claim if judge(events[..count], policy, catalog) returns earlier {
     if judge(events, policy, catalog) returns later {
-      harms.reuses_no_item(earlier.account, later.account, visit)
+      harms.reuses_no_item(earlier.account, later.account, visit, events)
     }
   }
 
@@ -117,7 +118,7 @@ pub proof fn no_item_is_added_across_a_visit(
     every later: List<Entry> {
       if accepted.explains_a_start(earlier, events[..count], policy, catalog)
           and accepted.explains_a_start(later, events, policy, catalog) {
-        harms.reuses_no_item(earlier, later, visit)
+        harms.reuses_no_item(earlier, later, visit, events)
       }
     }
   } by {
@@ -126,7 +127,7 @@ pub proof fn no_item_is_added_across_a_visit(
 }
 
 // The shopper continues just when an accepted account explains every step and leaves nothing to
-// bag. An attendant is called just when none explains every step.
+// remove or to bag. An attendant is called just when none explains every step.
 spec fn is_earned(decision: Decision, line: Timeline, policy: Policy) -> Bool {
   can_explain = any tried: List<Move> { scene_at_end(line, policy, tried) is not none }
   can_finish = any tried: List<Move> {

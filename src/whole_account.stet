@@ -49,6 +49,10 @@ pub proof fn from_moves(
     moves.when_complete(scene, before, earlier, policy, catalog)
     if events.last() is some(:scan(_)) {
       moves.one_scan(scene, steps[at], account, events, policy, catalog)
+    } else if events.last() is some(:void(_)) {
+      moves.one_void(scene, steps[at], account, events, policy, catalog)
+    } else if reported.change(events, policy) == 0 {
+      moves.no_change(scene, account, events, policy, catalog)
     } else if has_entry {
       prove moves.fits(policy, steps[at], path[at])
         and scene.after(policy, steps[at], path[at]) is not none
@@ -79,7 +83,7 @@ pub proof fn none_is_missed(steps: [Step], events: [Event], policy: Policy, cata
   claim every tried: List<Entry> {
     if accepted.is_accepted(tried, events, policy, catalog) {
       scene_after(policy, steps, moves_for(tried, events, policy, catalog)) is some(scene)
-        and scene.is_complete(recent) == accepted.is_all_bagged(tried, recent)
+        and scene.is_complete(recent) == accepted.is_complete(tried, events, policy, catalog)
     }
   } by {
     to_moves(tried, steps, events, policy, catalog)
@@ -116,7 +120,11 @@ proof fn to_moves(
     moves.when_complete(scene, before, earlier, policy, catalog)
     if events.last() is some(:scan(_)) {
       moves.one_scan(scene, steps[at], account, events, policy, catalog)
-    } else if reported.change(events, policy) != 0 and account.last() is some(entry) {
+    } else if events.last() is some(:void(_)) {
+      moves.one_void(scene, steps[at], account, events, policy, catalog)
+    } else if reported.change(events, policy) == 0 {
+      moves.no_change(scene, account, events, policy, catalog)
+    } else if account.last() is some(entry) {
       move = move_for(entry, events, policy, catalog)
       prove path[at] == move
       move_is_told(entry, before, steps[at], events, policy, catalog)
@@ -146,7 +154,7 @@ pub spec fn moves_for(
   start = moves_for(before, but_last(events), policy, catalog)
   payment: [Move] = if reported.pays_now(events) { [:pass] } else { [] }
   change = reported.change(events, policy)
-  if events.last() is some(:scan(_)) { return start + [:pass] }
+  if timeline.names_a_product(events) { return start + [:pass] }
   if change == 0 { return start + payment }
   move = if account.last() is some(entry) {
     move_for(entry, events, policy, catalog)
@@ -160,6 +168,8 @@ pub spec fn moves_for(
 spec fn move_for(entry: Entry, events: [Event], policy: Policy, catalog: Catalog) -> Move {
   opaque
 
+  if accepted.is_removal(entry) { return :remove_voided }
+  if reported.is_declared(events, policy) { return :add_my_bags }
   recent = reported.recent_scans(events, policy, catalog)
   items = ages_of(recent.map(item => accepted.names(entry, item.event)))
   if entry.grams <= 0 {
