@@ -416,6 +416,7 @@ fn for_rise(blank: Entry, world: World, facts: Facts, policy: Policy) -> List<Gu
         if not back.is_empty() { entry.explanations.push(:bag_lifted) }
         if bags > 0 and facts.is_late() { entry.explanations.push(:late_own_bag) }
         next = World {
+          ..world,
           off_scale: world.off_scale.filter(at => items.all(it => it.event != at)),
           bags_out: world.bags_out.filter(lifted => back.all(((at, _)) => at != lifted)),
           own_bags: world.own_bags + bags,

@@ -417,6 +417,12 @@ test "the whole scale has to fit without a voided item" {
     == "item_not_removed at 4"
 }
 
+test "a voided item stays out of the whole scale after later rises" {
+  events = session("roast void:roast roast 1500 void:roast 1000")
+  expect judge_as_in_model(events, strict, roasts).unexplained
+    == Unexplained { event: 5, grams: -500 }
+}
+
 test "a voided item that was part of what an attendant left leaves room on the whole scale" {
   var catalog = copy shop.catalog
   catalog["roast"] = roasts["roast"]
