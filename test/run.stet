@@ -108,6 +108,26 @@ fn try_most_skipped_visits(engineer: web.Client, lane: web.Client) {
   }
 }
 
+// Each void and skip looks further back for its scan, and the last ones reach the first events.
+fn try_most_presses(engineer: web.Client, lane: web.Client) {
+  _ = put(engineer, "/stores/bondi", `{"accepts":[],"limits":{"voids":20,"skips":20}}`)
+  events = List.filled_by(session_size(), at => {
+    if at < session_size() / 3 + 1 {
+      json.object().put("type", "scan").put("product", "any").finish()
+    } else if at % 40 == 0 {
+      json.object().put("type", "cleared").put("grams", 0).finish()
+    } else {
+      press = if at % 2 == 0 { "skip" } else { "void" }
+      json.object().put("type", press).put("product", "any").finish()
+    }
+  })
+
+  reply = put(lane, "/stores/bondi/sessions/pressed", submission(events))
+  if json.parse(reply.body).at("decision").text() != "continue" {
+    panic("a shopper within the limits on voids and skips was stopped")
+  }
+}
+
 fn main() {
   url = settings.url("URL") else panic("URL isn't set")
   var server = start()
@@ -133,5 +153,6 @@ fn main() {
   }
 
   try_most_skipped_visits(engineer, lane)
+  try_most_presses(engineer, lane)
   if exec.stop(server, :term, 10s) is not :exited(0) { panic("the server didn't stop cleanly") }
 }
