@@ -64,12 +64,14 @@ A policy needs only `accepts`. These are the defaults for the rest:
 {"accepts": ["bagged_together", "rebagged", "bag_lifted", "late_own_bag"],
  "noise_grams": 5,
  "own_bag": {"min_grams": 20, "max_grams": 150},
- "limits": {"recent_scans": 6, "items_together": 3, "recent_drops": 2, "own_bags": 4}}
+ "limits": {"recent_scans": 6, "items_together": 3, "recent_drops": 2, "own_bags": 4,
+            "voids": 3, "skips": 3},
+ "my_bags_grams": 1000}
 ```
 
-The limits may be 1 to 6, 2 to 6, 0 to 2 and 0 to 8, in that order.
+The limits may be 1 to 6, 2 to 6, 0 to 2, 0 to 8, 0 to 20 and 0 to 20, in that order, and `my_bags_grams` 0 to 5,000.
 
-An event's `type` is `scan` (with `product`), `reading` (with `grams` and `settled`), `pay`, or `cleared` (with the `grams` that an attendant left). A reading is the whole weight on the scale, which starts at 0. Replies name an event by its position, from 0.
+An event's `type` is `scan`, `void` or `skip` (with `product`), `reading` (with `grams` and `settled`), `my_bags`, `pay`, or `cleared` (with the `grams` that an attendant left). A reading is the whole weight on the scale, which starts at 0. Replies name an event by its position, from 0. A void or a skip with no scan to go with it gets 400, and nothing is stored.
 
 ## How a session is judged
 A settled reading is a change if it's more than `noise_grams` from the weight after the last change. An account explains every change:
@@ -84,18 +86,40 @@ A settled reading is a change if it's more than `noise_grams` from the weight af
 | `decision` | `reason` | When |
 |-|-|-|
 | `wait` | `scale_unsettled` | The latest reading is unsettled, whatever else is so. |
-| `continue` | | An account that the store accepts leaves nothing to bag. |
-| `wait` | `item_not_bagged` | There are such accounts, but each leaves something to bag. The shopper may scan on. |
-| `call_attendant` | `unexplained_addition`, `unexplained_removal`, `item_not_bagged`, `unknown_product` | There's no such account. `unexplained` is the first event that none gets past. |
+| `continue` | | An account that the store accepts leaves nothing to remove or to bag. |
+| `wait` | `item_not_bagged` | There are such accounts with nothing to remove, but each leaves something to bag. The shopper may scan on. |
+| `wait` | `item_not_removed` | There are such accounts, but in each a voided item has to come out. |
+| `call_attendant` | `unexplained_addition`, `unexplained_removal`, `item_not_bagged`, `item_not_removed`, `unknown_product`, `too_many_voids`, `too_many_skips` | There's no such account. `unexplained` is the first event that none gets past. |
 
-The best account leaves nothing to bag if it can, then uses the fewest explanations, and then is closest to the middles of the ranges.
+The best account leaves nothing to remove if it can, then nothing to bag, then uses the fewest explanations, and then is closest to the middles of the ranges.
 
 A call stands until `cleared`, where the account starts again with just the items that seem to be still in hand:
-- Each of the `recent_scans` latest items is **kept** if the rises since its scan, explained or not, add up to less than its `min_grams` less the noise. A visit's grams make a rise just as a settled reading would, and drops take nothing off.
+- Each of the `recent_scans` latest items is **kept** if it isn't voided, and the rises since its scan, explained or not, add up to less than its `min_grams` less the noise. A visit's grams make a rise just as a settled reading would, and drops take nothing off.
 - Kept items are the first items of the new account, in order, off the scale, and named by their original events. Each is treated as an exempt item is, and a later visit tries it again by the same rule.
 - The other items explain nothing, and a lifted bag is forgotten.
 
+### Voids, skips and declared bags
+**A `void`** cancels the product's latest scan that isn't already voided. The item keeps its place among the latest, but can't be bagged, rebagged or kept. In each account, the first of these that applies holds:
+1. It's among the latest, and off the scale. Nothing more is due.
+2. The latest drop is a lifted bag that could still come back, and fits the item's range. That was the item, and the bag can't come back.
+3. It counts as on the scale, and the next change has to be a drop that fits its range. That entry names the item, and has no explanation. Until then or a visit, `pay` or another void is a call for `item_not_removed`, but a `pay` while the scale is moving still lets the item come out.
+
+Once the item is off, the whole scale has to fit without it, though it still counts in adding up a drop. A product that's stored as exempt may come out in the same way, but needn't, and still counts in the whole scale. Voiding an unknown product is a call.
+
+**A `skip`** is for the product's latest scan that's neither voided nor skipped. If that's among the latest, it's then treated as a kept item is, so it may still be bagged. More than `voids` voids or `skips` skips since the last visit is a call.
+
+**After `my_bags`,** the next change is those bags and nothing else, if all of these hold:
+- It's a rise, with no scan or visit in between, and no voided item has to come out.
+- With the bags declared since the last visit, it's at most `my_bags_grams`, with no noise allowed.
+- If an own bag would be late, the store accepts `late_own_bag`, which the entry then lists.
+
+Its entry has `own_bag` true, but it doesn't count towards `own_bags`. In drops and the whole scale, its weight counts as what an attendant left does.
+
 ### Limits to know about
+- Voided items come out one at a time.
+- A voided item that's no longer among the latest may be asked for though it was never bagged.
+- Anything light enough passes as declared bags.
+- Voiding an item that a visit didn't keep takes nothing off what the attendant left, so it leaves room on the whole scale once it's out.
 - A bag put back after a visit can bring a second call, and so can an item that wasn't kept.
 - An item can be kept though it's already on the scale, if something heavy came off as it went in. The scale only shows the difference.
 - In a full trolley, nearly any drop passes as a lifted bag.
@@ -117,15 +141,16 @@ The numbers are those of the rules in NOTES.md.
 **Proved of every verdict,** for any events, policy and products. The claims are about `judge`, in src/verdict.stet.
 - (1) In the reply's account, one scan never explains two additions unless it's taken out in between. Each item there was scanned, as that product, before the change that it explains. A bag only comes back after it was lifted, and only once.
 - (2) While the latest reading is unsettled, with no attendant's visit since, the decision is `wait`. An unsettled reading's weight plays no part in later decisions.
-- (3, 4) Otherwise the decision is `continue` exactly when the store accepts an account that leaves nothing to bag, and `call_attendant` exactly when it accepts none.
+- (3, 4) Otherwise the decision is `continue` exactly when the store accepts an account that leaves nothing to remove or to bag, and `call_attendant` exactly when it accepts none.
 - (4) When a shopper continues, the reply's own account is such a one. It has an entry for every change, with the store's ranges, explanations and limits, and its grams add up to what the scale has gained since any attendant's visit, give or take the noise.
-- (4) When a shopper continues, the scale has gained no more since any attendant's visit than the items that were kept or scanned since and the account's own bags could weigh. Each of them may be out by the noise, and the whole by twice that.
-- (7) If an item explains an addition in a reply before an attendant's visit, it explains no change after that visit. That's for replies under the same policy and products, since an engineer's change has the whole session judged afresh.
+- (4, 9) When a shopper continues, the scale has gained no more since any attendant's visit than the items that were kept or scanned since, the account's own bags and the declared bags could weigh. A voided item only counts if its product is stored as exempt, and declared bags count for at most `my_bags_grams`. Each item and own bag may be out by the noise, and the whole by twice that.
+- (9) A voided item explains no later addition.
+- (7) If an item explains an addition in a reply before an attendant's visit, it explains no addition after that visit, and no drop unless it's voided. That's for replies under the same policy and products, since an engineer's change has the whole session judged afresh.
 - Unless something is unexplained, `left_to_bag` has just the items that the account leaves to bag.
 
 Those proofs stop here:
-- What a store accepts is the section on how a session is judged, kept items included, as it's written out in src/accepted.stet and src/reported.stet, which call none of the code that they check. Rules 1 and 7, the adding up of grams and the most that the scale may gain are in src/harms.stet. They don't depend on that wording being right, except that the last takes its word for which items were kept.
-- They're about calls that return. That judging doesn't panic, or run out of time or memory, is only tested, at the ends of every range and on four of the costliest sessions that we could make. `stet test --thorough --scripts` runs those.
+- What a store accepts is the section on how a session is judged, kept items, voids, skips and declared bags included, as it's written out in src/accepted.stet and src/reported.stet, which call none of the code that they check. Rules 1, 7 and 9, the adding up of grams and the most that the scale may gain are in src/harms.stet. They don't depend on that wording being right, except that they take its word for which scans were voided, and the last also for which items were kept and which rises were declared bags.
+- They're about calls that return. That judging doesn't panic, or run out of time or memory, is only tested, at the ends of every range and on five of the costliest sessions that we could make. `stet test --thorough --scripts` runs those.
 
 **Proved of a replay,** in src/replay.stet, for calls that return:
 - (8) If a draft names nothing, or only values that are in the policy and products that a session is replayed with, that session has the same count under both. If every session does, the totals are the same and none is listed as changed. Fetching the stored values for the replay is only tested, and so is a draft that lists the same `accepts` in another order.
@@ -142,6 +167,8 @@ Those proofs stop here:
 **Only tested:**
 - That the account is the best of those that fit, the `reason`, which event is `unexplained`, and in that case how far the account goes and what it leaves to bag. Tests compare all of these with a plain model, on generated baskets and trolleys of up to about 200 items, with generated products and every limit up to its ceiling.
 - That the rules above aren't too strict: generated shoppers who only do what their store accepts, with things that are heavy enough to register, all get to pay.
+- That a void or a skip with no scan is refused. Judging one would panic, so the claims say nothing of it.
+- (2) That an unsettled reading brings no later call by making a payment wait.
 - A replay's counts, and which visits it skips. Tests compare them with the plain model.
 - That a draft tries the values that it names, and that one saved by an earlier version still shows all that it did.
 - (5, 6) That a token or a key signs in the right person or lane, that lanes' names are told apart, and that each route refuses the wrong callers.
