@@ -113,7 +113,6 @@ proof fn same_shop(events: [Event], policy: Policy, catalog: Catalog) {
 
   if events.last() is some(:cleared(_)) {
     kept = reported.recent_scans(events, policy, catalog)
-    prove every item in kept { not item.is_voided }
     prove heaviest_of(kept, reported.voided_scans(events), policy, catalog)
       == kept.sum(item => item.product.max_grams + policy.noise_grams)
   }

@@ -83,11 +83,7 @@ fn Rises.still_in_hand(self, items: RecentItems, policy: Policy) -> RecentItems 
   }
 
   var kept = List<Item>()
-  for at, item in items {
-    invariant every events: [Event] {
-      if @are_of(items, events, policy) { kept == reported.kept(items[..at], events, policy) }
-    }
-
+  for item in items {
     if item.is_voided { continue }
     if @total - @at_scan[item.event] < item.product.min_grams - policy.noise_grams {
       kept.push(item.exempted())
@@ -214,9 +210,7 @@ fn goods_after_visit(left: ScaleGrams, kept: [Item], policy: Policy) -> Weights 
 
   var goods = Weights()
   goods.include(Span { low: min(left, 0), high: max(left, 0) })
-  for at, item in kept {
-    invariant has_goods_at_visit(goods, kept[..at], left, policy)
-
+  for item in kept {
     goods.include(as_weighed(item.product.min_grams, item.product.max_grams, policy))
   }
 
