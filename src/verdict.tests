@@ -438,7 +438,7 @@ test "a voided exempt product may be the next change, but needn't" {
   expect call_in("milk skip:milk 1040 void:milk pay") == "item_not_removed at 4"
 }
 
-test "a visit ends the wait for a voided item and doesn't keep it, and a void reaches past a visit" {
+test "a visit forgets a voided item, and a void reaches back past a visit" {
   expect told("milk 1040 void:milk =1040 pay", strict) == "continue"
   expect told("milk 1040 =1040 void:milk 0 pay", strict) == "continue"
   expect addition_called_at("milk 300 void:milk =300 1340") == 4
