@@ -1,8 +1,7 @@
 # Notes
 
 ## Open questions about the spec
-- Should voiding an item that a visit didn't keep take anything off what the attendant left? For now it doesn't, since nothing says how much of that weight was the item. It has to come out, but then leaves room on the whole scale, as a bag that stays out does. So `milk 1040 =1040 void:milk 0 roast 1500 void:roast 1000 pay` continues, and rule 9 counts all that an attendant left among "my other things".
-- For how long may a voided exempt item come out? For now it's only as the next change, and before another void or a visit.
+- Was adopting a draft meant for analysts too? Its route is beside theirs, but it changes what lanes are told, which rule 5 leaves to engineers. So for now an analyst gets 403.
 
 ## Rules that must always hold
 1. An item that I scanned once never explains two separate additions, unless I took it out in between. A bag only comes back after I lifted it, and only once.
@@ -13,7 +12,9 @@
 6. What a lane has reported is never rewritten, even by a retry. No other lane, of any store, adds to it or takes it over, and it's only deleted once it has expired.
 7. An item that I scanned once never explains one addition before an attendant's visit and another after it.
 8. A draft that names nothing, or only values that are already stored, changes no count in a replay.
-9. An item that I voided explains no later addition. Unless its product is exempt, I only continue if my other things could weigh all that's on the scale.
+9. An item that I voided explains no later addition. Unless its product is exempt, I only continue if my other things could weigh all that's on the scale. All that an attendant left counts among my other things.
+10. What I adopt is what a replay would have tried at that moment, and no value that the draft leaves out changes.
+11. When I adopt a draft, the policy and the products change together or not at all, and the draft is deleted with them.
 
 ## Other rules
 - While the scale is moving, even a call that an earlier reading has earned waits. It comes once the scale settles.
@@ -28,6 +29,8 @@
 - If one account has only something to remove, and another only something to bag, a wait or a call at `pay` is for `item_not_bagged`.
 - At a void, `too_many_voids` comes first, then `unknown_product`, and then `item_not_removed`.
 - A void or a skip may be for a scan from before a visit. Skipping an unknown product, or an item that isn't among the latest, only counts towards `skips`. Skipping an item that's on the scale leaves it there.
+- Voiding an item that a visit didn't keep takes nothing off what the attendant left. It has to come out, but then leaves room on the whole scale, as a bag that stays out does. So `milk 1040 =1040 void:milk 0 roast 1500 void:roast 1000 pay` continues.
+- A voided exempt item may only come out as the next change, before another void or a visit.
 - A lifted bag that turns out to be a voided item keeps its entry, which lists `bag_lifted` and names no items.
 - `my_bags` is used up by the next change, even one that's judged as if it hadn't been pressed. Only rises that were taken for declared bags count towards `my_bags_grams`.
 - In adding up a drop, each item or own bag may be out by the noise, and any part of what an attendant left may be lifted. Items that would weigh over 400,000 grams together aren't tried.
@@ -41,7 +44,7 @@
 - A lane's key has to be revoked before another is issued, or the answer is 409 `has_key`.
 - A session with no label is deleted 30 days after it was last submitted, and a labeled one is kept. Taking the label off one that's older than that deletes it.
 - What a draft leaves out of its policy, or a product's `exempt`, comes from what's stored at the time of the replay. `exempt` is false if no such product is stored. A range in a draft needs both ends, and reading a draft back shows only what it names.
-- A draft that was saved when drafts still took the defaults names all of those values, but not `voids`, `skips` or `my_bags_grams`.
+- A draft that was saved when drafts still took the defaults names all of those values, but not `voids`, `skips` or `my_bags_grams`. Adopting it stores all that it names.
 - Under a draft, a replay takes a recorded visit for a settled reading of its grams if, since the previous recorded visit, the stored tolerances brought a call and the draft brought none, and those grams are within the draft's noise of the latest settled reading or visit, or else of 0. The `live` counts skip no visit.
 - A skipped visit is no visit, so an item that was taken out before it may go back after it. If its own reading brings a call, that call stands until the next recorded visit, which isn't skipped.
 - A replay counts at most one interruption between two recorded visits by an attendant. It counts a session as `missed` if it needed an attendant and got no call.
