@@ -78,7 +78,7 @@ pub fn compare(
     session.events,
     Lane { policy, catalog },
     Lane {
-      policy: draft.policy?.applied_to(policy) else policy,
+      policy: draft.policy_over(policy),
       catalog: catalog_under(draft, session.events, catalog),
     },
   )

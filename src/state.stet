@@ -143,8 +143,26 @@ pub State is saved_state.Stored {
     // An engineer may change drafts too, so the first rule wouldn't stop one from going live.
     is_live_same = products.all_changes(before.products, (_, _, _) => false)
       and policies.all_changes(before.policies, (_, _, _) => false)
-    drafts_apart = drafts.all_changes(before.drafts, (_, _, _) => is_live_same)
-    kept_drafts_apart = tx.keeps_rule("changing a draft changes no product or policy", drafts_apart)
+    drafts_apart = drafts.all_changes(before.drafts, ((store_name, _), earlier, later) => {
+      (some(draft), none) = (earlier, later) else return is_live_same
+      is_live_same or is_adoption(before, after, store_name, draft)
+    })
+
+    kept_drafts_apart = tx.keeps_rule(
+      "changing a draft changes no product or policy, except to adopt it",
+      drafts_apart,
+    )
     proved require kept_drafts_apart
   }
+}
+
+// Whether all of the draft has gone live, and no other product or policy has changed.
+fn is_adoption(before: State, after: State, store_name: Str, draft: Draft) -> Bool {
+  policy = before.policies.get(store_name) else return false
+  after.policies.get(store_name) == draft.policy_over(policy)
+    and draft.products.all((code, named) => {
+      after.products.get(code) == named.applied_to(before.products.get(code))
+    })
+    and after.policies.all_changes(before.policies, (changed, _, _) => changed == store_name)
+    and after.products.all_changes(before.products, (code, _, _) => draft.products.has(code))
 }

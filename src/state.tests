@@ -1,6 +1,7 @@
 // These tests break each rule in `State.rules` on purpose. The routes never do, so nothing else
 // would notice if a rule were weakened or removed.
 
+import json
 import ./shop
 
 // Returns whether the rules let a caller with this role make the edit. With role 0, that's lane 1
@@ -124,4 +125,47 @@ test "not even an engineer changes a product or a policy along with a draft" {
       state.policies.put("bondi", Policy { accepts: [] })
     }
   })
+}
+
+const draft_key: (Text, Text) = ("bondi", "a")
+const noisier = Policy { accepts: [:rebagged], noise_grams: 9 }
+const wider_card = Product { min_grams: 2, max_grams: 20, exempt: true }
+
+fn with_draft() -> State {
+  var state = State {}
+  for code, product in shop.catalog { state.products.put(code, product) }
+  for name in ["bondi", "manly"] { state.policies.put(name, Policy { accepts: [:rebagged] }) }
+  draft = `{"policy":{"noise_grams":9},"products":{"card":{"min_grams":2,"max_grams":20}}}`
+  state.drafts.put(draft_key, json.decode<Draft>(draft))
+  state.drafts.put(("bondi", "other"), Draft {})
+  state
+}
+
+// Whether this role may adopt that draft, and make a further edit in the same change.
+fn may_adopt(role: Int, further_edit: fn(edit State)) -> Bool {
+  is_allowed(role, with_draft(), state => {
+    state.policies.put("bondi", noisier)
+    state.products.put("card", wider_card)
+    state.drafts.remove(draft_key)
+    further_edit(edit state)
+  })
+}
+
+test "only an engineer adopts a draft" {
+  role = each(0..=2)
+  expect may_adopt(role, _ => {}) == (role == 2)
+}
+
+test "a draft can't be adopted in part" {
+  expect not may_adopt(2, state => state.policies.put("bondi", Policy { accepts: [:rebagged] }))
+  expect not may_adopt(2, state => state.products.put("card", shop.catalog["card"]))
+  expect not may_adopt(2, state => state.drafts.put(draft_key, Draft {}))
+}
+
+test "adopting a draft can't change what it leaves out" {
+  expect not may_adopt(2, state => state.policies.put("bondi", Policy { ..noisier, accepts: [] }))
+  expect not may_adopt(2, it => it.products.put("card", Product { ..wider_card, exempt: false }))
+  expect not may_adopt(2, state => state.policies.put("manly", noisier))
+  expect not may_adopt(2, state => state.products.remove("milk"))
+  expect not may_adopt(2, state => state.drafts.remove(("bondi", "other")))
 }

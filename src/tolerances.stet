@@ -92,7 +92,10 @@ pub data DraftProduct { min_grams: Grams, max_grams: Grams, exempt: Bool? = none
 
 pub DraftProduct is Json { null_is_none = false }
 
-pub fn DraftPolicy.applied_to(self, stored: Policy) -> Policy {
+// The policy that a replay tries.
+pub fn Draft.policy_over(self, stored: Policy) -> Policy { @policy?.applied_to(stored) else stored }
+
+fn DraftPolicy.applied_to(self, stored: Policy) -> Policy {
   own_bag = @own_bag.map(bag => OwnBag { min_grams: bag.min_grams, max_grams: bag.max_grams })
   Policy {
     accepts: @accepts else stored.accepts,
