@@ -1,10 +1,10 @@
-// The routes by which analysts try other tolerances.
+// The routes by which analysts try other tolerances, and engineers adopt them.
 import error
 import format
 import json { Json }
 import server/http { Request, Response }
 import server/verbs { Verbs }
-import ./access { Analyst }
+import ./access { Analyst, Engineer }
 import ./paging
 import ./replay { Report }
 import ./state { database }
@@ -17,6 +17,7 @@ pub fn add_routes(edit router: http.Router<Text>) {
   // allow(mass-assignment): an analyst sets every field of a draft
   router.write("PUT /stores/:store/drafts/:name", put)
   router.write("DELETE /stores/:store/drafts/:name", delete)
+  router.write("POST /stores/:store/drafts/:name/adopt", adopt)
   router.with(http.Options { time_limit: 10m }, group => {
     group.read("GET /stores/:store/drafts/:name/replay", replay_sessions)
   })
@@ -52,6 +53,14 @@ fn delete(analyst: Analyst, request: Request, store: Name, name: Name) -> Respon
     if not state.drafts.has((store, name)) { fail error.not_found() }
     state.drafts.remove((store, name))
     http.empty(204)
+  })
+}
+
+// This changes what lanes are told, so an analyst may not.
+fn adopt(engineer: Engineer, request: Request, store: Name, name: Name) -> Response {
+  database.write(request, engineer.caller, (state, tx) => {
+    access.confirm_engineer(tx)
+    http.json_of(200, state.adopt(store, name))
   })
 }
 

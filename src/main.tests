@@ -490,6 +490,167 @@ test "a replay compares interruptions in the store's labeled sessions, and chang
   })
 }
 
+// Opens bondi and manly, which accept no explanation, and returns a lane of each.
+fn open_strict_stores() -> (TestClient, TestClient) {
+  both = (open_store("bondi"), open_store("manly"))
+  policy = `{"accepts":[],"noise_grams":8,"limits":{"own_bags":2}}`
+  expect engineer().put("/stores/bondi", policy).status() == 200
+  expect engineer().put("/stores/manly", `{"accepts":[]}`).status() == 200
+  both
+}
+
+fn save_draft(name: Str, body: Str, store: Str = "bondi") {
+  expect engineer().put("/stores/{store}/drafts/{name}", body).status() == 200
+}
+
+fn adopt(name: Str, store: Str = "bondi") -> Reply {
+  engineer().post("/stores/{store}/drafts/{name}/adopt", "")
+}
+
+fn shown(path: Str) -> Text {
+  reply = analyst().get(path)
+  expect reply.status() == 200
+  reply.body
+}
+
+const together = `{"policy":{"accepts":["bagged_together"],"limits":{"skips":5}}}`
+
+test "an adopted policy keeps what the draft leaves out, and survives a crash" with scenarios {
+  with_server(() => {
+    _ = open_strict_stores()
+    save_draft("a", together)
+    policy = `{"accepts":["bagged_together"],"noise_grams":8,`
+      + `"own_bag":{"min_grams":20,"max_grams":150},"limits":{"recent_scans":6,"items_together":3,`
+      + `"recent_drops":2,"own_bags":2,"voids":3,"skips":5},"my_bags_grams":1000}`
+    adopted = adopt("a")
+    expect adopted.status() == 200 and adopted.body == `{"policy":` + policy + `,"products":{}}`
+    expect shown("/stores/bondi") == policy
+    kill()
+    start([])
+    expect shown("/stores/bondi") == policy
+  })
+}
+
+test "a shop that's under way is judged by an adopted policy, at that store alone" with scenarios {
+  with_server(() => {
+    (bondi, manly) = open_strict_stores()
+    words = "milk bread 1740"
+    call = submit(bondi, "a", words)
+    expect call.text_at("reason") == "unexplained_addition"
+      and call.int_at("unexplained.event") == 2
+
+    save_draft("a", together)
+    expect adopt("a").status() == 200
+    expect submit(bondi, "a", words).text_at("decision") == "continue"
+    expect manly.put("/stores/manly/sessions/a", events_body(words)).body == call.body
+  })
+}
+
+test "once a draft is adopted, its counts are the live ones, and no session has changed"
+    with scenarios {
+  with_server(() => {
+    (lane, _) = open_strict_stores()
+    expect submit(lane, "a", "milk bread 1740").status() == 200
+    expect label("a", "honest").status() == 204
+    session = shown("/stores/bondi/sessions/a")
+    save_draft("a", together)
+    expect replay_counts("a") == (1, 0)
+
+    expect adopt("a").status() == 200
+    save_draft("same", `{}`)
+    expect replay_counts("same") == (0, 0)
+    expect analyst().get("/stores/bondi/drafts/same/replay").int_at("sessions") == 1
+    expect shown("/stores/bondi/sessions/a") == session
+  })
+}
+
+test "adopted products, even new ones, reach every store" with scenarios {
+  with_server(() => {
+    (bondi, manly) = open_strict_stores()
+    untouched = ["/products/bread", "/stores/bondi", "/stores/manly"]
+    earlier = untouched.map(path => shown(path))
+    draft = `{"products":{"card":{"min_grams":2,"max_grams":20},`
+      + `"milk":{"min_grams":900,"max_grams":1060},"eggs":{"min_grams":600,"max_grams":700}}}`
+    save_draft("a", draft)
+
+    adopted = adopt("a")
+    expect adopted.json_at("products")
+      == `{"card":{"min_grams":2,"max_grams":20,"exempt":true},`
+        + `"milk":{"min_grams":900,"max_grams":1060,"exempt":false},`
+        + `"eggs":{"min_grams":600,"max_grams":700,"exempt":false}}`
+    for code in ["card", "milk", "eggs"] {
+      expect shown("/products/{code}") == adopted.json_at("products.{code}")
+    }
+
+    expect untouched.map(path => shown(path)) == earlier
+    body = events_body("milk 950 eggs 1600 pay")
+    expect bondi.put("/stores/bondi/sessions/a", body).text_at("decision") == "continue"
+    expect manly.put("/stores/manly/sessions/a", body).text_at("decision") == "continue"
+  })
+}
+
+test "a draft is adopted over the policy that's stored at that moment" with scenarios {
+  with_server(() => {
+    _ = open_strict_stores()
+    save_draft("a", `{"policy":{"noise_grams":10}}`)
+    expect engineer().put("/stores/bondi", `{"accepts":["rebagged"]}`).status() == 200
+    adopted = adopt("a")
+    expect adopted.json_at("policy.accepts") == `["rebagged"]`
+    expect adopted.int_at("policy.noise_grams") == 10
+    expect adopted.int_at("policy.limits.own_bags") == 4
+  })
+}
+
+test "adopting a draft deletes just that one, even if it names nothing" with scenarios {
+  with_server(() => {
+    _ = open_strict_stores()
+    for store in ["bondi", "manly"] { save_draft("same", `{}`, store) }
+    save_draft("other", together)
+    policy = shown("/stores/bondi")
+    adopted = adopt("same")
+    expect adopted.status() == 200 and adopted.body == `{"policy":` + policy + `,"products":{}}`
+
+    expect engineer().get("/stores/bondi/drafts/same").status() == 404
+    expect engineer().get("/stores/bondi/drafts/same/replay").status() == 404
+    expect adopt("same").status() == 404
+    expect shown("/stores/bondi/drafts") == `{"drafts":["other"]}`
+    expect shown("/stores/manly/drafts") == `{"drafts":["same"]}`
+  })
+}
+
+const policy_and_products = `{"policy":{"noise_grams":10},"products":{`
+  + `"milk":{"min_grams":900,"max_grams":1060},"eggs":{"min_grams":600,"max_grams":700}}}`
+
+// All that adopting a draft of bondi's may change.
+fn adoptable() -> List<Text> {
+  ["/stores/bondi", "/products", "/stores/bondi/drafts"].map(path => shown(path))
+}
+
+test "adopting at an unknown store, or a draft that it hasn't got, changes nothing" with scenarios {
+  with_server(() => {
+    _ = open_strict_stores()
+    save_draft("a", policy_and_products)
+    earlier = (adoptable(), shown("/stores"), shown("/stores/manly"))
+    for store in ["nowhere", "manly"] { expect adopt("a", store).status() == 404 }
+    expect adopt("b").status() == 404
+    expect (adoptable(), shown("/stores"), shown("/stores/manly")) == earlier
+    expect shown("/stores/bondi/drafts/a") == policy_and_products
+  })
+}
+
+test "nobody but an engineer may adopt a draft, even one that names nothing" with scenarios {
+  draft = each(policy_and_products, `{}`)
+  with_server(() => {
+    (lane, _) = open_strict_stores()
+    save_draft("a", draft)
+    earlier = adoptable()
+    others = [anonymous(), lane, analyst()]
+    expect others.map(other => other.post("/stores/bondi/drafts/a/adopt", "").status())
+      == [401, 403, 403]
+    expect adoptable() == earlier
+  })
+}
+
 // A customer here is a store, whose only people are its lanes. The next two tests find each route
 // by themselves. If one of them can't make a request work, send that route one here.
 fn set_up_store(name: Str) -> Customer {
@@ -515,6 +676,7 @@ fn set_up_store(name: Str) -> Customer {
       (analyst(), "PUT DELETE /products/*"),
       (analyst(), "PUT /stores/:store"),
       (analyst(), "/stores/:store/lanes/*"),
+      (analyst(), "POST /stores/:store/drafts/:name/adopt"),
     ],
     leavers: [(spare, engineer().new_request("DELETE", "/stores/{name}/lanes/2/key", ""))],
   }

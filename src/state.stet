@@ -1,5 +1,6 @@
 // The stored data, and the rules that every change to it follows.
 import error
+import json { Json }
 import server/saved_state { Tx }
 import server/store
 import ./access
@@ -57,6 +58,23 @@ pub fn State.verdict_on(self, store_name: Str, events: [Event]) -> Verdict {
   }
 
   verdict.judge(events, @policy_of(store_name), @catalog_for(events))
+}
+
+// What's stored once a draft is adopted. `products` has just those that it named.
+pub data Adopted is Json { policy: Policy, products: Catalog }
+
+// Stores what a replay of the draft would try, and deletes the draft. Fails with 404 if there's no
+// such store or draft.
+pub fn State.adopt(edit self, store_name: Str, name: Str) -> Adopted {
+  draft = error.found(@drafts.get((store_name, name)))
+  policy = draft.policy_over(@policy_of(store_name))
+  var products = Catalog()
+  for code, named in draft.products { products[code] = named.applied_to(@products.get(code)) }
+
+  @policies.put(store_name, policy)
+  for code, product in products { @products.put(code, product) }
+  @drafts.remove((store_name, name))
+  Adopted { policy, products }
 }
 
 // Returns the names of the store and the lane.
