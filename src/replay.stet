@@ -73,6 +73,12 @@ pub fn compare(
     compared.live == compared.draft
   }
 
+  // It tries what `State.adopt` would store.
+  claim before interruptions(events, _, tried) {
+    draft.gives_policy(policy, tried.policy)
+      and gives_scanned_products(draft, events, catalog, tried.catalog)
+  }
+
   label = try session.label
   (live, drafted) = interruptions(
     session.events,
@@ -100,12 +106,31 @@ spec fn has_no_new_product(draft: Draft, events: [Event], catalog: Catalog) -> B
   }
 }
 
+spec fn gives_scanned_products(
+  draft: Draft,
+  events: [Event],
+  stored: Catalog,
+  drafted: Catalog,
+) -> Bool {
+  every event in events {
+    if event is :scan(scan) {
+      draft.gives_product(scan.product, stored.get(scan.product), drafted.get(scan.product))
+    }
+  }
+}
+
 fn catalog_under(draft: Draft, events: [Event], stored: Catalog) -> Catalog {
+  claim gives_scanned_products(draft, events, stored, result)
   claim if has_no_new_product(draft, events, stored) { identical(result, stored) }
 
   proof maps_go_by_entries()
   var drafted = copy stored
-  for event in events {
+  for at, event in events {
+    invariant gives_scanned_products(draft, events[..at], stored, drafted)
+    invariant every code: Text {
+      draft.products.has(code) or drafted.get(code) == stored.get(code)
+    }
+
     if event is :scan(scan) and draft.products.get(scan.product) is some(product) {
       drafted[scan.product] = product.applied_to(stored.get(scan.product))
     }

@@ -66,13 +66,55 @@ pub data Adopted is Json { policy: Policy, products: Catalog }
 // Stores what a replay of the draft would try, and deletes the draft. Fails with 404 if there's no
 // such store or draft.
 pub fn State.adopt(edit self, store_name: Str, name: Str) -> Adopted {
+  spec was = old self
+  spec found = (was.drafts.row((store_name, name)), was.policies.row(store_name))
+  claim succeeds == (found is (some(_), some(_)))
+  claim if fails { identical(self, was) }
+
+  // What the draft names is stored, and what it leaves out stays.
+  claim if succeeds and found is (some(adopted), some(stored)) {
+    adopted.gives_policy(stored, result.policy)
+      and @policies.row(store_name) == result.policy
+      and every code: Text {
+        adopted.gives_product(code, was.products.row(code), @products.row(code))
+          and result.products.get(code)
+            == if adopted.products.has(code) { @products.row(code) } else { none }
+      }
+  }
+
+  // The draft is gone, and nothing else has changed.
+  claim if succeeds {
+    @drafts.row((store_name, name)) is none
+      and @drafts.differs_only_at(was.drafts, (store_name, name))
+      and @policies.differs_only_at(was.policies, store_name)
+      and identical(self, State {
+        ..was,
+        products: @products,
+        policies: @policies,
+        drafts: @drafts,
+      })
+  }
+
   draft = error.found(@drafts.get((store_name, name)))
   policy = draft.policy_over(@policy_of(store_name))
-  var products = Catalog()
-  for code, named in draft.products { products[code] = named.applied_to(@products.get(code)) }
-
   @policies.put(store_name, policy)
-  for code, product in products { @products.put(code, product) }
+
+  var products = Catalog()
+  for code, named in draft.products {
+    invariant every other: Text {
+      if draft.products.has(other) and not _rest.has(other) {
+        draft.gives_product(other, was.products.row(other), @products.row(other))
+          and products.get(other) == @products.row(other)
+      } else {
+        @products.row(other) == was.products.row(other) and not products.has(other)
+      }
+    }
+
+    product = named.applied_to(@products.get(code))
+    @products.put(code, product)
+    products[code] = product
+  }
+
   @drafts.remove((store_name, name))
   Adopted { policy, products }
 }
