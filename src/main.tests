@@ -651,6 +651,60 @@ test "nobody but an engineer may adopt a draft, even one that names nothing" wit
   })
 }
 
+test "drafts that are adopted at once all take effect, and each only once" with scenarios {
+  with_server(() => {
+    _ = open_strict_stores()
+    save_draft("a", policy_and_products)
+    save_draft("b", together)
+    names = ["a", "a", "b"]
+    statuses = simulate(only: [], () => tasks.map_index(3, i => adopt(names[i]).status()))
+    expect statuses[..2].sorted() == [200, 404] and statuses[2] == 200
+
+    policy = analyst().get("/stores/bondi")
+    expect policy.int_at("noise_grams") == 10 and policy.int_at("limits.skips") == 5
+  })
+}
+
+test "a lane that asks during an adoption is judged by all of the draft or none" with scenarios {
+  with_server(() => {
+    (lane, _) = open_strict_stores()
+    save_draft(
+      "a",
+      `{"policy":{"noise_grams":0},"products":{"milk":{"min_grams":1020,"max_grams":1068}}}`,
+    )
+
+    // With the noise, milk may weigh 1,068 g both before and after. Half of the draft would make
+    // that 1,060 or 1,076.
+    replies = simulate(only: [], () => tasks.map_index(3, i => match i {
+      0 => adopt("a")
+      1 => submit(lane, "fits", "milk 1068")
+      else => submit(lane, "over", "milk 1069")
+    }))
+
+    expect replies[0].status() == 200
+    expect replies[1..].map(reply => reply.text_at("decision")) == ["continue", "call_attendant"]
+  })
+}
+
+test "whatever fails, a draft is adopted whole or not at all, and a retry works" with scenarios {
+  set_time_limit(5m)
+  with_server(() => {
+    _ = open_strict_stores()
+    save_draft("a", policy_and_products)
+    earlier = adoptable()
+    reply = simulate(() => adopt("a"))
+    if adoptable() == earlier {
+      expect reply.end is not :status(200)
+      expect adopt("a").status() == 200
+    }
+
+    expect analyst().get("/stores/bondi").int_at("noise_grams") == 10
+    expect analyst().get("/products/milk").int_at("min_grams") == 900
+    expect analyst().get("/products/eggs").int_at("min_grams") == 600
+    expect adopt("a").status() == 404
+  })
+}
+
 // A customer here is a store, whose only people are its lanes. The next two tests find each route
 // by themselves. If one of them can't make a request work, send that route one here.
 fn set_up_store(name: Str) -> Customer {
