@@ -128,6 +128,17 @@ fn try_most_presses(engineer: web.Client, lane: web.Client) {
   }
 }
 
+// This is about as many products as fit in a body, and one change has to store them all.
+fn try_largest_adoption(engineer: web.Client) {
+  named =
+    List.filled_by(14_500, at => "\"{at.to_radix(36, 3)}\":" + `{"min_grams":1,"max_grams":2}`)
+  _ = put(engineer, "/stores/bondi/drafts/largest", `{"products":{` + named.join(",") + "}}")
+  reply = engineer.request("/stores/bondi/drafts/largest/adopt", web.Request { method: "POST" })
+  if json.parse(reply.body).at("products").entries().count() != named.size {
+    panic("the largest draft wasn't adopted whole")
+  }
+}
+
 fn main() {
   url = settings.url("URL") else panic("URL isn't set")
   var server = start()
@@ -154,5 +165,6 @@ fn main() {
 
   try_most_skipped_visits(engineer, lane)
   try_most_presses(engineer, lane)
+  try_largest_adoption(engineer)
   if exec.stop(server, :term, 10s) is not :exited(0) { panic("the server didn't stop cleanly") }
 }
