@@ -1,6 +1,6 @@
 # Bagging Scale Explanations
 
-An HTTP service that matches self-checkout scans to weight changes under stored tolerances. A lane sends its scans and scale readings, and is told to continue, wait or call an attendant, with the best account of what the shopper did. Engineers keep the tolerances, and analysts replay labeled sessions to see what a draft would change.
+An HTTP service that matches self-checkout scans to weight changes under stored tolerances. A lane sends its scans and scale readings, and is told to continue, wait or call an attendant, with the best account of what the shopper did. Engineers keep the tolerances, and analysts replay labeled sessions to see what a draft would change. An engineer can then adopt the draft.
 
 ## Run it
 Build it with `stet build`. Each list of tokens is `name:token,…`, and a real token should be long and random.
@@ -54,6 +54,7 @@ The lane and the analyst are told:
 | `PUT`, `DELETE /stores/:store/sessions/:id/label` | analyst | `{label}`: `honest` or `needed_attendant` |
 | `PUT`, `DELETE /stores/:store/drafts/:name` | analyst | `{policy, products}`, which are both optional. `products` has ranges by code. See Drafts and replays, below |
 | `GET /stores/:store/drafts/:name/replay` | analyst | Interruptions in the store's labeled sessions, as stored and under the draft |
+| `POST /stores/:store/drafts/:name/adopt` | engineer | Stores the draft's values, and deletes it. Its products change for every store |
 | `GET /healthz` | anyone | |
 
 An engineer may do whatever an analyst may. A list or a replay takes `?limit=`, and if there's more, its reply has a `next` to pass as `?from=`.
@@ -135,6 +136,14 @@ A replay counts the calls that a lane would get if it asked after every event. U
 
 Any other visit starts the account again, and the `live` counts skip no visit.
 
+### Adopting a draft
+An engineer adopts a draft with a `POST` that has no body. It changes what lanes are told, so an analyst gets 403. These happen together or not at all:
+- The store's policy becomes the one that a replay of the draft would use at that moment. If the stored values have changed since the last replay, that may not be what was replayed.
+- Each product that the draft names is stored as that replay would use it, even one that wasn't stored before. **Products are shared, so this reaches every store, though the replay covered only one.**
+- The draft is deleted, so adopting it again gets 404.
+
+The reply is `{policy, products}`, with the whole policy, and just the named products by code. A draft that names nothing can be adopted too. An unknown store or draft gets 404, and nothing changes. A shop that's under way is judged by the new values at its next submission.
+
 ## What's proved, and what's only tested
 The numbers are those of the rules in NOTES.md.
 
@@ -154,9 +163,15 @@ Those proofs stop here:
 
 **Proved of a replay,** in src/replay.stet, for calls that return:
 - (8) If a draft names nothing, or only values that are in the policy and products that a session is replayed with, that session has the same count under both. If every session does, the totals are the same and none is listed as changed. Fetching the stored values for the replay is only tested, and so is a draft that lists the same `accepts` in another order.
+- (10) A session is replayed under a draft with each value that the draft names, and the stored one wherever it names none. That goes for the policy and for each product that the session scans.
+
+**Proved of adopting a draft,** for calls that return, if the store library works as it says. The claims are about `State.adopt`, in src/state.stet.
+- (10) It stores those same values, for the policy and every product that the draft names, and returns just what it stored. It deletes the draft, and changes nothing else.
+- (11) It fails exactly when the store or the draft is unknown, and then changes nothing.
 
 **Proved of every route and job,** if the store library works as it says. The rules in src/state.stet are also checked on every write.
-- (5) The verdict for a lane is the one on the events that it sent, under its own store's policy and the stored products. No draft goes into it, and a change to a draft changes no product or policy.
+- (5) The verdict for a lane is the one on the events that it sent, under its own store's policy and the stored products. No draft goes into it.
+- (5, 11) A change to a draft changes no product or policy, unless it adopts that draft whole: it deletes the draft, stores both its policy and its products, and changes no others.
 - (6) A session's events only grow, and it stays with the lane that began it. It's only removed when it has no label and was last submitted at least 30 days ago.
 - (6) Recording a submission is only refused if the session is another lane's, or the events contradict the stored ones. Otherwise the stored session then begins with all that was sent. A lane is only sent a verdict once that has been done for its events.
 
@@ -170,6 +185,7 @@ Those proofs stop here:
 - That a void or a skip with no scan is refused. Judging one would panic, so the claims say nothing of it.
 - (2) That an unsettled reading brings no later call by making a payment wait.
 - A replay's counts, and which visits it skips. Tests compare them with the plain model.
-- That a draft tries the values that it names, and that one saved by an earlier version still shows all that it did.
+- That a draft saved by an earlier version still shows all that it did.
+- (10, 11) That the route adopts the draft in its path, and that a crash or another request never finds a draft partly adopted.
 - (5, 6) That a token or a key signs in the right person or lane, that lanes' names are told apart, and that each route refuses the wrong callers.
 - Reading a request's JSON and sending the reply's, that an answered session survives a crash, and that an expired one does get deleted.
