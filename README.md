@@ -151,29 +151,35 @@ The numbers are those of the rules in NOTES.md.
 - (1) In the reply's account, one scan never explains two additions unless it's taken out in between. Each item there was scanned, as that product, before the change that it explains. A bag only comes back after it was lifted, and only once.
 - (2) While the latest reading is unsettled, with no attendant's visit since, the decision is `wait`. An unsettled reading's weight plays no part in later decisions.
 - (3, 4) Otherwise the decision is `continue` exactly when the store accepts an account that leaves nothing to remove or to bag, and `call_attendant` exactly when it accepts none.
-- (4) When a shopper continues, the reply's own account is such a one. It has an entry for every change, with the store's ranges, explanations and limits, and its grams add up to what the scale has gained since any attendant's visit, give or take the noise.
-- (4, 9) When a shopper continues, the scale has gained no more since any attendant's visit than the items that were kept or scanned since, the account's own bags and the declared bags could weigh. A voided item only counts if its product is stored as exempt, and declared bags count for at most `my_bags_grams`. Each item and own bag may be out by the noise, and the whole by twice that.
+- (4) When a shopper continues, the store accepts the account in the reply, and it leaves nothing to remove or to bag. It has an entry for every change. Those add up to what the scale has gained since the last visit or the start, give or take the noise.
+- (4, 9) When a shopper continues, that gain is no more than their items and bags could weigh. Each item and own bag may be out by the noise, and the whole by twice that.
+  - The items are those kept at that visit or scanned since, even if they were skipped or lifted out. A voided one only counts if its product is stored as exempt.
+  - The bags are the account's own bags, and at most `my_bags_grams` of declared ones.
 - (9) A voided item explains no later addition.
 - (7) If an item explains an addition in a reply before an attendant's visit, it explains no addition after that visit, and no drop unless it's voided. That's for replies under the same policy and products, since an engineer's change has the whole session judged afresh.
 - Unless something is unexplained, `left_to_bag` has just the items that the account leaves to bag.
 
 Those proofs stop here:
-- What a store accepts is the section on how a session is judged, kept items, voids, skips and declared bags included, as it's written out in src/accepted.stet and src/reported.stet, which call none of the code that they check. Rules 1, 7 and 9, the adding up of grams and the most that the scale may gain are in src/harms.stet. They don't depend on that wording being right, except that they take its word for which scans were voided, and the last also for which items were kept and which rises were declared bags.
-- They're about calls that return. That judging doesn't panic, or run out of time or memory, is only tested, at the ends of every range and on five of the costliest sessions that we could make. `stet test --thorough --scripts` runs those.
+- They're about accounts and weights, and can't tell what's really on the scale. A voided item can still go back as an own or declared bag, if its weight fits. An item counts as taken out after any drop within its range, even one that's smaller than its rise. See Limits to know about, above.
+- "Accepts" means the rules under How a session is judged. They're written out again in src/accepted.stet and src/reported.stet, which call none of the code that they check.
+- Rules 1, 7 and 9, and what's said of the scale's gain, are stated separately in src/harms.stet, so a mistake in "accepts" can't hide a breach. They still rely on src/reported.stet for which scans were voided, which items were kept and which rises were declared bags.
+- They only cover judging that finishes. That it doesn't panic, or run out of time or memory, is only tested, at the ends of every range and on five of the costliest sessions that we could make. `stet test --thorough --scripts` runs those.
 
-**Proved of a replay,** in src/replay.stet, for calls that return:
-- (8) If a draft names nothing, or only values that are in the policy and products that a session is replayed with, that session has the same count under both. If every session does, the totals are the same and none is listed as changed. Fetching the stored values for the replay is only tested, and so is a draft that lists the same `accepts` in another order.
-- (10) A session is replayed under a draft with each value that the draft names, and the stored one wherever it names none. That goes for the policy and for each product that the session scans.
+**Proved of a replay** that finishes, in src/replay.stet:
+- (8) If a draft names nothing, or only values that are already stored, each session has the same count under both. The totals are then the same, and no session is listed as changed. A draft that lists the same `accepts` in another order is only tested.
+- (10) The values that a replay prepares for a draft are those that the draft names, and the stored ones wherever it names none. That goes for the policy and for each product that the session scans.
 
-**Proved of adopting a draft,** for calls that return, if the store library works as it says. The claims are about `State.adopt`, in src/state.stet.
-- (10) It stores those same values, for the policy and every product that the draft names, and returns just what it stored. It deletes the draft, and changes nothing else.
-- (11) It fails exactly when the store or the draft is unknown, and then changes nothing.
+That a replay fetches the right stored values, and that its `draft` counts come from the values that it prepared, is only tested.
 
-**Proved of every route and job,** if the store library works as it says. The rules in src/state.stet are also checked on every write.
+**Proved of an adoption** that finishes, if the storage library works as it says. The claims are about `State.adopt`, in src/state.stet.
+- (10) It stores each value that the draft names at that moment, keeps those that it leaves out, and returns just what it stored. It deletes the draft, and changes nothing else. Nothing checks that the draft is still the one that was last replayed.
+- (11) It fails exactly when the store or the draft is unknown, and then changes nothing. The request can still fail for other reasons, such as a full disk.
+
+**Proved of every route and job,** if the storage library works as it says. The rules in src/state.stet are also checked on every write.
 - (5) The verdict for a lane is the one on the events that it sent, under its own store's policy and the stored products. No draft goes into it.
 - (5, 11) A change to a draft changes no product or policy, unless it adopts that draft whole: it deletes the draft, stores both its policy and its products, and changes no others.
-- (6) A session's events only grow, and it stays with the lane that began it. It's only removed when it has no label and was last submitted at least 30 days ago.
-- (6) Recording a submission is only refused if the session is another lane's, or the events contradict the stored ones. Otherwise the stored session then begins with all that was sent. A lane is only sent a verdict once that has been done for its events.
+- (6) A session's events only grow, and it stays with the lane that began it. It's only removed when it has no label and its `submitted_at` is at least 30 days ago. That a later submission renews that date is only tested.
+- (6) A lane only gets a verdict once the stored session begins with all the events that it sent. A submission only conflicts with a stored session if that's another lane's, or their events contradict each other.
 
 **Checked on every write,** and it's proved that no route or job leaves the check out:
 - (5) Only an engineer changes products, policies and keys, and only an analyst or an engineer changes labels and drafts.
