@@ -32,3 +32,30 @@ None of these breaks a written rule, and README.md or NOTES.md names most of the
 10. `milk 1040 bread 1740 void:milk void:bread` is a call, as is putting back part of a bag (`milk 1040 bread 1740 0 1040`). So is pressing `my_bags` by mistake (`bread my_bags 700 pay`), which a store that accepts nothing lets through.
 11. A visit can lead straight to a second call: `milk 1040 bread 4000 =1040 1740`, `milk 1040 0 3000 =0 1040`, and voiding the unknown product that the attendant came for.
 12. A session gets 400, with no verdict and no call, once it has 2,001 events, a scanned code such as a QR code's URL, or even an unsettled reading over 200,000 g. That lasts as long as the lane sends those events.
+
+## 2027-01-08, at 295f7d5
+**No bug was found.** This review looked where the one above didn't, again on the built server:
+- Expiry, on 40,000 sessions that a scratch build had dated almost 30 days back, with a kill and 1,000 labels while they were expiring. Just the labeled and the resubmitted ones stayed.
+- Replays with visits. For 3,000 random sessions under 60 pairs of policies, with 493 skipped visits, both counts matched lanes that asked after every event.
+- Load: eight replays at once, and replays while lanes sent 100 to 1,000 submissions a second. Each of those was answered within 0.25 s. So were small sessions beside 48 of the costliest at once, though 38 of those got 503 after 30 s.
+- Writes that fail for lack of room, a data folder that's reached by a link or replaced while in use, and a damaged journal or table. The link worked, and each fault gave an error. No answered session was lost to the failed writes.
+- Idempotency keys across callers and after a key is revoked, odd paths, cursors from other lists, odd lists of tokens, and about 60 more sessions by hand.
+
+### For the owner to decide
+None of these breaks a written rule. They're written as above, and `~` marks an unsettled reading. Chocolate is 95 to 105 g.
+
+**Replays and labels**
+
+13. The 503 in gap 3 needs no bulk load. Of 59 replays of 10,000 ordinary sessions, four got it, each about 70 s after the server started, and one of them with only one submission since then. Each retry worked.
+14. A replay can favor the worse draft, since it counts each recorded visit that a draft saves, but only one new call between two visits. At a store that accepts just `rebagged`, take `milk bread 1740 =1740 milk bread 3480 =3480 pay` and `milk 1040 0 1040 bread 1740 1040 1740 steak 2240 1740 2240 pay`. A draft that accepts just `bagged_together` shows 2 interruptions falling to 1, though it accepts none of the three rebaggings.
+15. Any call keeps a session from counting as `missed`, even one about something else. At a store that accepts nothing, `milk bread 1740 =1740 1840 =1740 pay` needed an attendant for the 100 g. A draft that accepts `late_own_bag` lets that through, and `missed` stays 0.
+16. Taking the label off a session that's over 30 days old deletes it at once, with no warning. An analyst who took off a wrong label, and set the right one 2 s later, got 404.
+17. A label stays when its session grows. `milk 1040 pay` was labeled `honest`, and still was once the lane had added `9000`.
+18. A mistyped code in a draft, such as `Milk` for `milk`, replays as harmless, and adopting it creates a new product. A mistyped `?from=` gets the first page again with 200, so adding up a replay's pages would count those sessions twice.
+
+**Shoppers**
+
+19. A voided item that weighs as much as an own bag needn't come out at all: `chocolate 100 void:chocolate pay` continues.
+20. An honest shopper who is quicker than the scale gets a call once it settles, as in `milk ~1040 void:milk 1040` and `my_bags ~300 milk 300`. So does one whose item settles in two steps, as in `milk 1030 1040`.
+21. A session doesn't end at `pay`. If the lane goes on sending readings, taking the shopping away (`milk 1040 pay 0`) is a call at a store that accepts nothing.
+22. While the server can't save, as when it has no room, lanes get 507 or 503 and no verdict.
