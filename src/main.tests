@@ -503,6 +503,10 @@ fn save_draft(name: Str, body: Str, store: Str = "bondi") {
   expect engineer().put("/stores/{store}/drafts/{name}", body).status() == 200
 }
 
+fn replayed_version(name: Str) -> Text {
+  engineer().get("/stores/bondi/drafts/{name}/replay").text_at("version")
+}
+
 fn adopt(name: Str, store: Str = "bondi") -> Reply {
   engineer().post("/stores/{store}/drafts/{name}/adopt", "")
 }
@@ -635,6 +639,48 @@ test "adopting at an unknown store, or a draft that it hasn't got, changes nothi
     expect adopt("b").status() == 404
     expect (adoptable(), shown("/stores"), shown("/stores/manly")) == earlier
     expect shown("/stores/bondi/drafts/a") == policy_and_products
+  })
+}
+
+const noise_of_8 = `{"policy":{"noise_grams":8}}`
+const any_noise = `{"policy":{"noise_grams":200000}}`
+
+test "a draft isn't adopted without a version" with scenarios {
+  with_server(() => {
+    _ = open_store("bondi")
+    save_draft("a", any_noise)
+    earlier = adoptable()
+    for query in ["", "?version="] {
+      expect engineer().post("/stores/bondi/drafts/a/adopt{query}", "").status() == 400
+    }
+
+    expect adoptable() == earlier
+  })
+}
+
+test "a draft that has changed since its replay isn't adopted, until it's changed back"
+    with scenarios {
+  with_eggs = `{"policy":{"noise_grams":8},"products":{"eggs":{"min_grams":600,"max_grams":700}}}`
+  (other, is_deleted_first) = (each(any_noise, with_eggs), each(false, true))
+  with_server(() => {
+    _ = open_store("bondi")
+    path = "/stores/bondi/drafts/a"
+    save_draft("a", noise_of_8)
+    adoption = "{path}/adopt?version={replayed_version("a")}"
+    if is_deleted_first { expect analyst().delete(path).status() == 204 }
+    expect analyst().put(path, other).status() == 200
+
+    earlier = (adoptable(), shown(path))
+    refused = engineer().post(adoption, "")
+    expect refused.status() == 409 and refused.text_at("error") == "draft_changed"
+    expect (adoptable(), shown(path)) == earlier
+
+    expect analyst().put(path, noise_of_8).status() == 200
+    kill()
+    start([])
+    expect analyst().post(adoption, "").status() == 403
+    expect engineer().post(adoption, "").int_at("policy.noise_grams") == 8
+    expect engineer().post(adoption, "").status() == 404
   })
 }
 
