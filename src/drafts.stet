@@ -56,18 +56,22 @@ fn delete(analyst: Analyst, request: Request, store: Name, name: Name) -> Respon
   })
 }
 
+// The engineer names the version that their replay gave.
+type Version = Text where not it.is_empty(), "can't be empty"
+data Seen is http.Query { version: Version }
+
 // This changes what lanes are told, so an analyst may not.
-fn adopt(engineer: Engineer, request: Request, store: Name, name: Name) -> Response {
+fn adopt(engineer: Engineer, request: Request, store: Name, name: Name, seen: Seen) -> Response {
   database.write(request, engineer.caller, (state, tx) => {
     access.confirm_engineer(tx)
-    http.json_of(200, state.adopt(store, name))
+    http.json_of(200, state.adopt(store, name, seen.version))
   })
 }
 
 // A page is large, so that most replays take one. The counts of several pages add up.
 type ReplaySize = Int where 1 <= it <= 10_000
 data ReplayPage is http.Query { from: Text = "", limit: ReplaySize = 10_000 }
-data Replayed is Json { report: format.Flat<Report>, next: Text? }
+data Replayed is Json { report: format.Flat<Report>, version: Text, next: Text? }
 
 fn replay_sessions(
   _: Analyst,
@@ -84,6 +88,10 @@ fn replay_sessions(
       replay.compare(id, session, policy, state.catalog_for(session.events), draft)
     })
 
-    Replayed { report: format.Flat(replay.report(page.items)), next: page.next }
+    Replayed {
+      report: format.Flat(replay.report(page.items)),
+      version: draft.version(),
+      next: page.next,
+    }
   })
 }

@@ -484,6 +484,9 @@ test "a replay compares interruptions in the store's labeled sessions, and chang
     first = analyst().get("{path}/replay?limit=3")
     rest = analyst().get("{path}/replay?from={first.text_at("next")}")
     expect first.int_at("sessions") == 3 and rest.int_at("sessions") == 2
+    for page in [first, rest] {
+      expect page.text_at("version") == replayed.text_at("version")
+    }
 
     expect saved_session("a").text_at("decision") == "call_attendant"
     expect submit(lane, "f", "milk 1040 1120").text_at("decision") == "call_attendant"
@@ -507,9 +510,11 @@ fn replayed_version(name: Str) -> Text {
   engineer().get("/stores/bondi/drafts/{name}/replay").text_at("version")
 }
 
-fn adopt(name: Str, store: Str = "bondi") -> Reply {
-  engineer().post("/stores/{store}/drafts/{name}/adopt", "")
+fn adopt(name: Str, version: Str, store: Str = "bondi") -> Reply {
+  engineer().post("/stores/{store}/drafts/{name}/adopt?version={version}", "")
 }
+
+fn replay_and_adopt(name: Str) -> Reply { adopt(name, replayed_version(name)) }
 
 fn shown(path: Str) -> Text {
   reply = analyst().get(path)
@@ -526,7 +531,7 @@ test "an adopted policy keeps what the draft leaves out, and survives a crash" w
     policy = `{"accepts":["bagged_together"],"noise_grams":8,`
       + `"own_bag":{"min_grams":20,"max_grams":150},"limits":{"recent_scans":6,"items_together":3,`
       + `"recent_drops":2,"own_bags":2,"voids":3,"skips":5},"my_bags_grams":1000}`
-    adopted = adopt("a")
+    adopted = replay_and_adopt("a")
     expect adopted.status() == 200 and adopted.body == `{"policy":` + policy + `,"products":{}}`
     expect shown("/stores/bondi") == policy
     kill()
@@ -544,7 +549,7 @@ test "a shop that's under way is judged by an adopted policy, at that store alon
       and call.int_at("unexplained.event") == 2
 
     save_draft("a", together)
-    expect adopt("a").status() == 200
+    expect replay_and_adopt("a").status() == 200
     expect submit(bondi, "a", words).text_at("decision") == "continue"
     expect manly.put("/stores/manly/sessions/a", events_body(words)).body == call.body
   })
@@ -560,7 +565,7 @@ test "once a draft is adopted, its counts are the live ones, and no session has 
     save_draft("a", together)
     expect replay_counts("a") == (1, 0)
 
-    expect adopt("a").status() == 200
+    expect replay_and_adopt("a").status() == 200
     save_draft("same", `{}`)
     expect replay_counts("same") == (0, 0)
     expect analyst().get("/stores/bondi/drafts/same/replay").int_at("sessions") == 1
@@ -577,7 +582,7 @@ test "adopted products, even new ones, reach every store" with scenarios {
       + `"milk":{"min_grams":900,"max_grams":1060},"eggs":{"min_grams":600,"max_grams":700}}}`
     save_draft("a", draft)
 
-    adopted = adopt("a")
+    adopted = replay_and_adopt("a")
     expect adopted.json_at("products")
       == `{"card":{"min_grams":2,"max_grams":20,"exempt":true},`
         + `"milk":{"min_grams":900,"max_grams":1060,"exempt":false},`
@@ -598,7 +603,7 @@ test "a draft is adopted over the policy that's stored at that moment" with scen
     _ = open_strict_stores()
     save_draft("a", `{"policy":{"noise_grams":10}}`)
     expect engineer().put("/stores/bondi", `{"accepts":["rebagged"]}`).status() == 200
-    adopted = adopt("a")
+    adopted = replay_and_adopt("a")
     expect adopted.json_at("policy.accepts") == `["rebagged"]`
     expect adopted.int_at("policy.noise_grams") == 10
     expect adopted.int_at("policy.limits.own_bags") == 4
@@ -611,12 +616,13 @@ test "adopting a draft deletes just that one, even if it names nothing" with sce
     for store in ["bondi", "manly"] { save_draft("same", `{}`, store) }
     save_draft("other", together)
     policy = shown("/stores/bondi")
-    adopted = adopt("same")
+    version = replayed_version("same")
+    adopted = adopt("same", version)
     expect adopted.status() == 200 and adopted.body == `{"policy":` + policy + `,"products":{}}`
 
     expect engineer().get("/stores/bondi/drafts/same").status() == 404
     expect engineer().get("/stores/bondi/drafts/same/replay").status() == 404
-    expect adopt("same").status() == 404
+    expect adopt("same", version).status() == 404
     expect shown("/stores/bondi/drafts") == `{"drafts":["other"]}`
     expect shown("/stores/manly/drafts") == `{"drafts":["same"]}`
   })
@@ -635,8 +641,9 @@ test "adopting at an unknown store, or a draft that it hasn't got, changes nothi
     _ = open_strict_stores()
     save_draft("a", policy_and_products)
     earlier = (adoptable(), shown("/stores"), shown("/stores/manly"))
-    for store in ["nowhere", "manly"] { expect adopt("a", store).status() == 404 }
-    expect adopt("b").status() == 404
+    version = replayed_version("a")
+    for store in ["nowhere", "manly"] { expect adopt("a", version, store).status() == 404 }
+    expect adopt("b", version).status() == 404
     expect (adoptable(), shown("/stores"), shown("/stores/manly")) == earlier
     expect shown("/stores/bondi/drafts/a") == policy_and_products
   })
@@ -691,8 +698,8 @@ test "nobody but an engineer may adopt a draft, even one that names nothing" wit
     save_draft("a", draft)
     earlier = adoptable()
     others = [anonymous(), lane, analyst()]
-    expect others.map(other => other.post("/stores/bondi/drafts/a/adopt", "").status())
-      == [401, 403, 403]
+    adoption = "/stores/bondi/drafts/a/adopt?version={replayed_version("a")}"
+    expect others.map(other => other.post(adoption, "").status()) == [401, 403, 403]
     expect adoptable() == earlier
   })
 }
@@ -703,11 +710,29 @@ test "drafts that are adopted at once all take effect, and each only once" with 
     save_draft("a", policy_and_products)
     save_draft("b", together)
     names = ["a", "a", "b"]
-    statuses = simulate(only: [], () => tasks.map_index(3, i => adopt(names[i]).status()))
+    versions = names.map(name => replayed_version(name))
+    statuses =
+      simulate(only: [], () => tasks.map_index(3, i => adopt(names[i], versions[i]).status()))
     expect statuses[..2].sorted() == [200, 404] and statuses[2] == 200
 
     policy = analyst().get("/stores/bondi")
     expect policy.int_at("noise_grams") == 10 and policy.int_at("limits.skips") == 5
+  })
+}
+
+test "values that are saved during an adoption stay a draft" with scenarios {
+  with_server(() => {
+    _ = open_store("bondi")
+    save_draft("a", noise_of_8)
+    (path, version) = ("/stores/bondi/drafts/a", replayed_version("a"))
+    statuses = simulate(only: [], () => tasks.map_index(2, i => match i {
+      0 => adopt("a", version).status()
+      else => analyst().put(path, any_noise).status()
+    }))
+
+    noise = analyst().get("/stores/bondi").int_at("noise_grams")
+    expect (statuses[0], noise) is (200, 8) | (409, 5)
+    expect analyst().get(path).int_at("policy.noise_grams") == 200_000
   })
 }
 
@@ -719,10 +744,12 @@ test "a lane that asks during an adoption is judged by all of the draft or none"
       `{"policy":{"noise_grams":0},"products":{"milk":{"min_grams":1020,"max_grams":1068}}}`,
     )
 
+    version = replayed_version("a")
+
     // With the noise, milk may weigh 1,068 g both before and after. Half of the draft would make
     // that 1,060 or 1,076.
     replies = simulate(only: [], () => tasks.map_index(3, i => match i {
-      0 => adopt("a")
+      0 => adopt("a", version)
       1 => submit(lane, "fits", "milk 1068")
       else => submit(lane, "over", "milk 1069")
     }))
@@ -738,16 +765,17 @@ test "whatever fails, a draft is adopted whole or not at all, and a retry works"
     _ = open_strict_stores()
     save_draft("a", policy_and_products)
     earlier = adoptable()
-    reply = simulate(() => adopt("a"))
+    version = replayed_version("a")
+    reply = simulate(() => adopt("a", version))
     if adoptable() == earlier {
       expect reply.end is not :status(200)
-      expect adopt("a").status() == 200
+      expect adopt("a", version).status() == 200
     }
 
     expect analyst().get("/stores/bondi").int_at("noise_grams") == 10
     expect analyst().get("/products/milk").int_at("min_grams") == 900
     expect analyst().get("/products/eggs").int_at("min_grams") == 600
-    expect adopt("a").status() == 404
+    expect adopt("a", version).status() == 404
   })
 }
 
@@ -759,6 +787,10 @@ fn set_up_store(name: Str) -> Customer {
   expect lane.put(session, events_body("milk 3000 =3000 bread 3700 pay")).status() == 200
   expect analyst().put("{session}/label", `{"label":"honest"}`).status() == 204
   expect analyst().put("/stores/{name}/drafts/heavier", heavier_milk).status() == 200
+  adopted = "/stores/{name}/drafts/adopted"
+  expect analyst().put(adopted, heavier_milk).status() == 200
+  version = analyst().get("{adopted}/replay").text_at("version")
+  expect adopt("adopted", version, name).status() == 200
   Customer {
     people: [lane],
     staff: [engineer(), analyst()],

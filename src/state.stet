@@ -64,11 +64,11 @@ pub fn State.verdict_on(self, store_name: Str, events: [Event]) -> Verdict {
 pub data Adopted is Json { policy: Policy, products: Catalog }
 
 // Stores what a replay of the draft would try, and deletes the draft. Fails with 404 if there's no
-// such store or draft.
-pub fn State.adopt(edit self, store_name: Str, name: Str) -> Adopted {
+// such store or draft, and with 409 if the draft has another version.
+pub fn State.adopt(edit self, store_name: Str, name: Str, version: Str) -> Adopted {
   spec was = old self
   spec found = (was.drafts.row((store_name, name)), was.policies.row(store_name))
-  claim succeeds == (found is (some(_), some(_)))
+  claim succeeds == (found is (some(adopted), some(_)) and adopted.version() == version)
   claim if fails { identical(self, was) }
 
   // What the draft names is stored, and what it leaves out stays.

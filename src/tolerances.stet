@@ -1,5 +1,7 @@
 // What engineers maintain: how much products weigh, and what each store accepts.
+import codec
 import json { Json }
+import sha256
 import server/store
 
 // More than any bagging scale holds.
@@ -91,6 +93,22 @@ pub data DraftProduct { min_grams: Grams, max_grams: Grams, exempt: Bool? = none
   where min_grams <= max_grams, "min_grams can't be more than max_grams"
 
 pub DraftProduct is Json { null_is_none = false }
+
+// Stands for the draft's values. It's a whole SHA-256, so that nobody can craft another draft with
+// the same one.
+pub fn Draft.version(self) -> Text { codec.base64_url(sha256.sha256(json.encode(@normalized()))) }
+
+// The same values in a standard order, with no repeats, and no part that names nothing.
+fn Draft.normalized(self) -> Draft {
+  var policy = @policy else DraftPolicy {}
+  policy.accepts = policy.accepts.map(listed => Explanation.all.filter(each => listed.has(each)))
+  if policy.limits == (DraftLimits {}) { policy.limits = none }
+  Draft {
+    ..self,
+    policy: if policy == (DraftPolicy {}) { none } else { policy },
+    products: Map.of(@products.keys().sorted(), code => (code, @products[code])),
+  }
+}
 
 // The policy that a replay tries, and that adopting the draft stores.
 pub fn Draft.policy_over(self, stored: Policy) -> Policy { @policy?.applied_to(stored) else stored }

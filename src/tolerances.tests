@@ -32,6 +32,49 @@ test "a draft's product is exempt as it says, or else as it's stored" {
   expect DraftProduct { ..wider, exempt }.applied_to(none).exempt == exempt
 }
 
+fn version_of(draft: Str) -> Text { json.decode<Draft>(draft).version() }
+
+test "the same values have the same version, however they're written" {
+  expect version_of(each(`{"policy":{}}`, `{"policy":{"limits":{}},"products":{}}`))
+    == version_of(`{}`)
+  expect version_of(`{"policy":{"accepts":["bag_lifted","rebagged","bag_lifted"]}}`)
+    == version_of(`{"policy":{"accepts":["rebagged","bag_lifted"]}}`)
+
+  (a, b) = (`"a":{"min_grams":1,"max_grams":2}`, `"b":{"min_grams":3,"max_grams":4}`)
+  expect version_of("\{\"products\":\{{a},{b}}}") == version_of("\{\"products\":\{{b},{a}}}")
+}
+
+test "changing any one value, or naming one more, gives another version" {
+  whole = `{"policy":` + stored + `,"products":{"p1":{"min_grams":10,"max_grams":30}}}`
+  var drafts: List<Text> = [
+    whole,
+    `{}`,
+    `{"policy":{"accepts":[]}}`,
+    `{"policy":{"noise_grams":5}}`,
+  ]
+  drafts.push(whole.replace("rebagged", "bag_lifted"))
+  for exempt in [false, true] { drafts.push(whole.replace("30", "30,\"exempt\":{exempt}")) }
+  for at, byte in whole.bytes {
+    if byte is '1'..='9' {
+      drafts.push("{whole[..at]}{(byte - '0') % 9 + 1}{whole[at + 1..]}")
+    }
+  }
+
+  expect drafts.size == 20 and Set.of(drafts.map(draft => version_of(draft))).size == 20
+}
+
+test "a version is safe in a URL, and covers all that adopting stores" (
+  draft: Draft,
+  live: Policy,
+) {
+  expect draft.version().size == 43 and Name.of(draft.version()) is not none
+
+  (hashed, adopted) = (draft.normalized().policy_over(live), draft.policy_over(live))
+  expect draft.normalized().products == draft.products
+  expect Set.of(hashed.accepts) == Set.of(adopted.accepts)
+  expect Policy { ..hashed, accepts: adopted.accepts } == adopted
+}
+
 test "a draft that the first version saved shows every value that it did" (saved: DraftV1) {
   var shown = json.encode(saved.policy)
 

@@ -133,7 +133,11 @@ fn try_largest_adoption(engineer: web.Client) {
   named =
     List.filled_by(14_500, at => "\"{at.to_radix(36, 3)}\":" + `{"min_grams":1,"max_grams":2}`)
   _ = put(engineer, "/stores/bondi/drafts/largest", `{"products":{` + named.join(",") + "}}")
-  reply = engineer.request("/stores/bondi/drafts/largest/adopt", web.Request { method: "POST" })
+  replayed = json.parse(engineer.get("/stores/bondi/drafts/largest/replay").body)
+  reply = engineer.request(
+    "/stores/bondi/drafts/largest/adopt?version={replayed.at("version").text()}",
+    web.Request { method: "POST" },
+  )
   if json.parse(reply.body).at("products").entries().count() != named.size {
     panic("the largest draft wasn't adopted whole")
   }
