@@ -1,7 +1,7 @@
 # Notes
 
 ## Open questions about the spec
-- Was adopting a draft meant for analysts too? Its route is beside theirs, but it changes what lanes are told, which rule 5 leaves to engineers. So for now an analyst gets 403.
+None.
 
 ## Rules that must always hold
 1. An item that I scanned once never explains two separate additions, unless I took it out in between. A bag only comes back after I lifted it, and only once.
@@ -15,6 +15,7 @@
 9. An item that I voided explains no later addition. Unless its product is exempt, I only continue if my other things could weigh all that's on the scale. All that an attendant left counts among my other things.
 10. What I adopt is what a replay would have tried at that moment, and no value that the draft leaves out changes.
 11. When I adopt a draft, the policy and the products change together or not at all, and the draft is deleted with them.
+12. A draft is only adopted if it has the very values that the replay I name tried.
 
 ## Other rules
 - While the scale is moving, even a call that an earlier reading has earned waits. It comes once the scale settles.
@@ -45,6 +46,8 @@
 - A session with no label is deleted 30 days after it was last submitted, and a labeled one is kept. Taking the label off one that's older than that deletes it.
 - What a draft leaves out of its policy, or a product's `exempt`, comes from what's stored at the time of the replay. `exempt` is false if no such product is stored. A range in a draft needs both ends, and reading a draft back shows only what it names.
 - A draft that was saved when drafts still took the defaults names all of those values, but not `voids`, `skips` or `my_bags_grams`. Adopting it stores all that it names.
+- A draft's version doesn't depend on its name or store, the order of its products or of `accepts`, a repeat in `accepts`, or an empty `policy` or `limits`. Naming a value that's already stored does change it.
+- Adopting with no version gets 400 even if there's no such draft.
 - Under a draft, a replay takes a recorded visit for a settled reading of its grams if, since the previous recorded visit, the stored tolerances brought a call and the draft brought none, and those grams are within the draft's noise of the latest settled reading or visit, or else of 0. The `live` counts skip no visit.
 - A skipped visit is no visit, so an item that was taken out before it may go back after it. If its own reading brings a call, that call stands until the next recorded visit, which isn't skipped.
 - A replay counts at most one interruption between two recorded visits by an attendant. It counts a session as `missed` if it needed an attendant and got no call.

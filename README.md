@@ -38,7 +38,7 @@ The lane and the analyst are told:
 
 ```json
 {"decision":"continue","reason":null,"account":[{"event":2,"grams":1740,"items":[{"event":0,"product":"milk"},{"event":1,"product":"bread"}],"own_bag":false,"put_back":[],"explanations":["bagged_together"]}],"left_to_bag":[],"unexplained":null}
-{"sessions":1,"live":{"interruptions":0,"honest_interrupted":0,"missed":0},"draft":{"interruptions":1,"honest_interrupted":1,"missed":0},"changed":[{"id":"a1","label":"honest","live":0,"draft":1}]}
+{"sessions":1,"live":{"interruptions":0,"honest_interrupted":0,"missed":0},"draft":{"interruptions":1,"honest_interrupted":1,"missed":0},"changed":[{"id":"a1","label":"honest","live":0,"draft":1}],"version":"RZzPn4bLg2SHY7rRxisqKUl2daHFspkQnI1iMHshN7Y"}
 ```
 
 ## Routes
@@ -53,8 +53,8 @@ The lane and the analyst are told:
 | `GET /products[/:code]`, `/stores[/:store]`, `/stores/:store/sessions[/:id]`, `/stores/:store/drafts[/:name]` | analyst | What's stored |
 | `PUT`, `DELETE /stores/:store/sessions/:id/label` | analyst | `{label}`: `honest` or `needed_attendant` |
 | `PUT`, `DELETE /stores/:store/drafts/:name` | analyst | `{policy, products}`, which are both optional. `products` has ranges by code. See Drafts and replays, below |
-| `GET /stores/:store/drafts/:name/replay` | analyst | Interruptions in the store's labeled sessions, as stored and under the draft |
-| `POST /stores/:store/drafts/:name/adopt` | engineer | Stores the draft's values, and deletes it. Its products change for every store |
+| `GET /stores/:store/drafts/:name/replay` | analyst | Interruptions in the store's labeled sessions, as stored and under the draft, with the draft's `version` |
+| `POST /stores/:store/drafts/:name/adopt?version=` | engineer | Stores the draft's values, and deletes it. Its products change for every store |
 | `GET /healthz` | anyone | |
 
 An engineer may do whatever an analyst may. A list or a replay takes `?limit=`, and if there's more, its reply has a `next` to pass as `?from=`.
@@ -137,8 +137,12 @@ A replay counts the calls that a lane would get if it asked after every event. U
 Any other visit starts the account again, and the `live` counts skip no visit.
 
 ### Adopting a draft
-An engineer adopts a draft with a `POST` that has no body. It changes what lanes are told, so an analyst gets 403. These happen together or not at all:
-- The store's policy becomes the one that a replay of the draft would use at that moment. If the stored values have changed since the last replay, that may not be what was replayed.
+Every page of a replay has a `version`, which depends only on the draft's values. An engineer adopts the draft with a `POST` that has no body, and passes that as `?version=`. It changes what lanes are told, so an analyst gets 403. A missing or empty version gets 400, and one that isn't the stored draft's gets 409 `draft_changed`. Either way, nothing changes.
+
+**The version doesn't cover the stored policy or products.** If those have changed since the replay, whatever the draft leaves out may not be what was replayed.
+
+These happen together or not at all:
+- The store's policy becomes the one that a replay of the draft would use at that moment.
 - Each product that the draft names is stored as that replay would use it, even one that wasn't stored before. **Products are shared, so this reaches every store, though the replay covered only one.**
 - The draft is deleted, so adopting it again gets 404.
 
@@ -172,8 +176,8 @@ Those proofs stop here:
 That a replay fetches the right stored values, and that its `draft` counts come from the values that it prepared, is only tested.
 
 **Proved of an adoption** that finishes, if the storage library works as it says. The claims are about `State.adopt`, in src/state.stet.
-- (10) It stores each value that the draft names at that moment, keeps those that it leaves out, and returns just what it stored. It deletes the draft, and changes nothing else. Nothing checks that the draft is still the one that was last replayed.
-- (11) It fails exactly when the store or the draft is unknown, and then changes nothing. The request can still fail for other reasons, such as a full disk.
+- (10) It stores each value that the draft names at that moment, keeps those that it leaves out, and returns just what it stored. It deletes the draft, and changes nothing else.
+- (11, 12) It fails exactly when the store or the draft is unknown, or the draft's version isn't the one given, and then changes nothing. The request can still fail for other reasons, such as a full disk.
 
 **Proved of every route and job,** if the storage library works as it says. The rules in src/state.stet are also checked on every write.
 - (5) The verdict for a lane is the one on the events that it sent, under its own store's policy and the stored products. No draft goes into it.
@@ -193,5 +197,6 @@ That a replay fetches the right stored values, and that its `draft` counts come 
 - A replay's counts, and which visits it skips. Tests compare them with the plain model.
 - That a draft saved by an earlier version still shows all that it did.
 - (10, 11) That the route adopts the draft in its path, and that a crash or another request never finds a draft partly adopted.
+- (12) That a replay gives the version of the draft that it tried, that the route passes on the version in its query, and that other values give another version. That last part also relies on SHA-256.
 - (5, 6) That a token or a key signs in the right person or lane, that lanes' names are told apart, and that each route refuses the wrong callers.
 - Reading a request's JSON and sending the reply's, that an answered session survives a crash, and that an expired one does get deleted.

@@ -96,6 +96,10 @@ pub fn State.adopt(edit self, store_name: Str, name: Str, version: Str) -> Adopt
   }
 
   draft = error.found(@drafts.get((store_name, name)))
+  if draft.version() != version {
+    fail error.conflict("the draft has another version", code: "draft_changed")
+  }
+
   policy = draft.policy_over(@policy_of(store_name))
   @policies.put(store_name, policy)
 
