@@ -280,6 +280,22 @@ fn label(id: Str, name: Str) -> Reply {
   analyst().put("/stores/bondi/sessions/{id}/label", json.object().put("label", name).finish())
 }
 
+test "a pack's QR code is an unknown product, and is kept as it was sent" with scenarios {
+  with_server(() => {
+    sent = `[{"type":"scan","product":"milk"},{"type":"reading","grams":1040,"settled":true},`
+      + `{"type":"scan","product":"(01)09312345678907/lot?A 1"}]`
+    call = open_store("bondi").put("/stores/bondi/sessions/a", "\{\"events\":{sent}}")
+    expect call.status() == 200
+    expect call.text_at("decision") == "call_attendant"
+    expect call.text_at("reason") == "unknown_product" and call.int_at("unexplained.event") == 2
+    expect saved_session("a").json_at("events") == sent
+
+    expect label("a", "honest").status() == 204
+    save_draft("same", `{}`)
+    expect replay_counts("same") == (1, 1)
+  })
+}
+
 test "an analyst labels a session, and the lane's later events don't undo that" with scenarios {
   with_server(() => {
     lane = open_store("bondi")
