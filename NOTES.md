@@ -51,5 +51,5 @@ None.
 - Under a draft, a replay takes a recorded visit for a settled reading of its grams if, since the previous recorded visit, the stored tolerances brought a call and the draft brought none, and those grams are within the draft's noise of the latest settled reading or visit, or else of 0. The `live` counts skip no visit.
 - A skipped visit is no visit, so an item that was taken out before it may go back after it. If its own reading brings a call, that call stands until the next recorded visit, which isn't skipped.
 - A replay counts at most one interruption between two recorded visits by an attendant. It counts a session as `missed` if it needed an attendant and got no call.
-- A name or a code is 1 to 64 letters, digits, hyphens or underscores. A weight is at most 200,000 grams, a session 2,000 events and a body 512 KiB. A longer session gets 400 and no verdict.
+- A name, or the code of a stored or a draft's product, is 1 to 64 letters, digits, hyphens or underscores. A weight is at most 200,000 grams, a session 2,000 events and a body 512 KiB. A longer session gets 400 and no verdict.
 - A page of a list has 100 rows, or up to 1,000. A page of a replay has up to 10,000 sessions, and the counts of pages add up.

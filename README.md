@@ -72,7 +72,7 @@ A policy needs only `accepts`. These are the defaults for the rest:
 
 The limits may be 1 to 6, 2 to 6, 0 to 2, 0 to 8, 0 to 20 and 0 to 20, in that order, and `my_bags_grams` 0 to 5,000.
 
-An event's `type` is `scan`, `void` or `skip` (with `product`), `reading` (with `grams` and `settled`), `my_bags`, `pay`, or `cleared` (with the `grams` that an attendant left). A reading is the whole weight on the scale, which starts at 0. Replies name an event by its position, from 0. A void or a skip with no scan to go with it gets 400, and nothing is stored.
+An event's `type` is `scan`, `void` or `skip` (with `product`), `reading` (with `grams` and `settled`), `my_bags`, `pay`, or `cleared` (with the `grams` that an attendant left). A `product` may be any text that isn't empty, and is stored and shown as sent. One that no product could have, such as a QR code's URL, is an unknown product like any other. A reading is the whole weight on the scale, which starts at 0. Replies name an event by its position, from 0. A void or a skip with no scan to go with it gets 400, and nothing is stored.
 
 ## How a session is judged
 A settled reading is a change if it's more than `noise_grams` from the weight after the last change. An account explains every change:

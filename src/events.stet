@@ -1,11 +1,14 @@
 // What a lane reports, in the order that it happened.
 import json { Json }
-import ./tolerances { heaviest, Name }
+import ./tolerances { heaviest }
 
 // The whole weight on the scale, which is 0 when a session starts. An empty scale can drift below.
 pub type ScaleGrams = Int where -heaviest <= it <= heaviest
 
-pub data Scan { product: Name }
+// Whatever the scanner read, such as a QR code's URL, even if no product could have that code.
+pub type ScannedCode = Text where not it.is_empty(), "can't be empty"
+
+pub data Scan { product: ScannedCode }
 pub data Reading { grams: ScaleGrams, settled: Bool }
 
 // An attendant has vouched for everything so far, and left this weight on the scale.
