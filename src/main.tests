@@ -358,6 +358,10 @@ test "an analyst labels a session, and the lane's later events don't undo that" 
   })
 }
 
+fn unlabel(id: Str) {
+  expect analyst().delete("/stores/bondi/sessions/{id}/label").status() == 204
+}
+
 test "a session is kept for 30 days, or for as long as it has a label" with scenarios {
   with_server(() => {
     lane = open_store("bondi")
@@ -368,8 +372,10 @@ test "a session is kept for 30 days, or for as long as it has a label" with scen
     wait(2h)
     expect saved_session("a").status() == 404 and saved_session("b").status() == 200
 
-    expect analyst().delete("/stores/bondi/sessions/b/label").status() == 204
-    wait(1h)
+    unlabel("b")
+    wait(day * 30 - 1h)
+    expect saved_session("b").status() == 200
+    wait(2h)
     expect saved_session("b").status() == 404
   })
 }
@@ -385,6 +391,37 @@ test "a session's 30 days run from its lane's last submission" with scenarios {
     expect saved_session("a").status() == 200
     wait(2h)
     expect saved_session("a").status() == 404
+  })
+}
+
+test "a session's 30 days start again when it loses its label" with scenarios {
+  set_time_limit(120s)
+  with_server(() => {
+    lane = open_store("bondi")
+    ids = ["corrected", "left", "extended"]
+    for id in ids {
+      expect submit(lane, id, "milk").status() == 200 and label(id, "honest").status() == 204
+    }
+
+    submitted_at = saved_session("left").text_at("submitted_at")
+    wait(day * 40)
+    for id in ids { unlabel(id) }
+    wait(day * 10)
+    expect submit(lane, "extended", "milk 1040").status() == 200
+    wait(day * 10)
+    unlabel("left")
+
+    wait(day * 9)
+    kill()
+    start([])
+    expect saved_session("left").text_at("submitted_at") == submitted_at
+    expect label("corrected", "needed_attendant").status() == 204
+
+    // These are days 71, 79 and 81.
+    for (days, statuses) in [(2, [200, 404, 200]), (8, [200, 404, 200]), (2, [200, 404, 404])] {
+      wait(day * days)
+      expect ids.map(id => saved_session(id).status()) == statuses
+    }
   })
 }
 
