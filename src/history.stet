@@ -8,13 +8,15 @@ import ./verdict { Decision }
 pub type Label = honest | needed_attendant
 pub Label is Json
 
-// `decision` is what the lane was last told about all of these events.
+// `decision` is what the lane was last told about all of these events. `unlabeled_at` is when its
+// label was last taken off.
 pub data Session {
   lane: Text,
   events: List<Event>,
   decision: Decision,
   submitted_at: Moment,
   label: Label? = none,
+  unlabeled_at: Moment? = none,
 }
 
 // Lanes would fill any disk in time, so only labeled sessions are kept for good.
@@ -23,13 +25,14 @@ const unlabeled_lifetime = 30 * 24h
 pub fn Session.has_expired(self, now: Moment) -> Bool {
   // The job that removes sessions and the rule that checks it both ask this.
   claim if result { @label is none and now >= @submitted_at + 720h }
+  claim if result and @unlabeled_at is some(unlabeled) { now >= unlabeled + 720h }
 
   @label is none and now >= @submitted_at + unlabeled_lifetime
 }
 
 pub fn Session.differs_only_in_label(self, other: Session) -> Bool {
   // A new field won't compile until it's listed here.
-  Session { lane, events: reported, decision, submitted_at, label: _ } = other
+  Session { lane, events: reported, decision, submitted_at, label: _, unlabeled_at: _ } = other
   @submitted_at == submitted_at and @lane == lane and @decision == decision and @events == reported
 }
 

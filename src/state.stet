@@ -178,11 +178,21 @@ pub State is saved_state.Stored {
       tx.keeps_rule("only a session's own lane changes more than its label", by_own_lane)
     proved require kept_by_own_lane
 
-    // Otherwise a change could age a session, and the next rule would let it go.
+    // Without these two, a change could age a session, and the rule after them would let it go.
     dated_now =
       sessions.all_new_values(before.sessions, each => each.submitted_at, at => at == tx.now)
     kept_dated_now = tx.keeps_rule("a submission is dated when it's saved", dated_now)
     proved require kept_dated_now
+
+    unlabeling_dated = sessions.all_changes(before.sessions, (_, earlier, later) => {
+      (some(was), some(now)) = (earlier, later) else return true
+      lost_label = was.label is not none and now.label is none
+      now.unlabeled_at == if lost_label { some(tx.now) } else { was.unlabeled_at }
+    })
+
+    kept_unlabeling_dated =
+      tx.keeps_rule("a session keeps the date that it lost its label", unlabeling_dated)
+    proved require kept_unlabeling_dated
 
     only_expired = sessions.all_changes(before.sessions, (_, earlier, later) => {
       (some(was), none) = (earlier, later) else return true

@@ -100,13 +100,36 @@ test "a session can only be removed if it has no label and is 30 days old" {
     == (age >= 720h and not has_label)
 }
 
+test "a session can't be removed within 30 days of losing its label" {
+  (role, since, unlabeled_at) = (each(0..=2), each(0s, 720h - 1ms, 720h), Moment.epoch() + 960h)
+  before = with_session(session => { session.unlabeled_at = unlabeled_at })
+  expect is_allowed_at(unlabeled_at + since, role, before, it => it.sessions.remove(session_key))
+    == (since >= 720h)
+}
+
+test "taking a label off has to be dated, and nothing else changes that date" {
+  now = Moment.epoch()
+  date: Moment? = each(none, some(now - 1ms), some(now), some(now + 1ms))
+  labeled = with_session(session => { session.label = :honest })
+  expect (date == now) == may_change_session(1, labeled, session => {
+    session.label = none
+    session.unlabeled_at = date
+  })
+
+  unlabeled = with_session(session => { session.unlabeled_at = now - 1h })
+  expect not may_change_session(each(0..=2), unlabeled, session => { session.unlabeled_at = date })
+}
+
 test "only an analyst changes a label" {
   role = each(0..=2)
   expect may_change_session(role, with_session(_ => {}), session => { session.label = :honest })
     == (role > 0)
 
   labeled = with_session(session => { session.label = :honest })
-  expect is_allowed(role, labeled, state => put_session(edit state, "bondi", "milk")) == (role > 0)
+  expect (role > 0) == may_change_session(role, labeled, session => {
+    session.label = none
+    session.unlabeled_at = Moment.epoch()
+  })
 }
 
 test "only an analyst changes a draft" {
