@@ -16,6 +16,7 @@ None.
 10. What I adopt is what a replay would have tried at that moment, and no value that the draft leaves out changes.
 11. When I adopt a draft, the policy and the products change together or not at all, and the draft is deleted with them.
 12. A draft is only adopted if it has the very values that the replay I name tried.
+13. A session is never deleted within 30 days of losing its label.
 
 ## Other rules
 - While the scale is moving, even a call that an earlier reading has earned waits. It comes once the scale settles.
@@ -43,7 +44,8 @@ None.
 - A lane only reaches its own store.
 - A submission that changes a session's earlier events gets 409 `events_changed`, and one from another lane of the store gets 409 `session_taken`. One that's just the start of what's stored is answered, and changes nothing.
 - A lane's key has to be revoked before another is issued, or the answer is 409 `has_key`.
-- A session with no label is deleted 30 days after it was last submitted, and a labeled one is kept. Taking the label off one that's older than that deletes it.
+- A session with no label is deleted 30 days after its last submission or the removal of its label, whichever is later. A labeled one is kept. Removing a label leaves `submitted_at` alone, and changes nothing if there's no label.
+- A session that lost its label before removals were dated expires 30 days after its last submission.
 - What a draft leaves out of its policy, or a product's `exempt`, comes from what's stored at the time of the replay. `exempt` is false if no such product is stored. A range in a draft needs both ends, and reading a draft back shows only what it names.
 - A draft that was saved when drafts still took the defaults names all of those values, but not `voids`, `skips` or `my_bags_grams`. Adopting it stores all that it names.
 - A draft's version doesn't depend on its name or store, the order of its products or of `accepts`, a repeat in `accepts`, or an empty `policy` or `limits`. Naming a value that's already stored does change it.

@@ -183,6 +183,7 @@ That a replay fetches the right stored values, and that its `draft` counts come 
 - (5) The verdict for a lane is the one on the events that it sent, under its own store's policy and the stored products. No draft goes into it.
 - (5, 11) A change to a draft changes no product or policy, unless it adopts that draft whole: it deletes the draft, stores both its policy and its products, and changes no others.
 - (6) A session's events only grow, and it stays with the lane that began it. It's only removed when it has no label and its `submitted_at` is at least 30 days ago. That a later submission renews that date is only tested.
+- (13) A session isn't removed within 30 days of losing its label, by the server's clock. That leaves out labels that an earlier version took off, since it didn't record when.
 - (6) A lane only gets a verdict once the stored session begins with all the events that it sent. A submission only conflicts with a stored session if that's another lane's, or their events contradict each other.
 
 **Checked on every write,** and it's proved that no route or job leaves the check out:

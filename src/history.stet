@@ -22,12 +22,22 @@ pub data Session {
 // Lanes would fill any disk in time, so only labeled sessions are kept for good.
 const unlabeled_lifetime = 30 * 24h
 
+fn Session.expires_at(self) -> Moment? {
+  if @label is not none { return none }
+  max(@submitted_at, @unlabeled_at else @submitted_at) + unlabeled_lifetime
+}
+
 pub fn Session.has_expired(self, now: Moment) -> Bool {
   // The job that removes sessions and the rule that checks it both ask this.
   claim if result { @label is none and now >= @submitted_at + 720h }
   claim if result and @unlabeled_at is some(unlabeled) { now >= unlabeled + 720h }
 
-  @label is none and now >= @submitted_at + unlabeled_lifetime
+  @expires_at() is some(expiry) and now >= expiry
+}
+
+pub fn Session.set_label(edit self, label: Label?, now: Moment) {
+  if @label is not none and label is none { @unlabeled_at = now }
+  @label = label
 }
 
 pub fn Session.differs_only_in_label(self, other: Session) -> Bool {
@@ -41,11 +51,8 @@ pub data SessionIndexes { labeled: store.Index<Text>, expires: store.Due }
 
 pub SessionIndexes is store.Indexes<(Text, Text), Session> {
   fn add_keys(edit self, id: (Text, Text), session: Session) {
-    if session.label is none {
-      @expires.add(session.submitted_at + unlabeled_lifetime)
-    } else {
-      @labeled.add(id.0)
-    }
+    @expires.add(session.expires_at())
+    if session.label is not none { @labeled.add(id.0) }
   }
 }
 

@@ -87,7 +87,11 @@ fn record(edit state: State, key: (Text, Text), take submitted: Session) {
   }
 
   if history.begins_with(submitted.events, saved.events) {
-    return state.sessions.put(key, Session { ..submitted, label: saved.label })
+    return state.sessions.put(key, Session {
+      ..submitted,
+      label: saved.label,
+      unlabeled_at: saved.unlabeled_at,
+    })
   }
 
   // A request that was overtaken by a later one is answered, and changes nothing.
@@ -139,7 +143,7 @@ fn delete_label(analyst: Analyst, request: Request, store: Name, id: Name) -> Re
 fn set_label(analyst: Analyst, request: Request, key: (Text, Text), label: Label?) -> Response {
   database.write(request, analyst.caller, (state, tx) => {
     access.confirm_analyst(tx)
-    if not state.sessions.update(key, session => { session.label = label }) {
+    if not state.sessions.update(key, session => session.set_label(label, tx.now)) {
       fail error.not_found()
     }
 
