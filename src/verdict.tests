@@ -410,6 +410,60 @@ test "a voided item may be an old one, and may have been lifted out already" {
   expect told("milk 1040 0 void:milk", no_drops) == "wait item_not_removed"
 }
 
+test "a voided item is off a scale that holds too little for it" {
+  words = "milk 1040 bread 1740 0 void:milk {each("", "pay", "void:bread pay")}"
+  expect told(words, lenient) == "continue"
+  expect verdict_on(words, lenient).account.map(entry => entry.grams) == [1040, 700, -1740]
+}
+
+test "what the scale holds is counted from 0, or from the lowest that any visit has left" {
+  for start in ["milk 1040 =1014", "milk 1040 =1014 1019", "=-500 milk 540 =514"] {
+    expect told("{start} void:milk", lenient) == "continue"
+  }
+
+  for start in [
+    "milk 1040 =1015",
+    "milk 1040 =1015 1010",
+    "=-500 milk 540",
+    "=-500 milk 540 =540",
+  ] {
+    expect told("{start} void:milk", lenient) == "wait item_not_removed"
+  }
+}
+
+// Skipped water leaves so much room on the whole scale that only a bag's own rule can keep it off.
+fn call_after_water(words: Str, policy: Policy) -> Text {
+  var catalog = copy shop.catalog
+  catalog["water"] = Product { min_grams: 9_900, max_grams: 10_100 }
+  call_in("water skip:water {words}", policy, catalog)
+}
+
+test "a bag that's out can't come back if a voided item may be in it" {
+  expect call_after_water("milk 1040 bread 1740 0 void:milk 1740", lenient)
+    == "unexplained_addition at 8"
+
+  two_bags = "milk 1040 bread 1740 700 0 void:milk"
+  expect call_after_water("{two_bags} 700 pay", lifting) == "go_on"
+  expect call_after_water("{two_bags} 1040", lifting) == "unexplained_addition at 9"
+  expect call_after_water("milk 1040 =1014 0 void:milk 1014", lifting) == "go_on"
+  expect call_after_water("milk 1040 =1015 0 void:milk 1015", lifting)
+    == "unexplained_addition at 7"
+
+  one_scan = Policy { ..lifting, limits: SearchLimits { recent_scans: 1 } }
+  expect call_after_water("bread 700 0 void:water 700 pay", one_scan) == "go_on"
+}
+
+test "a voided item keeps no other bag out if it's exempt, was never bagged or was the last drop" {
+  expect call_after_water("card 8 bread 708 0 void:card 708", lifting) == "go_on"
+  expect call_after_water("milk 1040 0 bread void:bread 1040", lifting) == "go_on"
+  expect call_after_water("milk 1040 bread 1740 700 0 void:bread 1040", lifting) == "go_on"
+}
+
+test "a scale that holds too little for a voided item still has to fit without it" {
+  // Both halves of the drop add up as the soup, which was never bagged.
+  expect call_in("milk 1040 soup 520 void:milk", lifting) == "item_not_removed at 4"
+}
+
 test "the whole scale has to fit without a voided item" {
   expect call_in("roast 1500 void:roast 1000", lenient, roasts) == "unexplained_removal at 3"
   expect call_in("roast 1500 1000 void:roast", lenient, roasts) == "item_not_removed at 3"
