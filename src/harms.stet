@@ -45,6 +45,13 @@ pub spec fn adds_no_voided_item(account: [Entry], events: [Event]) -> Bool {
   }
 }
 
+// A shopper can only take off what's there, so the scale holds enough for the item that they
+// voided.
+pub spec fn could_remove_voided_item(events: [Event], policy: Policy, catalog: Catalog) -> Bool {
+  reported.latest_voided(events, policy, catalog) is some(item)
+    and reported.held_grams(events, policy) + policy.noise_grams >= item.product.min_grams
+}
+
 // No scan explains both an addition in the earlier account and, in the later one, a change after
 // the event `visit`. A voided item may still come out.
 pub spec fn reuses_no_item(earlier: [Entry], later: [Entry], visit: Int, events: [Event]) -> Bool {

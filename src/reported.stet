@@ -21,6 +21,17 @@ pub spec fn level(events: [Event], policy: Policy) -> Int {
   }
 }
 
+// What an empty scale is taken to show: 0, or the lowest that any visit has left if that's lower.
+pub spec fn empty_level(events: [Event]) -> Int {
+  last = events.last() else return 0
+  was = empty_level(but_last(events))
+  if last is :cleared(cleared) { min(cleared.grams, was) } else { was }
+}
+
+pub spec fn held_grams(events: [Event], policy: Policy) -> Int {
+  level(events, policy) - empty_level(events)
+}
+
 // How far the last event raised the weight, which is 0 if it wasn't a change.
 pub spec fn change(events: [Event], policy: Policy) -> Int {
   if events.last() is some(:reading(_)) {

@@ -70,6 +70,10 @@ pub fn judge(events: [Event], policy: Policy, catalog: Catalog) -> Verdict {
     harms.hides_no_goods(result.account, events, policy, catalog)
   }
 
+  claim if result.decision is :wait and result.reason == :item_not_removed {
+    harms.could_remove_voided_item(events, policy, catalog)
+  }
+
   claim if result.unexplained is none {
     accepted.is_accepted(result.account, events, policy, catalog) and every listed: Scanned {
       result.left_to_bag.has(listed)
