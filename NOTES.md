@@ -31,7 +31,8 @@ None.
 - If one account has only something to remove, and another only something to bag, a wait or a call at `pay` is for `item_not_bagged`.
 - At a void, `too_many_voids` comes first, then `unknown_product`, and then `item_not_removed`.
 - A void or a skip may be for a scan from before a visit. Skipping an unknown product, or an item that isn't among the latest, only counts towards `skips`. Skipping an item that's on the scale leaves it there.
-- Voiding an item that a visit didn't keep takes nothing off what the attendant left. It has to come out, but then leaves room on the whole scale, as a bag that stays out does. So `milk 1040 =1040 void:milk 0 roast 1500 void:roast 1000 pay` continues.
+- Voiding an item that a visit didn't keep takes nothing off what the attendant left. It has to come out if the scale holds enough for it, but then leaves room on the whole scale, as a bag that stays out does. So `milk 1040 =1040 void:milk 0 roast 1500 void:roast 1000 pay` continues.
+- If the scale holds too little for a voided item, but more than the other things could weigh, the void is a call for `item_not_removed`.
 - A voided exempt item may only come out as the next change, before another void or a visit.
 - A lifted bag that turns out to be a voided item keeps its entry, which lists `bag_lifted` and names no items.
 - `my_bags` is used up by the next change, even one that's judged as if it hadn't been pressed. Only rises that were taken for declared bags count towards `my_bags_grams`.
@@ -51,7 +52,7 @@ None.
 - A draft's version doesn't depend on its name or store, the order of its products or of `accepts`, a repeat in `accepts`, or an empty `policy` or `limits`. Naming a value that's already stored does change it.
 - Adopting with no version gets 400 even if there's no such draft.
 - Under a draft, a replay takes a recorded visit for a settled reading of its grams if, since the previous recorded visit, the stored tolerances brought a call and the draft brought none, and those grams are within the draft's noise of the latest settled reading or visit, or else of 0. The `live` counts skip no visit.
-- A skipped visit is no visit, so an item that was taken out before it may go back after it. If its own reading brings a call, that call stands until the next recorded visit, which isn't skipped.
+- A skipped visit is no visit, so an item that was taken out before it may go back after it, and what the scale holds is never counted up from its grams. If its own reading brings a call, that call stands until the next recorded visit, which isn't skipped.
 - A replay counts at most one interruption between two recorded visits by an attendant. It counts a session as `missed` if it needed an attendant and got no call.
 - A name, or the code of a stored or a draft's product, is 1 to 64 letters, digits, hyphens or underscores. A weight is at most 200,000 grams, a session 2,000 events and a body 512 KiB. A longer session gets 400 and no verdict.
 - A page of a list has 100 rows, or up to 1,000. A page of a replay has up to 10,000 sessions, and the counts of pages add up.

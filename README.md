@@ -103,7 +103,8 @@ A call stands until `cleared`, where the account starts again with just the item
 **A `void`** cancels the product's latest scan that isn't already voided. The item keeps its place among the latest, but can't be bagged, rebagged or kept. In each account, the first of these that applies holds:
 1. It's among the latest, and off the scale. Nothing more is due.
 2. The latest drop is a lifted bag that could still come back, and fits the item's range. That was the item, and the bag can't come back.
-3. It counts as on the scale, and the next change has to be a drop that fits its range. That entry names the item, and has no explanation. Until then or a visit, `pay` or another void is a call for `item_not_removed`, but a `pay` while the scale is moving still lets the item come out.
+3. Its product isn't stored as exempt, and the scale holds less than its `min_grams` less the noise. It's off, with no entry, and no bag that's then out can come back if it weighs at least that much. What the scale holds is its weight after the latest change or visit, counted up from 0, or from the lowest that any visit has left if that's lower.
+4. It counts as on the scale, and the next change has to be a drop that fits its range. That entry names the item, and has no explanation. Until then or a visit, `pay` or another void is a call for `item_not_removed`, but a `pay` while the scale is moving still lets the item come out.
 
 Once the item is off, the whole scale has to fit without it, though it still counts in adding up a drop. A product that's stored as exempt may come out in the same way, but needn't, and still counts in the whole scale. Voiding an unknown product is a call.
 
@@ -118,7 +119,7 @@ Its entry has `own_bag` true, but it doesn't count towards `own_bags`. In drops 
 
 ### Limits to know about
 - Voided items come out one at a time.
-- A voided item that's no longer among the latest may be asked for though it was never bagged.
+- A voided item that's no longer among the latest may be asked for though it was never bagged, and one that left in a lifted bag may be too, if the scale still holds enough for it.
 - Anything light enough passes as declared bags.
 - Voiding an item that a visit didn't keep takes nothing off what the attendant left, so it leaves room on the whole scale once it's out.
 - A bag put back after a visit can bring a second call, and so can an item that wasn't kept.
@@ -160,13 +161,14 @@ The numbers are those of the rules in NOTES.md.
   - The items are those kept at that visit or scanned since, even if they were skipped or lifted out. A voided one only counts if its product is stored as exempt.
   - The bags are the account's own bags, and at most `my_bags_grams` of declared ones.
 - (9) A voided item explains no later addition.
+- A shopper only waits for `item_not_removed` while the scale holds at least that item's `min_grams` less the noise.
 - (7) If an item explains an addition in a reply before an attendant's visit, it explains no addition after that visit, and no drop unless it's voided. That's for replies under the same policy and products, since an engineer's change has the whole session judged afresh.
 - Unless something is unexplained, `left_to_bag` has just the items that the account leaves to bag.
 
 Those proofs stop here:
 - They're about accounts and weights, and can't tell what's really on the scale. A voided item can still go back as an own or declared bag, if its weight fits. An item counts as taken out after any drop within its range, even one that's smaller than its rise. See Limits to know about, above.
 - "Accepts" means the rules under How a session is judged. They're written out again in src/accepted.stet and src/reported.stet, which call none of the code that they check.
-- Rules 1, 7 and 9, and what's said of the scale's gain, are stated separately in src/harms.stet, so a mistake in "accepts" can't hide a breach. They still rely on src/reported.stet for which scans were voided, which items were kept and which rises were declared bags.
+- Rules 1, 7 and 9, and what's said of the scale's gain, are stated separately in src/harms.stet, so a mistake in "accepts" can't hide a breach. They still rely on src/reported.stet for which scans were voided, which items were kept, which rises were declared bags and what the scale holds. That a bag stays out if a voided item may be in it is only proved as part of "accepts".
 - They only cover judging that finishes. That it doesn't panic, or run out of time or memory, is only tested, at the ends of every range and on five of the costliest sessions that we could make. `stet test --thorough --scripts` runs those.
 
 **Proved of a replay** that finishes, in src/replay.stet:

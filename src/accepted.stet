@@ -125,7 +125,7 @@ pub spec fn may_void(account: [Entry], events: [Event], policy: Policy, catalog:
       or is_heavy_enough(account, events, policy, catalog))
 }
 
-pub spec type Place = off_scale | lifted | on_scale
+pub spec type Place = off_scale | lifted | missing | on_scale
 
 // Where the account has the item that the last event voids.
 pub spec fn place_at_void(
@@ -139,6 +139,8 @@ pub spec fn place_at_void(
   if latest_drop_fitting(item, events, policy) is some(drop)
       and can_come_back(account, voided_drops(account, but_last(events), policy, catalog), drop) {
     :lifted
+  } else if is_missing(item, events, policy) {
+    :missing
   } else {
     :on_scale
   }
@@ -155,6 +157,25 @@ pub spec fn is_off_scale(
     and not is_bagged(account, item.event)
 }
 
+// Whether the scale holds too little for the item to be on it.
+spec fn is_missing(item: Item, events: [Event], policy: Policy) -> Bool {
+  not item.product.exempt and not could_hold(item, reported.held_grams(events, policy), policy)
+}
+
+spec fn could_hold(item: Item, grams: Int, policy: Policy) -> Bool {
+  grams >= item.product.min_grams - policy.noise_grams
+}
+
+// The events of those of these drops that the item may have been in.
+spec fn drops_holding(item: Item, drops: [EarlierDrop], policy: Policy) -> [Size] {
+  claim every event: Size {
+    result.has(event)
+      == any drop in drops { drop.event == event and could_hold(item, drop.grams, policy) }
+  }
+
+  drops.filter(drop => could_hold(item, drop.grams, policy)).map(drop => drop.event)
+}
+
 spec fn latest_drop_fitting(item: Item, events: [Event], policy: Policy) -> Size? {
   drop = try reported.recent_drops(events, policy).first()
   if could_be(item, drop.grams, policy) { drop.event } else { none }
@@ -165,7 +186,8 @@ spec fn could_be(item: Item, grams: Int, policy: Policy) -> Bool {
   item.product.min_grams - noise <= grams <= item.product.max_grams + noise
 }
 
-// If any of these drops was a lifted bag that was still out, it turned out to be a voided item.
+// If any of these drops was a lifted bag that was still out, it turned out to be a voided item,
+// or may have one in it.
 pub spec fn voided_drops(
   account: [Entry],
   events: [Event],
@@ -179,8 +201,14 @@ pub spec fn voided_drops(
   before = before_last_event(account, events, policy)
   earlier = voided_drops(before, but_last(events), policy, catalog)
   item = reported.voided_item(events, catalog) else return earlier
-  drop = latest_drop_fitting(item, events, policy) else return earlier
-  if is_off_scale(item, account, events, policy, catalog) { earlier } else { earlier + [drop] }
+  if is_off_scale(item, account, events, policy, catalog) { return earlier }
+  if latest_drop_fitting(item, events, policy) is some(drop)
+      and can_come_back(account, earlier, drop) {
+    return earlier + [drop]
+  }
+
+  if not is_missing(item, events, policy) { return earlier }
+  earlier + drops_holding(item, reported.recent_drops(events, policy), policy)
 }
 
 // The voided item that counts as on the scale, which the next change may take out.

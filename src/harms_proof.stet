@@ -41,6 +41,23 @@ spec fn has_nothing_to_remove(
     and not accepted.must_remove(account, events, policy, catalog)
 }
 
+// The scale held enough at the void, and there has been no change or visit since.
+pub proof fn removal_is_possible(
+  account: [Entry],
+  events: [Event],
+  policy: Policy,
+  catalog: Catalog,
+) {
+  decreases events.size
+  claim if accepted.must_remove(account, events, policy, catalog) {
+    could_remove_voided_item(events, policy, catalog)
+  }
+
+  if events.size > 0 {
+    removal_is_possible(account, but_last(events), policy, catalog)
+  }
+}
+
 proof fn voided_stay_off(account: [Entry], events: [Event], policy: Policy, catalog: Catalog) {
   require accepted.explains_all(account, events, policy, catalog)
   decreases events.size

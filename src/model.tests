@@ -35,6 +35,7 @@ data Facts {
   drops: List<(Int, Int)> = [],
   level: Int = 0,
   left_by_attendant: Int? = none,
+  lowest_left: Int = 0,  // by any visit, or else 0
   declared_bags: List<Int> = [],
   voided: List<Int> = [],
   skips: Int = 0,
@@ -125,8 +126,11 @@ fn play(events: [Event], policy: Policy, catalog: Catalog, may_try: fn(Entry) ->
   scan_for = scans_named(events)
   for at, event in events {
     match event {
-      :cleared(cleared) =>
+      :cleared(cleared) => {
+        lowest_left = min(lane.facts.lowest_left, cleared.grams)
         lane = after_visit(cleared.grams, kept_items(events[..at + 1], policy, catalog), policy)
+        lane.facts.lowest_left = lowest_left
+      }
       :pay => lane.asked_to_pay = at
       :void(it) => lane.void(at, scan_for[at], it.product, policy, catalog)
       :skip(_) => lane.skip(at, scan_for[at], policy)
@@ -241,6 +245,7 @@ fn Lane.void(edit self, event: Int, scan: Int, code: Str, policy: Policy, catalo
   item = Item { event: scan, code, product }
   is_recent = @facts.scans.last_items(policy.limits.recent_scans).any(it => it.event == scan)
   latest_drop = @facts.drops.last_items(policy.limits.recent_drops).last()
+  least = product.min_grams - policy.noise_grams
 
   var reached = Map<World, Score>()
   for world, score in @worlds {
@@ -252,6 +257,10 @@ fn Lane.void(edit self, event: Int, scan: Int, code: Str, policy: Policy, catalo
         and world.bags_out.has(lifted)
         and could_be(item, grams, policy) {
       next.bags_out.retain(at => at != lifted)
+    } else if not product.exempt and @facts.level - @facts.lowest_left < least {
+      for (dropped, weight) in @facts.drops {
+        if weight >= least { next.bags_out.retain(at => at != dropped) }
+      }
     } else {
       next = World { ..world, coming_out: item }
     }

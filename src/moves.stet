@@ -6,7 +6,7 @@ import ./accepted
 import ./account { Entry }
 import ./events { Event }
 import ./reported { but_last }
-import ./timeline { Catalog, Drop, EarlierDrop, Item, RecentItems, Rise, Step, Void }
+import ./timeline { Catalog, Drop, EarlierDrop, EarlierDrops, Item, RecentItems, Rise, Step, Void }
 import ./tolerances { Explanation, Policy }
 import ./weights { Span }
 
@@ -234,7 +234,8 @@ fn Scene.after_pass(self, policy: Policy, step: Step) -> Scene? {
   }
 }
 
-// The item was off the scale, or was the bag that was just lifted, or else has yet to come out.
+// The item was off the scale, or was the bag that was just lifted, or is too heavy to be on the
+// scale, or else has yet to come out.
 fn Scene.after_void(self, policy: Policy, void: Void) -> Scene? {
   item = try void.item
   if @removal is :due { return none }
@@ -242,16 +243,31 @@ fn Scene.after_void(self, policy: Policy, void: Void) -> Scene? {
   var next = Scene { ..self, removal: :ruled_out }
   if not @has_off_scale(item, void.recent) {
     was_lifted = includes(@lifted, 0)
-      and void.latest_drop is some(drop)
+      and void.drops.first() is some(drop)
       and is_within(range_of(item), drop.grams, policy)
-    if not was_lifted {
+    least_grams = item.product.min_grams - policy.noise_grams
+    if was_lifted {
+      next.lifted &= ~1
+    } else if not item.product.exempt and void.held_grams < least_grams {
+      // It may be in any bag that's heavy enough, so none of those can come back.
+      next.lifted &= ~drops_of_at_least(least_grams, void.drops)
+    } else {
       return Scene { ..self, removal: if item.product.exempt { :optional } else { :due } }
     }
-
-    next.lifted &= ~1
   }
 
   next.if_heavy_enough(policy, void.recent, void.spare_grams)
+}
+
+fn drops_of_at_least(grams: Int, drops: EarlierDrops) -> Ages {
+  claim every age, drop in drops { includes(result, age) == (drop.grams >= grams) }
+
+  var ages: Ages = 0
+  for age, drop in drops {
+    if drop.grams >= grams { ages |= 1 << age }
+  }
+
+  ages
 }
 
 fn Scene.has_off_scale(self, item: Item, recent: [Item]) -> Bool {

@@ -457,14 +457,20 @@ pub proof fn one_void(
     prove are_unbagged(scene.unbagged, account, void.recent)
     prove scene.has_off_scale(item, void.recent)
       == accepted.is_off_scale(item, account, events, policy, catalog)
-    as_sets(scene.lifted, 1)
+    place = accepted.place_at_void(account, events, policy, catalog)
+    staying_out: Ages = match place {
+      some(:lifted) => 1
+      some(:missing) => drops_of_at_least(item.product.min_grams - policy.noise_grams, void.drops)
+      else => 0
+    }
+
+    as_sets(scene.lifted, staying_out)
 
     // This is the next scene, if the whole scale fits.
-    place = accepted.place_at_void(account, events, policy, catalog)
     awaited: Removal = if item.product.exempt { :optional } else { :due }
     next = Scene {
       ..scene,
-      lifted: if place == :lifted { scene.lifted & ~1 } else { scene.lifted },
+      lifted: scene.lifted & ~staying_out,
       removal: if place == :on_scale { awaited } else { :ruled_out },
     }
 

@@ -37,13 +37,15 @@ pub data EarlierDrop { event: Size, grams: Difference }
 pub data Drop { grams: Difference, own_bags_needed: Int?, spare_grams: Int, voided: Item? }
 
 // `item` has its product as it's stored, and is none if that's unknown. `recent` and
-// `spare_grams` are as they'll be once it's voided and off the scale.
+// `spare_grams` are as they'll be once it's voided and off the scale. `held_grams` is what the
+// scale holds.
 pub data Void {
   is_allowed: Bool,
   item: Item?,
-  latest_drop: EarlierDrop?,
+  drops: EarlierDrops,
   recent: RecentItems,
   spare_grams: Int,
+  held_grams: Int,
 }
 
 // `my_bags` is a rise that can only be the bags that the shopper declared. At `early_pay`, a voided
@@ -98,7 +100,8 @@ pub type Timeline {
   pub readonly steps: List<Step> = [],
   pub readonly recent: RecentItems = [],  // As in a Step, but after the last one.
   pub readonly is_settled: Bool = true,
-  level: ScaleGrams = 0,  // The weight after the last rise or drop.
+  level: ScaleGrams = 0,        // The weight after the last rise or drop.
+  empty_level: ScaleGrams = 0,  // The lowest that any visit has left, if that's below 0.
   has_scanned: Bool = false,
   pending_pay: Size? = none,
   has_voided_since_pay: Bool = false,
@@ -134,6 +137,7 @@ pub fn of(events: [Event], policy: Policy, catalog: Catalog) -> Timeline {
     invariant timeline.receipt.is_of(events[..at])
     invariant timeline.is_settled == not is_moving(events[..at])
     invariant timeline.level == reported.level(events[..at], policy)
+    invariant timeline.empty_level == reported.empty_level(events[..at])
     invariant timeline.has_scanned == reported.has_begun(events[..at])
     invariant timeline.recent == reported.recent_scans(events[..at], policy, catalog)
     invariant timeline.drops == reported.recent_drops(events[..at], policy)
@@ -195,6 +199,7 @@ fn Timeline.start_again(edit self, grams: ScaleGrams, policy: Policy) {
   self = Timeline {
     recent: kept,
     level: grams,
+    empty_level: min(@empty_level, grams),
     has_scanned: true,
     scans: kept.map(item => item.event),
     goods: goods_after_visit(grams, kept, policy),
@@ -257,9 +262,10 @@ fn Timeline.void(edit self, event: Size, item: Item?, policy: Policy) {
   @add_step(event, :void(Void {
     is_allowed: @voids <= policy.limits.voids,
     item,
-    latest_drop: @drops.first(),
+    drops: @drops,
     recent,
     spare_grams: @heaviest_load - @level,
+    held_grams: @level - @empty_level,
   }))
 
   @recent = recent

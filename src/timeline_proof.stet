@@ -71,9 +71,10 @@ pub spec fn Step.is_for_last_of(self, events: [Event], policy: Policy, catalog: 
     :void(void) => events.last() is some(:void(_))
       and void.is_allowed == (reported.void_count(events) <= policy.limits.voids)
       and void.item == reported.voided_item(events, catalog)
-      and void.latest_drop == reported.recent_drops(events, policy).first()
+      and void.drops == reported.recent_drops(events, policy)
       and void.recent == reported.recent_scans(events, policy, catalog)
       and void.spare_grams == spare_grams
+      and void.held_grams == reported.held_grams(events, policy)
     :skip(is_allowed) => events.last() is some(:skip(_))
       and is_allowed == (reported.skip_count(events) <= policy.limits.skips)
     :pay | :early_pay => false

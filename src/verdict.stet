@@ -94,6 +94,7 @@ pub fn judge(events: [Event], policy: Policy, catalog: Catalog) -> Verdict {
   proof whole_account.from_moves(found.moves, verdict.account, line.steps, events, policy, catalog)
   proof whole_account.none_is_missed(line.steps, events, policy, catalog)
   proof harms.none_is_done(verdict.account, events, policy, catalog)
+  proof harms.removal_is_possible(verdict.account, events, policy, catalog)
   proof if found.moves.size == line.steps.size {
     moves.when_complete(found.scene, verdict.account, events, policy, catalog)
   }

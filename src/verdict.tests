@@ -404,10 +404,14 @@ test "a voided item may be an old one, and may have been lifted out already" {
   expect call_in("{start} void:milk 1040", policy) == "unexplained_removal at 5"
 
   // Only the latest drop counts, while it could come back, and for one item.
-  expect told("{start} 700 0 void:milk", policy) == "wait item_not_removed"
+  expect told("=2000 milk 3040 bread 3740 2700 2000 void:milk", policy) == "wait item_not_removed"
   expect told("milk 1040 milk 2080 1040 void:milk void:milk", policy) == "wait item_not_removed"
   no_drops = Policy { ..lifting, limits: SearchLimits { recent_drops: 0 } }
-  expect told("milk 1040 0 void:milk", no_drops) == "wait item_not_removed"
+  expect told("=2000 milk 3040 2000 void:milk", no_drops) == "wait item_not_removed"
+
+  // None of that matters if the scale is empty.
+  expect told("{start} 700 0 void:milk", policy) == "continue"
+  expect told("milk 1040 0 void:milk", no_drops) == "continue"
 }
 
 test "a voided item is off a scale that holds too little for it" {
