@@ -203,3 +203,9 @@ That a replay fetches the right stored values, and that its `draft` counts come 
 - (12) That a replay gives the version of the draft that it tried, that the route passes on the version in its query, and that other values give another version. That last part also relies on SHA-256.
 - (5, 6) That a token or a key signs in the right person or lane, that lanes' names are told apart, and that each route refuses the wrong callers.
 - Reading a request's JSON and sending the reply's, that an answered session survives a crash, and that an expired one does get deleted.
+
+A replay that runs while the store compacts its files takes minutes to test, so the gate leaves that out. After `stet build`, run:
+
+```sh
+DATA=$(mktemp -d) PROGRAM=tmp/main PORT=8081 URL=http://127.0.0.1:8081 stet run slow/long_replays.stet
+```
