@@ -137,6 +137,8 @@ A replay counts the calls that a lane would get if it asked after every event. U
 
 Any other visit starts the account again, and the `live` counts skip no visit.
 
+A page of a replay counts the data as it was at one moment, even if sessions, labels, tolerances or the draft change while it runs. It may take up to 10 minutes, and lanes are answered meanwhile.
+
 ### Adopting a draft
 Every page of a replay has a `version`, which depends only on the draft's values. An engineer adopts the draft with a `POST` that has no body, and passes that as `?version=`. It changes what lanes are told, so an analyst gets 403. A missing or empty version gets 400, and one that isn't the stored draft's gets 409 `draft_changed`. Either way, nothing changes.
 
@@ -198,6 +200,7 @@ That a replay fetches the right stored values, and that its `draft` counts come 
 - That a void or a skip with no scan is refused. Judging one would panic, so the claims say nothing of it.
 - (2) That an unsettled reading brings no later call by making a payment wait.
 - A replay's counts, and which visits it skips. Tests compare them with the plain model.
+- That a page of a replay counts the data at one moment, and outlasts a compaction of the store's files. All that's proved is that it judges no session during a read of those files.
 - That a draft saved by an earlier version still shows all that it did.
 - (10, 11) That the route adopts the draft in its path, and that a crash or another request never finds a draft partly adopted.
 - (12) That a replay gives the version of the draft that it tried, that the route passes on the version in its query, and that other values give another version. That last part also relies on SHA-256.

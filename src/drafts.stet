@@ -6,7 +6,8 @@ import server/http { Request, Response }
 import server/verbs { Verbs }
 import ./access { Analyst, Engineer }
 import ./paging
-import ./replay { Report }
+import ./replay { Comparison, Report }
+import ./snapshot { Snapshot }
 import ./state { database }
 import ./tolerances { Draft, Name }
 
@@ -73,6 +74,9 @@ type ReplaySize = Int where 1 <= it <= 10_000
 data ReplayPage is http.Query { from: Text = "", limit: ReplaySize = 10_000 }
 data Replayed is Json { report: format.Flat<Report>, version: Text, next: Text? }
 
+// This many of the largest sessions take about 40 MB.
+const sessions_at_once = 64
+
 fn replay_sessions(
   _: Analyst,
   request: Request,
@@ -80,18 +84,20 @@ fn replay_sessions(
   name: Name,
   wanted: ReplayPage,
 ) -> Replayed {
-  database.read(request, state => {
-    policy = state.policy_of(store)
-    draft = error.found(state.drafts.get((store, name)))
-    labeled = state.sessions.all_with_key(it => it.labeled, store)
-    page = labeled.page(wanted.from, wanted.limit, ((_, id), session) => {
-      replay.compare(id, session, policy, state.catalog_for(session.events), draft)
-    })
+  Snapshot { policy, draft, state, labeled } =
+    snapshot.of_page(store, name, wanted.from, wanted.limit)
 
-    Replayed {
-      report: format.Flat(replay.report(page.items)),
-      version: draft.version(),
-      next: page.next,
-    }
-  })
+  var compared = List<Comparison>()
+  for batch in labeled.items.chunks(sessions_at_once) {
+    sessions = snapshot.fetch(store, batch)
+    compared += request.compute(() => sessions.filter_map(((id, session)) => {
+      replay.compare(id, session, policy, state.catalog_for(session.events), draft)
+    }))
+  }
+
+  Replayed {
+    report: format.Flat(replay.report(compared)),
+    version: draft.version(),
+    next: labeled.next,
+  }
 }

@@ -595,6 +595,28 @@ test "a replay compares interruptions in the store's labeled sessions, and chang
   })
 }
 
+test "a replay counts the data at one moment, whatever changes while it runs" with scenarios {
+  with_server(() => {
+    lane = open_store("bondi")
+    expect submit(lane, "a", "milk 1040").status() == 200 and label("a", "honest").status() == 204
+    save_draft("same", `{}`)
+
+    // The session never has a call while it's labeled.
+    (replayed, _) = simulate(
+      only: [],
+      () => tasks.all(
+        () => engineer().get("/stores/bondi/drafts/same/replay"),
+        () => {
+          unlabel("a")
+          expect submit(lane, "a", "milk 1040 9000").status() == 200
+        },
+      ),
+    )
+
+    expect replayed.json_at("live") == `{"interruptions":0,"honest_interrupted":0,"missed":0}`
+  })
+}
+
 // Opens bondi and manly, which accept no explanation, and returns a lane of each.
 fn open_strict_stores() -> (TestClient, TestClient) {
   both = (open_store("bondi"), open_store("manly"))
