@@ -118,14 +118,20 @@ Once the item is off, the whole scale has to fit without it, though it still cou
 Its entry has `own_bag` true, but it doesn't count towards `own_bags`. In drops and the whole scale, its weight counts as what an attendant left does.
 
 ### Limits to know about
-- Voided items come out one at a time.
+In these sessions, a product is a scan, a number is a settled reading, and `~` marks an unsettled one.
+- Voided items come out one at a time, so voiding a second before the first is out is a call.
+- A voided item that weighs as much as an own bag needn't come out: `chocolate 100 void:chocolate pay` continues where `late_own_bag` is accepted.
 - A voided item that's no longer among the latest may be asked for though it was never bagged, and one that left in a lifted bag may be too, if the scale still holds enough for it.
-- Anything light enough passes as declared bags.
+- Anything light enough passes as declared bags. So pressing `my_bags` by mistake can bring a call, as in `bread my_bags 700 pay`.
+- Putting back part of a lifted bag is a call.
+- A shopper who is quicker than the scale gets a call once it settles, as in `milk ~1040 void:milk 1040` and `my_bags ~300 milk 300`. So does one whose item settles in two steps, as in `milk 1030 1040`.
+- A session doesn't end at `pay`. If the lane goes on sending readings, taking the shopping away can be a call.
+- A skipped item or a bag that stays out leaves room on the whole scale, in which part of a voided item's weight can stay: `water skip:water roast 1500 void:roast 1000 pay` continues if a roast is 500 to 1,500 g.
 - Voiding an item that a visit didn't keep takes nothing off what the attendant left, so it leaves room on the whole scale once it's out.
 - A bag put back after a visit can bring a second call, and so can an item that wasn't kept.
 - An item can be kept though it's already on the scale, if something heavy came off as it went in. The scale only shows the difference.
 - In a full trolley, nearly any drop passes as a lifted bag.
-- An item may weigh anything in its range each time that it moves, and a bag that stays out leaves room on the whole scale. So with rice of 5,000 to 5,060 g, a roast of 500 to 1,500 g and everything accepted, `rice 5030 0 roast 1500 1000 2500 pay` continues, where a product is a scan and a number is a settled reading. Engineers should keep ranges narrow.
+- An item may weigh anything in its range each time that it moves, and a bag that stays out leaves room on the whole scale. So with rice of 5,000 to 5,060 g, a roast of 500 to 1,500 g and everything accepted, `rice 5030 0 roast 1500 1000 2500 pay` continues. Engineers should keep ranges narrow.
 - A lane should send only the first reading of each wobble, to stay within 2,000 events. A longer session gets 400 and no verdict.
 
 ## Drafts and replays
@@ -138,6 +144,13 @@ A replay counts the calls that a lane would get if it asked after every event. U
 Any other visit starts the account again, and the `live` counts skip no visit.
 
 A page of a replay counts the data as it was at one moment, even if sessions, labels, tolerances or the draft change while it runs. It may take up to 10 minutes, and lanes are answered meanwhile.
+
+A replay has these limits:
+- Since `live` skips no visit, a draft's count isn't always the live count once it's adopted.
+- It can favor the worse draft. It counts each recorded visit that a draft saves, but only one new call between two visits.
+- Any call keeps a session from counting as `missed`, even one about something else.
+- A mistyped code in a draft, such as `Milk` for `milk`, replays as harmless, and adopting it creates a new product.
+- A mistyped `?from=` gets the first page again, so adding up the pages would count its sessions twice.
 
 ### Adopting a draft
 Every page of a replay has a `version`, which depends only on the draft's values. An engineer adopts the draft with a `POST` that has no body, and passes that as `?version=`. It changes what lanes are told, so an analyst gets 403. A missing or empty version gets 400, and one that isn't the stored draft's gets 409 `draft_changed`. Either way, nothing changes.
