@@ -96,7 +96,7 @@ fn new_lane(store: Str, name: Str) -> TestClient {
 
 // Stores the shop's products and a store that accepts only `bagged_together`, and returns a lane.
 fn open_store(store: Str) -> TestClient {
-  for code, product in shop.catalog {
+  for code, product in shop.staples {
     expect engineer().put("/products/{code}", json.encode(product)).status() == 200
   }
 
@@ -197,7 +197,7 @@ test "a session is kept, and can grow but can't be rewritten" with scenarios {
 
 // The access test can't make every kind of event work by itself.
 test "only a session's own lane adds to it, whatever the event" with scenarios {
-  words = "milk {each("bread", "1040", "~1040", "pay", "=0", "bags", "skip:milk", "void:milk")}"
+  words = "milk {each("bread", "1040", "~1040", "pay", "=0", "my_bags", "skip:milk", "void:milk")}"
   with_server(() => {
     lane = open_store("bondi")
     expect submit(lane, "a", "milk").status() == 200
@@ -318,7 +318,7 @@ fn expect_like_any_unknown_product(lane: TestClient, code: Str) {
 }
 
 test "whatever a scanner reads is judged and kept" (code: Text) with scenarios {
-  if code.is_empty() or shop.catalog.has(code) { return }
+  if code.is_empty() or shop.staples.has(code) { return }
   with_server(() => expect_like_any_unknown_product(open_store("bondi"), code))
 }
 

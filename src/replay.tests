@@ -104,7 +104,7 @@ test "a skipped visit doesn't start the count of voids again" {
 
 test "a draft may try other limits on voids and declared bags" {
   expect counts("milk void:milk pay", `{"policy":{"limits":{"voids":0}}}`) == (0, 1)
-  expect counts("bags 1200 =1200 pay", `{"policy":{"my_bags_grams":1200}}`) == (1, 0)
+  expect counts("my_bags 1200 =1200 pay", `{"policy":{"my_bags_grams":1200}}`) == (1, 0)
 }
 
 fn compare_trip(trip: shoppers.Trip, draft: Draft) -> Comparison {

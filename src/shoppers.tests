@@ -9,13 +9,13 @@ import ./tolerances { Explanation, heaviest, OwnBag, Policy, Product, SearchLimi
 // A session, with the tolerances that it's judged by.
 pub data Trip { events: List<Event>, policy: Policy, catalog: Catalog }
 
-// A basket is short, and its shopper is erratic. The first kind is from the tests' small shop, and
+// A basket is short, and its shopper is erratic. The first kind has the shop's staples, and
 // the others have any products and any limits.
 pub type Kind = plain_basket | odd_basket | trolley
 
 pub fn any_trip(edit rng: random.Rng, kind: Kind) -> Trip {
   (policy, catalog) = if kind is :plain_basket {
-    (plain_policy(edit rng), shop.catalog)
+    (plain_policy(edit rng), shop.staples)
   } else {
     (any_policy(edit rng), any_catalog(edit rng))
   }
