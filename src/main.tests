@@ -3,7 +3,12 @@ import json
 import tasks
 import server/access_test { Customer }
 import server/request_search
-import server/scenarios { Reply, TestClient, anonymous, as_user, day, kill, start, wait }
+import server/scenarios { Reply, TestClient, anonymous, day, kill, start, wait }
+import ./scenes/helpers {
+  add_labeled, heavier_milk, milk, engineer, analyst, new_lane, open_store, open_strict_stores,
+  shown, events_body, submit, saved_session, label, unlabel, save_draft, replay_counts,
+  replayed_version, adopt,
+}
 import ./shop
 
 const staff_settings = [
@@ -12,16 +17,6 @@ const staff_settings = [
 ]
 
 fn with_server(scene: fn()) { scenarios.run(main, settings: staff_settings, scene) }
-
-fn engineer() -> TestClient {
-  as_user("erin").with_header("authorization", "Bearer [REDACTED]")
-}
-
-fn analyst() -> TestClient {
-  as_user("anna").with_header("authorization", "Bearer [REDACTED]")
-}
-
-const milk = `{"min_grams":1020,"max_grams":1060,"exempt":false}`
 
 test "an engineer keeps a product's range, which survives a crash" with scenarios {
   with_server(() => {
@@ -89,27 +84,6 @@ test "a policy that the search couldn't honor is refused" with scenarios {
   })
 }
 
-fn new_lane(store: Str, name: Str) -> TestClient {
-  issued = engineer().post("/stores/{store}/lanes/{name}/key", "")
-  as_user("{store}-{name}").with_login(issued, token_at: "key")
-}
-
-// Stores the shop's products and a store that accepts only `bagged_together`, and returns a lane.
-fn open_store(store: Str) -> TestClient {
-  for code, product in shop.staples {
-    expect engineer().put("/products/{code}", json.encode(product)).status() == 200
-  }
-
-  expect engineer().put("/stores/{store}", `{"accepts":["bagged_together"]}`).status() == 200
-  new_lane(store, "1")
-}
-
-fn events_body(words: Str) -> Text { json.object().put("events", shop.session(words)).finish() }
-
-fn submit(lane: TestClient, id: Str, words: Str) -> Reply {
-  lane.put("/stores/bondi/sessions/{id}", events_body(words))
-}
-
 test "a lane gets its answer with the best account" with scenarios {
   with_server(() => {
     reply = open_store("bondi").put(
@@ -174,8 +148,6 @@ test "a lane's key works only for a lane's routes, at its own store, until it's 
     expect submit(lane, "a", "").status() == 401
   })
 }
-
-fn saved_session(id: Str) -> Reply { analyst().get("/stores/bondi/sessions/{id}") }
 
 test "a session is kept, and can grow but can't be rewritten" with scenarios {
   with_server(() => {
@@ -276,10 +248,6 @@ test "whatever fails, a session that was answered is kept, and a retry works" wi
   })
 }
 
-fn label(id: Str, name: Str) -> Reply {
-  analyst().put("/stores/bondi/sessions/{id}/label", json.object().put("label", name).finish())
-}
-
 test "a pack's QR code is an unknown product, and is kept as it was sent" with scenarios {
   with_server(() => {
     sent = `[{"type":"scan","product":"milk"},{"type":"reading","grams":1040,"settled":true},`
@@ -358,15 +326,11 @@ test "an analyst labels a session, and the lane's later events don't undo that" 
   })
 }
 
-fn unlabel(id: Str) {
-  expect analyst().delete("/stores/bondi/sessions/{id}/label").status() == 204
-}
-
 test "a session is kept for 30 days, or for as long as it has a label" with scenarios {
   with_server(() => {
     lane = open_store("bondi")
-    for id in ["a", "b"] { expect submit(lane, id, "milk").status() == 200 }
-    expect label("b", "honest").status() == 204
+    expect submit(lane, "a", "milk").status() == 200
+    add_labeled(lane, "b", "milk")
     wait(day * 30 - 1h)
     expect saved_session("a").status() == 200
     wait(2h)
@@ -399,10 +363,7 @@ test "a session's 30 days start again when it loses its label" with scenarios {
   with_server(() => {
     lane = open_store("bondi")
     ids = ["corrected", "left", "extended"]
-    for id in ids {
-      expect submit(lane, id, "milk").status() == 200 and label(id, "honest").status() == 204
-    }
-
+    for id in ids { add_labeled(lane, id, "milk") }
     submitted_at = saved_session("left").text_at("submitted_at")
     wait(day * 40)
     for id in ids { unlabel(id) }
@@ -424,8 +385,6 @@ test "a session's 30 days start again when it loses its label" with scenarios {
     }
   })
 }
-
-const heavier_milk = `{"products":{"milk":{"min_grams":1020,"max_grams":1100,"exempt":false}}}`
 
 test "an analyst keeps drafts, which no lane is judged by" with scenarios {
   with_server(() => {
@@ -491,26 +450,17 @@ test "a draft's ranges need both ends, and its values are those that could be st
   })
 }
 
-// Returns the interruptions as stored and under the draft.
-fn replay_counts(draft: Str) -> (Int, Int) {
-  replayed = analyst().get("/stores/bondi/drafts/{draft}/replay")
-  (replayed.int_at("live.interruptions"), replayed.int_at("draft.interruptions"))
-}
-
 test "what a draft leaves out is whatever is stored at the time of the replay" with scenarios {
   with_server(() => {
     lane = open_store("bondi")
-    expect submit(lane, "a", "card pay").status() == 200 and label("a", "honest").status() == 204
-    wider = `{"products":{"card":{"min_grams":3,"max_grams":14}}}`
-    expect analyst().put("/stores/bondi/drafts/wider", wider).status() == 200
+    add_labeled(lane, "a", "card pay")
+    save_draft("wider", `{"products":{"card":{"min_grams":3,"max_grams":14}}}`)
     expect replay_counts("wider") == (0, 0)
     expect engineer().put("/products/card", `{"min_grams":4,"max_grams":12}`).status() == 200
     expect replay_counts("wider") == (1, 1)
 
-    expect submit(lane, "b", "milk 1075 pay").status() == 200
-    expect label("b", "honest").status() == 204
-    lifting = `{"policy":{"accepts":["bag_lifted"]}}`
-    expect analyst().put("/stores/bondi/drafts/lifting", lifting).status() == 200
+    add_labeled(lane, "b", "milk 1075 pay")
+    save_draft("lifting", `{"policy":{"accepts":["bag_lifted"]}}`)
     expect replay_counts("lifting") == (2, 2)
     expect engineer().put("/stores/bondi", `{"accepts":[],"noise_grams":20}`).status() == 200
     expect replay_counts("lifting") == (1, 1)
@@ -522,12 +472,12 @@ test "a draft may try another limit on skips" with scenarios {
     lane = open_store("bondi")
     policy = `{"accepts":[],"limits":{"voids":1,"skips":1}}`
     expect engineer().put("/stores/bondi", policy).status() == 200
-    told = submit(lane, "a", "milk skip:milk bread skip:bread pay")
-    expect told.text_at("reason") == "too_many_skips" and label("a", "honest").status() == 204
+    words = "milk skip:milk bread skip:bread pay"
+    expect submit(lane, "a", words).text_at("reason") == "too_many_skips"
+    add_labeled(lane, "a", words)
 
-    more = `{"policy":{"limits":{"skips":2}}}`
-    expect analyst().put("/stores/bondi/drafts/more", more).status() == 200
-    expect analyst().put("/stores/bondi/drafts/same", `{}`).status() == 200
+    save_draft("more", `{"policy":{"limits":{"skips":2}}}`)
+    save_draft("same", `{}`)
     expect replay_counts("more") == (1, 0) and replay_counts("same") == (1, 1)
   })
 }
@@ -559,23 +509,17 @@ test "a replay compares interruptions in the store's labeled sessions, and chang
     with scenarios {
   with_server(() => {
     (lane, other_lane) = (open_store("bondi"), open_store("manly"))
-    for (id, words, name) in [
-      ("a", "milk 1040 1120 pay", "honest"),
-      ("b", "milk 1100 pay", "honest"),
-      ("c", "milk 1040 1140 =1140 3000", "needed_attendant"),
-      ("d", "bread 700 800 pay", "needed_attendant"),
-      ("e", "milk 1040 pay", "honest"),
-    ] {
-      expect submit(lane, id, words).status() == 200 and label(id, name).status() == 204
-    }
-
+    add_labeled(lane, "a", "milk 1040 1120 pay")
+    add_labeled(lane, "b", "milk 1100 pay")
+    add_labeled(lane, "c", "milk 1040 1140 =1140 3000", "needed_attendant")
+    add_labeled(lane, "d", "bread 700 800 pay", "needed_attendant")
+    add_labeled(lane, "e", "milk 1040 pay")
     expect submit(lane, "unlabeled", "9000").status() == 200
-    expect other_lane.put("/stores/manly/sessions/a", events_body("9000")).status() == 200
-    expect analyst().put("/stores/manly/sessions/a/label", `{"label":"honest"}`).status() == 204
+    add_labeled(other_lane, "a", "9000", store: "manly")
 
     path = "/stores/bondi/drafts/bags"
     expect analyst().get("{path}/replay").status() == 404
-    expect analyst().put(path, `{"policy":{"accepts":["late_own_bag"]}}`).status() == 200
+    save_draft("bags", `{"policy":{"accepts":["late_own_bag"]}}`)
     replayed = analyst().get("{path}/replay")
     expect replayed.int_at("sessions") == 5 and replayed.int_at("changed.size") == 4
     expect replayed.json_at("live") == `{"interruptions":5,"honest_interrupted":2,"missed":0}`
@@ -598,7 +542,7 @@ test "a replay compares interruptions in the store's labeled sessions, and chang
 test "a replay counts the data at one moment, whatever changes while it runs" with scenarios {
   with_server(() => {
     lane = open_store("bondi")
-    expect submit(lane, "a", "milk 1040").status() == 200 and label("a", "honest").status() == 204
+    add_labeled(lane, "a", "milk 1040")
     save_draft("same", `{}`)
 
     // The session never has a call while it's labeled.
@@ -617,34 +561,7 @@ test "a replay counts the data at one moment, whatever changes while it runs" wi
   })
 }
 
-// Opens bondi and manly, which accept no explanation, and returns a lane of each.
-fn open_strict_stores() -> (TestClient, TestClient) {
-  both = (open_store("bondi"), open_store("manly"))
-  policy = `{"accepts":[],"noise_grams":8,"limits":{"own_bags":2}}`
-  expect engineer().put("/stores/bondi", policy).status() == 200
-  expect engineer().put("/stores/manly", `{"accepts":[]}`).status() == 200
-  both
-}
-
-fn save_draft(name: Str, body: Str, store: Str = "bondi") {
-  expect engineer().put("/stores/{store}/drafts/{name}", body).status() == 200
-}
-
-fn replayed_version(name: Str) -> Text {
-  engineer().get("/stores/bondi/drafts/{name}/replay").text_at("version")
-}
-
-fn adopt(name: Str, version: Str, store: Str = "bondi") -> Reply {
-  engineer().post("/stores/{store}/drafts/{name}/adopt?version={version}", "")
-}
-
 fn replay_and_adopt(name: Str) -> Reply { adopt(name, replayed_version(name)) }
-
-fn shown(path: Str) -> Text {
-  reply = analyst().get(path)
-  expect reply.status() == 200
-  reply.body
-}
 
 const together = `{"policy":{"accepts":["bagged_together"],"limits":{"skips":5}}}`
 
@@ -675,7 +592,7 @@ test "a shop that's under way is judged by an adopted policy, at that store alon
     save_draft("a", together)
     expect replay_and_adopt("a").status() == 200
     expect submit(bondi, "a", words).text_at("decision") == "continue"
-    expect manly.put("/stores/manly/sessions/a", events_body(words)).body == call.body
+    expect submit(manly, "a", words, "manly").body == call.body
   })
 }
 
@@ -683,8 +600,7 @@ test "once a draft is adopted, its counts are the live ones, and no session has 
     with scenarios {
   with_server(() => {
     (lane, _) = open_strict_stores()
-    expect submit(lane, "a", "milk bread 1740").status() == 200
-    expect label("a", "honest").status() == 204
+    add_labeled(lane, "a", "milk bread 1740")
     session = shown("/stores/bondi/sessions/a")
     save_draft("a", together)
     expect replay_counts("a") == (1, 0)
@@ -716,9 +632,9 @@ test "adopted products, even new ones, reach every store" with scenarios {
     }
 
     expect untouched.map(path => shown(path)) == earlier
-    body = events_body("milk 950 eggs 1600 pay")
-    expect bondi.put("/stores/bondi/sessions/a", body).text_at("decision") == "continue"
-    expect manly.put("/stores/manly/sessions/a", body).text_at("decision") == "continue"
+    words = "milk 950 eggs 1600 pay"
+    expect submit(bondi, "a", words).text_at("decision") == "continue"
+    expect submit(manly, "a", words, "manly").text_at("decision") == "continue"
   })
 }
 
@@ -799,14 +715,14 @@ test "a draft that has changed since its replay isn't adopted, until it's change
     save_draft("a", noise_of_8)
     adoption = "{path}/adopt?version={replayed_version("a")}"
     if is_deleted_first { expect analyst().delete(path).status() == 204 }
-    expect analyst().put(path, other).status() == 200
+    save_draft("a", other)
 
     earlier = (adoptable(), shown(path))
     refused = engineer().post(adoption, "")
     expect refused.status() == 409 and refused.text_at("error") == "draft_changed"
     expect (adoptable(), shown(path)) == earlier
 
-    expect analyst().put(path, noise_of_8).status() == 200
+    save_draft("a", noise_of_8)
     kill()
     start([])
     expect analyst().post(adoption, "").status() == 403
@@ -907,13 +823,9 @@ test "whatever fails, a draft is adopted whole or not at all, and a retry works"
 // by themselves. If one of them can't make a request work, send that route one here.
 fn set_up_store(name: Str) -> Customer {
   (lane, spare) = (open_store(name), new_lane(name, "2"))
-  session = "/stores/{name}/sessions/{name}-first"
-  expect lane.put(session, events_body("milk 3000 =3000 bread 3700 pay")).status() == 200
-  expect analyst().put("{session}/label", `{"label":"honest"}`).status() == 204
-  expect analyst().put("/stores/{name}/drafts/heavier", heavier_milk).status() == 200
-  adopted = "/stores/{name}/drafts/adopted"
-  expect analyst().put(adopted, heavier_milk).status() == 200
-  version = analyst().get("{adopted}/replay").text_at("version")
+  add_labeled(lane, "{name}-first", "milk 3000 =3000 bread 3700 pay", store: name)
+  for draft in ["heavier", "adopted"] { save_draft(draft, heavier_milk, name) }
+  version = analyst().get("/stores/{name}/drafts/adopted/replay").text_at("version")
   expect adopt("adopted", version, name).status() == 200
   Customer {
     people: [lane],
