@@ -1,11 +1,10 @@
 // Runs the built server, for what a simulation can't show: real sockets and files, and whether the
 // largest search fits in a request's time and memory.
 import exec
-import json { Json }
+import json
 import settings
 import web
-
-const engineer_token = "token-of-erin-the-engineer"
+import ./built_server { put, submission }
 
 // With these, nearly every move fits every change, so the search has every scene to keep.
 const loosest_policy = `{"accepts":["bagged_together","rebagged","bag_lifted","late_own_bag"],`
@@ -14,29 +13,9 @@ const loosest_policy = `{"accepts":["bagged_together","rebagged","bag_lifted","l
 
 const loosest_product = `{"min_grams":0,"max_grams":1000,"exempt":true}`
 
-data Issued is Json { key: Text }
-
 // How many events each session has. The most that a lane may send need the optimized build of
 // `--thorough`. Without that, run `EVENTS=200 stet test --scripts --script-env EVENTS`.
 fn session_size() -> Int { settings.int("EVENTS", 10, 2_000) else 2_000 }
-
-// Starts the server, and waits until it says that it's ready.
-fn start() -> exec.Child {
-  program = settings.program("PROGRAM") else panic("PROGRAM isn't set")
-  options = exec.Start {
-    output: :pipe,
-    error: :inherit,
-    overrides: exec.any_environment(),
-    settings: [
-      exec.EnvVar { name: "ENGINEER_TOKENS", value: "erin:token-of-erin-the-engineer" },
-      exec.EnvVar { name: "ANALYST_TOKENS", value: "anna:token-of-anna-the-analyst" },
-    ],
-  }
-
-  :started(server) = exec.start(program, options) else panic("the server didn't start")
-  if Exec.stream(server, :output)?.next() is none { panic("the server didn't start") }
-  server
-}
 
 // Six scans, and then rises and drops by turns.
 fn longest_session() -> Text {
@@ -50,12 +29,6 @@ fn longest_session() -> Text {
   })
 
   submission(events)
-}
-
-fn submission(events: [Text]) -> Text { "\{\"events\":[{events.join(",")}]}" }
-
-fn put(client: web.Client, path: Url, body: Str) -> web.Response {
-  client.request(path, web.Request { method: "PUT", body: :json(body) })
 }
 
 // Products of exactly 2, 4, 8 and so on grams give a lifted bag the most weights that it can have.
@@ -144,14 +117,12 @@ fn try_largest_adoption(engineer: web.Client) {
 }
 
 fn main() {
-  url = settings.url("URL") else panic("URL isn't set")
-  var server = start()
-  engineer = web.Client { site: web.site(url), auth: web.bearer_from_secret(engineer_token, url) }
+  var server = built_server.start()
+  engineer = built_server.as_engineer()
   _ = put(engineer, "/products/any", loosest_product)
   _ = put(engineer, "/stores/bondi", loosest_policy)
-  key = engineer.post_json<Issued>("/stores/bondi/lanes/1/key", `{}`).key
 
-  lane = web.Client { site: web.site(url), auth: web.bearer_from_secret(copy key, url) }
+  lane = built_server.new_lane(engineer)
   answer = json.parse(put(lane, "/stores/bondi/sessions/a", longest_session()).body)
   if answer.at("decision").text() != "continue" { panic("the longest session wasn't explained") }
   _ = put(engineer, "/stores/bondi/sessions/a/label", `{"label":"honest"}`)
@@ -160,7 +131,7 @@ fn main() {
 
   // All of that is really on the disk.
   _ = exec.stop(server, :kill, 0s)
-  server = start()
+  server = built_server.start()
   report = json.parse(engineer.get("/stores/bondi/drafts/strict/replay").body)
   if report.at("live").at("interruptions").int() != 0
       or report.at("draft").at("interruptions").int() != 1 {
@@ -170,5 +141,5 @@ fn main() {
   try_most_skipped_visits(engineer, lane)
   try_most_presses(engineer, lane)
   try_largest_adoption(engineer)
-  if exec.stop(server, :term, 10s) is not :exited(0) { panic("the server didn't stop cleanly") }
+  built_server.stop(server)
 }
