@@ -81,6 +81,17 @@ test "an unsettled reading never brings a call" {
   expect told("milk 9000 ~9000", strict) == "wait scale_unsettled"
 }
 
+test "a shopper who is quicker than the scale, or whose item settles twice, gets a call" {
+  expect told("milk 1030 1040", lenient) == "call unexplained_addition at 2, 10 g"
+  expect told("milk ~1040 void:milk 1040", lenient) == "call unexplained_addition at 3, 1040 g"
+  expect told("my_bags ~300 milk 300", lenient) == "call unexplained_addition at 3, 300 g"
+}
+
+test "a session doesn't end when the shopper pays" {
+  expect told("milk 1040 pay 0", lenient) == "continue"
+  expect told("milk 1040 pay 0", strict) == "call unexplained_removal at 3, -1040 g"
+}
+
 test "a removal or a product with no range brings a call" {
   expect told("milk 1040 0", strict) == "call unexplained_removal at 2, -1040 g"
   expect told("caviar", lenient) == "call unknown_product at 0"
@@ -348,6 +359,14 @@ test "a voided item that's off the scale stays off" {
 
   // It keeps its place among the latest.
   expect told("milk bread void:bread beans", two_scans) == "call item_not_bagged at 3"
+}
+
+test "a voided item that weighs as much as an own bag needn't come out, if one may be late" {
+  words = "chocolate 100 void:chocolate pay"
+  expect told(words, lenient) == "continue"
+  expect verdict_on(words, lenient).account
+    == [Entry { event: 1, grams: 100, own_bag: true, explanations: [:late_own_bag] }]
+  expect told(words, strict) == "call item_not_removed at 3"
 }
 
 test "a voided item that's on the scale has to be the next change" {

@@ -143,8 +143,8 @@ test "a draft isn't adopted without a version" with scenarios {
     _ = open_store("bondi")
     save_draft("a", any_noise)
     earlier = adoptable()
-    for query in ["", "?version="] {
-      expect engineer().post("/stores/bondi/drafts/a/adopt{query}", "").status() == 400
+    for path in ["a/adopt", "a/adopt?version=", "unknown/adopt"] {
+      expect engineer().post("/stores/bondi/drafts/{path}", "").status() == 400
     }
 
     expect adoptable() == earlier

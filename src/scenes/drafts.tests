@@ -1,7 +1,7 @@
 // Analysts keep drafts.
 import server/scenarios { kill, start }
 import /src/main { with_server }
-import ./helpers { analyst, engineer, heavier_milk, label, open_store, submit }
+import ./helpers { analyst, engineer, heavier_milk, label, open_lenient_store, open_store, submit }
 
 test "an analyst keeps drafts, which no lane is judged by" with scenarios {
   with_server(() => {
@@ -64,6 +64,14 @@ test "a draft's ranges need both ends, and its values are those that could be st
     // An engineer's own policy still takes the defaults.
     saved = engineer().put("/stores/bondi", `{"accepts":[],"own_bag":{"max_grams":300}}`)
     expect saved.int_at("own_bag.min_grams") == 20
+  })
+}
+
+test "the code of a draft's product may have 64 letters, and no more" with scenarios {
+  with_server(() => {
+    _ = open_lenient_store()
+    drafts = [64, 65].map(size => heavier_milk.replace("milk", "m".repeat(size)))
+    expect drafts.map(body => analyst().put("/stores/bondi/drafts/a", body).status()) == [200, 400]
   })
 }
 

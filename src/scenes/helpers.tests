@@ -19,14 +19,25 @@ pub fn new_lane(store: Str, name: Str) -> TestClient {
   as_user("{store}-{name}").with_login(issued, token_at: "key")
 }
 
+fn put_products(codes: [Text]) {
+  for code in codes {
+    expect engineer().put("/products/{code}", json.encode(shop.catalog[code])).status() == 200
+  }
+}
+
 // Stores the shop's staples and a store that accepts only `bagged_together`, and returns a lane.
 pub fn open_store(store: Str) -> TestClient {
-  for code, product in shop.staples {
-    expect engineer().put("/products/{code}", json.encode(product)).status() == 200
-  }
-
+  put_products(shop.staples.keys())
   expect engineer().put("/stores/{store}", `{"accepts":["bagged_together"]}`).status() == 200
   new_lane(store, "1")
+}
+
+// Opens bondi with every explanation and just three products, and returns a lane.
+pub fn open_lenient_store() -> TestClient {
+  put_products(["milk", "bread", "chocolate"])
+  policy = `{"accepts":["bagged_together","rebagged","bag_lifted","late_own_bag"]}`
+  expect engineer().put("/stores/bondi", policy).status() == 200
+  new_lane("bondi", "1")
 }
 
 // Opens bondi and manly, which accept no explanation, and returns a lane of each.
@@ -82,8 +93,8 @@ pub fn replay_counts(draft: Str) -> (Int, Int) {
   (replayed.int_at("live.interruptions"), replayed.int_at("draft.interruptions"))
 }
 
-pub fn replayed_version(name: Str) -> Text {
-  engineer().get("/stores/bondi/drafts/{name}/replay").text_at("version")
+pub fn replayed_version(name: Str, store: Str = "bondi") -> Text {
+  engineer().get("/stores/{store}/drafts/{name}/replay").text_at("version")
 }
 
 pub fn adopt(name: Str, version: Str, store: Str = "bondi") -> Reply {

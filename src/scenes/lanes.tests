@@ -1,7 +1,7 @@
 // A lane signs in with its key, and gets verdicts.
 import server/scenarios
 import /src/main { with_server }
-import ./helpers { analyst, engineer, new_lane, open_store, submit }
+import ./helpers { analyst, engineer, new_lane, open_lenient_store, open_store, submit }
 
 test "a lane gets its answer with the best account" with scenarios {
   with_server(() => {
@@ -44,6 +44,16 @@ test "a reading is whole grams, and says whether it has settled" with scenarios 
     }
 
     expect submit(lane, "a", "0 ".repeat(2_001)).status() == 400
+  })
+}
+
+test "a submission may be 512 KiB, and no more" with scenarios {
+  with_server(() => {
+    (lane, path) = (open_lenient_store(), "/stores/bondi/sessions/a")
+    expect lane.put(path, `{"events":[]}`.pad_end(524_288)).text_at("decision") == "continue"
+
+    refused = lane.put(path, `{"events":[]}`.pad_end(524_289))
+    expect refused.status() == 413 and refused.text_at("error") == "too_large"
   })
 }
 

@@ -3,8 +3,8 @@ import tasks
 import server/scenarios
 import /src/main { with_server }
 import ./helpers {
-  add_labeled, analyst, engineer, open_store, replay_counts, save_draft, saved_session, submit,
-  unlabel,
+  add_labeled, analyst, engineer, open_lenient_store, open_store, replay_counts, replayed_version,
+  save_draft, saved_session, submit, unlabel,
 }
 
 test "what a draft leaves out is whatever is stored at the time of the replay" with scenarios {
@@ -70,6 +70,48 @@ test "a replay compares interruptions in the store's labeled sessions, and chang
 
     expect saved_session("a").text_at("decision") == "call_attendant"
     expect submit(lane, "f", "milk 1040 1120").text_at("decision") == "call_attendant"
+  })
+}
+
+test "a page of a replay has 1 to 10,000 sessions" with scenarios {
+  with_server(() => {
+    _ = open_lenient_store()
+    save_draft("a", `{}`)
+    path = "/stores/bondi/drafts/a/replay"
+    statuses = [0, 10_000, 10_001].map(limit => analyst().get("{path}?limit={limit}").status())
+    expect statuses == [400, 200, 400]
+  })
+}
+
+test "deleting a product interrupts its sessions in a replay, but not their decisions"
+    with scenarios {
+  with_server(() => {
+    add_labeled(open_lenient_store(), "a", "milk bread 1740")
+    save_draft("strict", `{"policy":{"accepts":[]}}`)
+    version = replayed_version("strict")
+    expect replay_counts("strict") == (0, 1)
+
+    expect engineer().delete("/products/bread").status() == 204
+    expect replay_counts("strict") == (1, 1)
+    replayed = analyst().get("/stores/bondi/drafts/strict/replay")
+    expect replayed.json_at("changed") == "[]" and replayed.text_at("version") == version
+    expect saved_session("a").text_at("decision") == "continue"
+  })
+}
+
+// Engineers may hold these from an earlier release, so they mustn't change.
+test "a replay gives a draft the same version under any name, at any store" with scenarios {
+  with_server(() => {
+    _ = (open_lenient_store(), open_store("manly"))
+    for (store, name) in [("bondi", "a"), ("bondi", "b"), ("manly", "a")] {
+      save_draft(name, `{"policy":{"accepts":[]}}`, store)
+      expect replayed_version(name, store) == "RZzPn4bLg2SHY7rRxisqKUl2daHFspkQnI1iMHshN7Y"
+
+      draft = `{"policy":{"noise_grams":8,"limits":{"voids":1}},`
+        + `"products":{"milk":{"min_grams":900,"max_grams":1060}}}`
+      save_draft(name, draft, store)
+      expect replayed_version(name, store) == "sCqJx7RqWkXW1ivrbV2QnwTdpyN_tGOIxHtCkRjAQrk"
+    }
   })
 }
 

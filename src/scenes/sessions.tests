@@ -1,10 +1,13 @@
 // What's kept of a lane's submissions, through conflicts, races and failures.
 import json
 import tasks
-import server/scenarios { anonymous, kill, start }
+import time
+import server/scenarios { anonymous, kill, start, wait }
 import /src/main { with_server }
 import /src/shop
-import ./helpers { analyst, engineer, new_lane, open_store, saved_session, submit }
+import ./helpers {
+  analyst, engineer, new_lane, open_lenient_store, open_store, saved_session, submit,
+}
 
 test "a session is kept, and can grow but can't be rewritten" with scenarios {
   with_server(() => {
@@ -21,6 +24,26 @@ test "a session is kept, and can grow but can't be rewritten" with scenarios {
     expect listed.text_at("sessions.0.decision") == "continue"
     expect listed.text_at("sessions.0.lane") == "1" and listed.int_at("sessions.size") == 1
     expect lane.get("/stores/bondi/sessions/a").status() == 403
+  })
+}
+
+test "a session is dated again by a repeat of all its events, but not of just its start"
+    with scenarios {
+  with_server(() => {
+    lane = open_lenient_store()
+    expect submit(lane, "a", "milk 1040").status() == 200
+    first_date = saved_session("a").text_at("submitted_at")
+
+    wait(1h)
+    expect submit(lane, "a", "milk").text_at("decision") == "wait"
+    expect saved_session("a").text_at("decision") == "continue"
+    expect saved_session("a").text_at("submitted_at") == first_date
+
+    wait(1h)
+    sent_at = Clock.now()
+    expect submit(lane, "a", "milk 1040").status() == 200
+    expect time.parse(saved_session("a").text_at("submitted_at")) is some(date)
+      and sent_at.ms() <= date.ms() <= Clock.now().ms()
   })
 }
 

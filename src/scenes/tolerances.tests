@@ -1,7 +1,7 @@
 // Engineers keep products' ranges and stores' policies.
 import server/scenarios { anonymous, kill, start }
 import /src/main { with_server }
-import ./helpers { analyst, engineer, milk }
+import ./helpers { analyst, engineer, milk, open_lenient_store, shown }
 
 test "an engineer keeps a product's range, which survives a crash" with scenarios {
   with_server(() => {
@@ -13,6 +13,20 @@ test "an engineer keeps a product's range, which survives a crash" with scenario
     expect engineer().delete("/products/milk").status() == 204
     expect engineer().delete("/products/milk").status() == 404
     expect analyst().get("/products/milk").status() == 404
+  })
+}
+
+test "a list comes in pages of 1 to 1,000 rows" with scenarios {
+  with_server(() => {
+    _ = open_lenient_store()
+    first = analyst().get("/products?limit=2")
+    expect first.int_at("products.size") == 2
+    expect [0, 1].map(at => first.text_at("products.{at}.code")) == ["bread", "chocolate"]
+    expect shown("/products?limit=2&from={first.text_at("next")}")
+      == `{"products":[{"code":"milk","min_grams":1020,"max_grams":1060,"exempt":false}]}`
+
+    statuses = [0, 1_000, 1_001].map(limit => analyst().get("/products?limit={limit}").status())
+    expect statuses == [400, 200, 400]
   })
 }
 
