@@ -5,11 +5,12 @@ import json { Json }
 import server/http { Request, Response }
 import server/verbs { Verbs }
 import ./access { Analyst, Engineer }
+import ./draft_tolerances { Draft }
 import ./paging
 import ./replay { Comparison, Report }
 import ./snapshot { Snapshot }
 import ./state { database }
-import ./tolerances { Draft, Name }
+import ./tolerances { Name }
 
 pub fn add_routes(edit router: http.Router<Text>) {
   router.read("GET /stores/:store/drafts", list)

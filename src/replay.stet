@@ -1,10 +1,11 @@
 // Compares how often labeled sessions are interrupted under the stored tolerances and a draft.
 import json { Json }
+import ./draft_tolerances { Draft }
 import ./events { Event, Reading }
 import ./history { Label, Session }
 import ./search
 import ./timeline { Catalog, Timeline }
-import ./tolerances { Draft, Policy }
+import ./tolerances { Policy }
 
 // A lane that asks for a verdict after every event. A call stands until the next visit, so there's
 // at most one between two visits.

@@ -1,9 +1,10 @@
 import json
 import random
+import ./draft_tolerances { DraftPolicy }
 import ./model
 import ./shoppers
 import ./shop { catalog, session }
-import ./tolerances { DraftPolicy }
+import ./tolerances { Explanation }
 
 const strict = Policy { accepts: [] }
 
@@ -141,7 +142,7 @@ test "a draft's count is the model's, once the visits that it saves are readings
     if has_presses { trip = shoppers.with_presses(edit rng, trip) }
     drafted = copy trip.policy
     trip.events = shoppers.with_visits(edit rng, trip.events, drafted.noise_grams)
-    trip.policy.accepts = tolerances.Explanation.all.filter(_ => rng.below(4) == 0)
+    trip.policy.accepts = Explanation.all.filter(_ => rng.below(4) == 0)
     trip.policy.noise_grams = rng.below(3) * 4
     compared = compare_trip(trip, Draft {
       policy: DraftPolicy { accepts: drafted.accepts, noise_grams: drafted.noise_grams },

@@ -9,9 +9,10 @@
 import backoff
 import error
 import server/store
+import ./draft_tolerances { Draft }
 import ./history { Label, Session }
 import ./state { database, State }
-import ./tolerances { Draft, Policy }
+import ./tolerances { Policy }
 
 pub type Listed { id: Text, label: Label?, event_count: Size }
 

@@ -4,10 +4,11 @@ import json { Json }
 import server/saved_state { Tx }
 import server/store
 import ./access
+import ./draft_tolerances { Draft }
 import ./events { Event }
 import ./history { Session, SessionIndexes }
 import ./timeline { Catalog }
-import ./tolerances { Draft, Policy, Product }
+import ./tolerances { Policy, Product }
 import ./verdict { Verdict }
 
 pub data LaneKey { hash: Text }
