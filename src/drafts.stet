@@ -9,7 +9,7 @@ import ./draft_tolerances { Draft }
 import ./paging
 import ./replay { Comparison, Report }
 import ./snapshot { Snapshot }
-import ./state { database }
+import ./state { catalog_for, database }
 import ./tolerances { Name }
 
 pub fn add_routes(edit router: http.Router<Text>) {
@@ -85,14 +85,14 @@ fn replay_sessions(
   name: Name,
   wanted: ReplayPage,
 ) -> Replayed {
-  Snapshot { policy, draft, state, labeled } =
+  Snapshot { policy, products, draft, labeled } =
     snapshot.of_page(store, name, wanted.from, wanted.limit)
 
   var compared = List<Comparison>()
   for batch in labeled.items.chunks(sessions_at_once) {
     sessions = snapshot.fetch(store, batch)
-    compared += request.compute(() => sessions.filter_map(((id, session)) => {
-      replay.compare(id, session, policy, state.catalog_for(session.events), draft)
+    compared += request.compute(() => sessions.map(session => {
+      replay.compare(session, policy, catalog_for(products, session.events), draft)
     }))
   }
 

@@ -18,7 +18,7 @@ import ./stores
 
 // The store ends a long read of its files when it compacts them. So a replay only judges sessions
 // in `compute`, which can't read the disk or be called during a read.
-claim before replay.compare(_, _, _, _, _) inside http.Request.compute { true }
+claim before replay.compare(_, _, _, _) inside http.Request.compute { true }
 
 fn add_routes(edit router: http.Router<Text>) {
   products.add_routes(edit router)

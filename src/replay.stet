@@ -2,7 +2,7 @@
 import json { Json }
 import ./draft_tolerances { Draft }
 import ./events { Event, Reading }
-import ./history { Label, Session }
+import ./history { Label }
 import ./search
 import ./timeline { Catalog, Timeline }
 import ./tolerances { Policy }
@@ -59,20 +59,20 @@ fn interruptions(events: [Event], take live: Lane, take draft: Lane) -> (Int, In
   (live.calls(), draft.calls())
 }
 
+// All that a replay needs of a session.
+pub data LabeledSession { id: Text, label: Label, events: List<Event> }
+
 // `live` and `draft` are the session's interruptions under each.
 pub data Comparison { id: Text, label: Label, live: Int, draft: Int }
 
-// `policy` and `catalog` are the stored ones. Returns none for a session with no label.
+// `policy` and `catalog` are the stored ones.
 pub fn compare(
-  id: Str,
-  session: Session,
+  session: LabeledSession,
   policy: Policy,
   catalog: Catalog,
   draft: Draft,
-) -> Comparison? {
-  claim if result is some(compared) and names_nothing_new(draft, session.events, policy, catalog) {
-    compared.live == compared.draft
-  }
+) -> Comparison {
+  claim if names_nothing_new(draft, session.events, policy, catalog) { result.live == result.draft }
 
   // It tries what `State.adopt` would store.
   claim before interruptions(events, _, tried) {
@@ -80,7 +80,6 @@ pub fn compare(
       and gives_scanned_products(draft, events, catalog, tried.catalog)
   }
 
-  label = try session.label
   (live, drafted) = interruptions(
     session.events,
     Lane { policy, catalog },
@@ -90,7 +89,7 @@ pub fn compare(
     },
   )
 
-  Comparison { id, label, live, draft: drafted }
+  Comparison { id: session.id, label: session.label, live, draft: drafted }
 }
 
 spec fn names_nothing_new(draft: Draft, events: [Event], policy: Policy, catalog: Catalog) -> Bool {

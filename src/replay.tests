@@ -2,11 +2,24 @@ import json
 import random
 import ./draft_tolerances { DraftPolicy }
 import ./model
-import ./shoppers
+import ./shoppers { Trip }
 import ./shop { catalog, session }
 import ./tolerances { Explanation }
 
 const strict = Policy { accepts: [] }
+const lifting = `{"policy":{"accepts":["bag_lifted"]}}`
+
+fn compare_trip(trip: Trip, draft: Draft) -> Comparison {
+  labeled = LabeledSession { id: "a", label: :honest, events: trip.events }
+  compare(labeled, trip.policy, trip.catalog, draft)
+}
+
+// Returns the interruptions as stored and under the draft.
+fn counts(words: Str, draft: Str, policy: Policy = strict) -> (Int, Int) {
+  trip = Trip { events: session(words), policy, catalog }
+  compared = compare_trip(trip, json.decode<Draft>(draft))
+  (compared.live, compared.draft)
+}
 
 fn calls(words: Str) -> Int { counts(words, `{}`).0 }
 
@@ -26,25 +39,6 @@ test "a call counts only if the scale was settled when it was due, or settled la
 test "a replay keeps an item that's still in hand at a visit" {
   expect counts("milk 300 =300 1340 pay", lifting) == (1, 1)
 }
-
-fn honest(words: Str) -> Session {
-  Session {
-    lane: "1",
-    events: session(words),
-    decision: :call_attendant,
-    submitted_at: Moment.epoch(),
-    label: :honest,
-  }
-}
-
-// Returns the interruptions as stored and under the draft.
-fn counts(words: Str, draft: Str, policy: Policy = strict) -> (Int, Int) {
-  compared = compare("a", honest(words), policy, catalog, json.decode<Draft>(draft))
-    else panic("it has a label")
-  (compared.live, compared.draft)
-}
-
-const lifting = `{"policy":{"accepts":["bag_lifted"]}}`
 
 test "a draft may give a range to a product that has none, which isn't then exempt" {
   draft = `{"products":{"caviar":{"min_grams":50,"max_grams":50}}}`
@@ -106,11 +100,6 @@ test "a skipped visit doesn't start the count of voids again" {
 test "a draft may try other limits on voids and declared bags" {
   expect counts("milk void:milk pay", `{"policy":{"limits":{"voids":0}}}`) == (0, 1)
   expect counts("my_bags 1200 =1200 pay", `{"policy":{"my_bags_grams":1200}}`) == (1, 0)
-}
-
-fn compare_trip(trip: shoppers.Trip, draft: Draft) -> Comparison {
-  saved = Session { ..honest(""), events: trip.events }
-  compare("a", saved, trip.policy, trip.catalog, draft) else panic("it has a label")
 }
 
 test "a replay counts the calls that a lane would have been told of" (seed: u64, is_plain: Bool) {

@@ -10,17 +10,19 @@ import backoff
 import error
 import server/store
 import ./draft_tolerances { Draft }
-import ./history { Label, Session }
+import ./history { Label }
+import ./replay { LabeledSession }
 import ./state { database, State }
-import ./tolerances { Policy }
+import ./tolerances { Policy, Product }
 
-pub type Listed { id: Text, label: Label?, event_count: Size }
+// A labeled session whose events are yet to be fetched.
+pub type Listed { id: Text, label: Label, event_count: Size }
 
-// Only the tables that `state` has in memory can still be read.
+// `products` is in memory, so it can be read for as long as the replay takes.
 pub data Snapshot {
   policy: Policy,
+  products: store.Table<Text, Product>,
   draft: Draft,
-  state: Frozen<State>,
   labeled: store.Page<Listed>,
 }
 
@@ -30,26 +32,28 @@ pub fn of_page(store_name: Str, draft_name: Str, from: Str, limit: Int) -> Snaps
     state = database.state()
     policy = state.policy_of(store_name)
     draft = error.found(state.drafts.get((store_name, draft_name)))
-    labeled = store.read_state(copy state, saved => {
-      rows = saved.sessions.all_with_key(it => it.labeled, store_name)
-      rows.page(from, limit, ((_, id), session) => {
-        Listed { id, label: session.label, event_count: session.events.size }
-      })
-    })
-
-    Snapshot { policy, draft, state, labeled }
+    labeled = store.read_state(copy state, saved => list_labeled(saved, store_name, from, limit))
+    Snapshot { policy, products: copy state.products, draft, labeled }
   })
 }
 
-// Returns each session's id, and the session with the label and events that it had when listed.
-pub fn fetch(store_name: Str, batch: [Listed]) -> List<(Text, Session)> {
-  backoff.retry(() => store.read_state(database.state(), saved => {
-    batch.map(listed => (listed.id, listed.session_in(saved, store_name)))
+fn list_labeled(state: State, store_name: Str, from: Str, limit: Int) -> store.Page<Listed> {
+  rows = state.sessions.all_with_key(it => it.labeled, store_name)
+  rows.page(from, limit, ((_, id), session) => {
+    label = session.label else panic("the index only has labeled sessions")
+    Listed { id, label, event_count: session.events.size }
+  })
+}
+
+// Returns each session with the label and events that it had when it was listed.
+pub fn fetch(store_name: Str, batch: [Listed]) -> List<LabeledSession> {
+  backoff.retry(() => store.read_state(database.state(), later => {
+    batch.map(listed => listed.with_events_from(later, store_name))
   }))
 }
 
-fn Listed.session_in(self, later: State, store_name: Str) -> Session {
-  var session = later.sessions.get((store_name, @id)) else panic("a session outlasts its label")
-  session.events.truncate(@event_count)
-  Session { ..session, label: @label }
+fn Listed.with_events_from(self, later: State, store_name: Str) -> LabeledSession {
+  var stored = later.sessions.get((store_name, @id)) else panic("a session outlasts its label")
+  stored.events.truncate(@event_count)
+  LabeledSession { id: @id, label: @label, events: stored.events }
 }

@@ -1,3 +1,4 @@
+import ./history { Session }
 import ./shop
 
 test "a session is fetched with the label and events that it had when it was listed" {
@@ -11,6 +12,6 @@ test "a session is fetched with the label and events that it had when it was lis
     label,
   })
 
-  fetched = Listed { id: "a", label: :honest, event_count: 2 }.session_in(later, "bondi")
-  expect fetched.label == :honest and fetched.events == shop.session("milk 1040")
+  fetched = Listed { id: "a", label: :honest, event_count: 2 }.with_events_from(later, "bondi")
+  expect fetched == LabeledSession { id: "a", label: :honest, events: shop.session("milk 1040") }
 }

@@ -34,15 +34,15 @@ pub const database = saved_state.Database<State>.new()
 // Fails with 404 if there's no such store.
 pub fn State.policy_of(self, store_name: Str) -> Policy { error.found(@policies.get(store_name)) }
 
-pub fn State.catalog_for(self, events: [Event]) -> Catalog {
-  claim every code, product in result { @products.row(code) == product }
+pub fn catalog_for(products: store.Table<Text, Product>, events: [Event]) -> Catalog {
+  claim every code, product in result { products.row(code) == product }
   claim every event in events {
-    if event is :scan(scan) { result.get(scan.product) == @products.row(scan.product) }
+    if event is :scan(scan) { result.get(scan.product) == products.row(scan.product) }
   }
 
   var catalog = Catalog()
   for event in events {
-    if event is :scan(scan) and @products.get(scan.product) is some(product) {
+    if event is :scan(scan) and products.get(scan.product) is some(product) {
       catalog[scan.product] = product
     }
   }
@@ -53,12 +53,12 @@ pub fn State.catalog_for(self, events: [Event]) -> Catalog {
 // What a lane of this store is told. It depends only on the store's policy and the stored products.
 pub fn State.verdict_on(self, store_name: Str, events: [Event]) -> Verdict {
   claim if @policies.row(store_name) is some(policy) {
-    succeeds and result == verdict.judge(events, policy, @catalog_for(events))
+    succeeds and result == verdict.judge(events, policy, catalog_for(@products, events))
   } else {
     fails
   }
 
-  verdict.judge(events, @policy_of(store_name), @catalog_for(events))
+  verdict.judge(events, @policy_of(store_name), catalog_for(@products, events))
 }
 
 // What's stored once a draft is adopted. `products` has just those that it named.
