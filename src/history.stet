@@ -40,7 +40,9 @@ pub fn Session.set_label(edit self, label: Label?, now: Moment) {
   @label = label
 }
 
-pub fn Session.differs_only_in_label(self, other: Session) -> Bool {
+// Whether they agree on all that a lane's submission sets. The label and the date that it came off
+// are an analyst's.
+pub fn Session.has_same_submission(self, other: Session) -> Bool {
   // A new field won't compile until it's listed here.
   Session { lane, events: reported, decision, submitted_at, label: _, unlabeled_at: _ } = other
   @submitted_at == submitted_at and @lane == lane and @decision == decision and @events == reported

@@ -1,4 +1,6 @@
 // The stored data, and the rules that every change to it follows.
+part state_rules
+
 import error
 import json { Json }
 import server/saved_state { Tx }
@@ -137,107 +139,69 @@ pub State is saved_state.Stored {
     if @lane_with_key(hash) is none { fail error.new(401, code: "key_revoked") }
   }
 
+  // src/state_rules.stet defines each rule. A `proved require` is only proved of every route and
+  // job if it stands here, so those lines can't move into helpers.
   fn rules(before: State, after: State, edit tx: Tx) {
     // A new table won't compile until it's listed here.
-    State { products, policies, lane_keys, sessions, drafts } = after
+    State { products: _, policies: _, lane_keys: _, sessions: _, drafts: _ } = after
 
-    is_engineer = tx.role >= access.engineer_role
-    by_engineer = products.all_changes(before.products, (_, _, _) => is_engineer)
-      and policies.all_changes(before.policies, (_, _, _) => is_engineer)
-    kept_by_engineer =
-      tx.keeps_rule("only an engineer changes what lanes are judged by", by_engineer)
-    proved require kept_by_engineer
-
-    keys_by_engineer = lane_keys.all_changes(before.lane_keys, (_, _, _) => is_engineer)
-    kept_keys_by_engineer =
-      tx.keeps_rule("only an engineer gives or revokes a lane's key", keys_by_engineer)
-    proved require kept_keys_by_engineer
-
-    only_grows = sessions.all_changes(before.sessions, (_, earlier, later) => {
-      (some(was), some(now)) = (earlier, later) else return true
-      history.begins_with(now.events, was.events)
-    })
-
-    kept_only_grows = tx.keeps_rule("a session's events are never rewritten", only_grows)
-    proved require kept_only_grows
-
-    same_lane = sessions.all_changes(before.sessions, (_, earlier, later) => {
-      (some(was), some(now)) = (earlier, later) else return true
-      now.lane == was.lane
-    })
-
-    kept_same_lane = tx.keeps_rule("a session stays with the lane that began it", same_lane)
-    proved require kept_same_lane
-
-    by_own_lane = sessions.all_changes(before.sessions, ((store_name, _), earlier, later) => {
-      now = later else return true
-      if earlier is some(was) and was.differs_only_in_label(now) { return true }
-      access.is_lane(store_name, now.lane, tx.user_id, tx.role)
-    })
-
-    kept_by_own_lane =
-      tx.keeps_rule("only a session's own lane changes more than its label", by_own_lane)
-    proved require kept_by_own_lane
-
-    // Without these two, a change could age a session, and the rule after them would let it go.
-    dated_now =
-      sessions.all_new_values(before.sessions, each => each.submitted_at, at => at == tx.now)
-    kept_dated_now = tx.keeps_rule("a submission is dated when it's saved", dated_now)
-    proved require kept_dated_now
-
-    unlabeling_dated = sessions.all_changes(before.sessions, (_, earlier, later) => {
-      (some(was), some(now)) = (earlier, later) else return true
-      lost_label = was.label is not none and now.label is none
-      now.unlabeled_at == if lost_label { some(tx.now) } else { was.unlabeled_at }
-    })
-
-    kept_unlabeling_dated =
-      tx.keeps_rule("a session keeps the date that it lost its label", unlabeling_dated)
-    proved require kept_unlabeling_dated
-
-    only_expired = sessions.all_changes(before.sessions, (_, earlier, later) => {
-      (some(was), none) = (earlier, later) else return true
-      was.has_expired(tx.now)
-    })
-
-    kept_only_expired = tx.keeps_rule("a session is only removed once it has expired", only_expired)
-    proved require kept_only_expired
-
-    is_analyst = tx.role >= access.analyst_role
-    by_analyst = sessions.all_changes(before.sessions, (_, earlier, later) => {
-      is_analyst or earlier?.label == later?.label
-    })
-
-    kept_by_analyst = tx.keeps_rule("only an analyst changes a label", by_analyst)
-    proved require kept_by_analyst
-
-    drafts_by_analyst = drafts.all_changes(before.drafts, (_, _, _) => is_analyst)
-    kept_drafts_by_analyst = tx.keeps_rule("only an analyst changes a draft", drafts_by_analyst)
-    proved require kept_drafts_by_analyst
-
-    // An engineer may change drafts too, so the first rule wouldn't stop one from going live.
-    is_live_same = products.all_changes(before.products, (_, _, _) => false)
-      and policies.all_changes(before.policies, (_, _, _) => false)
-    drafts_apart = drafts.all_changes(before.drafts, ((store_name, _), earlier, later) => {
-      (some(draft), none) = (earlier, later) else return is_live_same
-      is_live_same or is_adoption(before, after, store_name, draft)
-    })
-
-    kept_drafts_apart = tx.keeps_rule(
-      "changing a draft changes no product or policy, except to adopt it",
-      drafts_apart,
+    // Who may change what.
+    kept_tolerances = tx.keeps_rule(
+      "only an engineer changes what lanes are judged by",
+      tolerances_by_engineer(before, after, tx),
     )
-    proved require kept_drafts_apart
-  }
-}
+    proved require kept_tolerances
 
-// Whether all of the draft has gone live, and no other product or policy has changed.
-fn is_adoption(before: State, after: State, store_name: Str, draft: Draft) -> Bool {
-  policy = before.policies.get(store_name) else return false
-  after.policies.get(store_name) == draft.policy_over(policy)
-    and draft.products.all((code, named) => {
-      after.products.get(code) == named.applied_to(before.products.get(code))
-    })
-    and after.policies.all_changes(before.policies, (changed, _, _) => changed == store_name)
-    and after.products.all_changes(before.products, (code, _, _) => draft.products.has(code))
+    kept_keys = tx.keeps_rule(
+      "only an engineer gives or revokes a lane's key",
+      keys_by_engineer(before, after, tx),
+    )
+    proved require kept_keys
+
+    kept_labels =
+      tx.keeps_rule("only an analyst changes a label", labels_by_analyst(before, after, tx))
+    proved require kept_labels
+
+    kept_drafts =
+      tx.keeps_rule("only an analyst changes a draft", drafts_by_analyst(before, after, tx))
+    proved require kept_drafts
+
+    kept_submissions = tx.keeps_rule(
+      "only a session's own lane changes more than its label",
+      submitted_by_own_lane(before, after, tx),
+    )
+    proved require kept_submissions
+
+    // How a session may change, whoever changes it.
+    kept_events =
+      tx.keeps_rule("a session's events are never rewritten", events_only_grow(before, after))
+    proved require kept_events
+
+    kept_lanes =
+      tx.keeps_rule("a session stays with the lane that began it", lanes_stay(before, after))
+    proved require kept_lanes
+
+    kept_submitted_at =
+      tx.keeps_rule("a submission is dated when it's saved", submissions_dated(before, after, tx))
+    proved require kept_submitted_at
+
+    kept_unlabeled_at = tx.keeps_rule(
+      "a session keeps the date that it lost its label",
+      unlabeling_dated(before, after, tx),
+    )
+    proved require kept_unlabeled_at
+
+    kept_expiry = tx.keeps_rule(
+      "a session is only removed once it has expired",
+      only_expired_removed(before, after, tx),
+    )
+    proved require kept_expiry
+
+    // How a draft may go live.
+    kept_adoption = tx.keeps_rule(
+      "changing a draft changes no product or policy, except to adopt it",
+      live_only_by_adoption(before, after),
+    )
+    proved require kept_adoption
+  }
 }
