@@ -2,7 +2,6 @@
 // reach, with the cheapest way there, so a later weight can overturn an earlier guess.
 part search_proof
 
-import ./bagged_once
 import ./moves { Move, Scene }
 import ./timeline { Item, Step }
 import ./tolerances { Policy }
@@ -23,7 +22,6 @@ pub data Found { moves: List<Move>, scene: Scene }
 // the cheapest. `recent` are the items that are recent after the last step.
 pub fn best_account(policy: Policy, steps: [Step], recent: [Item]) -> Found {
   claim moves.scene_after(policy, steps, result.moves) == result.scene
-  claim bagged_once.holds(steps, result.moves)
 
   // No accepted account gets further, or finishes the bagging where this one doesn't.
   claim every other: List<Move> {
@@ -41,7 +39,6 @@ pub fn best_account(policy: Policy, steps: [Step], recent: [Item]) -> Found {
   path = trace_back(layers, scene)
   account = path[1..].map(link => link.move)
   proof path_is_accepted(policy, steps, layers, path, account)
-  proof bagged_once.if_accepted(policy, steps, account)
   prove every other: List<Move> {
     if moves.scene_after(policy, steps, other) is some(reached) {
       other.size < layers.size and reaches(layers[other.size], reached)

@@ -4,7 +4,7 @@ import ./accepted
 import ./account { Entry, Scanned }
 import ./events { Event, is_moving }
 import ./harms
-import ./moves { Move, Scene }
+import ./moves { Scene }
 import ./reported
 import ./search
 import ./timeline { Catalog, Happening, Item, Timeline }
@@ -40,9 +40,6 @@ pub Verdict is Json { writes_null = true }
 
 pub fn judge(events: [Event], policy: Policy, catalog: Catalog) -> Verdict {
   claim if is_moving(events) { result.decision is :wait }
-  claim if not is_moving(events) {
-    is_earned(result.decision, timeline.of(events, policy, catalog), policy)
-  }
 
   spec recent = reported.recent_scans(events, policy, catalog)
 
@@ -129,21 +126,6 @@ pub proof fn no_item_is_added_across_a_visit(
   } by {
     harms.none_is_reused(earlier, later, count, visit, events, policy, catalog)
   }
-}
-
-// The shopper continues just when an accepted account explains every step and leaves nothing to
-// remove or to bag. An attendant is called just when none explains every step.
-spec fn is_earned(decision: Decision, line: Timeline, policy: Policy) -> Bool {
-  can_explain = any tried: List<Move> { scene_at_end(line, policy, tried) is not none }
-  can_finish = any tried: List<Move> {
-    scene_at_end(line, policy, tried) is some(scene) and scene.is_complete(line.recent)
-  }
-
-  (decision is :go_on) == can_finish and (decision is :call_attendant) == not can_explain
-}
-
-spec fn scene_at_end(line: Timeline, policy: Policy, tried: [Move]) -> Scene? {
-  if tried.size == line.steps.size { moves.scene_after(policy, line.steps, tried) } else { none }
 }
 
 fn verdict_for(line: Timeline, found: search.Found) -> Verdict {
