@@ -279,36 +279,6 @@ pub proof fn one_change(
     == (fits(policy, step, move) and has_explanations_of(entry, step, move) and after is not none)
   claim if after is some(next) { next.sums_up(account, events, policy, catalog) }
 
-  if step.what is :rise(_) {
-    one_rise(scene, step, move, entry, account, events, policy, catalog)
-  } else if step.what is :my_bags(_) {
-    one_declared_rise(scene, step, move, entry, account, events, policy, catalog)
-  } else if move is :remove_voided {
-    one_removal(scene, step, move, entry, account, events, policy, catalog)
-  } else {
-    one_drop(scene, step, move, entry, account, events, policy, catalog)
-  }
-}
-
-proof fn one_rise(
-  scene: Scene,
-  step: Step,
-  move: Move,
-  entry: Entry,
-  account: [Entry],
-  events: [Event],
-  policy: Policy,
-  catalog: Catalog,
-) {
-  require is_last_change(scene, step, move, entry, account, events, policy, catalog)
-  require step.what is :rise(_)
-
-  spec after = scene.after(policy, step, move)
-  claim (accepted.explains(entry, but_last(account), events, policy, catalog)
-      and accepted.is_heavy_enough(account, events, policy, catalog))
-    == (fits(policy, step, move) and has_explanations_of(entry, step, move) and after is not none)
-  claim if after is some(next) { next.sums_up(account, events, policy, catalog) }
-
   prove step.recent == reported.recent_scans(events, policy, catalog)
   voided = accepted.voided_drops(account, events, policy, catalog)
   prove voided == accepted.voided_drops(but_last(account), but_last(events), policy, catalog)
@@ -320,102 +290,28 @@ proof fn one_rise(
       prove next.sums_up(account, events, policy, catalog)
       same_load(next, step.recent, rise.spare_grams, account, events, policy, catalog)
     }
-  }
-}
-
-proof fn one_declared_rise(
-  scene: Scene,
-  step: Step,
-  move: Move,
-  entry: Entry,
-  account: [Entry],
-  events: [Event],
-  policy: Policy,
-  catalog: Catalog,
-) {
-  require is_last_change(scene, step, move, entry, account, events, policy, catalog)
-  require step.what is :my_bags(_)
-
-  spec after = scene.after(policy, step, move)
-  claim (accepted.explains(entry, but_last(account), events, policy, catalog)
-      and accepted.is_heavy_enough(account, events, policy, catalog))
-    == (fits(policy, step, move) and has_explanations_of(entry, step, move) and after is not none)
-  claim if after is some(next) { next.sums_up(account, events, policy, catalog) }
-
-  prove step.recent == reported.recent_scans(events, policy, catalog)
-  voided = accepted.voided_drops(account, events, policy, catalog)
-  prove voided == accepted.voided_drops(but_last(account), but_last(events), policy, catalog)
-  if step.what is :my_bags(rise) {
+  } else if step.what is :my_bags(rise) {
     next = Scene { ..scene, removal: :ruled_out }
     prove next.sums_up(account, events, policy, catalog)
     same_load(next, step.recent, rise.spare_grams, account, events, policy, catalog)
-  }
-}
+  } else if step.what is :drop(drop) {
+    drops_age(scene, policy, if move is :lift_bag { 1 } else { 0 })
+    if move is :remove_voided {
+      prove if entry.explanations.size > 0 { entry.explanations.has(entry.explanations[0]) }
+      prove has_explanations_of(entry, step, move) == accepted.is_removal(entry)
+    } else {
+      drop_fits(policy, step, move, entry)
+      as_sets(scene.unbagged, move.items())
+      prove if accepted.names_none_voided(entry, step.recent) {
+        (move.items() & scene.unbagged == 0)
+          == every item in entry.items { accepted.is_bagged(but_last(account), item.event) }
+      }
+    }
 
-proof fn one_removal(
-  scene: Scene,
-  step: Step,
-  move: Move,
-  entry: Entry,
-  account: [Entry],
-  events: [Event],
-  policy: Policy,
-  catalog: Catalog,
-) {
-  require is_last_change(scene, step, move, entry, account, events, policy, catalog)
-  require move is :remove_voided
-
-  spec after = scene.after(policy, step, move)
-  claim (accepted.explains(entry, but_last(account), events, policy, catalog)
-      and accepted.is_heavy_enough(account, events, policy, catalog))
-    == (fits(policy, step, move) and has_explanations_of(entry, step, move) and after is not none)
-  claim if after is some(next) { next.sums_up(account, events, policy, catalog) }
-
-  prove step.recent == reported.recent_scans(events, policy, catalog)
-  voided = accepted.voided_drops(account, events, policy, catalog)
-  prove voided == accepted.voided_drops(but_last(account), but_last(events), policy, catalog)
-  drops_age(scene, policy, 0)
-  prove if entry.explanations.size > 0 { entry.explanations.has(entry.explanations[0]) }
-  prove has_explanations_of(entry, step, move) == accepted.is_removal(entry)
-  if step.what is :drop(drop) and scene.after_removal(policy, move) is some(next) {
-    prove next.sums_up(account, events, policy, catalog)
-    same_load(next, step.recent, drop.spare_grams, account, events, policy, catalog)
-  }
-}
-
-proof fn one_drop(
-  scene: Scene,
-  step: Step,
-  move: Move,
-  entry: Entry,
-  account: [Entry],
-  events: [Event],
-  policy: Policy,
-  catalog: Catalog,
-) {
-  require is_last_change(scene, step, move, entry, account, events, policy, catalog)
-  require step.what is :drop(_), move is not :remove_voided
-
-  spec after = scene.after(policy, step, move)
-  claim (accepted.explains(entry, but_last(account), events, policy, catalog)
-      and accepted.is_heavy_enough(account, events, policy, catalog))
-    == (fits(policy, step, move) and has_explanations_of(entry, step, move) and after is not none)
-  claim if after is some(next) { next.sums_up(account, events, policy, catalog) }
-
-  prove step.recent == reported.recent_scans(events, policy, catalog)
-  voided = accepted.voided_drops(account, events, policy, catalog)
-  prove voided == accepted.voided_drops(but_last(account), but_last(events), policy, catalog)
-  drop_fits(policy, step, move, entry)
-  as_sets(scene.unbagged, move.items())
-  drops_age(scene, policy, if move is :lift_bag { 1 } else { 0 })
-  prove if accepted.names_none_voided(entry, step.recent) {
-    (move.items() & scene.unbagged == 0)
-      == every item in entry.items { accepted.is_bagged(but_last(account), item.event) }
-  }
-
-  if step.what is :drop(drop) and scene.after_removal(policy, move) is some(next) {
-    prove next.sums_up(account, events, policy, catalog)
-    same_load(next, step.recent, drop.spare_grams, account, events, policy, catalog)
+    if scene.after_removal(policy, move) is some(next) {
+      prove next.sums_up(account, events, policy, catalog)
+      same_load(next, step.recent, drop.spare_grams, account, events, policy, catalog)
+    }
   }
 }
 
