@@ -325,7 +325,7 @@ pub spec fn moves_things(
 }
 
 pub spec fn names_none_voided(entry: Entry, recent: [Item]) -> Bool {
-  every item in recent { not (item.is_voided and names(entry, item.event)) }
+  every item in recent { not (item.status is :voided and names(entry, item.event)) }
 }
 
 // The entry's items are among these, and each is listed once.
@@ -358,7 +358,7 @@ pub spec fn matches_rise(
   high = most_grams(entry, recent)
     + returned
     + if entry.own_bag { policy.own_bag.max_grams } else { 0 }
-  together = count_not_exempt(entry, recent)
+  together = count_together(entry, recent)
   low - policy.noise_grams <= entry.grams <= high + policy.noise_grams
     and together <= policy.limits.items_together
     and entry.explanations.has(:bagged_together) == (together > 1)
@@ -406,8 +406,8 @@ pub spec fn most_grams(entry: Entry, recent: [Item]) -> Int {
   recent.sum(item => if names(entry, item.event) { item.product.max_grams } else { 0 })
 }
 
-pub spec fn count_not_exempt(entry: Entry, recent: [Item]) -> Int {
-  recent.count(item => names(entry, item.event) and not item.product.exempt)
+pub spec fn count_together(entry: Entry, recent: [Item]) -> Int {
+  recent.count(item => names(entry, item.event) and has_to_be_bagged(item))
 }
 
 pub spec fn grams_put_back(entry: Entry, drops: [EarlierDrop]) -> Int {
@@ -436,8 +436,12 @@ pub spec fn own_bags(account: [Entry], events: [Event], policy: Policy) -> Int {
   account.count(entry => entry.own_bag) - reported.declared_count(events, policy)
 }
 
+pub spec fn has_to_be_bagged(item: Item) -> Bool {
+  not (item.product.exempt or item.status is :skipped | :kept | :voided)
+}
+
 pub spec fn is_due(account: [Entry], item: Item) -> Bool {
-  not item.product.exempt and not is_bagged(account, item.event)
+  has_to_be_bagged(item) and not is_bagged(account, item.event)
 }
 
 pub spec fn is_all_bagged(account: [Entry], items: [Item]) -> Bool {

@@ -1,5 +1,6 @@
 // An account as people read it, with an entry for each change in weight.
 import json { Json }
+import ./accepted
 import ./moves { Ages, Move }
 import ./reported { but_last }
 import ./timeline { Item, Step }
@@ -83,11 +84,11 @@ fn entry(step: Step, move: Move, grams: Int) -> Entry {
 pub fn left_to_bag(unbagged: Ages, recent: [Item]) -> List<Scanned> {
   claim every listed: Scanned {
     result.has(listed) == any age, item in recent {
-      moves.includes(unbagged, age) and not item.product.exempt and listed.is_of(item)
+      moves.includes(unbagged, age) and accepted.has_to_be_bagged(item) and listed.is_of(item)
     }
   }
 
-  named(select(unbagged, recent).filter(item => not item.product.exempt))
+  named(select(unbagged, recent).filter(item => item.must_register()))
 }
 
 // Returns those of these ages, oldest first.

@@ -165,7 +165,7 @@ pub fn scans_named(events: [Event]) -> Map<Int, Int> {
 fn after_visit(grams: Int, kept: [Item], policy: Policy) -> Lane {
   var facts = Facts { level: grams, left_by_attendant: grams }
   for item in kept {
-    facts.scans.push(Item { ..item, product: Product { ..item.product, exempt: true } })
+    facts.scans.push(Item { ..item, status: :kept })
     facts.subset_weights = with_one_more(facts.subset_weights, item.product, policy)
   }
 
@@ -242,7 +242,7 @@ fn Lane.void(edit self, event: Int, scan: Int, code: Str, policy: Policy, catalo
   if @call is not none { return }
   if @facts.voided.size == policy.limits.voids { return @call_for(:too_many_voids, event) }
   product = catalog.get(code) else return @call_for(:unknown_product, event)
-  item = Item { event: scan, code, product }
+  item = Item { event: scan, code, product, status: :voided }
   is_recent = @facts.scans.last_items(policy.limits.recent_scans).any(it => it.event == scan)
   latest_drop = @facts.drops.last_items(policy.limits.recent_drops).last()
   least = product.min_grams - policy.noise_grams
@@ -286,7 +286,7 @@ fn Lane.skip(edit self, event: Int, scan: Int, policy: Policy) {
   @facts.skips += 1
   for at, edit item in @facts.scans {
     if item.event == scan and at >= @facts.scans.size - policy.limits.recent_scans {
-      item.product.exempt = true
+      item.status = :skipped
     }
   }
 }
@@ -368,7 +368,7 @@ fn Facts.is_late(self) -> Bool { not @scans.is_empty() or @left_by_attendant is 
 // Everything but what's gone or still to be bagged, with each thing and the whole out by the noise.
 fn most_on_scale(world: World, facts: Facts, policy: Policy) -> Int {
   items = facts.scans
-    .filter(it => it.product.exempt or not world.off_scale.has(it.event))
+    .filter(it => may_go_unnoticed(it) or not world.off_scale.has(it.event))
     .filter(it => not world.gone.has(it.event))
   (facts.left_by_attendant else 0)
     + facts.declared_bags.sum()
@@ -382,8 +382,10 @@ fn keep_best(edit worlds: Map<World, Score>, world: World, score: Score) {
   worlds[world] = score
 }
 
+fn may_go_unnoticed(item: Item) -> Bool { item.product.exempt or item.status is :skipped | :kept }
+
 fn still_due(world: World, items: [Item]) -> List<Item> {
-  items.filter(it => not it.product.exempt and world.off_scale.has(it.event))
+  items.filter(it => not may_go_unnoticed(it) and world.off_scale.has(it.event))
 }
 
 fn named(items: [Item]) -> List<Scanned> {
@@ -415,7 +417,7 @@ fn for_rise(blank: Entry, world: World, facts: Facts, policy: Policy) -> List<Gu
         returned = back.sum(((_, weight)) => weight)
         low = items.sum(it => it.product.min_grams) + returned + bags * policy.own_bag.min_grams
         high = items.sum(it => it.product.max_grams) + returned + bags * policy.own_bag.max_grams
-        heavy = items.count(it => not it.product.exempt)
+        heavy = items.count(it => not may_go_unnoticed(it))
         if grams < low - policy.noise_grams or grams > high + policy.noise_grams { continue }
         if heavy > policy.limits.items_together { continue }
 

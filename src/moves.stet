@@ -67,14 +67,14 @@ fn Addition.span(self, policy: Policy, recent: RecentItems, rise: Rise) -> Span 
   }
 }
 
-// How many of these items the scale has to notice, which is those that aren't exempt.
+// How many of these items the scale has to notice.
 fn count_due(ages: Ages, recent: [Item]) -> Int {
-  claim result == range_list(0, recent.size)
-    .count(age => includes(ages, age) and not recent[age].product.exempt)
+  claim result
+    == range_list(0, recent.size).count(age => includes(ages, age) and recent[age].must_register())
 
   var count = 0
   for age, item in recent {
-    if includes(ages, age) and not item.product.exempt { count += 1 }
+    if includes(ages, age) and item.must_register() { count += 1 }
   }
 
   count
@@ -82,7 +82,7 @@ fn count_due(ages: Ages, recent: [Item]) -> Int {
 
 fn has_voided(ages: Ages, recent: [Item]) -> Bool {
   for age, item in recent {
-    if item.is_voided and includes(ages, age) { return true }
+    if item.status is :voided and includes(ages, age) { return true }
   }
 
   false
@@ -282,12 +282,12 @@ fn Scene.if_heavy_enough(self, policy: Policy, recent: RecentItems, spare_grams:
   if most_due(@unbagged, recent, policy) - own_bags - noise <= spare_grams { self } else { none }
 }
 
-// The most that the scale could show for these items. An exempt one may be on it unnoticed, so it's
-// left out.
+// The most that the scale could show for these items. One that needn't register may be on it
+// unnoticed, so it's left out.
 fn most_due(ages: Ages, recent: RecentItems, policy: Policy) -> Int {
   var grams = 0
   for age, item in recent {
-    if includes(ages, age) and not item.product.exempt {
+    if includes(ages, age) and item.must_register() {
       grams += item.product.max_grams + policy.noise_grams
     }
   }

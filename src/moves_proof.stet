@@ -88,9 +88,7 @@ pub spec fn Scene.sums_up(
 
 spec fn are_unbagged(ages: Ages, account: [Entry], recent: [Item]) -> Bool {
   every age, item in recent {
-    if item.is_voided {
-      item.product.exempt
-    } else {
+    if item.status is not :voided {
       includes(ages, age) == not accepted.is_bagged(account, item.event)
     }
   }
@@ -140,7 +138,7 @@ proof fn same_weights(ages: Ages, entry: Entry, recent: RecentItems) {
   require are_items_of(ages, entry, recent)
   claim span_of(ages, recent).low == accepted.least_grams(entry, recent)
   claim span_of(ages, recent).high == accepted.most_grams(entry, recent)
-  claim count_due(ages, recent) == accepted.count_not_exempt(entry, recent)
+  claim count_due(ages, recent) == accepted.count_together(entry, recent)
   claim has_voided(ages, recent) == not accepted.names_none_voided(entry, recent)
 }
 

@@ -1,8 +1,8 @@
 // What a lane's events say, for claims to use. Each answer is read straight from the events, and
 // is about the time just after the last of them. None of this is built.
 import ./events { Event, is_moving }
-import ./timeline { Catalog, EarlierDrop, Item }
-import ./tolerances { heaviest, Policy, Product }
+import ./timeline { Catalog, EarlierDrop, Item, Status }
+import ./tolerances { heaviest, Policy }
 import ./weights { Range }
 
 pub spec fn but_last<T: Exact>(all: [T]) -> [T] { all[..max(all.size - 1, 0)] }
@@ -168,12 +168,12 @@ pub spec fn named_scan(events: [Event]) -> Size? {
   }
 }
 
-// The item that the last event voids, with its product as it's stored.
+// The item that the last event voids.
 pub spec fn voided_item(events: [Event], catalog: Catalog) -> Item? {
   some(:void(named)) = events.last() else return none
   scan = try named_scan(events)
   product = try catalog.get(named.product)
-  Item { event: scan, code: named.product, product }
+  Item { event: scan, code: named.product, product, status: :voided }
 }
 
 // The item of the latest void, if there has been no change or visit since.
@@ -204,32 +204,30 @@ pub spec fn risen_since(scan: Size, events: [Event], policy: Policy) -> Int {
   risen_since(scan, but_last(events), policy) + if gain > policy.noise_grams { gain } else { 0 }
 }
 
-// Those of these items that the last event, a visit, keeps. Each is then exempt.
+// Those of these items that the last event, a visit, keeps.
 pub spec fn kept(items: [Item], events: [Event], policy: Policy) -> [Item] {
   claim result.size <= items.size
   claim every item in result {
-    any was in items { item == as_exempt(was) and is_in_hand(was, events, policy) }
+    any was in items { item == as_kept(was) and is_in_hand(was, events, policy) }
   }
 
   claim if are_latest_first(items) { are_latest_first(result) }
 
   item = items.last() else return []
   others = kept(but_last(items), events, policy)
-  if is_in_hand(item, events, policy) { others + [as_exempt(item)] } else { others }
+  if is_in_hand(item, events, policy) { others + [as_kept(item)] } else { others }
 }
 
 pub spec fn is_in_hand(item: Item, events: [Event], policy: Policy) -> Bool {
-  not item.is_voided
+  item.status is not :voided
     and risen_since(item.event, events, policy) < item.product.min_grams - policy.noise_grams
 }
 
-spec fn as_exempt(item: Item) -> Item {
-  Item { ..item, product: Product { ..item.product, exempt: true } }
-}
+spec fn as_kept(item: Item) -> Item { Item { ..item, status: :kept } }
 
-// These items, once the one of this scan is voided or else skipped.
-pub spec fn excusing(items: [Item], scan: Size?, is_voided: Bool) -> [Item] {
-  items.map(item => if scan == item.event { Item { ..as_exempt(item), is_voided } } else { item })
+// These items, once the one of this scan has this status.
+spec fn marking(items: [Item], scan: Size?, status: Status) -> [Item] {
+  items.map(item => if scan == item.event { Item { ..item, status } } else { item })
 }
 
 pub spec fn are_latest_first(items: [Item]) -> Bool {
@@ -248,12 +246,14 @@ pub spec fn recent_scans(events: [Event], policy: Policy, catalog: Catalog) -> [
   claim every item in result {
     events.get(item.event) is some(:scan(scan))
       and scan.product == item.code
-      and catalog.get(item.code) is some(stored)
-      and item.product
-        == Product { ..stored, exempt: stored.exempt or is_excused(item.event, events) }
+      and catalog.get(item.code) == item.product
+      and (item.status is not :scanned) == is_excused(item.event, events)
   }
 
-  claim every item in result { item.is_voided == voided_scans(events).has(item.event) }
+  claim every item in result {
+    (item.status is :voided) == voided_scans(events).has(item.event)
+  }
+
   claim are_latest_first(result)
 
   at = Size.of(events.size - 1) else return []
@@ -263,8 +263,8 @@ pub spec fn recent_scans(events: [Event], policy: Policy, catalog: Catalog) -> [
     :scan(scan) if catalog.get(scan.product) is some(product) => [
       Item { event: at, code: scan.product, product },
     ] + earlier[..min(earlier.size, policy.limits.recent_scans - 1)]
-    :void(_) => excusing(earlier, named_scan(events), true)
-    :skip(_) => excusing(earlier, named_scan(events), false)
+    :void(_) => marking(earlier, named_scan(events), :voided)
+    :skip(_) => marking(earlier, named_scan(events), :skipped)
     else => earlier
   }
 }
@@ -325,7 +325,7 @@ pub spec fn account_scans(events: [Event], policy: Policy, catalog: Catalog) -> 
 }
 
 // What an attendant left and the shopper declared, with each of those items at its heaviest and out
-// by the noise. A voided one is left out, unless its product is stored as exempt.
+// by the noise. A voided one is left out, unless its product is exempt.
 pub spec fn heaviest_load(events: [Event], policy: Policy, catalog: Catalog) -> Int {
   last = events.last() else return 0
   was = heaviest_load(but_last(events), policy, catalog)

@@ -10,13 +10,15 @@ import ./weights { Span, Weights }
 // The products that a session scans, by code. One that has no stored range is left out.
 pub type Catalog = Map<Text, Product>
 
-// One scanned item, which is known by the position of its scan among the session's events. If it
-// was skipped, voided or kept at a visit, its product is exempt here, whatever is stored.
-pub data Item { event: Size, code: Text, product: Product, is_voided: Bool = false }
+// One scanned item, which is known by the position of its scan among the session's events. Its
+// product is always as it's stored.
+pub data Item { event: Size, code: Text, product: Product, status: Status = :scanned }
 
-fn Item.exempted(self) -> Item {
-  Item { ..self, product: Product { ..@product, exempt: true } }
-}
+// The latest thing that happened to an item at the till. An attendant's visit makes it `kept`.
+pub type Status = scanned | skipped | kept | voided
+
+// Whether the scale has to notice the item going in.
+pub fn Item.must_register(self) -> Bool { @status is :scanned and not @product.exempt }
 
 // These are as long as the search limits allow, at most.
 pub type RecentItems = List<Item> where it.size <= 6
@@ -36,9 +38,8 @@ pub data EarlierDrop { event: Size, grams: Difference }
 // `voided` is the item of the latest void since the last change.
 pub data Drop { grams: Difference, own_bags_needed: Int?, spare_grams: Int, voided: Item? }
 
-// `item` has its product as it's stored, and is none if that's unknown. `recent` and
-// `spare_grams` are as they'll be once it's voided and off the scale. `held_grams` is what the
-// scale holds.
+// `item` is none if its product is unknown. `recent` and `spare_grams` are as they'll be once it's
+// voided and off the scale. `held_grams` is what the scale holds.
 pub data Void {
   is_allowed: Bool,
   item: Item?,
@@ -78,7 +79,7 @@ pub data Step { event: Size, what: Happening, recent: RecentItems }
 data Rises { total: Int = 0, at_scan: Map<Size, Int> = Map() }
 
 // Returns the items for which the scale has risen too little since their scans. It's only a guess
-// that they're in hand, so they become exempt, and the shopper isn't made to bag them.
+// that they're in hand, so the shopper isn't made to bag them.
 fn Rises.still_in_hand(self, items: RecentItems, policy: Policy) -> RecentItems {
   claim every events: [Event] {
     if @are_of(items, events, policy) { result == reported.kept(items, events, policy) }
@@ -86,9 +87,9 @@ fn Rises.still_in_hand(self, items: RecentItems, policy: Policy) -> RecentItems 
 
   var kept = List<Item>()
   for item in items {
-    if item.is_voided { continue }
+    if item.status is :voided { continue }
     if @total - @at_scan[item.event] < item.product.min_grams - policy.noise_grams {
-      kept.push(item.exempted())
+      kept.push(Item { ..item, status: :kept })
     }
   }
 
@@ -182,7 +183,8 @@ pub fn Timeline.add(edit self, at: Size, event: Event, policy: Policy, catalog: 
     :void(voided) => {
       scan = named_scan else panic("a void with no scan is refused")
       code = voided.product
-      @void(at, catalog.get(code).map(product => Item { event: scan, code, product }), policy)
+      item = catalog.get(code).map(product => Item { event: scan, code, product, status: :voided })
+      @void(at, item, policy)
     }
     :skip(_) => @skip(at, named_scan else panic("a skip with no scan is refused"), policy)
   }
@@ -253,7 +255,7 @@ fn Timeline.void(edit self, event: Size, item: Item?, policy: Policy) {
   }
 
   recent = @recent.map(each => if item?.event == each.event {
-    Item { ..each.exempted(), is_voided: true }
+    Item { ..each, status: :voided }
   } else {
     each
   })
@@ -276,7 +278,8 @@ fn Timeline.void(edit self, event: Size, item: Item?, policy: Policy) {
 fn Timeline.skip(edit self, event: Size, scan: Size, policy: Policy) {
   @skips += 1
   @add_step(event, :skip(@skips <= policy.limits.skips))
-  @recent = @recent.map(item => if item.event == scan { item.exempted() } else { item })
+  @recent =
+    @recent.map(item => if item.event == scan { Item { ..item, status: :skipped } } else { item })
 }
 
 fn Timeline.weigh(edit self, event: Size, reading: Reading, policy: Policy) {
