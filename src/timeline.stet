@@ -2,10 +2,10 @@
 part timeline_proof
 
 import ./events { Event, is_moving, Reading, ScaleGrams }
+import ./load { Load }
 import ./receipt { Receipt }
 import ./reported { but_last }
 import ./tolerances { heaviest, Policy, Product }
-import ./weights { Span, Weights }
 
 // The products that a session scans, by code. One that has no stored range is left out.
 pub type Catalog = Map<Text, Product>
@@ -112,9 +112,7 @@ pub type Timeline {
   voids: Int = 0,
   skips: Int = 0,
   drops: EarlierDrops = [],
-  scans: List<Size> = [],      // of every item that has been scanned or kept
-  goods: Weights = Weights(),  // of those items and the declared bags
-  heaviest_load: Int = 0,      // All of that but what's voided, with what an attendant left.
+  load: Load = Load(),
   rises: Rises = Rises {},
   receipt: Receipt = Receipt(),
 }
@@ -150,9 +148,7 @@ pub fn of(events: [Event], policy: Policy, catalog: Catalog) -> Timeline {
     invariant timeline.declared_grams == reported.declared_grams(events[..at], policy)
     invariant timeline.voids == reported.void_count(events[..at])
     invariant timeline.skips == reported.skip_count(events[..at])
-    invariant timeline.scans == reported.account_scans(events[..at], policy, catalog)
-    invariant has_goods_of(timeline.goods, events[..at], policy, catalog)
-    invariant timeline.heaviest_load == reported.heaviest_load(events[..at], policy, catalog)
+    invariant timeline.load.is_of(events[..at], policy, catalog)
     invariant timeline.rises.are_of(timeline.recent, events[..at], policy)
     invariant timeline.steps.size == step_count(events[..at], policy)
     invariant has_steps_of(timeline.steps, events[..at], policy, catalog)
@@ -203,25 +199,10 @@ fn Timeline.start_again(edit self, grams: ScaleGrams, policy: Policy) {
     level: grams,
     empty_level: min(@empty_level, grams),
     has_scanned: true,
-    scans: kept.map(item => item.event),
-    goods: goods_after_visit(grams, kept, policy),
-    heaviest_load: grams + kept.sum(item => item.product.max_grams + policy.noise_grams),
+    load: load.after_visit(grams, kept, policy),
     rises,
     receipt: replace(edit @receipt, Receipt()),
   }
-}
-
-// Nothing is known of what an attendant leaves on the scale, so any part of it may be lifted out.
-fn goods_after_visit(left: ScaleGrams, kept: [Item], policy: Policy) -> Weights {
-  claim has_goods_at_visit(result, kept, left, policy)
-
-  var goods = Weights()
-  goods.include(Span { low: min(left, 0), high: max(left, 0) })
-  for item in kept {
-    goods.include(as_weighed(item.product.min_grams, item.product.max_grams, policy))
-  }
-
-  goods
 }
 
 fn Timeline.add_step(edit self, event: Size, take what: Happening) {
@@ -240,20 +221,14 @@ fn Timeline.scan(edit self, event: Size, code: Str, policy: Policy, catalog: Cat
   @expects_bags = false
   product = catalog.get(code) else return @add_step(event, :unknown_scan)
   @add_step(event, :scan)
-  @recent = with_latest(Item { event, code, product }, @recent, policy.limits.recent_scans)
+  item = Item { event, code, product }
+  @load.add_item(item, policy)
   @rises.at_scan[event] = @rises.total
-  @scans.push(event)
-  weighed = as_weighed(product.min_grams, product.max_grams, policy)
-  @goods.include(weighed)
-  @heaviest_load += weighed.high
+  @recent = with_latest(item, @recent, policy.limits.recent_scans)
 }
 
 fn Timeline.void(edit self, event: Size, item: Item?, policy: Policy) {
-  // An item that a visit didn't keep has no weight of its own in the load.
-  if item is some(gone) and not gone.product.exempt and @scans.has(gone.event) {
-    @heaviest_load -= gone.product.max_grams + policy.noise_grams
-  }
-
+  if item is some(voided) { @load.void(voided, policy) }
   recent = @recent.map(each => if item?.event == each.event {
     Item { ..each, status: :voided }
   } else {
@@ -266,7 +241,7 @@ fn Timeline.void(edit self, event: Size, item: Item?, policy: Policy) {
     item,
     drops: @drops,
     recent,
-    spare_grams: @heaviest_load - @level,
+    spare_grams: @load.heaviest_grams - @level,
     held_grams: @level - @empty_level,
   }))
 
@@ -306,14 +281,12 @@ fn Timeline.add_rise(edit self, event: Size, grams: Difference, policy: Policy) 
     and @declared_grams + grams <= policy.my_bags_grams
     and (not @has_scanned or policy.accepts.has(:late_own_bag))
 
-  // As with what an attendant leaves, any part of the bags may be lifted out.
   if is_declared {
     @declared_grams += grams
-    @goods.include(Span { low: 0, high: grams })
-    @heaviest_load += grams
+    @load.add_declared_bags(grams)
   }
 
-  spare_grams = @heaviest_load - @level
+  spare_grams = @load.heaviest_grams - @level
   rise = Rise { grams, has_scanned: @has_scanned, drops: @drops, spare_grams }
   @add_step(event, if is_declared { :my_bags(rise) } else { :rise(rise) })
   @rises.total += grams
@@ -325,8 +298,8 @@ fn Timeline.add_drop(edit self, event: Size, grams: Difference, policy: Policy) 
   @add_pending_pay(is_early: true)
   @add_step(event, :drop(Drop {
     grams,
-    own_bags_needed: @own_bags_to_lift(grams, policy),
-    spare_grams: @heaviest_load - @level,
+    own_bags_needed: @load.own_bags_needed(grams, @level, policy),
+    spare_grams: @load.heaviest_grams - @level,
     voided: @voided,
   }))
 
@@ -338,37 +311,4 @@ inline fn with_latest<T: Copy>(take latest: T, earlier: [T], limit: Size) -> Lis
   all.insert(0, latest)
   all.truncate(limit)
   all
-}
-
-fn Timeline.own_bags_to_lift(self, grams: Int, policy: Policy) -> Int? {
-  lifted = try @own_bags_in(grams, policy)
-  left = try @own_bags_in(@level, policy)
-  lifted + left
-}
-
-// The fewest own bags that make up this weight, along with any of the scanned items.
-fn Timeline.own_bags_in(self, grams: Int, policy: Policy) -> Int? {
-  claim if result is some(count) {
-    0 <= count <= policy.limits.own_bags
-      and @goods.has_one_in(reported.less_bags(grams, count, policy))
-  }
-
-  claim every count in 0..=policy.limits.own_bags {
-    if @goods.has_one_in(reported.less_bags(grams, count, policy)) {
-      result is some(fewest) and fewest <= count
-    }
-  }
-
-  bag = as_weighed(policy.own_bag.min_grams, policy.own_bag.max_grams, policy)
-  whole = as_weighed(grams, grams, policy)
-  for count in 0..=policy.limits.own_bags {
-    if @goods.meets(whole.plus(-count * bag.high, -count * bag.low)) { return count }
-  }
-
-  none
-}
-
-// What the scale may show for a thing that weighs this much.
-fn as_weighed(low: Int, high: Int, policy: Policy) -> Span {
-  Span { low, high }.plus(-policy.noise_grams, policy.noise_grams)
 }

@@ -104,22 +104,6 @@ pub spec fn is_fewest_bags(
   }
 }
 
-spec fn has_goods_of(goods: Weights, events: [Event], policy: Policy, catalog: Catalog) -> Bool {
-  every range: weights.Range {
-    if range.is_weighable() {
-      goods.has_one_in(range) == reported.could_weigh(events, policy, catalog, range)
-    }
-  }
-}
-
-spec fn has_goods_at_visit(goods: Weights, kept: [Item], left: Int, policy: Policy) -> Bool {
-  every range: weights.Range {
-    if range.is_weighable() {
-      goods.has_one_in(range) == reported.could_start_with(kept, left, policy, range)
-    }
-  }
-}
-
 spec fn Rises.are_of(self, items: [Item], events: [Event], policy: Policy) -> Bool {
   every item in items {
     @at_scan.get(item.event) is some(before)
