@@ -5,6 +5,7 @@ import ./events { Event, is_moving, Reading, ScaleGrams }
 import ./load { Load }
 import ./receipt { Receipt }
 import ./reported { but_last }
+import ./scale { Scale }
 import ./tolerances { heaviest, Policy, Product }
 
 // The products that a session scans, by code. One that has no stored range is left out.
@@ -75,34 +76,11 @@ pub fn Happening.change(self) -> Int? {
 // there is called its age.
 pub data Step { event: Size, what: Happening, recent: RecentItems }
 
-// All of a session's rises added up, now and at each item's scan. They go on through every visit.
-data Rises { total: Int = 0, at_scan: Map<Size, Int> = Map() }
-
-// Returns the items for which the scale has risen too little since their scans. It's only a guess
-// that they're in hand, so the shopper isn't made to bag them.
-fn Rises.still_in_hand(self, items: RecentItems, policy: Policy) -> RecentItems {
-  claim every events: [Event] {
-    if @are_of(items, events, policy) { result == reported.kept(items, events, policy) }
-  }
-
-  var kept = List<Item>()
-  for item in items {
-    if item.status is :voided { continue }
-    if @total - @at_scan[item.event] < item.product.min_grams - policy.noise_grams {
-      kept.push(Item { ..item, status: :kept })
-    }
-  }
-
-  kept
-}
-
 // The part of a session since an attendant's last visit, or all of it if there hasn't been one.
 pub type Timeline {
   pub readonly steps: List<Step> = [],
   pub readonly recent: RecentItems = [],  // As in a Step, but after the last one.
   pub readonly is_settled: Bool = true,
-  level: ScaleGrams = 0,        // The weight after the last rise or drop.
-  empty_level: ScaleGrams = 0,  // The lowest that any visit has left, if that's below 0.
   has_scanned: Bool = false,
   pending_pay: Size? = none,
   has_voided_since_pay: Bool = false,
@@ -113,7 +91,7 @@ pub type Timeline {
   skips: Int = 0,
   drops: EarlierDrops = [],
   load: Load = Load(),
-  rises: Rises = Rises {},
+  scale: Scale = Scale(),
   receipt: Receipt = Receipt(),
 }
 
@@ -135,8 +113,7 @@ pub fn of(events: [Event], policy: Policy, catalog: Catalog) -> Timeline {
   for at, event in events {
     invariant timeline.receipt.is_of(events[..at])
     invariant timeline.is_settled == not is_moving(events[..at])
-    invariant timeline.level == reported.level(events[..at], policy)
-    invariant timeline.empty_level == reported.empty_level(events[..at])
+    invariant timeline.scale.is_of(events[..at], policy)
     invariant timeline.has_scanned == reported.has_begun(events[..at])
     invariant timeline.recent == reported.recent_scans(events[..at], policy, catalog)
     invariant timeline.drops == reported.recent_drops(events[..at], policy)
@@ -149,7 +126,7 @@ pub fn of(events: [Event], policy: Policy, catalog: Catalog) -> Timeline {
     invariant timeline.voids == reported.void_count(events[..at])
     invariant timeline.skips == reported.skip_count(events[..at])
     invariant timeline.load.is_of(events[..at], policy, catalog)
-    invariant timeline.rises.are_of(timeline.recent, events[..at], policy)
+    invariant timeline.scale.has_rises_of(timeline.recent, events[..at], policy)
     invariant timeline.steps.size == step_count(events[..at], policy)
     invariant has_steps_of(timeline.steps, events[..at], policy, catalog)
 
@@ -191,16 +168,13 @@ pub fn Timeline.add(edit self, at: Size, event: Event, policy: Policy, catalog: 
 }
 
 fn Timeline.start_again(edit self, grams: ScaleGrams, policy: Policy) {
-  var rises = replace(edit @rises, Rises {})
-  if grams - @level > policy.noise_grams { rises.total += grams - @level }
-  kept = rises.still_in_hand(@recent, policy)
+  @scale.add_visit(grams, policy)
+  kept = @scale.still_in_hand(@recent, policy)
   self = Timeline {
     recent: kept,
-    level: grams,
-    empty_level: min(@empty_level, grams),
     has_scanned: true,
     load: load.after_visit(grams, kept, policy),
-    rises,
+    scale: replace(edit @scale, Scale()),
     receipt: replace(edit @receipt, Receipt()),
   }
 }
@@ -223,7 +197,7 @@ fn Timeline.scan(edit self, event: Size, code: Str, policy: Policy, catalog: Cat
   @add_step(event, :scan)
   item = Item { event, code, product }
   @load.add_item(item, policy)
-  @rises.at_scan[event] = @rises.total
+  @scale.add_scan(event)
   @recent = with_latest(item, @recent, policy.limits.recent_scans)
 }
 
@@ -241,8 +215,8 @@ fn Timeline.void(edit self, event: Size, item: Item?, policy: Policy) {
     item,
     drops: @drops,
     recent,
-    spare_grams: @load.heaviest_grams - @level,
-    held_grams: @level - @empty_level,
+    spare_grams: @spare_grams(),
+    held_grams: @scale.held_grams(),
   }))
 
   @recent = recent
@@ -266,11 +240,9 @@ fn Timeline.weigh(edit self, event: Size, reading: Reading, policy: Policy) {
   @is_settled = reading.settled
   if not reading.settled { return }
 
-  // Noise leaves the level where it was, so that a slow creep adds up to a rise.
-  change = reading.grams - @level
-  if change.abs() <= policy.noise_grams { return }
+  change = @scale.settle_at(reading.grams, policy)
+  if change == 0 { return }
 
-  @level = reading.grams
   if change > 0 { @add_rise(event, change, policy) } else { @add_drop(event, -change, policy) }
   @expects_bags = false
   @voided = none
@@ -286,10 +258,8 @@ fn Timeline.add_rise(edit self, event: Size, grams: Difference, policy: Policy) 
     @load.add_declared_bags(grams)
   }
 
-  spare_grams = @load.heaviest_grams - @level
-  rise = Rise { grams, has_scanned: @has_scanned, drops: @drops, spare_grams }
+  rise = Rise { grams, has_scanned: @has_scanned, drops: @drops, spare_grams: @spare_grams() }
   @add_step(event, if is_declared { :my_bags(rise) } else { :rise(rise) })
-  @rises.total += grams
 }
 
 fn Timeline.add_drop(edit self, event: Size, grams: Difference, policy: Policy) {
@@ -298,13 +268,15 @@ fn Timeline.add_drop(edit self, event: Size, grams: Difference, policy: Policy) 
   @add_pending_pay(is_early: true)
   @add_step(event, :drop(Drop {
     grams,
-    own_bags_needed: @load.own_bags_needed(grams, @level, policy),
-    spare_grams: @load.heaviest_grams - @level,
+    own_bags_needed: @load.own_bags_needed(grams, @scale.level, policy),
+    spare_grams: @spare_grams(),
     voided: @voided,
   }))
 
   @drops = with_latest(EarlierDrop { event, grams }, @drops, policy.limits.recent_drops)
 }
+
+fn Timeline.spare_grams(self) -> Int { @load.heaviest_grams - @scale.level }
 
 inline fn with_latest<T: Copy>(take latest: T, earlier: [T], limit: Size) -> List<T> {
   var all = copy earlier

@@ -104,13 +104,6 @@ pub spec fn is_fewest_bags(
   }
 }
 
-spec fn Rises.are_of(self, items: [Item], events: [Event], policy: Policy) -> Bool {
-  every item in items {
-    @at_scan.get(item.event) is some(before)
-      and @total - before == reported.risen_since(item.event, events, policy)
-  }
-}
-
 proof fn steps_stay(
   steps: [Step],
   more: [Step],
