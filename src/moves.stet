@@ -101,8 +101,8 @@ pub fn relies_on(step: Step, move: Move, explanation: Explanation) -> Bool {
     :rebagged => move is :take_out(_)
     :bag_lifted => move is :lift_bag or (move is :add(addition) and addition.put_back != 0)
     :late_own_bag => match (step.what, move) {
-      (:rise(rise), :add(addition)) => addition.has_own_bag and rise.has_scanned
-      (:my_bags(rise), _) => rise.has_scanned
+      (:rise(rise), :add(addition)) => addition.has_own_bag and rise.is_late_for_bags
+      (:my_bags(rise), _) => rise.is_late_for_bags
       else => false
     }
   }

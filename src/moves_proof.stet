@@ -153,7 +153,7 @@ proof fn rise_fits(policy: Policy, step: Step, rise: Rise, addition: Addition, e
   require step.what == :rise(rise), is_well_formed(step, move), tells_of(entry, step, move)
 
   claim (fits(policy, step, move) and has_explanations_of(entry, step, move))
-    == (accepted.matches_rise(entry, step.recent, rise.drops, rise.has_scanned, policy)
+    == (accepted.matches_rise(entry, step.recent, rise.drops, rise.is_late_for_bags, policy)
       and accepted.names_none_voided(entry, step.recent)
       and every used in entry.explanations { policy.accepts.has(used) })
 

@@ -28,10 +28,11 @@ pub type EarlierDrops = List<EarlierDrop> where it.size <= 2
 // How far apart two readings are.
 pub type Difference = Int where 1 <= it <= 2 * heaviest
 
-// A bag of the shopper's own would be late here if the scanning has begun. `drops` are the recent
-// ones, latest first, which this may be undoing. After a rise or a drop, the scale shows
-// `spare_grams` less than it would with every scanned item on it at its heaviest, and no own bag.
-pub data Rise { grams: Difference, has_scanned: Bool, drops: EarlierDrops, spare_grams: Int }
+// `is_late_for_bags` says that a bag of the shopper's own would be a `late_own_bag` here, as it is
+// after any scan or visit. `drops` are the recent ones, latest first, which this may be undoing.
+// After a rise or a drop, the scale shows `spare_grams` less than it would with every scanned item
+// on it at its heaviest, and no own bag.
+pub data Rise { grams: Difference, is_late_for_bags: Bool, drops: EarlierDrops, spare_grams: Int }
 pub data EarlierDrop { event: Size, grams: Difference }
 
 // Both what was taken off the scale and what's left on it are made up of scanned items and own
@@ -76,21 +77,35 @@ pub fn Happening.change(self) -> Int? {
 // there is called its age.
 pub data Step { event: Size, what: Happening, recent: RecentItems }
 
+// A request to pay that's waiting for the scale to settle.
+data Payment { event: Size, is_before_void: Bool = false }
+
+// `latest` is the item of the latest void since the last change.
+data Voids { count: Int = 0, latest: Item? = none }
+
+// Bags are expected from `my_bags` until the next scan or change. `grams` is all that have come.
+data DeclaredBags { are_expected: Bool = false, grams: Int = 0 }
+
+fn DeclaredBags.explain_rise(self, grams: Difference, is_late: Bool, policy: Policy) -> Bool {
+  @are_expected
+    and @grams + grams <= policy.my_bags_grams
+    and (not is_late or policy.accepts.has(:late_own_bag))
+}
+
 // The part of a session since an attendant's last visit, or all of it if there hasn't been one.
 pub type Timeline {
   pub readonly steps: List<Step> = [],
   pub readonly recent: RecentItems = [],  // As in a Step, but after the last one.
   pub readonly is_settled: Bool = true,
-  has_scanned: Bool = false,
-  pending_pay: Size? = none,
-  has_voided_since_pay: Bool = false,
-  voided: Item? = none,  // As in a Drop.
-  expects_bags: Bool = false,
-  declared_grams: Int = 0,
-  voids: Int = 0,
-  skips: Int = 0,
+  is_late_for_bags: Bool = false,  // As in a Rise.
   drops: EarlierDrops = [],
+  payment: Payment? = none,
+  voids: Voids = Voids {},
+  skips: Int = 0,
+  bags: DeclaredBags = DeclaredBags {},
   load: Load = Load(),
+
+  // The scale and the receipt go on through every visit.
   scale: Scale = Scale(),
   receipt: Receipt = Receipt(),
 }
@@ -114,16 +129,14 @@ pub fn of(events: [Event], policy: Policy, catalog: Catalog) -> Timeline {
     invariant timeline.receipt.is_of(events[..at])
     invariant timeline.is_settled == not is_moving(events[..at])
     invariant timeline.scale.is_of(events[..at], policy)
-    invariant timeline.has_scanned == reported.has_begun(events[..at])
+    invariant timeline.is_late_for_bags == reported.has_begun(events[..at])
     invariant timeline.recent == reported.recent_scans(events[..at], policy, catalog)
     invariant timeline.drops == reported.recent_drops(events[..at], policy)
-    invariant (timeline.pending_pay is not none)
-      == (reported.wants_to_pay(events[..at]) and is_moving(events[..at]))
-    invariant timeline.has_voided_since_pay == reported.has_voided_since_pay(events[..at])
-    invariant timeline.voided == reported.latest_voided(events[..at], policy, catalog)
-    invariant timeline.expects_bags == reported.expects_bags(events[..at], policy)
-    invariant timeline.declared_grams == reported.declared_grams(events[..at], policy)
-    invariant timeline.voids == reported.void_count(events[..at])
+    invariant is_payment_of(timeline.payment, events[..at])
+    invariant timeline.voids.latest == reported.latest_voided(events[..at], policy, catalog)
+    invariant timeline.voids.count == reported.void_count(events[..at])
+    invariant timeline.bags.are_expected == reported.expects_bags(events[..at], policy)
+    invariant timeline.bags.grams == reported.declared_grams(events[..at], policy)
     invariant timeline.skips == reported.skip_count(events[..at])
     invariant timeline.load.is_of(events[..at], policy, catalog)
     invariant timeline.scale.has_rises_of(timeline.recent, events[..at], policy)
@@ -147,12 +160,9 @@ pub fn Timeline.add(edit self, at: Size, event: Event, policy: Policy, catalog: 
   match event {
     :scan(scan) => @scan(at, scan.product, policy, catalog)
     :reading(reading) => @weigh(at, reading, policy)
-    :pay => {
-      @pending_pay = at
-      @has_voided_since_pay = false
-    }
+    :pay => @payment = Payment { event: at }
     :cleared(cleared) => @start_again(cleared.grams, policy)
-    :my_bags => @expects_bags = true
+    :my_bags => @bags.are_expected = true
     :void(voided) => {
       scan = named_scan else panic("a void with no scan is refused")
       code = voided.product
@@ -164,7 +174,7 @@ pub fn Timeline.add(edit self, at: Size, event: Event, policy: Policy, catalog: 
 
   // The last item may still be landing when the shopper asks to pay. That wait mustn't bring a call
   // for an item that they've voided since.
-  if @is_settled { @add_pending_pay(is_early: @has_voided_since_pay) }
+  if @is_settled { @add_payment(is_before_drop: false) }
 }
 
 fn Timeline.start_again(edit self, grams: ScaleGrams, policy: Policy) {
@@ -172,7 +182,7 @@ fn Timeline.start_again(edit self, grams: ScaleGrams, policy: Policy) {
   kept = @scale.still_in_hand(@recent, policy)
   self = Timeline {
     recent: kept,
-    has_scanned: true,
+    is_late_for_bags: true,
     load: load.after_visit(grams, kept, policy),
     scale: replace(edit @scale, Scale()),
     receipt: replace(edit @receipt, Receipt()),
@@ -183,16 +193,15 @@ fn Timeline.add_step(edit self, event: Size, take what: Happening) {
   @steps.push(Step { event, what, recent: @recent })
 }
 
-fn Timeline.add_pending_pay(edit self, is_early: Bool) {
-  if @pending_pay.take() is some(asked) {
-    @add_step(asked, if is_early { :early_pay } else { :pay })
-  }
+fn Timeline.add_payment(edit self, is_before_drop: Bool) {
+  asked = @payment.take() else return
+  @add_step(asked.event, if is_before_drop or asked.is_before_void { :early_pay } else { :pay })
 }
 
 fn Timeline.scan(edit self, event: Size, code: Str, policy: Policy, catalog: Catalog) {
-  @has_scanned = true
-  @pending_pay = none
-  @expects_bags = false
+  @is_late_for_bags = true
+  @payment = none
+  @bags.are_expected = false
   product = catalog.get(code) else return @add_step(event, :unknown_scan)
   @add_step(event, :scan)
   item = Item { event, code, product }
@@ -209,9 +218,9 @@ fn Timeline.void(edit self, event: Size, item: Item?, policy: Policy) {
     each
   })
 
-  @voids += 1
+  @voids.count += 1
   @add_step(event, :void(Void {
-    is_allowed: @voids <= policy.limits.voids,
+    is_allowed: @voids.count <= policy.limits.voids,
     item,
     drops: @drops,
     recent,
@@ -220,8 +229,8 @@ fn Timeline.void(edit self, event: Size, item: Item?, policy: Policy) {
   }))
 
   @recent = recent
-  @voided = item
-  @has_voided_since_pay = true
+  @voids.latest = item
+  if edit @payment is some(asked) { asked.is_before_void = true }
 }
 
 fn Timeline.skip(edit self, event: Size, scan: Size, policy: Policy) {
@@ -244,33 +253,36 @@ fn Timeline.weigh(edit self, event: Size, reading: Reading, policy: Policy) {
   if change == 0 { return }
 
   if change > 0 { @add_rise(event, change, policy) } else { @add_drop(event, -change, policy) }
-  @expects_bags = false
-  @voided = none
+  @bags.are_expected = false
+  @voids.latest = none
 }
 
 fn Timeline.add_rise(edit self, event: Size, grams: Difference, policy: Policy) {
-  is_declared = @expects_bags
-    and @declared_grams + grams <= policy.my_bags_grams
-    and (not @has_scanned or policy.accepts.has(:late_own_bag))
-
+  is_declared = @bags.explain_rise(grams, @is_late_for_bags, policy)
   if is_declared {
-    @declared_grams += grams
+    @bags.grams += grams
     @load.add_declared_bags(grams)
   }
 
-  rise = Rise { grams, has_scanned: @has_scanned, drops: @drops, spare_grams: @spare_grams() }
+  rise = Rise {
+    grams,
+    is_late_for_bags: @is_late_for_bags,
+    drops: @drops,
+    spare_grams: @spare_grams(),
+  }
+
   @add_step(event, if is_declared { :my_bags(rise) } else { :rise(rise) })
 }
 
 fn Timeline.add_drop(edit self, event: Size, grams: Difference, policy: Policy) {
   // Waiting for the scale mustn't count against a shopper who had bagged everything. The drop may
   // also be a voided item, which was coming out as they asked to pay.
-  @add_pending_pay(is_early: true)
+  @add_payment(is_before_drop: true)
   @add_step(event, :drop(Drop {
     grams,
     own_bags_needed: @load.own_bags_needed(grams, @scale.level, policy),
     spare_grams: @spare_grams(),
-    voided: @voided,
+    voided: @voids.latest,
   }))
 
   @drops = with_latest(EarlierDrop { event, grams }, @drops, policy.limits.recent_drops)

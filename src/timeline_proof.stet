@@ -61,7 +61,7 @@ pub spec fn Step.is_for_last_of(self, events: [Event], policy: Policy, catalog: 
     :unknown_scan => events.last() is some(:scan(scan)) and not catalog.has(scan.product)
     :rise(rise) | :my_bags(rise) => rise.grams == reported.change(events, policy)
       and (@what is :my_bags(_)) == reported.is_declared(events, policy)
-      and rise.has_scanned == reported.has_begun(events)
+      and rise.is_late_for_bags == reported.has_begun(events)
       and rise.drops == reported.recent_drops(events, policy)
       and rise.spare_grams == spare_grams
     :drop(drop) => drop.grams == -reported.change(events, policy)
@@ -102,6 +102,13 @@ pub spec fn is_fewest_bags(
   every bags in 0..=policy.limits.own_bags {
     reported.adds_up(events, policy, catalog, bags) == (needed is some(fewest) and fewest <= bags)
   }
+}
+
+spec fn is_payment_of(payment: Payment?, events: [Event]) -> Bool {
+  (payment is not none) == (reported.wants_to_pay(events) and is_moving(events))
+    and if payment is some(asked) {
+      asked.is_before_void == reported.has_voided_since_pay(events)
+    }
 }
 
 proof fn steps_stay(
