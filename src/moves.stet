@@ -287,7 +287,8 @@ fn Scene.if_heavy_enough(self, policy: Policy, recent: RecentItems, spare_grams:
 fn most_due(ages: Ages, recent: RecentItems, policy: Policy) -> Int {
   var grams = 0
   for age, item in recent {
-    if includes(ages, age) and item.must_register() {
+    // This is the search's innermost loop, and it's faster with the item tested first.
+    if item.must_register() and includes(ages, age) {
       grams += item.product.max_grams + policy.noise_grams
     }
   }

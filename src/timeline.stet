@@ -19,7 +19,7 @@ pub data Item { event: Size, code: Text, product: Product, status: Status = :sca
 pub type Status = scanned | skipped | kept | voided
 
 // Whether the scale has to notice the item going in.
-pub fn Item.must_register(self) -> Bool { @status is :scanned and not @product.exempt }
+pub fn Item.must_register(self) -> Bool { not @product.exempt and @status is :scanned }
 
 // These are as long as the search limits allow, at most.
 pub type RecentItems = List<Item> where it.size <= 6
