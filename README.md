@@ -1,16 +1,21 @@
 # Bagging Scale Explanations
 
-An HTTP service that matches self-checkout scans to weight changes under stored tolerances. A lane sends its scans and scale readings, and is told to continue, wait or call an attendant, with the best account of what the shopper did. Engineers keep the tolerances, and analysts replay labeled sessions to see what a draft would change. An engineer can then adopt the draft.
+A supermarket's self-checkout weighs what goes into the bagging area, and stops the shopper if the weight doesn't match their scans. Most mismatches are innocent: someone bags two things at once, lifts out a full bag or puts down their own bag late. This HTTP service looks for such an explanation before it calls an attendant.
+
+- A **lane**, which is one checkout, sends its scans and scale readings. It's told to continue, wait or call an attendant, and gets the best **account** of what the shopper did.
+- **Engineers** keep the tolerances. Those are each product's weight range, and each store's **policy** on which explanations it accepts.
+- **Analysts** label past sessions and replay them under a **draft** of other tolerances, to see how many interruptions it would bring. An engineer can then adopt the draft.
 
 ## Run it
-Build it with `stet build`. Each list of tokens is `name:token,…`, and a real token should be long and random.
+Build and start the server. Each list of tokens is `name:token,…`, and a real token should be long and random.
 
 ```sh
+stet build
 export ENGINEER_TOKENS=erin:example-engineer-token ANALYST_TOKENS=anna:example-analyst-token
 tmp/main
 ```
 
-It listens on `HOST` and `PORT` (127.0.0.1 and 8080), and keeps its data in the folder `DATA` (data). In another shell:
+It listens on `HOST` and `PORT` (127.0.0.1 and 8080), and keeps its data in the folder `DATA` (data). Run this in another bash shell, with curl 7.82 or later:
 
 ```sh
 send() { curl -sS -X "$2" "localhost:8080$3" -H "Authorization: Bearer $1" ${4:+--json "$4"}; echo; }
@@ -34,10 +39,15 @@ send $anna PUT /stores/bondi/drafts/strict '{"policy":{"accepts":[]}}'
 send $anna GET /stores/bondi/drafts/strict/replay
 ```
 
-The lane and the analyst are told:
+Each `send` prints its reply. The lane is told to continue, because the milk and the bread were bagged together:
 
 ```json
 {"decision":"continue","reason":null,"account":[{"event":2,"grams":1740,"items":[{"event":0,"product":"milk"},{"event":1,"product":"bread"}],"own_bag":false,"put_back":[],"explanations":["bagged_together"]}],"left_to_bag":[],"unexplained":null}
+```
+
+The last reply tells the analyst that the draft would have interrupted this honest shopper:
+
+```json
 {"sessions":1,"live":{"interruptions":0,"honest_interrupted":0,"missed":0},"draft":{"interruptions":1,"honest_interrupted":1,"missed":0},"changed":[{"id":"a1","label":"honest","live":0,"draft":1}],"version":"RZzPn4bLg2SHY7rRxisqKUl2daHFspkQnI1iMHshN7Y"}
 ```
 
@@ -72,7 +82,7 @@ A policy needs only `accepts`. These are the defaults for the rest:
 
 The limits may be 1 to 6, 2 to 6, 0 to 2, 0 to 8, 0 to 20 and 0 to 20, in that order, and `my_bags_grams` 0 to 5,000.
 
-An event's `type` is `scan`, `void` or `skip` (with `product`), `reading` (with `grams` and `settled`), `my_bags`, `pay`, or `cleared` (with the `grams` that an attendant left). A `product` may be any text that isn't empty, and is stored and shown as sent. One that no product could have, such as a QR code's URL, is an unknown product like any other. A reading is the whole weight on the scale, which starts at 0. Replies name an event by its position, from 0. A void or a skip with no scan to go with it gets 400, and nothing is stored.
+An event's `type` is `scan`, `void` or `skip` (with `product`), `reading` (with `grams` and `settled`), `my_bags`, `pay`, or `cleared` (an attendant's **visit**, with the `grams` that they left). A `product` may be any text that isn't empty, and is stored and shown as sent. One that no product could have, such as a QR code's URL, is an unknown product like any other. A reading is the whole weight on the scale, which starts at 0. Replies name an event by its position, from 0. A void or a skip with no scan to go with it gets 400, and nothing is stored.
 
 ## How a session is judged
 A settled reading is a change if it's more than `noise_grams` from the weight after the last change. An account explains every change:
@@ -103,10 +113,10 @@ A call stands until `cleared`, where the account starts again with just the item
 **A `void`** cancels the product's latest scan that isn't already voided. The item keeps its place among the latest, but can't be bagged, rebagged or kept. In each account, the first of these that applies holds:
 1. It's among the latest, and off the scale. Nothing more is due.
 2. The latest drop is a lifted bag that could still come back, and fits the item's range. That was the item, and the bag can't come back.
-3. Its product isn't stored as exempt, and the scale holds less than its `min_grams` less the noise. It's off, with no entry, and no bag that's then out can come back if it weighs at least that much. What the scale holds is its weight after the latest change or visit, counted up from 0, or from the lowest that any visit has left if that's lower.
+3. Its product isn't exempt, and the scale holds less than its `min_grams` less the noise. It's off, with no entry, and no bag that's then out can come back if it weighs at least that much. What the scale holds is its weight after the latest change or visit, counted up from 0, or from the lowest that any visit has left if that's lower.
 4. It counts as on the scale, and the next change has to be a drop that fits its range. That entry names the item, and has no explanation. Until then or a visit, `pay` or another void is a call for `item_not_removed`, but a `pay` while the scale is moving still lets the item come out.
 
-Once the item is off, the whole scale has to fit without it, though it still counts in adding up a drop. A product that's stored as exempt may come out in the same way, but needn't, and still counts in the whole scale. Voiding an unknown product is a call.
+Once the item is off, the whole scale has to fit without it, though it still counts in adding up a drop. A product that's exempt may come out in the same way, but needn't, and still counts in the whole scale. Voiding an unknown product is a call.
 
 **A `skip`** is for the product's latest scan that's neither voided nor skipped. If that's among the latest, it's then treated as a kept item is, so it may still be bagged. More than `voids` voids or `skips` skips since the last visit is a call.
 
@@ -137,7 +147,9 @@ In these sessions, a product is a scan, a number is a settled reading, and `~` m
 ## Drafts and replays
 A draft tries only what it names, and shows only that when it's read back. Whatever its policy leaves out, even `accepts` or one of the `limits`, comes from the store's policy at the time of the replay. A product that leaves out `exempt` has the stored product's, or false if none is stored. A range, a product's or `own_bag`, needs both ends, or the answer is 400.
 
-A replay counts the calls that a lane would get if it asked after every event. Under the draft, a recorded `cleared` counts as a settled reading of its grams if both of these hold:
+A replay counts the calls that a lane would get if it asked after every event, with at most one between two recorded visits. A session is `missed` if it needed an attendant and got no call.
+
+A replay skips the visits that the draft would have saved. Under the draft, a recorded `cleared` counts as a settled reading of its grams if both of these hold:
 - Since the previous recorded visit, or the start, the stored tolerances brought a call and the draft brought none.
 - Its grams are within the draft's noise of the latest settled reading or visit before it, or of 0 if there's none.
 
@@ -165,62 +177,73 @@ These happen together or not at all:
 The reply is `{policy, products}`, with the whole policy, and just the named products by code. A draft that names nothing can be adopted too. An unknown store or draft gets 404, and nothing changes. A shop that's under way is judged by the new values at its next submission.
 
 ## What's proved, and what's only tested
-The numbers are those of the rules in NOTES.md.
+`stet prove --thorough` checks the proofs, and `stet test --thorough --scripts` runs the tests.
 
-**Proved of every verdict,** for any events, policy and products. The claims are about `judge`, in src/verdict.stet.
-- (1) In the reply's account, one scan never explains two additions unless it's taken out in between. Each item there was scanned, as that product, before the change that it explains. A bag only comes back after it was lifted, and only once.
-- (2) While the latest reading is unsettled, with no attendant's visit since, the decision is `wait`. An unsettled reading's weight plays no part in later decisions.
-- (3, 4) Otherwise the decision is `continue` exactly when the store accepts an account that leaves nothing to remove or to bag, and `call_attendant` exactly when it accepts none.
-- (4) When a shopper continues, the store accepts the account in the reply, and it leaves nothing to remove or to bag. It has an entry for every change. Those add up to what the scale has gained since the last visit or the start, give or take the noise.
-- (4, 9) When a shopper continues, that gain is no more than their items and bags could weigh. Each item and own bag may be out by the noise, and the whole by twice that.
-  - The items are those kept at that visit or scanned since, even if they were skipped or lifted out. A voided one only counts if its product is stored as exempt.
+### Verdicts
+These are proved of every verdict, for any events, policy and products. The claims are in src/verdict.stet.
+- **A moving scale brings no call.** While the latest reading is unsettled, with no visit since, the decision is `wait`. That reading's weight plays no part in later decisions.
+- **No explanation is missed.** Once the scale has settled, the shopper continues exactly when the store accepts an account that leaves nothing to remove or to bag. An attendant is called exactly when the store accepts no account at all.
+- **No weight goes unexplained.** When a shopper continues, the account in the reply is such an account, with an entry for every change. The entries add up to what the scale has gained since the last visit or the start, give or take the noise.
+- **The scale holds no more than it should.** When a shopper continues, that gain is no more than their items and bags could weigh. Each item and own bag may be out by the noise, and the whole by twice that.
+  - The items are those kept at that visit or scanned since, even if they were skipped or lifted out. A voided one only counts if its product is exempt.
   - The bags are the account's own bags, and at most `my_bags_grams` of declared ones.
-- (9) A voided item explains no later addition.
-- A shopper only waits for `item_not_removed` while the scale holds at least that item's `min_grams` less the noise.
-- (7) If an item explains an addition in a reply before an attendant's visit, it explains no addition after that visit, and no drop unless it's voided. That's for replies under the same policy and products, since an engineer's change has the whole session judged afresh.
-- Unless something is unexplained, `left_to_bag` has just the items that the account leaves to bag.
+- **Nothing is counted twice.** In the reply's account, one scan never explains two additions unless the item is taken out in between. A bag only comes back after it was lifted, and only once.
+- **A visit doesn't free a scan.** If an item explains an addition in a reply before a visit, it explains no addition after that visit, and no drop unless it's voided. That's for replies under the same policy and products.
+- **No item is invented.** Each item in the account was scanned, as that product, before the change that it explains. A voided item explains no later addition.
+- **A shopper is only asked to remove what could be there.** They only wait for `item_not_removed` while the scale holds at least that item's `min_grams` less the noise.
+- **The shopper is told what's left to bag.** Unless something is unexplained, `left_to_bag` has just the items that the account leaves to bag.
 
-Those proofs stop here:
-- They're about accounts and weights, and can't tell what's really on the scale. A voided item can still go back as an own or declared bag, if its weight fits. An item counts as taken out after any drop within its range, even one that's smaller than its rise. See Limits to know about, above.
+Those proofs have these limits:
+- They're about accounts and weights, and can't tell what's really on the scale. An item counts as taken out after any drop within its range, even one that's smaller than its rise. See Limits to know about, above.
 - "Accepts" means the rules under How a session is judged. They're written out again in src/accepted.stet and src/reported.stet, which call none of the code that they check.
-- Rules 1, 7 and 9, and what's said of the scale's gain, are stated separately in src/harms.stet, so a mistake in "accepts" can't hide a breach. They still rely on src/reported.stet for which scans were voided, which items were kept, which rises were declared bags and what the scale holds. That a bag stays out if a voided item may be in it is only proved as part of "accepts".
-- They only cover judging that finishes. That it doesn't panic, or run out of time or memory, is only tested, at the ends of every range and on five of the costliest sessions that we could make. `stet test --thorough --scripts` runs those.
+- What's said of the scale's gain, and of items that are counted twice or invented, is stated separately in src/harms.stet, so a mistake in "accepts" can't hide a breach. It still relies on src/reported.stet for which scans were voided, which items were kept, which rises were declared bags and what the scale holds. That a bag stays out if a voided item may be in it is only proved as part of "accepts".
+- They only cover judging that finishes.
 
-**Proved of a replay** that finishes, in src/replay.stet:
-- (8) If a draft names nothing, or only values that are already stored, each session has the same count under both. The totals are then the same, and no session is listed as changed. A draft that lists the same `accepts` in another order is only tested.
-- (10) The values that a replay prepares for a draft are those that the draft names, and the stored ones wherever it names none. That goes for the policy and for each product that the session scans.
+The rest is only tested:
+- Tests check that the reply has the best account, the right `reason` and the right `unexplained` event, and how far a call's account goes and what it leaves to bag. They compare these with a plain model, on generated baskets and trolleys of up to about 200 items, with generated products and every limit up to its ceiling.
+- To show that the rules aren't too strict, tests generate shoppers who only do what their store accepts, with things that are heavy enough to register. All of them have to get to pay.
+- Tests check that an unsettled reading brings no later call by making a payment wait.
+- Tests check that a void or a skip with no scan is refused. Judging one would panic, so the proofs say nothing of it.
+- Tests check that judging doesn't panic or run out of time or memory, at the ends of every range and on five of the costliest sessions that we could make.
 
-That a replay fetches the right stored values, and that its `draft` counts come from the values that it prepared, is only tested.
+### Replays
+These are proved of a replay that finishes. The claims are in src/replay.stet.
+- If a draft names nothing, or only values that are already stored, each session has the same count under both. The totals are then the same, and no session is listed as changed.
+- The values that a replay prepares for a draft are those that the draft names, and the stored ones wherever it names none. That goes for the policy and for each product that the session scans.
 
-**Proved of an adoption** that finishes, if the storage library works as it says. The claims are about `State.adopt`, in src/state.stet.
-- (10) It stores each value that the draft names at that moment, keeps those that it leaves out, and returns just what it stored. It deletes the draft, and changes nothing else.
-- (11, 12) It fails exactly when the store or the draft is unknown, or the draft's version isn't the one given, and then changes nothing. The request can still fail for other reasons, such as a full disk.
+The rest is only tested:
+- Tests compare a replay's counts, and the visits that it skips, with the plain model.
+- Tests check that a replay fetches the right stored values, that its `draft` counts come from the values that it prepared, and that listing the same `accepts` in another order changes no count.
+- Tests check that a page counts the data at one moment, and outlasts a compaction of the store's files. All that's proved is that no session is judged during a read of those files.
+- Tests check that a replay gives the version of the draft that it tried, and that other values give another version. That last part also relies on SHA-256.
+- A test checks that a draft saved by an earlier release still shows all that it did.
 
-**Proved of every route and job,** if the storage library works as it says. The rules in src/state.stet are also checked on every write.
-- (5) The verdict for a lane is the one on the events that it sent, under its own store's policy and the stored products. No draft goes into it.
-- (5, 11) A change to a draft changes no product or policy, unless it adopts that draft whole: it deletes the draft, stores both its policy and its products, and changes no others.
-- (6) A session's events only grow, and it stays with the lane that began it. It's only removed when it has no label and its `submitted_at` is at least 30 days ago. That a later submission renews that date is only tested.
-- (13) A session isn't removed within 30 days of losing its label, by the server's clock. That leaves out labels that an earlier version took off, since it didn't record when.
-- (6) A lane only gets a verdict once the stored session begins with all the events that it sent. A submission only conflicts with a stored session if that's another lane's, or their events contradict each other.
+### Adoptions
+These are proved of an adoption that finishes, if the storage library works as it says. The claims are on `State.adopt`, in src/state.stet.
+- It stores each value that the draft names at that moment, keeps those that the draft leaves out, and returns just what it stored. It deletes the draft, and changes nothing else.
+- It fails exactly when the store or the draft is unknown, or the draft's version isn't the one given, and then changes nothing. The request can still fail for other reasons, such as a full disk.
 
-**Checked on every write,** and it's proved that no route or job leaves the check out:
-- (5) Only an engineer changes products, policies and keys, and only an analyst or an engineer changes labels and drafts.
-- (6) Only a session's own lane begins it, or changes more than its label.
+Only tests check that the route passes on the draft in its path and the version in its query, and that a crash or another request never finds a draft partly adopted.
 
-**Only tested:**
-- That the account is the best of those that fit, the `reason`, which event is `unexplained`, and in that case how far the account goes and what it leaves to bag. Tests compare all of these with a plain model, on generated baskets and trolleys of up to about 200 items, with generated products and every limit up to its ceiling.
-- That the rules above aren't too strict: generated shoppers who only do what their store accepts, with things that are heavy enough to register, all get to pay.
-- That a void or a skip with no scan is refused. Judging one would panic, so the claims say nothing of it.
-- (2) That an unsettled reading brings no later call by making a payment wait.
-- A replay's counts, and which visits it skips. Tests compare them with the plain model.
-- That a page of a replay counts the data at one moment, and outlasts a compaction of the store's files. All that's proved is that it judges no session during a read of those files.
-- That a draft saved by an earlier version still shows all that it did.
-- (10, 11) That the route adopts the draft in its path, and that a crash or another request never finds a draft partly adopted.
-- (12) That a replay gives the version of the draft that it tried, that the route passes on the version in its query, and that other values give another version. That last part also relies on SHA-256.
-- (5, 6) That a token or a key signs in the right person or lane, that lanes' names are told apart, and that each route refuses the wrong callers.
-- Reading a request's JSON and sending the reply's, that an answered session survives a crash, and that an expired one does get deleted.
+### Stored data and access
+These are proved of every route and job, if the storage library works as it says. The rules in src/state_rules.stet are also checked on every write.
+- A lane's verdict is the one on the events that it sent, under its own store's policy and the stored products. No draft goes into it.
+- A lane only gets a verdict once the stored session begins with all the events that it sent. A submission only conflicts with a stored session if that's another lane's, or their events contradict each other.
+- A session's events only grow, and it stays with the lane that began it.
+- A session is only removed when it has no label, and 30 days have passed on the server's clock since both its `submitted_at` and the loss of any label. That leaves out labels that an earlier release took off, since it didn't record when.
+- A change to a draft changes no product or policy, unless it adopts that draft whole: it deletes the draft, stores both its policy and its products, and changes no others.
 
-A replay that runs while the store compacts its files takes minutes to test, so the gate leaves that out. After `stet build`, run:
+These are checked on every write, and it's proved that no route or job leaves the check out:
+- Only an engineer changes products, policies and keys, and only an analyst or an engineer changes labels and drafts.
+- Only a session's own lane begins it, or changes more than its label.
+
+The rest is only tested:
+- Tests check that a token or a key signs in the right person or lane, that lanes' names are told apart, and that each route refuses the wrong callers.
+- Tests check that requests are read and replies are written as this page says.
+- Tests check that an answered session survives a crash, that a later submission renews its `submitted_at`, and that an expired one does get deleted.
+
+### The slow test
+A replay that runs while the store compacts its files takes minutes to test, so `stet test` leaves it out. After `stet build`, run:
 
 ```sh
 DATA=$(mktemp -d) PROGRAM=tmp/main PORT=8081 URL=http://127.0.0.1:8081 stet run slow/long_replays.stet
