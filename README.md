@@ -128,21 +128,23 @@ Once the item is off, the whole scale has to fit without it, though it still cou
 Its entry has `own_bag` true, but it doesn't count towards `own_bags`. In drops and the whole scale, its weight counts as what an attendant left does.
 
 ### Limits to know about
-In these sessions, a product is a scan, a number is a settled reading, and `~` marks an unsettled one.
+In these sessions, a product is a scan, a number is a settled reading, `~` marks an unsettled one and `=` a visit. Milk is 1,020 to 1,060 g, bread 680 to 720, chocolate 95 to 105, a roast 500 to 1,500, rice 5,000 to 5,060 and water 9,900 to 10,100. The store accepts everything.
 - Voided items come out one at a time, so voiding a second before the first is out is a call.
 - A voided item that weighs as much as an own bag needn't come out: `chocolate 100 void:chocolate pay` continues where `late_own_bag` is accepted.
 - A voided item that's no longer among the latest may be asked for though it was never bagged, and one that left in a lifted bag may be too, if the scale still holds enough for it.
-- Anything light enough passes as declared bags. So pressing `my_bags` by mistake can bring a call, as in `bread my_bags 700 pay`.
+- Anything light enough passes as own or declared bags, even a voided item or one that was never scanned. So `milk 1040 my_bags 2040 2195 2350 2505 2660 pay` continues.
+- Pressing `my_bags` by mistake can bring a call, as in `bread my_bags 700 pay`.
 - Putting back part of a lifted bag is a call.
 - A shopper who is quicker than the scale gets a call once it settles, as in `milk ~1040 void:milk 1040` and `my_bags ~300 milk 300`. So does one whose item settles in two steps, as in `milk 1030 1040`.
 - A session doesn't end at `pay`. If the lane goes on sending readings, taking the shopping away can be a call.
-- A skipped item or a bag that stays out leaves room on the whole scale, in which part of a voided item's weight can stay: `water skip:water roast 1500 void:roast 1000 pay` continues if a roast is 500 to 1,500 g.
-- Voiding an item that a visit didn't keep takes nothing off what the attendant left, so it leaves room on the whole scale once it's out.
-- A bag put back after a visit can bring a second call, and so can an item that wasn't kept.
+- A skipped item or a bag that stays out leaves room on the whole scale, in which part of a voided item's weight can stay: `water skip:water roast 1500 void:roast 1000 pay` continues.
+- Voiding an item that a visit didn't keep takes nothing off what the attendant left, so it leaves room on the whole scale once it's out: `milk 1040 =1040 void:milk 0 roast 1500 void:roast 1000 pay` continues.
+- A bag put back after a visit can bring a second call. So can bagging an item that wasn't kept, or voiding the unknown product that the attendant came for.
 - An item can be kept though it's already on the scale, if something heavy came off as it went in. The scale only shows the difference.
+- Each submission is judged afresh by what's stored now, so an engineer's change can bring or end a call in the middle of a shop. It can also free a scan: `bread 700 =700 1470 pay` continues with two loaves, if bread becomes 750 to 800 g before the visit.
 - In a full trolley, nearly any drop passes as a lifted bag.
-- An item may weigh anything in its range each time that it moves, and a bag that stays out leaves room on the whole scale. So with rice of 5,000 to 5,060 g, a roast of 500 to 1,500 g and everything accepted, `rice 5030 0 roast 1500 1000 2500 pay` continues. Engineers should keep ranges narrow.
-- A lane should send only the first reading of each wobble, to stay within 2,000 events. A longer session gets 400 and no verdict.
+- An item may weigh anything in its range each time that it moves, and a bag that stays out leaves room on the whole scale. So `rice 5030 0 roast 1500 1000 2500 pay` continues. Engineers should keep ranges narrow.
+- A lane should send only the first reading of each wobble, to stay within 2,000 events. A longer session gets 400 and no verdict, as does one with a reading of over 200,000 g, even if that's unsettled.
 
 ## Drafts and replays
 A draft tries only what it names, and shows only that when it's read back. Whatever its policy leaves out, even `accepts` or one of the `limits`, comes from the store's policy at the time of the replay. A product that leaves out `exempt` has the stored product's, or false if none is stored. A range, a product's or `own_bag`, needs both ends, or the answer is 400.
@@ -161,6 +163,8 @@ A replay has these limits:
 - Since `live` skips no visit, a draft's count isn't always the live count once it's adopted.
 - It can favor the worse draft. It counts each recorded visit that a draft saves, but only one new call between two visits.
 - Any call keeps a session from counting as `missed`, even one about something else.
+- It uses today's products, so deleting one can hide a draft's harm. Each session that scanned it is then interrupted on both sides, and may drop out of `changed`.
+- A label stays when its session grows, so it may not describe the events that came later.
 - A mistyped code in a draft, such as `Milk` for `milk`, replays as harmless, and adopting it creates a new product.
 - A mistyped `?from=` gets the first page again, so adding up the pages would count its sessions twice.
 
@@ -174,7 +178,13 @@ These happen together or not at all:
 - Each product that the draft names is stored as that replay would use it, even one that wasn't stored before. **Products are shared, so this reaches every store, though the replay covered only one.**
 - The draft is deleted, so adopting it again gets 404.
 
-The reply is `{policy, products}`, with the whole policy, and just the named products by code. A draft that names nothing can be adopted too. An unknown store or draft gets 404, and nothing changes. A shop that's under way is judged by the new values at its next submission.
+The reply is `{policy, products}`, with the whole policy, and just the named products by code. A draft that names nothing can be adopted too. An unknown store or draft gets 404, and nothing changes. No route shows the values that an adoption replaced, so read them first if you may want them back.
+
+## When the server is in trouble
+- While it can't save, as when its disk is full, lanes get 507 or 503 and no verdict.
+- The costliest sessions take a few seconds each to judge. If dozens come at once, some get 503 after 30 s.
+- If the journal in its data folder has been cut short, it logs that and starts with what's left.
+- A second server on the same data folder refuses to start.
 
 ## What's proved, and what's only tested
 `stet prove --thorough` checks the proofs, and `stet test --thorough --scripts` runs the tests.
