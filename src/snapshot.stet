@@ -2,7 +2,7 @@
 //
 // A page's events may not fit in memory, and the store doesn't keep an old state's files for as
 // long as a replay can take. So they're fetched later, from newer states. That's safe because a
-// session's events only grow, and it outlasts its label by 30 days (rules 6 and 13 in NOTES.md).
+// session's events only grow, and it outlasts its label by 30 days (rule 6 in NOTES.md).
 //
 // A compaction can end even a short read. Unlike `database.read`, `store.read_state` then fails
 // without ending the request, so it can be tried again.
