@@ -46,7 +46,7 @@ fn change_everything(engineer: web.Client, lane: web.Client) {
 }
 
 fn main() {
-  var server = built_server.start()
+  var server = built_server.start(shows_log: false)
   engineer = built_server.as_engineer()
   _ = put(engineer, "/products/beans", `{"min_grams":492,"max_grams":500}`)
   _ = put(engineer, "/stores/bondi", `{"accepts":["bagged_together","rebagged","bag_lifted"]}`)
@@ -59,7 +59,7 @@ fn main() {
   })
 
   built_server.stop(server)
-  server = built_server.start()
+  server = built_server.start(shows_log: false)
   until = Clock.monotonic() + 150s
   _ = put(lane, "/stores/bondi/sessions/one-more", body)
   expected = replayed(engineer)

@@ -7,11 +7,11 @@ import web
 const engineer_token = "token-of-erin-the-engineer"
 
 // Starts the server, and waits until it says that it's ready.
-pub fn start() -> exec.Child {
+pub fn start(shows_log: Bool = true) -> exec.Child {
   program = settings.program("PROGRAM") else panic("PROGRAM isn't set")
   options = exec.Start {
     output: :pipe,
-    error: :inherit,
+    error: if shows_log { :inherit } else { :discard },
     overrides: exec.any_environment(),
     settings: [
       exec.EnvVar { name: "ENGINEER_TOKENS", value: "erin:token-of-erin-the-engineer" },
